@@ -1,0 +1,94 @@
+// A van's plan is its list of stops. This file says what makes a plan a valid one. Times are whole
+// seconds on the city's clock.
+import ./routes { Corner, Routes }
+
+// How long it takes to pull in to the curb. Riders who use the same corner share one halt, which is
+// part of what a meeting point saves.
+pub const halt_seconds = 30
+
+pub type Errand = pick_up | drop_off
+
+// `due` is the time that the rider was promised. The van waits if it's there before `not_before`.
+pub data Stop { rider: Int, errand: Errand, corner: Corner, not_before: Int, due: Int }
+
+pub data Spot { corner: Corner, has_pulled_in: Bool }
+
+pub fn Stop.spot(self) -> Spot { Spot { corner: @corner, has_pulled_in: true } }
+
+pub fn Stop.seats_taken(self) -> Int {
+  if @errand == :pick_up { 1 } else { -1 }
+}
+
+// ## The rules
+
+pub spec fn served_at(routes: Routes, spot: Spot, time: Int, stop: Stop) -> Int {
+  travel = if spot == stop.spot() {
+    0
+  } else {
+    routes.seconds(spot.corner, stop.corner) + halt_seconds
+  }
+
+  max(time + travel, stop.not_before)
+}
+
+// A van that sets out from this spot at this time makes every stop by the time that was promised.
+pub spec fn is_on_time(routes: Routes, spot: Spot, time: Int, stops: [Stop]) -> Bool {
+  stop = stops.first() else return true
+  served = served_at(routes, spot, time, stop)
+  served <= stop.due and is_on_time(routes, stop.spot(), served, stops[1..])
+}
+
+// When such a van makes its last stop.
+pub spec fn end_time(routes: Routes, spot: Spot, time: Int, stops: [Stop]) -> Int {
+  stop = stops.first() else return time
+  end_time(routes, stop.spot(), served_at(routes, spot, time, stop), stops[1..])
+}
+
+// A van with this many seats free never has more riders than seats.
+pub spec fn has_room(free_seats: Int, stops: [Stop]) -> Bool {
+  stop = stops.first() else return free_seats >= 0
+  free_seats >= 0 and has_room(free_seats - stop.seats_taken(), stops[1..])
+}
+
+// ## Checking a plan
+
+// Where a van is, or soon will be, when it's next free to change its mind.
+pub data Outset { spot: Spot, time: Int, free_seats: Int }
+
+pub spec fn is_valid(routes: Routes, outset: Outset, stops: [Stop]) -> Bool {
+  is_on_time(routes, outset.spot, outset.time, stops) and has_room(outset.free_seats, stops)
+}
+
+pub fn Outset.after(self, routes: Routes, stop: Stop) -> Outset {
+  claim result.time == served_at(routes, @spot, @time, stop)
+
+  var time = @time
+  if @spot != stop.spot() {
+    time += routes.seconds(@spot.corner, stop.corner) + halt_seconds
+  }
+
+  Outset {
+    spot: stop.spot(),
+    time: max(time, stop.not_before),
+    free_seats: @free_seats - stop.seats_taken(),
+  }
+}
+
+// Returns when the plan would end, or none if it would break a promise or exceed the seats.
+pub fn rehearse(routes: Routes, outset: Outset, stops: [Stop]) -> Int? {
+  claim (result is not none) == is_valid(routes, outset, stops)
+  claim if result is some(end) { end == end_time(routes, outset.spot, outset.time, stops) }
+
+  var now = outset
+  for at, stop in stops {
+    invariant is_valid(routes, now, stops[at..]) == is_valid(routes, outset, stops)
+    invariant end_time(routes, now.spot, now.time, stops[at..])
+      == end_time(routes, outset.spot, outset.time, stops)
+
+    if now.free_seats < 0 { return none }
+    now = now.after(routes, stop)
+    if now.time > stop.due { return none }
+  }
+
+  if now.free_seats < 0 { none } else { now.time }
+}
