@@ -57,7 +57,9 @@ fn spread_from(goal: Corner, exits: [List<Leg>], edit times: [Seconds], edit nex
 
 fn is_nearer(a: Leg, b: Leg) -> Bool { a.seconds < b.seconds }
 
-pub fn Routes.seconds(self, from: Corner, to: Corner) -> Seconds { @times[cell(from, to)] }
+pub fn Routes.seconds(self, from: Corner, to: Corner) -> Seconds {
+  if from == to { 0 } else { @times[cell(from, to)] }
+}
 
 pub fn Routes.first_leg(self, from: Corner, to: Corner) -> Leg {
   claim result.seconds + @seconds(result.to, to) == @seconds(from, to)
