@@ -1,0 +1,22 @@
+// Where a rider meets the van.
+import ../rules/routes { Corner, Routes, Seconds }
+
+// A walk between a rider's door and the curb. It's no walk at all if the van comes to the door.
+pub data Walk { curb: Corner, seconds: Seconds }
+
+// A rider walks to the nearest meeting point, unless that takes longer than the limit.
+pub fn walk_from(door: Corner, points: [Corner], walks: Routes, limit: Seconds) -> Walk {
+  claim result.seconds <= limit and result.seconds == walks.seconds(door, result.curb)
+  claim if points.any(point => walks.seconds(door, point) <= limit) {
+    points.has(result.curb) and points.all(point => result.seconds <= walks.seconds(door, point))
+  } else {
+    result.curb == door
+  }
+
+  if points.min_by(point => walks.seconds(door, point)) is some(curb)
+      and walks.seconds(door, curb) <= limit {
+    return Walk { curb, seconds: walks.seconds(door, curb) }
+  }
+
+  Walk { curb: door, seconds: 0 }
+}

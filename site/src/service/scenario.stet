@@ -1,0 +1,62 @@
+// Everything that the planner decides, apart from the size of the fleet, and what it means for a
+// rider.
+import ../city/city { City }
+import ../rules/insertion { Trip }
+import ../rules/plan
+import ../rules/routes { Corner, Routes }
+import ./demand { Request }
+import ./meeting { Walk }
+
+// How long a rider will stand at the curb.
+pub const patience_seconds = 300
+
+pub type Percent = Int where 0 <= it <= 100
+pub type WalkMinutes = Int where 0 <= it <= 5
+
+pub type Scenario {
+  pub readonly walks: Frozen<Routes>,
+  pub readonly routes: Frozen<Routes>,
+  pub readonly closed: List<Size> = [],
+  pub points: List<Corner> = [],
+  pub walk_minutes: WalkMinutes = 3,
+  pub detour_percent: Percent = 50,
+  pub requests_per_hour: Int = 400,
+}
+
+pub fn Scenario.new(city: City) -> Scenario {
+  routes = city.driving_routes([]) else panic("the city is in one piece")
+  Scenario { walks: Frozen.of(city.walking_routes()), routes: Frozen.of(routes) }
+}
+
+// Closes a street, or opens it again. Returns false, and does nothing, if that would cut part of
+// the city off.
+pub fn Scenario.toggle_street(edit self, city: City, street: Size) -> Bool {
+  closed = if @closed.has(street) {
+    @closed.filter(other => other != street)
+  } else {
+    @closed + [street]
+  }
+
+  routes = city.driving_routes(closed) else return false
+  (@closed, @routes) = (closed, Frozen.of(routes))
+  true
+}
+
+pub fn Scenario.walk_from(self, door: Corner) -> Walk {
+  meeting.walk_from(door, @points, @walks.value, @walk_minutes * 60)
+}
+
+// A request, with the walk at each end of it and the trip that the vans are asked to make.
+pub data Journey { request: Request, asked_at: Int, first_walk: Walk, last_walk: Walk, trip: Trip }
+
+// The promise allows for the longest wait, and then for the direct ride plus the detour.
+pub fn Scenario.journey(self, rider: Int, request: Request, now: Int) -> Journey {
+  (first_walk, last_walk) = (@walk_from(request.from), @walk_from(request.to))
+  (from, to) = (first_walk.curb, last_walk.curb)
+  direct = @routes.value.seconds(from, to) + plan.halt_seconds
+  ready_at = now + first_walk.seconds
+  board_by = ready_at + patience_seconds
+  arrive_by = board_by + direct * (100 + @detour_percent) / 100
+  trip = Trip { rider, from, to, ready_at, board_by, arrive_by }
+  Journey { request, asked_at: now, first_walk, last_walk, trip }
+}
