@@ -18,9 +18,9 @@ pub type Scenario {
   pub readonly routes: Frozen<Routes>,
   pub readonly closed: List<Size> = [],
   pub points: List<Corner> = [],
-  pub walk_minutes: WalkMinutes = 3,
+  pub walk_minutes: WalkMinutes = 4,
   pub detour_percent: Percent = 50,
-  pub requests_per_hour: Int = 400,
+  pub requests_per_hour: Int = 450,
 }
 
 pub fn Scenario.new(city: City) -> Scenario {
@@ -40,6 +40,15 @@ pub fn Scenario.toggle_street(edit self, city: City, street: Size) -> Bool {
   routes = city.driving_routes(closed) else return false
   (@closed, @routes) = (closed, Frozen.of(routes))
   true
+}
+
+// The routes follow from the closed streets, and are slow to compare, so they're left out.
+pub fn Scenario.is_like(self, other: Scenario) -> Bool {
+  @closed == other.closed
+    and @points == other.points
+    and @walk_minutes == other.walk_minutes
+    and @detour_percent == other.detour_percent
+    and @requests_per_hour == other.requests_per_hour
 }
 
 pub fn Scenario.walk_from(self, door: Corner) -> Walk {
