@@ -1,7 +1,10 @@
 import shading { Vec2, vec2 }
 import test_tabs { BrowserTab, TestColor, css, open_blank_tab, open_tab, wait }
+import ./city/city { City }
 import ./city/island { cell }
+import ./page/planner
 import ./scene/lens { Lens }
+import ./world { World }
 
 with test_tabs
 
@@ -14,8 +17,16 @@ fn open_map() -> BrowserTab {
   tab.resize(900, 600)
   tab.set_frame_rate(4)
   tab.visit("/")
-  wait(frame * 2)
+  wait(frame * 2 + 50ms)
   tab
+}
+
+// A world like the one that `open_map` shows, which says where to look for things.
+fn twin_world() -> World {
+  city = City()
+  var world = World(city, planner.opening_scenario(city), 30)
+  world.advance(7.5)
+  world
 }
 
 // A lens like the page's, before anyone has zoomed.
@@ -41,6 +52,18 @@ test "the map shows the river, a park and the avenue that bridges the river" {
   bridge = color_on(tab, cell(9, 9).place().mix(cell(11, 9).place(), 0.55))
   expect bridge.r > 30 and bridge.b < Int(bridge.r) * 2
   expect tab.texts(css(".district")).size == 6
+}
+
+test "the vans are where the service has them" {
+  set_time_limit(180s)
+  (tab, world) = (open_map(), twin_world())
+  loaded = world.bodies.filter(body => body.riders.size > 0).map(body => body.pose_at(world.part))
+  is_ivory = loaded.map(pose => {
+    color = color_on(tab, pose.at + pose.forward * 30)
+    min(color.r, color.b) > 120
+  })
+
+  expect is_ivory.count(it => it) * 10 >= loaded.size * 8 > 100
 }
 
 test "without a GPU, the page says what it needs" {

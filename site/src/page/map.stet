@@ -5,13 +5,16 @@ import graphics
 import shading { Vec2, vec2 }
 import extra/gestures { Motion }
 import extra/zoomable/buttons
-import ../city/city { City }
 import ../city/layout { District }
 import ../scene/lens { Lens, max_zoom }
 import ../scene/picture
 import ../scene/scenery { Scenery }
+import ../world { World }
+import ./planner
 
-var city = City()
+// This many of the city's seconds pass in each real one.
+const pace = 15.0
+
 var lens = Lens()
 var screen: HTMLCanvasElement? = none
 var has_gpu: Bool? = none
@@ -33,13 +36,19 @@ task find_gpu {
 task paint {
   run while @has_gpu == true and @screen is some(canvas)
 
-  var scenery = Scenery(@city)
+  var scenery = Scenery(planner.city)
+  var world = World(planner.city, planner.scenario, planner.fleet_size)
+  var last_frame = await Window.next_frame()
   loop {
     now = await Window.next_frame()
+
+    // A hidden tab gets no frames, so the gap is limited.
+    world.advance(F32(min(now - last_frame, 250.0) / 1000.0 * pace))
+    last_frame = now
     graphics.resize_to_display(canvas)
     window = vec2(F32(canvas.client_width), F32(canvas.client_height))
     if window != @lens.window { @lens.window = window }
-    picture.draw(canvas, edit scenery, @lens, F32(now / 1000.0))
+    picture.draw(canvas, world, edit scenery, @lens, F32(now / 1000.0))
   }
 }
 

@@ -1,9 +1,7 @@
 // What stands between the streets: paving, buildings and trees. None of it affects the vans.
 import gpu
 import graphics { RenderPass }
-import shading {
-  Quad, Rgb, Rgba, Vec2, floor, noise, random, saturate, smoothstep, srgb, vec2,
-}
+import shading { Quad, Rgb, Rgba, Vec2, floor, noise, random, saturate, smoothstep, srgb, vec2 }
 import ../city/city { City, Street }
 import ../city/island { Cell, cell }
 import ../city/layout

@@ -2,17 +2,19 @@
 import browser
 import graphics { Frame, RenderPass, Texture }
 import shading { Rgb, Vec2, black, clamp, smoothstep, sqrt, transparent, vec2 }
+import ../world { World }
 import ./ground
 import ./lens { Lens }
 import ./scenery { Scenery }
 import ./sight { Sight }
+import ./vans
 
-pub fn draw(canvas: HTMLCanvasElement, edit scenery: Scenery, lens: Lens, time: F32) {
+pub fn draw(canvas: HTMLCanvasElement, world: World, edit scenery: Scenery, lens: Lens, time: F32) {
   var frame = Frame.new(canvas)
   camera = lens.camera()
   sight = Sight {
     pixel: camera.size.y / F32(frame.height),
-    now: 0,
+    now: world.now(),
     time,
     emphasis: clamp(sqrt(lens.meters_per_pixel() / 2.6), 0.6, 1.6),
   }
@@ -25,6 +27,8 @@ pub fn draw(canvas: HTMLCanvasElement, edit scenery: Scenery, lens: Lens, time: 
       if dry.a > 0.999 { return dry.rgb() }
       dry.rgb() + ground.water_at(pixel.position_2d(), sight) * (1 - dry.a)
     })
+
+    vans.draw(edit pass, world.bodies, world.part, sight)
   })
 
   glow = glow_of(scene, edit frame)

@@ -30,7 +30,10 @@ pub fn Scenery.seen_through(
   sight: Sight,
 ) -> Texture {
   if @latest is some((seen, texture)) and (texture.width, texture.height) == (width, height) {
-    if seen != camera { texture.redraw(transparent, (edit pass) => @draw(edit pass, camera, sight)) }
+    if seen != camera {
+      texture.redraw(transparent, (edit pass) => @draw(edit pass, camera, sight))
+    }
+
     @latest = (camera, texture)
     return texture
   }
