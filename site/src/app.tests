@@ -1,8 +1,9 @@
-import shading { Vec2, vec2 }
+import shading { Rgb, Vec2, vec2, vec3 }
 import test_tabs { BrowserTab, TestColor, css, open_blank_tab, open_tab, wait }
 import ./city/city { City }
 import ./city/island { cell }
 import ./page/planner
+import ./scene/dyes
 import ./scene/lens { Lens }
 import ./world { World }
 
@@ -29,6 +30,14 @@ fn twin_world() -> World {
   world
 }
 
+// Lets real time pass, without drawing any frames but the last.
+fn skip(tab: BrowserTab, time: Duration) {
+  tab.set_gpu_drawing(false)
+  wait(time - frame)
+  tab.set_gpu_drawing(true)
+  wait(frame)
+}
+
 // A lens like the page's, before anyone has zoomed.
 fn lens_of(tab: BrowserTab) -> Lens {
   var lens = Lens()
@@ -40,6 +49,22 @@ fn lens_of(tab: BrowserTab) -> Lens {
 fn color_on(tab: BrowserTab, at: Vec2) -> TestColor {
   pixel = lens_of(tab).to_pixel(at)
   tab.color_at(css("canvas"), F64(pixel.x), F64(pixel.y))
+}
+
+fn vividness(color: TestColor) -> Int {
+  Int(max(color.r, max(color.g, color.b))) - min(color.r, min(color.g, color.b))
+}
+
+// Whether a pixel is vivid, and has about the same balance of red, green and blue as a color.
+fn has_hue(pixel: TestColor, color: Rgb) -> Bool {
+  seen = vec3(F32(pixel.r), F32(pixel.g), F32(pixel.b)).normalize_or_zero()
+  wanted = color.to_srgb()
+  vividness(pixel) > 50 and seen.dot(vec3(wanted.r, wanted.g, wanted.b).normalize_or_zero()) > 0.98
+}
+
+// Things cover each other in a busy city, so a few that are looked for may be hidden.
+fn are_mostly(sightings: [Bool]) -> Bool {
+  sightings.size >= 3 and sightings.count(is_seen => is_seen) * 3 >= sightings.size * 2
 }
 
 test "the map shows the river, a park and the avenue that bridges the river" {
@@ -64,6 +89,16 @@ test "the vans are where the service has them" {
   })
 
   expect is_ivory.count(it => it) * 10 >= loaded.size * 8 > 100
+}
+
+test "a lone rider leaves a thread in their own color" {
+  set_time_limit(180s)
+  (tab, world) = (open_map(), twin_world())
+  lone = world.bodies.filter(body => body.riders.size == 1 and body.speed() > 3)
+  skip(tab, 1500ms)
+  expect are_mostly(
+    lone.map(body => has_hue(color_on(tab, body.pose.at), dyes.color_of(body.riders[0])))
+  )
 }
 
 test "without a GPU, the page says what it needs" {

@@ -1,7 +1,8 @@
 // The service, and all that's drawn of it. The service moves in whole seconds, and the picture
 // trails it by up to one, so that it can glide from each to the next.
 import ./city/city { City }
-import ./scene/dyes { Dye, dye_count }
+import ./scene/dyes { Dye, Skein, dye_count }
+import ./scene/ropes { Ropes }
 import ./scene/vans { Body }
 import ./service/scenario { Scenario }
 import ./service/service { Event, FleetSize, Service }
@@ -13,6 +14,7 @@ pub type World {
   pub readonly city: City,
   pub readonly service: Service,
   pub readonly bodies: List<Body> = [],
+  pub readonly ropes: Ropes = Ropes(),
   pub readonly part: F32 = 0,
 }
 
@@ -42,7 +44,10 @@ fn World.tick(edit self) {
   for number, edit body in @bodies {
     is_working = number < @service.fleet_size or not @service.vans[number].stops.is_empty()
     body.follow(@service.clock, is_working)
+    @ropes.pay_out(number, body.pose, Skein.of(body.riders), F32(@service.clock))
   }
+
+  @ropes.forget_faded(@now())
 }
 
 fn World.show(edit self, event: Event) {
@@ -52,6 +57,7 @@ fn World.show(edit self, event: Event) {
       @bodies[van].set_off(@city.corners[from], @city.corners[to], @service.clock, seconds)
     }
     :served(van, stop) => {
+      @ropes.tie_off(van)
       dye: Dye = stop.rider % dye_count
       edit riders = @bodies[van].riders
       if stop.errand == :pick_up {

@@ -28,6 +28,7 @@ pub fn draw(canvas: HTMLCanvasElement, world: World, edit scenery: Scenery, lens
       dry.rgb() + ground.water_at(pixel.position_2d(), sight) * (1 - dry.a)
     })
 
+    world.ropes.draw(edit pass, sight)
     vans.draw(edit pass, world.bodies, world.part, sight)
   })
 
