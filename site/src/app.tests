@@ -101,6 +101,15 @@ test "a lone rider leaves a thread in their own color" {
   )
 }
 
+test "an empty van leaves gray smoke" {
+  set_time_limit(180s)
+  (tab, world) = (open_map(), twin_world())
+  empty = world.bodies.filter(body => body.riders.is_empty() and body.speed() > 3)
+  skip(tab, 1500ms)
+  colors = empty.map(body => color_on(tab, body.pose.at))
+  expect are_mostly(colors.map(color => color.g > 70 and vividness(color) < 20))
+}
+
 test "without a GPU, the page says what it needs" {
   tab = open_tab("/")
   wait(1s)

@@ -3,18 +3,20 @@
 import ./city/city { City }
 import ./scene/dyes { Dye, Skein, dye_count }
 import ./scene/ropes { Ropes }
+import ./scene/smoke { Smoke }
 import ./scene/vans { Body }
 import ./service/scenario { Scenario }
 import ./service/service { Event, FleetSize, Service }
 
 // The city has been running for this long when the page opens.
-const head_start_seconds = 15 * 60
+const head_start_seconds = 25 * 60
 
 pub type World {
   pub readonly city: City,
   pub readonly service: Service,
   pub readonly bodies: List<Body> = [],
   pub readonly ropes: Ropes = Ropes(),
+  pub readonly smoke: Smoke = Smoke(),
   pub readonly part: F32 = 0,
 }
 
@@ -45,9 +47,11 @@ fn World.tick(edit self) {
     is_working = number < @service.fleet_size or not @service.vans[number].stops.is_empty()
     body.follow(@service.clock, is_working)
     @ropes.pay_out(number, body.pose, Skein.of(body.riders), F32(@service.clock))
+    if body.riders.is_empty() { @smoke.puff(body.pose.at, body.speed(), F32(@service.clock)) }
   }
 
   @ropes.forget_faded(@now())
+  @smoke.forget_faded(@now())
 }
 
 fn World.show(edit self, event: Event) {

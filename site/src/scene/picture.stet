@@ -7,6 +7,7 @@ import ./ground
 import ./lens { Lens }
 import ./scenery { Scenery }
 import ./sight { Sight }
+import ./smoke
 import ./vans
 
 pub fn draw(canvas: HTMLCanvasElement, world: World, edit scenery: Scenery, lens: Lens, time: F32) {
@@ -20,6 +21,7 @@ pub fn draw(canvas: HTMLCanvasElement, world: World, edit scenery: Scenery, lens
   }
 
   land = scenery.seen_through(camera, frame.width, frame.height, sight)
+  haze = world.smoke.thickness(edit frame, camera, sight)
   scene = frame.render_to_texture(frame.width, frame.height, transparent, (edit pass) => {
     pass.camera = camera
     pass.fill(pixel => {
@@ -28,6 +30,7 @@ pub fn draw(canvas: HTMLCanvasElement, world: World, edit scenery: Scenery, lens
       dry.rgb() + ground.water_at(pixel.position_2d(), sight) * (1 - dry.a)
     })
 
+    smoke.draw(edit pass, haze, sight)
     world.ropes.draw(edit pass, sight)
     vans.draw(edit pass, world.bodies, world.part, sight)
   })
