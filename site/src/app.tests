@@ -5,6 +5,7 @@ import ./city/island { cell }
 import ./page/planner
 import ./scene/dyes
 import ./scene/lens { Lens }
+import ./scene/marks { Mark, Shape }
 import ./world { World }
 
 with test_tabs
@@ -108,6 +109,37 @@ test "an empty van leaves gray smoke" {
   skip(tab, 1500ms)
   colors = empty.map(body => color_on(tab, body.pose.at))
   expect are_mostly(colors.map(color => color.g > 70 and vividness(color) < 20))
+}
+
+// The marks that the twin world has for its riders, of one shape and at full strength.
+fn rider_marks(world: World, shape: Shape) -> List<Mark> {
+  var all = List<Mark>()
+  van_places = world.bodies.map(body => body.pose.at)
+  for _, rider in world.riders { rider.add_marks(edit all, van_places, world.now()) }
+  all.filter(mark => mark.shape == shape and mark.color.a > 0.9)
+}
+
+test "riders show in their own colors as they walk and wait" {
+  set_time_limit(180s)
+  (tab, world) = (open_map(), twin_world())
+  people = rider_marks(world, :dot)
+  expect are_mostly(people.map(dot => has_hue(color_on(tab, dot.from), dot.color.rgb())))
+}
+
+test "a request sparks at the rider's door" {
+  set_time_limit(180s)
+  tab = open_map()
+  var world = twin_world()
+  while not rider_marks(world, :spark).any(spark => spark.part < 0.2) {
+    wait(frame)
+    world.advance(3.75)
+  }
+
+  for _, rider in world.riders {
+    if not 0 <= world.now() - F32(rider.journey.asked_at) < 4 { continue }
+    flash = color_on(tab, world.city.corners[rider.journey.request.from])
+    expect min(flash.r, min(flash.g, flash.b)) > 200
+  }
 }
 
 test "without a GPU, the page says what it needs" {

@@ -1,11 +1,13 @@
 // The service, and all that's drawn of it. The service moves in whole seconds, and the picture
 // trails it by up to one, so that it can glide from each to the next.
 import ./city/city { City }
-import ./scene/dyes { Dye, Skein, dye_count }
+import ./rules/plan { Stop }
+import ./scene/dyes { Skein }
+import ./scene/riders { Rider, choose_dye }
 import ./scene/ropes { Ropes }
 import ./scene/smoke { Smoke }
 import ./scene/vans { Body }
-import ./service/scenario { Scenario }
+import ./service/scenario { Journey, Scenario }
 import ./service/service { Event, FleetSize, Service }
 
 // The city has been running for this long when the page opens.
@@ -15,6 +17,7 @@ pub type World {
   pub readonly city: City,
   pub readonly service: Service,
   pub readonly bodies: List<Body> = [],
+  pub readonly riders: Map<Int, Rider> = Map(),
   pub readonly ropes: Ropes = Ropes(),
   pub readonly smoke: Smoke = Smoke(),
   pub readonly part: F32 = 0,
@@ -50,25 +53,42 @@ fn World.tick(edit self) {
     if body.riders.is_empty() { @smoke.puff(body.pose.at, body.speed(), F32(@service.clock)) }
   }
 
-  @ropes.forget_faded(@now())
-  @smoke.forget_faded(@now())
+  now = F32(@service.clock - 1)
+  @ropes.forget_faded(now)
+  @smoke.forget_faded(now)
+  @riders.retain((_, rider) => not rider.is_gone(now))
 }
 
 fn World.show(edit self, event: Event) {
   match event {
-    :offered(_, _, _) => {}
+    :offered(journey, bidders, winner) => @add_rider(journey, bidders, winner)
     :drove(van, from, to, seconds, _) => {
       @bodies[van].set_off(@city.corners[from], @city.corners[to], @service.clock, seconds)
     }
-    :served(van, stop) => {
-      @ropes.tie_off(van)
-      dye: Dye = stop.rider % dye_count
-      edit riders = @bodies[van].riders
-      if stop.errand == :pick_up {
-        riders.push(dye)
-      } else if riders.find(dye) is some(seat) {
-        riders.remove(seat)
-      }
+    :served(van, stop) => @open_doors(van, stop)
+  }
+}
+
+fn World.add_rider(edit self, journey: Journey, bidders: List<Size>, winner: Size?) {
+  stops = if winner is some(van) { @service.vans[van].stops } else { [] }
+  dye = choose_dye(journey.trip.rider, stops.filter_map(stop => @riders.get(stop.rider)?.dye))
+  walks = @service.scenario.walks
+  @riders[journey.trip.rider] = Rider(journey, dye, bidders, winner, @city, walks.value)
+}
+
+fn World.open_doors(edit self, van: Size, stop: Stop) {
+  edit rider = @riders.get(stop.rider) else panic("a rider stays on the map until they're home")
+  edit seated = @bodies[van].riders
+  match stop.errand {
+    :pick_up => {
+      rider.stage = :riding(van)
+      seated.push(rider.dye)
+    }
+    :drop_off => {
+      rider.stage = :dropped_off(F32(@service.clock))
+      seated.remove(seated.find(rider.dye) else panic("they were picked up"))
     }
   }
+
+  @ropes.tie_off(van)
 }

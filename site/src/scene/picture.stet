@@ -5,6 +5,7 @@ import shading { Rgb, Vec2, black, clamp, smoothstep, sqrt, transparent, vec2 }
 import ../world { World }
 import ./ground
 import ./lens { Lens }
+import ./marks { Mark }
 import ./scenery { Scenery }
 import ./sight { Sight }
 import ./smoke
@@ -33,6 +34,7 @@ pub fn draw(canvas: HTMLCanvasElement, world: World, edit scenery: Scenery, lens
     smoke.draw(edit pass, haze, sight)
     world.ropes.draw(edit pass, sight)
     vans.draw(edit pass, world.bodies, world.part, sight)
+    marks.draw(edit pass, people(world), sight)
   })
 
   glow = glow_of(scene, edit frame)
@@ -40,6 +42,13 @@ pub fn draw(canvas: HTMLCanvasElement, world: World, edit scenery: Scenery, lens
     vignette = 1.08 - (pixel.uv - 0.5).length_squared() * 0.6
     (pixel.sample(scene, pixel.uv).rgb() + pixel.sample(glow, pixel.uv).rgb() * 0.4) * vignette
   }))
+}
+
+fn people(world: World) -> List<Mark> {
+  van_places = world.bodies.map(body => body.pose_at(world.part).at)
+  var all = List<Mark>()
+  for _, rider in world.riders { rider.add_marks(edit all, van_places, world.now()) }
+  all
 }
 
 // The bright parts of the scene, blurred one way and then the other at a quarter of the size.
