@@ -2,7 +2,38 @@
 @palette { color: #4fe0c8; gray: cool }
 
 html, body { height: 100%; overflow: hidden; background: #08142b; }
-main { display: grid; height: 100dvh; }
+main { display: grid; grid-template-columns: 21rem 1fr; height: 100dvh; }
+:root { --mint: #5ff0d2; --faint: #98a1c0; --line: #ffffff16; }
+
+/* The panel */
+
+.panel {
+  display: flex;
+  flex-direction: column;
+  gap: 1rem;
+  padding: 1.25rem 1.4rem;
+  overflow-y: auto;
+  font-size: 0.85rem;
+  color: #e8ebf7;
+  background: #0c1020;
+  border-right: 1px solid var(--line);
+}
+
+.panel section { padding-top: 0.9rem; border-top: 1px solid var(--line); }
+.panel p { margin: 0.3rem 0 0; color: var(--faint); }
+.panel h1 { margin: 0; font: 600 1.55rem/1.2 Georgia, serif; }
+.panel h2 { margin: 0 0 0.6rem; font-size: 0.85rem; font-weight: 600; }
+
+.sliders { display: grid; gap: 0.45rem; }
+.sliders label { display: grid; grid-template-columns: 1fr auto; gap: 0; font-size: inherit; font-weight: 400; }
+.sliders span { grid-column: 1; }
+.sliders output { grid-column: 2; color: var(--mint); font-variant-numeric: tabular-nums; }
+.sliders input { grid-column: 1 / -1; width: 100%; height: 1.4rem; min-height: 0; margin: 0; }
+
+.figures { display: grid; grid-template-columns: 1fr 1fr; gap: 0.6rem; margin: 0; }
+.figures div { display: flex; flex-direction: column-reverse; }
+.figures dt { font-size: 0.78rem; font-weight: 400; color: var(--faint); }
+.figures dd { margin: 0; font-size: 1.3rem; line-height: 1.2; font-variant-numeric: tabular-nums; }
 
 /* The map */
 
@@ -22,4 +53,24 @@ main { display: grid; height: 100dvh; }
   text-shadow: 0 0 4px #0b0e1c, 0 0 4px #0b0e1c, 0 0 10px #0b0e1c;
   pointer-events: none;
   user-select: none;
+}
+
+.glass {
+  position: absolute;
+  padding: 0.3rem;
+  color: #e8ebf7;
+  background: #0c1020e0;
+  border: 1px solid var(--line);
+  border-radius: 0.7rem;
+}
+
+.glass button[aria-pressed="true"] { color: #06231d; background: var(--mint); }
+.playback { top: 0.75rem; right: 0.75rem; display: flex; align-items: center; gap: 0.1rem; }
+.playback time { padding: 0 0.6rem; font-variant-numeric: tabular-nums; }
+
+/* On a phone, the panel goes under the map. */
+
+@media (max-width: 46rem) and (orientation: portrait) {
+  main { grid-template: 58% 42% / 1fr; }
+  .panel { order: 1; border-right: 0; border-top: 1px solid var(--line); }
 }

@@ -12,11 +12,12 @@ with test_tabs
 
 // The GPU is drawn in software, so these tests ask for few frames, and for small ones.
 const frame = 250ms
+const seconds_a_frame: F32 = 3.75
 
 fn open_map() -> BrowserTab {
   tab = open_blank_tab()
   tab.add_gpu()
-  tab.resize(900, 600)
+  tab.resize(1140, 600)
   tab.set_frame_rate(4)
   tab.visit("/")
   wait(frame * 2 + 50ms)
@@ -24,10 +25,10 @@ fn open_map() -> BrowserTab {
 }
 
 // A world like the one that `open_map` shows, which says where to look for things.
-fn twin_world() -> World {
+fn twin_world(frames: Int = 2) -> World {
   city = City()
   var world = World(city, planner.opening_scenario(city), 30)
-  world.advance(7.5)
+  world.advance(F32(frames) * seconds_a_frame)
   world
 }
 
@@ -132,7 +133,7 @@ test "a request sparks at the rider's door" {
   var world = twin_world()
   while not rider_marks(world, :spark).any(spark => spark.part < 0.2) {
     wait(frame)
-    world.advance(3.75)
+    world.advance(seconds_a_frame)
   }
 
   for _, rider in world.riders {
@@ -146,4 +147,42 @@ test "without a GPU, the page says what it needs" {
   tab = open_tab("/")
   wait(1s)
   expect tab.is_visible("This page needs WebGPU.")
+}
+
+test "the panel has the figures of the last half hour, and the clock" {
+  set_time_limit(180s)
+  tab = open_map()
+  tab.click("Pause")
+  total = twin_world(frames: 1).logbook.total()
+  expect tab.texts(css("time")) == ["20:25"]
+  expect tab.texts(css(".figures dd")) == [
+    "{(100.0 * F64(total.accepted) / F64(total.asked)).to_fixed(0)}%",
+    (F64(total.riding) / F64(total.driving)).to_fixed(1),
+    "{(100.0 * F64(total.driving_empty) / F64(total.driving)).to_fixed(0)}%",
+    "{(F64(total.walking) / F64(total.accepted) / 60.0).to_fixed(1)} min",
+  ]
+
+  skip(tab, 10s)
+  expect tab.texts(css("time")) == ["20:25"]
+}
+
+test "with a tiny fleet, most requests are turned away" {
+  set_time_limit(180s)
+  tab = open_map()
+  tab.type("Vans", "3")
+  tab.click("Fast")
+  skip(tab, 30s)
+  expect tab.texts(css("time")) == ["20:55"]
+  served = tab.texts(css(".figures dd"))[0].strip_suffix("%")?.to_int()
+  expect served is some(percent) and 0 < percent < 25
+}
+
+test "each slider says where it stands" {
+  tab = open_tab("/")
+  expect tab.texts(css("output")) == ["30", "50%", "4 min", "450 an hour"]
+  tab.type("Vans", "12")
+  tab.type("Allowed detour", "80")
+  tab.type("Longest walk", "2")
+  tab.type("Requests", "700")
+  expect tab.texts(css("output")) == ["12", "80%", "2 min", "700 an hour"]
 }

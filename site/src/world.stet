@@ -9,6 +9,7 @@ import ./scene/smoke { Smoke }
 import ./scene/vans { Body }
 import ./service/scenario { Journey, Scenario }
 import ./service/service { Event, FleetSize, Service }
+import ./service/tally { Logbook }
 
 // The city has been running for this long when the page opens.
 const head_start_seconds = 25 * 60
@@ -16,6 +17,7 @@ const head_start_seconds = 25 * 60
 pub type World {
   pub readonly city: City,
   pub readonly service: Service,
+  pub readonly logbook: Logbook = Logbook(),
   pub readonly bodies: List<Body> = [],
   pub readonly riders: Map<Int, Rider> = Map(),
   pub readonly ropes: Ropes = Ropes(),
@@ -25,12 +27,21 @@ pub type World {
 
 pub fn World.new(city: City, scenario: Scenario, fleet_size: FleetSize) -> World {
   var world = World { city, service: Service(city, scenario, fleet_size) }
+  world.obey(scenario, fleet_size)
   world.advance(F32(head_start_seconds))
   world
 }
 
 // The time that the picture shows.
 pub fn World.now(self) -> F32 { F32(@service.clock - 1) + @part }
+
+pub fn World.obey(edit self, scenario: Scenario, fleet_size: FleetSize) {
+  if not scenario.is_like(@service.scenario) { @service.set_scenario(scenario) }
+  if fleet_size != @service.fleet_size { @service.set_fleet_size(fleet_size) }
+  for number in @bodies.size..@service.vans.size {
+    @bodies.push(Body(@city.corners[@service.vans[number].spot.corner], number))
+  }
+}
 
 pub fn World.advance(edit self, seconds: F32) {
   @part += seconds
@@ -41,11 +52,7 @@ pub fn World.advance(edit self, seconds: F32) {
 }
 
 fn World.tick(edit self) {
-  for number in @bodies.size..@service.vans.size {
-    @bodies.push(Body(@city.corners[@service.vans[number].spot.corner], number))
-  }
-
-  for event in @service.tick() { @show(event) }
+  @take_in(@service.tick())
   for number, edit body in @bodies {
     is_working = number < @service.fleet_size or not @service.vans[number].stops.is_empty()
     body.follow(@service.clock, is_working)
@@ -57,6 +64,11 @@ fn World.tick(edit self) {
   @ropes.forget_faded(now)
   @smoke.forget_faded(now)
   @riders.retain((_, rider) => not rider.is_gone(now))
+}
+
+fn World.take_in(edit self, events: [Event]) {
+  @logbook.count(@service.clock, events)
+  for event in events { @show(event) }
 }
 
 fn World.show(edit self, event: Event) {

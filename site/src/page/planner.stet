@@ -1,7 +1,7 @@
 // What the planner has decided.
 import ../city/city { City }
 import ../city/layout { District }
-import ../service/scenario { Scenario }
+import ../service/scenario { Percent, Scenario, WalkMinutes }
 import ../service/service { FleetSize }
 
 pub var city = City()
@@ -14,3 +14,11 @@ pub fn opening_scenario(island: City) -> Scenario {
   opening.points = District.all.map(district => island.nearest_corner(district.center.place()))
   opening
 }
+
+pub fn set_fleet_size(size: FleetSize) { @fleet_size = size }
+
+pub fn set_detour(percent: Percent) { @scenario.detour_percent = percent }
+
+pub fn set_longest_walk(minutes: WalkMinutes) { @scenario.walk_minutes = minutes }
+
+pub fn set_demand(requests_per_hour: Int) { @scenario.requests_per_hour = requests_per_hour }

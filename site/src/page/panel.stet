@@ -1,0 +1,94 @@
+// The planner's desk: the sliders, and the figures that they move.
+import ../service/service { max_fleet }
+import ./planner
+import ./stage
+import ./wording { figure }
+
+pub view Panel() {
+  <aside class="panel">
+    <header>
+      <h1>"Room for One More"</h1>
+      <p>"Each thread is a rider, and a rope is a shared van. Smoke is a van driving empty."</p>
+    </header>
+    <Sliders/>
+    <Figures/>
+  </aside>
+}
+
+view Sliders() {
+  <section class="sliders">
+    <Slider
+      label="Vans"
+      shown="{planner.fleet_size}"
+      setting={planner.fleet_size}
+      least={1}
+      most={max_fleet}
+      on.slide={planner.set_fleet_size(value)}
+    />
+    <Slider
+      label="Allowed detour"
+      shown="{planner.scenario.detour_percent}%"
+      setting={planner.scenario.detour_percent}
+      most={100}
+      step={10}
+      on.slide={planner.set_detour(value)}
+    />
+    <Slider
+      label="Longest walk"
+      shown="{planner.scenario.walk_minutes} min"
+      setting={planner.scenario.walk_minutes}
+      most={5}
+      on.slide={planner.set_longest_walk(value)}
+    />
+    <Slider
+      label="Requests"
+      shown="{planner.scenario.requests_per_hour} an hour"
+      setting={planner.scenario.requests_per_hour}
+      least={50}
+      most={900}
+      step={50}
+      on.slide={planner.set_demand(value)}
+    />
+  </section>
+}
+
+view Slider(
+  label: Str,
+  shown: Str,
+  setting: Int,
+  least: Int = 0,
+  most: Int,
+  step: Int = 1,
+  on.slide: Int,
+) {
+  <label>
+    <span>{label}</span>
+    <output aria-hidden="true">{shown}</output>
+    <input
+      type="range"
+      aria-label={label}
+      aria-valuetext={shown}
+      min={least}
+      max={most}
+      step={step}
+      value={setting}
+      on.input={on.slide(value)}
+    />
+  </label>
+}
+
+view Figures() {
+  <section>
+    <h2>"On the map, in the last half hour"</h2>
+    <dl class="figures">
+      <div><dt>"requests served"</dt><dd>{figure(stage.tally.percent_accepted(), 0, "%")}</dd></div>
+      <div><dt>"riders in a moving van"</dt><dd>{figure(stage.tally.riders_per_van(), 1)}</dd></div>
+      <div>
+        <dt>"of driving is empty"</dt><dd>{figure(stage.tally.percent_empty(), 0, "%")}</dd>
+      </div>
+      <div>
+        <dt>"on foot per trip"</dt><dd>{figure(stage.tally.minutes_walked(), 1, " min")}</dd>
+      </div>
+    </dl>
+  </section>
+}

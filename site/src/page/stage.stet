@@ -1,0 +1,79 @@
+// Runs the world and draws it on each frame. The world itself stays inside that task, and the rest
+// of the page reads the few things about it that are kept in vars here.
+import browser
+import gpu
+import graphics
+import shading { Vec2, vec2 }
+import ../scene/lens { Lens }
+import ../scene/picture
+import ../scene/scenery { Scenery }
+import ../service/tally { Tally }
+import ../world { World }
+import ./planner
+
+// `rate` is how many of the city's seconds pass in each real one.
+pub table Pace | title: Str | rate: F64 {
+  paused       | "Pause"    | 0
+  slow         | "Slow"     | 4
+  normal       | "Normal"   | 15
+  fast         | "Fast"     | 60
+}
+
+pub var pace = Pace.normal
+pub var lens = Lens()
+pub var has_gpu: Bool? = none
+pub var clock = 0
+pub var tally = Tally {}
+var screen: HTMLCanvasElement? = none
+
+pub fn draw_on(canvas: HTMLCanvasElement) { @screen = canvas }
+
+pub fn set_pace(chosen: Pace) { @pace = chosen }
+
+pub fn move_lens(from: Vec2, to: Vec2, scale: F32) { @lens.drag(from, to, scale) }
+
+// A browser may take its GPU away, as after a long sleep, and then have none for a while.
+task find_gpu {
+  loop {
+    @has_gpu = await gpu.start()
+    if @has_gpu == true {
+      await gpu.lost()
+      @has_gpu = none
+    }
+
+    await sleep(2s)
+  }
+}
+
+task play {
+  run while @has_gpu == true and @screen is some(canvas)
+
+  var scenery = Scenery(planner.city)
+  var world = World(planner.city, planner.scenario, planner.fleet_size)
+  var last_frame = await Window.next_frame()
+  loop {
+    now = await Window.next_frame()
+
+    // A hidden tab gets no frames, so the gap is limited.
+    seconds = min(now - last_frame, 250.0) / 1000.0
+    last_frame = now
+    world.obey(planner.scenario, planner.fleet_size)
+    world.advance(F32(seconds * @pace.rate))
+    take_readings(world)
+    fit_lens_to(canvas)
+    picture.draw(canvas, world, edit scenery, @lens, F32(now / 1000.0))
+  }
+}
+
+// Figures that changed on every frame would be hard to read.
+fn take_readings(world: World) {
+  if world.service.clock / 10 == @clock / 10 { return }
+  @clock = world.service.clock
+  @tally = world.logbook.total()
+}
+
+fn fit_lens_to(canvas: HTMLCanvasElement) {
+  graphics.resize_to_display(canvas)
+  window = vec2(F32(canvas.client_width), F32(canvas.client_height))
+  if window != @lens.window { @lens.window = window }
+}

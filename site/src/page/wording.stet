@@ -1,0 +1,17 @@
+// How times and figures are written.
+
+const opening_hour = 20
+
+pub fn time_of_day(clock: Int) -> Text {
+  "{((clock / 3600 + opening_hour) % 24).zero_pad(2)}:{(clock / 60 % 60).zero_pad(2)}"
+}
+
+test time_of_day {
+  0      => "20:00"
+  3719   => "21:01"
+  14_700 => "00:05"
+}
+
+pub fn figure(value: F64?, decimals: Size, unit: Str = "") -> Text {
+  if value is some(number) { "{number.to_fixed(decimals)}{unit}" } else { "–" }
+}
