@@ -26,9 +26,11 @@ main { display: grid; grid-template-columns: 21rem 1fr; height: 100dvh; }
 
 .sliders { display: grid; gap: 0.45rem; }
 .sliders label { display: grid; grid-template-columns: 1fr auto; gap: 0; font-size: inherit; font-weight: 400; }
-.sliders span { grid-column: 1; }
+.sliders label span { grid-column: 1; }
 .sliders output { grid-column: 2; color: var(--mint); font-variant-numeric: tabular-nums; }
 .sliders input { grid-column: 1 / -1; width: 100%; height: 1.4rem; min-height: 0; margin: 0; }
+.presets { display: flex; align-items: center; gap: 0.35rem; }
+.presets span { margin-right: auto; }
 
 .figures { display: grid; grid-template-columns: 1fr 1fr; gap: 0.6rem; margin: 0; }
 .figures div { display: flex; flex-direction: column-reverse; }
@@ -67,6 +69,10 @@ main { display: grid; grid-template-columns: 21rem 1fr; height: 100dvh; }
 .glass button[aria-pressed="true"] { color: #06231d; background: var(--mint); }
 .playback { top: 0.75rem; right: 0.75rem; display: flex; align-items: center; gap: 0.1rem; }
 .playback time { padding: 0 0.6rem; font-variant-numeric: tabular-nums; }
+
+.toolbar { position: absolute; inset: auto 0 0.75rem; display: grid; justify-items: center; gap: 0.3rem; pointer-events: none; }
+.toolbar .glass { position: static; display: flex; gap: 0.1rem; pointer-events: auto; }
+.toolbar p { margin: 0 1rem; font-size: 0.8rem; text-align: center; color: #d9dff5; text-shadow: 0 0 4px #000, 0 0 8px #000; }
 
 /* On a phone, the panel goes under the map. */
 

@@ -6,6 +6,7 @@ import ./page/planner
 import ./scene/dyes
 import ./scene/lens { Lens }
 import ./scene/marks { Mark, Shape }
+import ./scene/signs
 import ./world { World }
 
 with test_tabs
@@ -51,6 +52,17 @@ fn lens_of(tab: BrowserTab) -> Lens {
 fn color_on(tab: BrowserTab, at: Vec2) -> TestColor {
   pixel = lens_of(tab).to_pixel(at)
   tab.color_at(css("canvas"), F64(pixel.x), F64(pixel.y))
+}
+
+fn point_to(tab: BrowserTab, at: Vec2) {
+  pixel = lens_of(tab).to_pixel(at)
+  tab.point_at(css("canvas"), F64(pixel.x), F64(pixel.y))
+}
+
+fn click_on(tab: BrowserTab, at: Vec2) {
+  point_to(tab, at)
+  tab.pointer_down()
+  tab.pointer_up()
 }
 
 fn vividness(color: TestColor) -> Int {
@@ -185,4 +197,39 @@ test "each slider says where it stands" {
   tab.type("Longest walk", "2")
   tab.type("Requests", "700")
   expect tab.texts(css("output")) == ["12", "80%", "2 min", "700 an hour"]
+}
+
+test "a meeting point can be added, dragged and removed" {
+  set_time_limit(180s)
+  tab = open_map()
+  (first, second) = (cell(17, 15).place(), cell(12, 2).place())
+  tab.click("Pause")
+  click_on(tab, first)
+  wait(frame)
+  expect has_hue(color_on(tab, first), signs.mint)
+  expect tab.is_visible("7 meeting points")
+
+  tab.pointer_down()
+  point_to(tab, second)
+  tab.pointer_up()
+  wait(frame)
+  expect has_hue(color_on(tab, second), signs.mint)
+  expect not has_hue(color_on(tab, first), signs.mint)
+  expect tab.is_visible("7 meeting points")
+
+  click_on(tab, second)
+  point_to(tab, first)  // The pointer shows a preview wherever it rests.
+  wait(frame)
+  expect not has_hue(color_on(tab, second), signs.mint)
+  expect tab.is_visible("6 meeting points")
+}
+
+test "with no meeting points, nobody walks" {
+  set_time_limit(180s)
+  tab = open_map()
+  tab.click("Clear")
+  tab.click("Fast")
+  skip(tab, 31s)
+  expect tab.is_visible("0 meeting points")
+  expect tab.texts(css(".figures dd"))[3] == "0.0 min"
 }

@@ -5,6 +5,7 @@ import ./rules/plan { Stop }
 import ./scene/dyes { Skein }
 import ./scene/riders { Rider, choose_dye }
 import ./scene/ropes { Ropes }
+import ./scene/signs { Signs }
 import ./scene/smoke { Smoke }
 import ./scene/vans { Body }
 import ./service/scenario { Journey, Scenario }
@@ -17,6 +18,7 @@ const head_start_seconds = 25 * 60
 pub type World {
   pub readonly city: City,
   pub readonly service: Service,
+  pub readonly signs: Signs,
   pub readonly logbook: Logbook = Logbook(),
   pub readonly bodies: List<Body> = [],
   pub readonly riders: Map<Int, Rider> = Map(),
@@ -26,7 +28,12 @@ pub type World {
 }
 
 pub fn World.new(city: City, scenario: Scenario, fleet_size: FleetSize) -> World {
-  var world = World { city, service: Service(city, scenario, fleet_size) }
+  var world = World {
+    city,
+    service: Service(city, scenario, fleet_size),
+    signs: Signs.of(city, scenario),
+  }
+
   world.obey(scenario, fleet_size)
   world.advance(F32(head_start_seconds))
   world
@@ -36,7 +43,11 @@ pub fn World.new(city: City, scenario: Scenario, fleet_size: FleetSize) -> World
 pub fn World.now(self) -> F32 { F32(@service.clock - 1) + @part }
 
 pub fn World.obey(edit self, scenario: Scenario, fleet_size: FleetSize) {
-  if not scenario.is_like(@service.scenario) { @service.set_scenario(scenario) }
+  if not scenario.is_like(@service.scenario) {
+    @service.set_scenario(scenario)
+    @signs = Signs.of(@city, scenario)
+  }
+
   if fleet_size != @service.fleet_size { @service.set_fleet_size(fleet_size) }
   for number in @bodies.size..@service.vans.size {
     @bodies.push(Body(@city.corners[@service.vans[number].spot.corner], number))

@@ -7,7 +7,7 @@ pub const rows = 18
 const block_meters: F32 = 125
 
 // The island fits in a rectangle of this size.
-pub const size = vec2(3150, 2350)
+pub const size = vec2(3280, 2480)
 
 // A crossing of the grid. It may be under water.
 pub data Cell { column: Int, row: Int }

@@ -1,15 +1,32 @@
 // The canvas, and what lies over it.
 import browser
 import icons { Icon }
-import shading { vec2 }
+import shading { Vec2, vec2 }
 import extra/gestures { Motion }
 import extra/zoomable/buttons
 import ../city/layout { District }
 import ../scene/lens { max_zoom }
 import ./stage { Pace }
+import ./tools { Toolbar }
 import ./wording
 
 var pointers = gestures.Pointers.new()
+
+fn under(event: PointerEvent) -> Vec2 { stage.lens.to_map(vec2(F32(event.x), F32(event.y))) }
+
+fn press(event: PointerEvent) {
+  if event.button != 0 { return }
+  @pointers.press(event)
+  tools.press(under(event))
+}
+
+// One pointer drags whatever the tool has hold of. Any other gesture moves the map.
+fn move(event: PointerEvent) {
+  if not event.touch { tools.hover(under(event)) }
+  motion = @pointers.move(event) else return
+  if motion.pointer_count == 1 and tools.drag_to(under(event)) { return }
+  pan(motion)
+}
 
 fn pan(motion: Motion) {
   to = vec2(F32(motion.x), F32(motion.y))
@@ -22,9 +39,10 @@ pub view CityMap() {
       role="img"
       aria-label="An island city at night. Vans trail a colored thread for each rider, and leave smoke when they're empty."
       on.mount={stage.draw_on(element)}
-      on.pointerdown={@pointers.press(event)}
-      on.pointermove={if @pointers.move(event) is some(motion) { pan(motion) }}
-      on.pointerup={@pointers.lift(event)}
+      on.pointerdown={press(event)}
+      on.pointermove={move(event)}
+      on.pointerup={if @pointers.lift(event) { tools.click(under(event)) }}
+      on.pointerleave={tools.hover(none)}
       on.pointercancel={@pointers.cancel(event)}
       on.wheel.prevent={pan(gestures.wheel(event, always_zooms: true))}
     ></canvas>
@@ -34,6 +52,7 @@ pub view CityMap() {
       <Labels/>
     }
     <Playback/>
+    <Toolbar/>
     <buttons.Buttons
       can_zoom_in={stage.lens.zoom < max_zoom}
       can_zoom_out={stage.lens.zoom > 1}

@@ -49,6 +49,11 @@ view Sliders() {
       step={50}
       on.slide={planner.set_demand(value)}
     />
+    <div class="presets">
+      <span>{planner.scenario.points.size.with_noun("meeting point", "meeting points")}</span>
+      <button class="small" on.click={planner.line_avenues()}>"Line avenues"</button>
+      <button class="small" on.click={planner.clear_points()}>"Clear"</button>
+    </div>
   </section>
 }
 

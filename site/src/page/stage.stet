@@ -7,9 +7,11 @@ import shading { Vec2, vec2 }
 import ../scene/lens { Lens }
 import ../scene/picture
 import ../scene/scenery { Scenery }
+import ../scene/signs { Signs }
 import ../service/tally { Tally }
 import ../world { World }
 import ./planner
+import ./tools
 
 // `rate` is how many of the city's seconds pass in each real one.
 pub table Pace | title: Str | rate: F64 {
@@ -61,7 +63,8 @@ task play {
     world.advance(F32(seconds * @pace.rate))
     take_readings(world)
     fit_lens_to(canvas)
-    picture.draw(canvas, world, edit scenery, @lens, F32(now / 1000.0))
+    hints = Signs.of_aim(planner.city, planner.scenario, tools.aim)
+    picture.draw(canvas, world, hints, edit scenery, @lens, F32(now / 1000.0))
   }
 }
 

@@ -6,8 +6,8 @@ import shading { Quad, Rgb, Rgba, Vec2, abs, exp, fract, saturate, smoothstep }
 import ../city/city { distance_to_line }
 import ./sight { Sight }
 
-// The first five are round, and the rest are strokes.
-pub type Shape = dot | ring | halo | spark | cross | line | footsteps | barrier
+// The first six are round, and the rest are strokes.
+pub type Shape = dot | pin | ring | halo | spark | cross | line | footsteps | barrier
 
 // `radius` grows with the sight's emphasis. `part` is how much of a ring is drawn, or how far a
 // spark has burned.
@@ -34,7 +34,7 @@ pub fn draw(edit pass: RenderPass, marks: [Mark], sight: Sight) {
 
 // The margin leaves room for a shadow.
 fn Mark.quad(self, sight: Sight) -> Quad {
-  reach = (@radius + 5) * sight.emphasis + sight.pixel
+  reach = (@radius + 8) * sight.emphasis + sight.pixel
   if (@to - @from).length() < 0.01 {
     Quad.square(@from, reach)
   } else {
@@ -51,6 +51,10 @@ fn Mark.color_at(self, at: Vec2, full_sight: Sight) -> Rgba {
   ink = @color.rgb()
   match @shape {
     :dot => with_shadow(ink, distance - @radius, sight)
+    :pin => {
+      outside = min(abs(distance - @radius) - 3.2, distance - @radius * 0.35)
+      with_shadow(ink, outside, sight)
+    }
     :ring => {
       turn = fract(offset.x.atan2(0.00001 - offset.y) / tau)
       ink.opaque() * (sight.cover(abs(distance - @radius) - 1.5) * shading.step(turn, @part))

@@ -8,10 +8,18 @@ import ./lens { Lens }
 import ./marks { Mark }
 import ./scenery { Scenery }
 import ./sight { Sight }
+import ./signs { Signs }
 import ./smoke
 import ./vans
 
-pub fn draw(canvas: HTMLCanvasElement, world: World, edit scenery: Scenery, lens: Lens, time: F32) {
+pub fn draw(
+  canvas: HTMLCanvasElement,
+  world: World,
+  hints: Signs,
+  edit scenery: Scenery,
+  lens: Lens,
+  time: F32,
+) {
   var frame = Frame.new(canvas)
   camera = lens.camera()
   sight = Sight {
@@ -31,8 +39,10 @@ pub fn draw(canvas: HTMLCanvasElement, world: World, edit scenery: Scenery, lens
       dry.rgb() + ground.water_at(pixel.position_2d(), sight) * (1 - dry.a)
     })
 
+    marks.draw(edit pass, world.signs.painted + hints.painted, sight)
     smoke.draw(edit pass, haze, sight)
     world.ropes.draw(edit pass, sight)
+    marks.draw(edit pass, world.signs.standing + hints.standing, sight)
     vans.draw(edit pass, world.bodies, world.part, sight)
     marks.draw(edit pass, people(world), sight)
   })

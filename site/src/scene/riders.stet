@@ -44,10 +44,11 @@ pub fn Rider.new(
 // Riders take the dyes in turn, but skip any that are taken in their van, if they can.
 pub fn choose_dye(rider: Int, taken: [Dye]) -> Dye {
   for turn in rider..rider + dye_count {
-    if not taken.has(turn % dye_count) { return turn % dye_count }
+    dye: Dye = turn.floor_mod(dye_count)
+    if not taken.has(dye) { return dye }
   }
 
-  rider % dye_count
+  rider.floor_mod(dye_count)
 }
 
 pub fn Rider.is_gone(self, now: F32) -> Bool {

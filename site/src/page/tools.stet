@@ -1,0 +1,70 @@
+// What the pointer does on the map.
+import icons { Icon }
+import shading { Vec2 }
+import ../rules/routes { Corner }
+import ../scene/signs { Aim }
+import ./planner
+
+// A click further than this from any corner or street does nothing.
+const reach_meters: F32 = 110
+
+pub table Tool | title: Str       | hint: Str {
+  points       | "Meeting points" | "Click a corner to add or remove a meeting point, or drag one to move it."
+}
+
+pub var tool = Tool.points
+var hovered: Vec2? = none
+var held_point: Corner? = none
+
+pub live aim: Aim? = if @hovered is some(at) { aim_at(at) } else { none }
+
+pub fn choose(chosen: Tool) { @tool = chosen }
+
+pub fn hover(at: Vec2?) { @hovered = at }
+
+fn corner_near(at: Vec2) -> Corner? {
+  corner = planner.city.nearest_corner(at)
+  if (planner.city.corners[corner] - at).length() < reach_meters { corner } else { none }
+}
+
+fn aim_at(at: Vec2) -> Aim? {
+  match @tool {
+    :points => :meeting_point(try corner_near(at))
+  }
+}
+
+pub fn press(at: Vec2) {
+  @held_point = none
+  if aim_at(at) is some(:meeting_point(corner)) and planner.scenario.points.has(corner) {
+    @held_point = corner
+  }
+}
+
+// Returns false if nothing is held, so that the drag can move the map instead.
+pub fn drag_to(at: Vec2) -> Bool {
+  held = @held_point else return false
+  if corner_near(at) is some(corner) and planner.move_point(held, corner) { @held_point = corner }
+  true
+}
+
+pub fn click(at: Vec2) {
+  match aim_at(at) else return {
+    :meeting_point(corner) => planner.toggle_point(corner)
+  }
+}
+
+pub view Toolbar() {
+  <div class="toolbar">
+    <p>{@tool.hint}</p>
+    <div class="glass" role="group" aria-label="Tools">
+      for each_tool in Tool.all {
+        <button class="ghost small" aria-pressed={@tool == each_tool} on.click={choose(each_tool)}>
+          match each_tool {
+            :points => <Icon name={icons.map_pin}/>
+          }
+          <span>{each_tool.title}</span>
+        </button>
+      }
+    </div>
+  </div>
+}
