@@ -73,6 +73,7 @@ main { display: grid; grid-template-columns: 21rem 1fr; height: 100dvh; }
 .toolbar { position: absolute; inset: auto 0 0.75rem; display: grid; justify-items: center; gap: 0.3rem; pointer-events: none; }
 .toolbar .glass { position: static; display: flex; gap: 0.1rem; pointer-events: auto; }
 .toolbar p { margin: 0 1rem; font-size: 0.8rem; text-align: center; color: #d9dff5; text-shadow: 0 0 4px #000, 0 0 8px #000; }
+.toasts { --toasts-inset: 4.2rem 0.75rem auto auto; }
 
 /* On a phone, the panel goes under the map. */
 

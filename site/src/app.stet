@@ -1,4 +1,5 @@
 // The page.
+import widgets/toasts
 import widgets/tooltips
 import ./page/map { CityMap }
 import ./page/panel { Panel }
@@ -7,6 +8,7 @@ view Page() {
   <main class="dark">
     <Panel/>
     <CityMap/>
+    <toasts.ToastList/>
     <tooltips.Tooltips/>
   </main>
 }

@@ -233,3 +233,23 @@ test "with no meeting points, nobody walks" {
   expect tab.is_visible("0 meeting points")
   expect tab.texts(css(".figures dd"))[3] == "0.0 min"
 }
+
+test "a closed bridge turns red and loses its ropes, and the last one can't be closed" {
+  set_time_limit(180s)
+  tab = open_map()
+  [north, middle, south] = [vec2(-370, -520), vec2(-140, 128), vec2(-45, 745)]
+  refusal = "That street has to stay open, or part of the city would be cut off."
+  tab.click("Close streets")
+  click_on(tab, north)
+  click_on(tab, middle)
+  expect not tab.is_visible(refusal)
+  click_on(tab, south)
+  expect tab.is_visible(refusal)
+
+  tab.click("Fast")
+  skip(tab, 25s)
+  for bridge in [north, middle] {
+    color = color_on(tab, bridge)
+    expect color.r > 110 and color.g < 70 and color.b < 70
+  }
+}

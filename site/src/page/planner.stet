@@ -53,3 +53,8 @@ pub fn line_avenues() {
 
   @scenario.points = points
 }
+
+// ## Streets
+
+// Returns false, and does nothing, if closing the street would cut part of the city off.
+pub fn toggle_street(street: Size) -> Bool { @scenario.toggle_street(@city, street) }

@@ -1,6 +1,7 @@
 // What the pointer does on the map.
 import icons { Icon }
 import shading { Vec2 }
+import widgets/toasts
 import ../rules/routes { Corner }
 import ../scene/signs { Aim }
 import ./planner
@@ -10,6 +11,7 @@ const reach_meters: F32 = 110
 
 pub table Tool | title: Str       | hint: Str {
   points       | "Meeting points" | "Click a corner to add or remove a meeting point, or drag one to move it."
+  streets      | "Close streets"  | "Click a street to close or open it. A van only passes a barrier to keep a promise."
 }
 
 pub var tool = Tool.points
@@ -27,9 +29,19 @@ fn corner_near(at: Vec2) -> Corner? {
   if (planner.city.corners[corner] - at).length() < reach_meters { corner } else { none }
 }
 
+fn street_near(at: Vec2) -> Size? {
+  street = planner.city.nearest_street(at)
+  if planner.city.distance_to(planner.city.streets[street], at) < reach_meters {
+    street
+  } else {
+    none
+  }
+}
+
 fn aim_at(at: Vec2) -> Aim? {
   match @tool {
     :points => :meeting_point(try corner_near(at))
+    :streets => :street(try street_near(at))
   }
 }
 
@@ -50,6 +62,9 @@ pub fn drag_to(at: Vec2) -> Bool {
 pub fn click(at: Vec2) {
   match aim_at(at) else return {
     :meeting_point(corner) => planner.toggle_point(corner)
+    :street(street) => if not planner.toggle_street(street) {
+      toasts.show("That street has to stay open, or part of the city would be cut off.")
+    }
   }
 }
 
@@ -61,6 +76,7 @@ pub view Toolbar() {
         <button class="ghost small" aria-pressed={@tool == each_tool} on.click={choose(each_tool)}>
           match each_tool {
             :points => <Icon name={icons.map_pin}/>
+            :streets => <Icon name={icons.construction}/>
           }
           <span>{each_tool.title}</span>
         </button>

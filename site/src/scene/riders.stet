@@ -1,12 +1,12 @@
 // The people on the map, from the spark of a request to the last step of the walk home.
-import shading { Rgb, Vec2, direction, saturate, smoothstep, srgb, white }
+import shading { Rgb, Vec2, direction, saturate, smoothstep, white }
 import ../city/city { City }
 import ../rules/routes { Routes }
 import ../service/scenario { Journey }
 import ./dyes { Dye, dye_count }
 import ./marks { Mark }
+import ./signs { warning_red }
 
-const refusal_red = srgb(0xff4d4d)
 const spark_seconds: F32 = 20
 const offer_seconds: F32 = 14
 const farewell_seconds: F32 = 40
@@ -76,7 +76,7 @@ pub fn Rider.add_marks(self, edit all: List<Mark>, van_places: [Vec2], now: F32)
   match @stage {
     :turned_away => {
       strength = smoothstep(4, 12, age) * smoothstep(farewell_seconds, farewell_seconds / 2, age)
-      all.push(marks.round(:cross, @first_path[0], 14, refusal_red.with_alpha(strength)))
+      all.push(marks.round(:cross, @first_path[0], 14, warning_red.with_alpha(strength)))
     }
     :awaiting(_) => @add_approach(edit all, now)
     :riding(_) => {}
