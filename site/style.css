@@ -24,6 +24,19 @@ main { display: grid; grid-template-columns: 21rem 1fr; height: 100dvh; }
 .panel h1 { margin: 0; font: 600 1.55rem/1.2 Georgia, serif; }
 .panel h2 { margin: 0 0 0.6rem; font-size: 0.85rem; font-weight: 600; }
 
+.estimate { display: grid; grid-template-columns: 1fr auto; align-items: baseline; margin-bottom: 0.4rem; }
+.estimate strong { font-size: 1.15rem; font-variant-numeric: tabular-nums; }
+.estimate.meeting strong { color: var(--mint); }
+.bar { position: relative; grid-column: 1 / -1; height: 0.55rem; }
+.bar div { position: absolute; height: 100%; border-radius: 1rem; background: var(--yarn); transition: width 0.4s; }
+.bar .maybe { opacity: 0.15; }
+.solo { --yarn: #7c8197; }
+.shared { --yarn: repeating-linear-gradient(125deg, #ff5566 0 5px, #0c1020 5px 6px, #3fb8ff 6px 11px, #0c1020 11px 12px); }
+.meeting { --yarn: repeating-linear-gradient(125deg, #ffd23f 0 5px, #0c1020 5px 6px, #ff6fcf 6px 11px, #0c1020 11px 12px, #5ff0d2 12px 17px, #0c1020 17px 18px); }
+.verdict { display: flex; align-items: center; justify-content: space-between; height: 2.2rem; }
+.verdict p { margin: 0; }
+.verdict [role="status"] { color: inherit; }
+
 .sliders { display: grid; gap: 0.45rem; }
 .sliders label { display: grid; grid-template-columns: 1fr auto; gap: 0; font-size: inherit; font-weight: 400; }
 .sliders label span { grid-column: 1; }

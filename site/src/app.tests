@@ -253,3 +253,20 @@ test "a closed bridge turns red and loses its ropes, and the last one can't be c
     expect color.r > 110 and color.g < 70 and color.b < 70
   }
 }
+
+// These are the answers that the study gives when it's run by itself, outside the page.
+test "the panel says how few vans would do, and says again when the meeting points change" {
+  set_time_limit(180s)
+  tab = open_tab("/")
+  wait(2s)
+  expect tab.texts(css(".estimate strong")) == ["51", "35", "29"]
+  expect tab.is_visible("Your meeting points save 6 vans.")
+  tab.click("Try 29")
+  expect tab.value("Vans") == "29"
+
+  tab.click("Clear")
+  expect tab.texts(css(".estimate strong")) == ["51", "35", "…"]
+  wait(2s)
+  expect tab.texts(css(".estimate strong")) == ["51", "35", "35"]
+  expect tab.is_visible("So far, walking saves no vans.")
+}

@@ -43,7 +43,7 @@ pub fn World.new(city: City, scenario: Scenario, fleet_size: FleetSize) -> World
 pub fn World.now(self) -> F32 { F32(@service.clock - 1) + @part }
 
 pub fn World.obey(edit self, scenario: Scenario, fleet_size: FleetSize) {
-  if not scenario.is_like(@service.scenario) {
+  if scenario.terms() != @service.scenario.terms() {
     @service.set_scenario(scenario)
     @signs = Signs.of(@city, scenario)
   }

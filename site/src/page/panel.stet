@@ -1,5 +1,6 @@
 // The planner's desk: the sliders, and the figures that they move.
 import ../service/service { max_fleet }
+import ./answer { Answer }
 import ./planner
 import ./stage
 import ./wording { figure }
@@ -10,6 +11,7 @@ pub view Panel() {
       <h1>"Room for One More"</h1>
       <p>"Each thread is a rider, and a rope is a shared van. Smoke is a van driving empty."</p>
     </header>
+    <Answer/>
     <Sliders/>
     <Figures/>
   </aside>

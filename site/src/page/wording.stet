@@ -15,3 +15,15 @@ test time_of_day {
 pub fn figure(value: F64?, decimals: Size, unit: Str = "") -> Text {
   if value is some(number) { "{number.to_fixed(decimals)}{unit}" } else { "–" }
 }
+
+pub fn saving(vans: Int) -> Text {
+  count = vans.abs().with_noun("van", "vans")
+  if vans > 0 { return "Your meeting points save {count}." }
+  if vans < 0 { "Your meeting points cost {count}." } else { "So far, walking saves no vans." }
+}
+
+test saving {
+  6  => "Your meeting points save 6 vans."
+  -1 => "Your meeting points cost 1 van."
+  0  => "So far, walking saves no vans."
+}

@@ -42,13 +42,23 @@ pub fn Scenario.toggle_street(edit self, city: City, street: Size) -> Bool {
   true
 }
 
-// The routes follow from the closed streets, and are slow to compare, so they're left out.
-pub fn Scenario.is_like(self, other: Scenario) -> Bool {
-  @closed == other.closed
-    and @points == other.points
-    and @walk_minutes == other.walk_minutes
-    and @detour_percent == other.detour_percent
-    and @requests_per_hour == other.requests_per_hour
+// A scenario without its routes, which follow from the rest and are slow to compare.
+pub data Terms {
+  closed: List<Size>,
+  points: List<Corner>,
+  walk_minutes: Int,
+  detour_percent: Int,
+  requests_per_hour: Int,
+}
+
+pub fn Scenario.terms(self) -> Terms {
+  Terms {
+    closed: @closed,
+    points: @points,
+    walk_minutes: @walk_minutes,
+    detour_percent: @detour_percent,
+    requests_per_hour: @requests_per_hour,
+  }
 }
 
 pub fn Scenario.walk_from(self, door: Corner) -> Walk {

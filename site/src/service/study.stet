@@ -1,5 +1,5 @@
-// How few vans does the city need? A study finds out by replaying one day's requests with fleets of
-// different sizes. It works a little at a time, so that the page can keep drawing.
+// How few vans does the city need? A study finds out by replaying one evening's requests with
+// fleets of different sizes.
 import ../city/city { City }
 import ./scenario { Scenario }
 import ./service { FleetSize, Service, max_fleet, van_seats }
@@ -10,7 +10,7 @@ pub const target_percent = 90
 
 // The vans start out empty, which flatters them, so the first requests aren't counted.
 const warm_up_seconds = 15 * 60
-const trial_seconds = warm_up_seconds + 2 * 3600
+const counted_seconds = 2 * 3600
 const study_seed = 7
 
 pub table Scheme | title: Str             | seats: Size | has_walks: Bool {
@@ -34,49 +34,28 @@ pub fn Bracket.is_settled(self) -> Bool { @enough - @too_few <= 1 }
 
 fn Bracket.middle(self) -> FleetSize { (@too_few + @enough) / 2 }
 
-pub type Study {
-  pub readonly scheme: Scheme,
-  pub readonly bracket: Bracket = Bracket {},
-  trial: Service,
-  tally: Tally = Tally {},
-}
+pub type Study { city: City, scheme: Scheme, scenario: Scenario, bracket: Bracket = Bracket {} }
 
 pub fn Study.new(city: City, scheme: Scheme, scenario: Scenario) -> Study {
-  Study { scheme, trial: start_trial(city, scheme, scheme.view_of(scenario), Bracket {}.middle()) }
+  Study { city, scheme, scenario: scheme.view_of(scenario) }
 }
 
-fn start_trial(city: City, scheme: Scheme, scenario: Scenario, size: FleetSize) -> Service {
-  Service(city, scenario, size, seats: scheme.seats, seed: study_seed)
+// Tries one more size of fleet, and returns what's known so far.
+pub fn Study.narrow(edit self) -> Bracket {
+  if @bracket.is_settled() { return @bracket }
+  size = @bracket.middle()
+  if @is_enough(size) { @bracket.enough = size } else { @bracket.too_few = size }
+  @bracket
 }
 
-// Starts over, unless nothing that matters to this study has changed.
-pub fn Study.follow(edit self, city: City, scenario: Scenario) {
-  if @scheme.view_of(scenario).is_like(@trial.scenario) { return }
-  self = Study(city, @scheme, scenario)
-}
+fn Study.is_enough(self, size: FleetSize) -> Bool {
+  var service = Service(@city, @scenario, size, seats: @scheme.seats, seed: study_seed)
+  for _ in 0..warm_up_seconds { _ = service.tick() }
 
-// Replays up to this many seconds.
-pub fn Study.work(edit self, city: City, seconds: Int) {
-  for _ in 0..seconds {
-    if @bracket.is_settled() { return }
-    events = @trial.tick()
-    if @trial.clock > warm_up_seconds {
-      for event in events { @tally.count(event) }
-    }
-
-    if @trial.clock == trial_seconds { @end_trial(city) }
-  }
-}
-
-fn Study.end_trial(edit self, city: City) {
-  has_passed = @tally.accepted * 100 >= @tally.asked * target_percent
-  if has_passed {
-    @bracket.enough = @trial.fleet_size
-  } else {
-    @bracket.too_few = @trial.fleet_size
+  var tally = Tally {}
+  for _ in 0..counted_seconds {
+    for event in service.tick() { tally.count(event) }
   }
 
-  if @bracket.is_settled() { return }
-  @trial = start_trial(city, @scheme, @trial.scenario, @bracket.middle())
-  @tally = Tally {}
+  tally.accepted * 100 >= tally.asked * target_percent
 }

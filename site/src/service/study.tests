@@ -9,17 +9,17 @@ fn with_district_points(city: City) -> Scenario {
   scenario
 }
 
-fn finished(city: City, scheme: Scheme, scenario: Scenario) -> Study {
+fn answer_for(city: City, scheme: Scheme, scenario: Scenario) -> Int {
   var study = Study(city, scheme, scenario)
-  study.work(city, 7 * trial_seconds)
+  for _ in 0..7 { _ = study.narrow() }
   expect study.bracket.is_settled()
-  study
+  study.bracket.enough
 }
 
 // Counts the requests again, without a Study or a Tally.
 fn accepts_nine_in_ten(city: City, scenario: Scenario, size: FleetSize) -> Bool {
   var service = Service(city, scenario, size, seed: study_seed), answers = List<Bool>()
-  for second in 1..=trial_seconds {
+  for second in 1..=8100 {
     for event in service.tick() {
       if event is :offered(_, _, winner) and second > 900 { answers.push(winner is not none) }
     }
@@ -32,9 +32,8 @@ test "sharing saves vans, and a walk saves more" {
   set_time_limit(120s)
   city = City()
   scenario = with_district_points(city)
-  [solo, shared, meeting] = Scheme.all.map(
-    scheme => finished(city, scheme, scenario).bracket.enough
-  ) else panic("there are three schemes")
+  [solo, shared, meeting] = Scheme.all.map(scheme => answer_for(city, scheme, scenario))
+    else panic("there are three schemes")
   expect meeting < shared < solo <= max_fleet
 }
 
@@ -42,24 +41,19 @@ test "the answer is enough, and one van fewer isn't" {
   set_time_limit(120s)
   city = City()
   scenario = with_district_points(city)
-  answer = finished(city, :meeting, scenario).bracket.enough
+  answer = answer_for(city, :meeting, scenario)
   expect accepts_nine_in_ten(city, scenario, answer)
   expect not accepts_nine_in_ten(city, scenario, answer - 1)
 }
 
-test "a study only starts over for a change that matters to it" {
+test "only the scheme with a walk depends on the meeting points, and all depend on the streets" {
   city = City()
-  var scenario = Scenario(city)
-  var shared = Study(city, :shared, scenario), meeting = Study(city, :meeting, scenario)
-  shared.work(city, 10)
-  meeting.work(city, 10)
-
-  scenario.points.push(40)
-  shared.follow(city, scenario)
-  meeting.follow(city, scenario)
-  expect (shared.trial.clock, meeting.trial.clock) == (10, 0)
-
-  expect scenario.toggle_street(city, 100)
-  shared.follow(city, scenario)
-  expect shared.trial.clock == 0
+  (plain, with_points) = (Scenario(city), with_district_points(city))
+  var with_closure = copy plain
+  expect with_closure.toggle_street(city, 100)
+  for scheme in Scheme.all {
+    terms = scheme.view_of(plain).terms()
+    expect (scheme.view_of(with_points).terms() != terms) == (scheme == :meeting)
+    expect scheme.view_of(with_closure).terms() != terms
+  }
 }
