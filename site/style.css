@@ -85,8 +85,29 @@ main { display: grid; grid-template-columns: 21rem 1fr; height: 100dvh; }
 
 .toolbar { position: absolute; inset: auto 0 0.75rem; display: grid; justify-items: center; gap: 0.3rem; pointer-events: none; }
 .toolbar .glass { position: static; display: flex; gap: 0.1rem; pointer-events: auto; }
-.toolbar p { margin: 0 1rem; font-size: 0.8rem; text-align: center; color: #d9dff5; text-shadow: 0 0 4px #000, 0 0 8px #000; }
+.toolbar p { margin: 0 1rem; font-size: 0.8rem; text-align: center; color: #d9dff5; background: #0c1020c0; padding: 0.1rem 0.6rem; border-radius: 0.5rem; }
 .toasts { --toasts-inset: 4.2rem 0.75rem auto auto; }
+
+/* The van's card. Its dyes are those of scene/dyes.stet. */
+
+.van-card { top: 0.75rem; left: 0.75rem; width: 15.5rem; max-height: 55%; overflow-y: auto; padding: 0.3rem 0.3rem 0.6rem 0.8rem; font-size: 0.8rem; }
+.van-card header { display: flex; align-items: center; gap: 0.6rem; }
+.van-card h2 { margin: 0; font-size: 0.95rem; }
+.van-card header span { margin-right: auto; color: var(--faint); }
+.van-card p { margin: 0; color: var(--faint); }
+.van-card ol { margin: 0; padding: 0 0.5rem 0 0; list-style: none; font-variant-numeric: tabular-nums; }
+.van-card li { display: flex; align-items: center; gap: 0.45rem; margin: 0; }
+.van-card li::before { content: ""; width: 0.7rem; height: 0.7rem; border: 2px solid var(--dye); border-radius: 50%; }
+.van-card li.drop_off::before { background: var(--dye); }
+.van-card small { margin-left: auto; font-size: 0.72rem; color: var(--faint); }
+.dye-0 { --dye: #ff5566; }
+.dye-1 { --dye: #3fb8ff; }
+.dye-2 { --dye: #ffd23f; }
+.dye-3 { --dye: #b877ff; }
+.dye-4 { --dye: #8ce04a; }
+.dye-5 { --dye: #ff6fcf; }
+.dye-6 { --dye: #ff9236; }
+.dye-7 { --dye: #6482ff; }
 
 /* On a phone, the panel goes under the map. */
 

@@ -2,7 +2,9 @@ import shading { Rgb, Vec2, vec2, vec3 }
 import test_tabs { BrowserTab, TestColor, css, open_blank_tab, open_tab, wait }
 import ./city/city { City }
 import ./city/island { cell }
+import ./itinerary { Itinerary }
 import ./page/planner
+import ./page/wording { time_of_day }
 import ./scene/dyes
 import ./scene/lens { Lens }
 import ./scene/marks { Mark, Shape }
@@ -269,4 +271,25 @@ test "the panel says how few vans would do, and says again when the meeting poin
   wait(2s)
   expect tab.texts(css(".estimate strong")) == ["51", "35", "35"]
   expect tab.is_visible("So far, walking saves no vans.")
+}
+
+test "a followed van's card lists its stops and their promises, and the map marks them" {
+  set_time_limit(180s)
+  (tab, world) = (open_map(), twin_world())
+  number = world.service.vans.find_where(van => van.aboard.size == 3) else panic("none has three")
+  calls = Itinerary.of(world, number).calls
+  tab.click("Pause")
+  tab.click("Follow a van")
+  click_on(tab, world.place_of(number))
+  wait(frame)
+  expect tab.is_visible("Van {number + 1}") and tab.is_visible("3 of 6 seats taken")
+  expect tab.texts(css(".van-card li")) == calls.map(call => {
+    errand = if call.errand == :pick_up { "Pick up" } else { "Drop off" }
+    "{time_of_day(call.expected)} {errand} promised by {time_of_day(call.promised)}"
+  })
+
+  last = calls[calls.size - 1]
+  expect has_hue(color_on(tab, last.at), dyes.color_of(last.dye))
+  tab.click("Stop following")
+  expect not tab.is_visible("Van {number + 1}")
 }

@@ -1,5 +1,6 @@
 // The service, and all that's drawn of it. The service moves in whole seconds, and the picture
 // trails it by up to one, so that it can glide from each to the next.
+import shading { Vec2 }
 import ./city/city { City }
 import ./rules/plan { Stop }
 import ./scene/dyes { Skein }
@@ -41,6 +42,18 @@ pub fn World.new(city: City, scenario: Scenario, fleet_size: FleetSize) -> World
 
 // The time that the picture shows.
 pub fn World.now(self) -> F32 { F32(@service.clock - 1) + @part }
+
+pub fn World.place_of(self, van: Size) -> Vec2 { @bodies[van].pose_at(@part).at }
+
+pub fn World.van_near(self, at: Vec2) -> Size? {
+  var nearest: Size? = none, shortest = F32.infinity()
+  for number, body in @bodies {
+    distance = (body.pose.at - at).length()
+    if body.presence > 0 and distance < shortest { (nearest, shortest) = (number, distance) }
+  }
+
+  nearest
+}
 
 pub fn World.obey(edit self, scenario: Scenario, fleet_size: FleetSize) {
   if scenario.terms() != @service.scenario.terms() {

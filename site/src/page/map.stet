@@ -8,6 +8,7 @@ import ../city/layout { District }
 import ../scene/lens { max_zoom }
 import ./stage { Pace }
 import ./tools { Toolbar }
+import ./van_card { VanCard }
 import ./wording
 
 var pointers = gestures.Pointers.new()
@@ -52,6 +53,7 @@ pub view CityMap() {
       <Labels/>
     }
     <Playback/>
+    if stage.itinerary is some(itinerary) { <VanCard itinerary={itinerary}/> }
     <Toolbar/>
     <buttons.Buttons
       can_zoom_in={stage.lens.zoom < max_zoom}

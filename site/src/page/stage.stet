@@ -4,6 +4,7 @@ import browser
 import gpu
 import graphics
 import shading { Vec2, vec2 }
+import ../itinerary { Itinerary }
 import ../scene/lens { Lens }
 import ../scene/picture
 import ../scene/scenery { Scenery }
@@ -21,18 +22,32 @@ pub table Pace | title: Str | rate: F64 {
   fast         | "Fast"     | 60
 }
 
+// Something to do to the world on the next frame.
+pub type Order = follow_van_near(Vec2)
+
 pub var pace = Pace.normal
 pub var lens = Lens()
 pub var has_gpu: Bool? = none
 pub var clock = 0
 pub var tally = Tally {}
+pub var itinerary: Itinerary? = none
+var orders: List<Order> = []
+var is_tracking = false
 var screen: HTMLCanvasElement? = none
 
 pub fn draw_on(canvas: HTMLCanvasElement) { @screen = canvas }
 
 pub fn set_pace(chosen: Pace) { @pace = chosen }
 
-pub fn move_lens(from: Vec2, to: Vec2, scale: F32) { @lens.drag(from, to, scale) }
+pub fn order(wanted: Order) { @orders.push(wanted) }
+
+pub fn stop_following() { @itinerary = none }
+
+// The lens tracks a followed van until someone drags it away.
+pub fn move_lens(from: Vec2, to: Vec2, scale: F32) {
+  if from != to { @is_tracking = false }
+  @lens.drag(from, to, scale)
+}
 
 // A browser may take its GPU away, as after a long sleep, and then have none for a while.
 task find_gpu {
@@ -52,6 +67,7 @@ task play {
 
   var scenery = Scenery(planner.city)
   var world = World(planner.city, planner.scenario, planner.fleet_size)
+  stop_following()
   var last_frame = await Window.next_frame()
   loop {
     now = await Window.next_frame()
@@ -60,12 +76,36 @@ task play {
     seconds = min(now - last_frame, 250.0) / 1000.0
     last_frame = now
     world.obey(planner.scenario, planner.fleet_size)
+    for wanted in replace(edit @orders, []) { carry_out(wanted, world) }
     world.advance(F32(seconds * @pace.rate))
     take_readings(world)
     fit_lens_to(canvas)
-    hints = Signs.of_aim(planner.city, planner.scenario, tools.aim)
-    picture.draw(canvas, world, hints, edit scenery, @lens, F32(now / 1000.0))
+    follow_van(world, F32(seconds))
+    picture.draw(canvas, world, hints(), edit scenery, @lens, F32(now / 1000.0))
   }
+}
+
+fn carry_out(wanted: Order, world: World) {
+  match wanted {
+    :follow_van_near(at) => {
+      @itinerary = world.van_near(at).map(van => Itinerary.of(world, van))
+      @is_tracking = true
+    }
+  }
+}
+
+fn follow_van(world: World, seconds: F32) {
+  van = @itinerary?.van else return
+  @itinerary = if world.bodies[van].presence > 0 { Itinerary.of(world, van) } else { none }
+  if @is_tracking {
+    @lens.look_at(@lens.center.mix(world.place_of(van), seconds * 2))
+  }
+}
+
+fn hints() -> Signs {
+  var signs = Signs.of_aim(planner.city, planner.scenario, tools.aim)
+  if @itinerary is some(followed) { followed.add_signs(edit signs) }
+  signs
 }
 
 // Figures that changed on every frame would be hard to read.

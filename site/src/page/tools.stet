@@ -5,6 +5,7 @@ import widgets/toasts
 import ../rules/routes { Corner }
 import ../scene/signs { Aim }
 import ./planner
+import ./stage
 
 // A click further than this from any corner or street does nothing.
 const reach_meters: F32 = 110
@@ -12,6 +13,7 @@ const reach_meters: F32 = 110
 pub table Tool | title: Str       | hint: Str {
   points       | "Meeting points" | "Click a corner to add or remove a meeting point, or drag one to move it."
   streets      | "Close streets"  | "Click a street to close or open it. A van only passes a barrier to keep a promise."
+  follow       | "Follow a van"   | "Click a van to see its stops, and watch new riders being fitted in."
 }
 
 pub var tool = Tool.points
@@ -42,6 +44,7 @@ fn aim_at(at: Vec2) -> Aim? {
   match @tool {
     :points => :meeting_point(try corner_near(at))
     :streets => :street(try street_near(at))
+    :follow => :van_near(at)
   }
 }
 
@@ -65,6 +68,7 @@ pub fn click(at: Vec2) {
     :street(street) => if not planner.toggle_street(street) {
       toasts.show("That street has to stay open, or part of the city would be cut off.")
     }
+    :van_near(place) => stage.order(:follow_van_near(place))
   }
 }
 
@@ -77,6 +81,7 @@ pub view Toolbar() {
           match each_tool {
             :points => <Icon name={icons.map_pin}/>
             :streets => <Icon name={icons.construction}/>
+            :follow => <Icon name={icons.bus_front}/>
           }
           <span>{each_tool.title}</span>
         </button>

@@ -2,6 +2,7 @@
 import shading { Rgb, srgb }
 
 // Neighbors in the list are far apart in hue, since they tend to go to riders who share a van.
+// style.css has the same colors, for the van's card.
 const colors = [
   srgb(0xff5566),
   srgb(0x3fb8ff),

@@ -42,9 +42,9 @@ pub fn draw(
     marks.draw(edit pass, world.signs.painted + hints.painted, sight)
     smoke.draw(edit pass, haze, sight)
     world.ropes.draw(edit pass, sight)
-    marks.draw(edit pass, world.signs.standing + hints.standing, sight)
+    marks.draw(edit pass, world.signs.standing, sight)
     vans.draw(edit pass, world.bodies, world.part, sight)
-    marks.draw(edit pass, people(world), sight)
+    marks.draw(edit pass, people(world) + hints.standing, sight)
   })
 
   glow = glow_of(scene, edit frame)

@@ -9,7 +9,7 @@ pub const mint = srgb(0x5ff0d2)
 pub const warning_red = srgb(0xff4d4d)
 
 // What a click would act on.
-pub type Aim = meeting_point(Corner) | street(Size)
+pub type Aim = meeting_point(Corner) | street(Size) | van_near(Vec2)
 
 // Some marks are painted on the ground, and others stand above the ropes.
 pub data Signs { painted: List<Mark> = [], standing: List<Mark> = [] }
@@ -32,6 +32,7 @@ pub fn Signs.of_aim(city: City, scenario: Scenario, aim: Aim?) -> Signs {
       signs.standing.push(marks.round(:ring, city.corners[point], 36, mint.with_alpha(0.8)))
     }
     :street(street) => signs.add_roadblock(city, street, 0.45)
+    :van_near(_) => {}
   }
 
   signs

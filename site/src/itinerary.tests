@@ -1,0 +1,20 @@
+import ./city/city { City }
+import ./service/scenario { Scenario }
+
+test "with no new riders, each call is made just when the itinerary expects" {
+  city = City()
+  var scenario = Scenario(city), world = World(city, scenario, 20)
+  scenario.requests_per_hour = 0
+  world.obey(scenario, 20)
+  van = world.service.vans.find_where(van => van.stops.size >= 5) else panic("no van is busy")
+  calls = Itinerary.of(world, van).calls
+  for call in calls {
+    expect call.expected <= call.promised
+    if call.expected <= world.service.clock { continue }
+    world.advance(F32(call.expected - world.service.clock - 1))
+    expect Itinerary.of(world, van).calls.first() == call
+    world.advance(1)
+    expect not Itinerary.of(world, van).calls.has(call)
+    expect (world.place_of(van) - call.at).length() < 45
+  }
+}
