@@ -293,3 +293,15 @@ test "a followed van's card lists its stops and their promises, and the map mark
   tab.click("Stop following")
   expect not tab.is_visible("Van {number + 1}")
 }
+
+test "a crowd that one van can't carry is turned away, and each refusal shows as a red cross" {
+  set_time_limit(180s)
+  tab = open_map()
+  venue = cell(17, 1).place()
+  tab.type("Vans", "1")
+  tab.click("Send a crowd")
+  click_on(tab, venue)
+  skip(tab, 2500ms)  // By now the sparks have burned out.
+  doors = City().corners.filter(door => (door - venue).length() < 200)
+  expect are_mostly(doors.map(door => has_hue(color_on(tab, door), signs.warning_red)))
+}

@@ -3,6 +3,7 @@
 import shading { Vec2 }
 import ./city/city { City }
 import ./rules/plan { Stop }
+import ./rules/routes { Corner }
 import ./scene/dyes { Skein }
 import ./scene/riders { Rider, choose_dye }
 import ./scene/ropes { Ropes }
@@ -16,6 +17,10 @@ import ./service/tally { Logbook }
 // The city has been running for this long when the page opens.
 const head_start_seconds = 25 * 60
 
+const crowd_size = 18
+const crowd_meters: F32 = 200
+
+// `crowd` has the doors of people who are about to ask for a ride.
 pub type World {
   pub readonly city: City,
   pub readonly service: Service,
@@ -26,6 +31,7 @@ pub type World {
   pub readonly ropes: Ropes = Ropes(),
   pub readonly smoke: Smoke = Smoke(),
   pub readonly part: F32 = 0,
+  crowd: Deque<Corner> = Deque(),
 }
 
 pub fn World.new(city: City, scenario: Scenario, fleet_size: FleetSize) -> World {
@@ -67,6 +73,12 @@ pub fn World.obey(edit self, scenario: Scenario, fleet_size: FleetSize) {
   }
 }
 
+// A show lets out, and everyone wants a ride from the corners nearby.
+pub fn World.let_out_crowd(edit self, venue: Corner) {
+  doors = @city.corners_within(crowd_meters, @city.corners[venue])
+  for person in 0..crowd_size { @crowd.push_back(doors[person % doors.size]) }
+}
+
 pub fn World.advance(edit self, seconds: F32) {
   @part += seconds
   while @part >= 1 {
@@ -77,6 +89,7 @@ pub fn World.advance(edit self, seconds: F32) {
 
 fn World.tick(edit self) {
   @take_in(@service.tick())
+  if @crowd.pop_front() is some(door) { @take_in([@service.hail(door)]) }
   for number, edit body in @bodies {
     is_working = number < @service.fleet_size or not @service.vans[number].stops.is_empty()
     body.follow(@service.clock, is_working)

@@ -16,3 +16,18 @@ test "each van is drawn by the street that it's on, with as many riders as it ha
     }
   }
 }
+
+test "a crowd is eighteen requests from near the venue, and the map is empty once they're home" {
+  var world = a_world(), quiet = copy world.service.scenario
+  quiet.requests_per_hour = 0
+  world.obey(quiet, 25)
+  world.advance(2400)
+  expect world.riders.size == 0
+
+  world.let_out_crowd(200)
+  world.advance(20)
+  doors = world.riders.map((_, rider) => world.city.corners[rider.journey.request.from])
+  expect doors.size == 18 and doors.all(door => (door - world.city.corners[200]).length() <= 200)
+  world.advance(2400)
+  expect world.riders.size == 0
+}

@@ -77,6 +77,15 @@ pub fn City.nearest_corner(self, at: Vec2) -> Corner {
   @nearest(@corners.size, corner => (@corners[corner] - at).length())
 }
 
+pub fn City.corners_within(self, meters: F32, at: Vec2) -> List<Corner> {
+  var near = List<Corner>()
+  for corner, place in @corners {
+    if (place - at).length() <= meters { near.push(corner) }
+  }
+
+  near
+}
+
 pub fn City.nearest_street(self, at: Vec2) -> Size {
   @nearest(@streets.size, number => @distance_to(@streets[number], at))
 }

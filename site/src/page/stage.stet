@@ -5,6 +5,7 @@ import gpu
 import graphics
 import shading { Vec2, vec2 }
 import ../itinerary { Itinerary }
+import ../rules/routes { Corner }
 import ../scene/lens { Lens }
 import ../scene/picture
 import ../scene/scenery { Scenery }
@@ -23,7 +24,7 @@ pub table Pace | title: Str | rate: F64 {
 }
 
 // Something to do to the world on the next frame.
-pub type Order = follow_van_near(Vec2)
+pub type Order = follow_van_near(Vec2) | let_out_crowd(Corner)
 
 pub var pace = Pace.normal
 pub var lens = Lens()
@@ -76,7 +77,7 @@ task play {
     seconds = min(now - last_frame, 250.0) / 1000.0
     last_frame = now
     world.obey(planner.scenario, planner.fleet_size)
-    for wanted in replace(edit @orders, []) { carry_out(wanted, world) }
+    for wanted in replace(edit @orders, []) { carry_out(wanted, edit world) }
     world.advance(F32(seconds * @pace.rate))
     take_readings(world)
     fit_lens_to(canvas)
@@ -85,12 +86,13 @@ task play {
   }
 }
 
-fn carry_out(wanted: Order, world: World) {
+fn carry_out(wanted: Order, edit world: World) {
   match wanted {
     :follow_van_near(at) => {
       @itinerary = world.van_near(at).map(van => Itinerary.of(world, van))
       @is_tracking = true
     }
+    :let_out_crowd(venue) => world.let_out_crowd(venue)
   }
 }
 

@@ -14,6 +14,7 @@ pub table Tool | title: Str       | hint: Str {
   points       | "Meeting points" | "Click a corner to add or remove a meeting point, or drag one to move it."
   streets      | "Close streets"  | "Click a street to close or open it. A van only passes a barrier to keep a promise."
   follow       | "Follow a van"   | "Click a van to see its stops, and watch new riders being fitted in."
+  crowd        | "Send a crowd"   | "Click a corner, and eighteen people near it will ask for a ride at once."
 }
 
 pub var tool = Tool.points
@@ -45,6 +46,7 @@ fn aim_at(at: Vec2) -> Aim? {
     :points => :meeting_point(try corner_near(at))
     :streets => :street(try street_near(at))
     :follow => :van_near(at)
+    :crowd => :venue(try corner_near(at))
   }
 }
 
@@ -69,6 +71,7 @@ pub fn click(at: Vec2) {
       toasts.show("That street has to stay open, or part of the city would be cut off.")
     }
     :van_near(place) => stage.order(:follow_van_near(place))
+    :venue(corner) => stage.order(:let_out_crowd(corner))
   }
 }
 
@@ -82,6 +85,7 @@ pub view Toolbar() {
             :points => <Icon name={icons.map_pin}/>
             :streets => <Icon name={icons.construction}/>
             :follow => <Icon name={icons.bus_front}/>
+            :crowd => <Icon name={icons.users}/>
           }
           <span>{each_tool.title}</span>
         </button>

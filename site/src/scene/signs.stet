@@ -7,9 +7,10 @@ import ./marks { Mark }
 
 pub const mint = srgb(0x5ff0d2)
 pub const warning_red = srgb(0xff4d4d)
+const marquee = srgb(0xffd9a0)
 
 // What a click would act on.
-pub type Aim = meeting_point(Corner) | street(Size) | van_near(Vec2)
+pub type Aim = meeting_point(Corner) | street(Size) | van_near(Vec2) | venue(Corner)
 
 // Some marks are painted on the ground, and others stand above the ropes.
 pub data Signs { painted: List<Mark> = [], standing: List<Mark> = [] }
@@ -33,6 +34,9 @@ pub fn Signs.of_aim(city: City, scenario: Scenario, aim: Aim?) -> Signs {
     }
     :street(street) => signs.add_roadblock(city, street, 0.45)
     :van_near(_) => {}
+    :venue(corner) => {
+      signs.painted.push(marks.round(:halo, city.corners[corner], 260, marquee.with_alpha(0.3)))
+    }
   }
 
   signs
