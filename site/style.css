@@ -50,9 +50,21 @@ main { display: grid; grid-template-columns: 21rem 1fr; height: 100dvh; }
 .figures dt { font-size: 0.78rem; font-weight: 400; color: var(--faint); }
 .figures dd { margin: 0; font-size: 1.3rem; line-height: 1.2; font-variant-numeric: tabular-nums; }
 
+.panel footer { margin-top: auto; padding-top: 0.9rem; border-top: 1px solid var(--line); }
+.legend { display: grid; grid-template-columns: 1fr 1fr; gap: 0.2rem 0.6rem; margin: 0 0 0.5rem; padding: 0; color: var(--faint); }
+.legend li { display: flex; align-items: center; gap: 0.4rem; margin: 0; }
+.legend svg { color: #ffd23f; }
+.legend .mint svg { color: var(--mint); }
+.legend .red svg { color: #ff4d4d; }
+
+.help { width: min(36rem, 92vw); background: #12172b; }
+.panel .help h2 { font-size: 1.2rem; outline: none; }
+.panel .help p { margin: 0 0 0.7rem; color: inherit; }
+.help button { margin-top: 1rem; }
+
 /* The map */
 
-.map { position: relative; overflow: hidden; min-height: 0; }
+.map { container-type: inline-size; position: relative; overflow: hidden; min-height: 0; }
 .map canvas { position: absolute; inset: 0; width: 100%; height: 100%; touch-action: none; }
 .no-gpu { position: absolute; inset: 45% 1rem auto; text-align: center; }
 
@@ -109,9 +121,19 @@ main { display: grid; grid-template-columns: 21rem 1fr; height: 100dvh; }
 .dye-6 { --dye: #ff9236; }
 .dye-7 { --dye: #6482ff; }
 
+/* Where the map is narrow, the tools keep only their icons. */
+
+@container (max-width: 50rem) {
+  .toolbar button span { position: absolute; clip-path: inset(50%); width: 1px; overflow: hidden; }
+}
+
 /* On a phone, the panel goes under the map. */
 
 @media (max-width: 46rem) and (orientation: portrait) {
   main { grid-template: 58% 42% / 1fr; }
+  .toolbar { justify-items: start; }
+  .toolbar .glass { margin-left: 0.75rem; }
+  .toolbar p { text-align: left; margin: 0 0.75rem; font-size: 0.72rem; }
+  .van-card { top: 3.8rem; max-height: 30%; }
   .panel { order: 1; border-right: 0; border-top: 1px solid var(--line); }
 }

@@ -305,3 +305,17 @@ test "a crowd that one van can't carry is turned away, and each refusal shows as
   doors = City().corners.filter(door => (door - venue).length() < 200)
   expect are_mostly(doors.map(door => has_hue(color_on(tab, door), signs.warning_red)))
 }
+
+test "the keys choose a tool, pause, and open the help" {
+  tab = open_tab("/")
+  tab.press("2")
+  expect tab.attribute("Close streets", "aria-pressed") == "true"
+  tab.press("p")
+  expect tab.attribute("Pause", "aria-pressed") == "true"
+  tab.press("p")
+  expect tab.attribute("Normal", "aria-pressed") == "true"
+  tab.press("?")
+  expect tab.count(css("dialog")) == 1
+  tab.click("Back to the city")
+  expect tab.count(css("dialog")) == 0
+}

@@ -1,6 +1,7 @@
 // The planner's desk: the sliders, and the figures that they move.
 import ../service/service { max_fleet }
 import ./answer { Answer }
+import ./help { Help }
 import ./planner
 import ./stage
 import ./wording { figure }
@@ -14,6 +15,7 @@ pub view Panel() {
     <Answer/>
     <Sliders/>
     <Figures/>
+    <Help/>
   </aside>
 }
 

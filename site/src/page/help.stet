@@ -1,0 +1,71 @@
+// The keys, and the sheet that explains them and the map.
+import icons { Icon }
+import widgets/dialog
+import widgets/shortcuts { Command }
+import ./stage { Pace }
+import ./tools { Tool }
+
+type Action = choose(Tool) | pause | stop_following | explain
+
+var listener = shortcuts.Listener()
+var is_open = false
+
+live commands = Tool.all.map(tool => Command {
+  id: Action.choose(tool),
+  label: tool.title,
+  keys: "{Int(tool) + 1}",
+})
+  + [
+    Command { id: Action.pause, label: "Pause or play", keys: "p" },
+    Command { id: Action.stop_following, label: "Stop following", keys: "escape" },
+    Command { id: Action.explain, label: "How it works", keys: "?" },
+  ]
+
+pub fn press(event: KeyEvent) {
+  match @listener.press(event, @commands) else return {
+    :choose(tool) => tools.choose(tool)
+    :pause => stage.set_pace(if stage.pace == :paused { Pace.normal } else { :paused })
+    :stop_following => stage.stop_following()
+    :explain => @is_open = true
+  }
+}
+
+pub view Help() {
+  <footer>
+    <ul class="legend">
+      <li><Icon name={icons.sparkle}/>"A request"</li>
+      <li><Icon name={icons.footprints}/>"A walk"</li>
+      <li class="mint"><Icon name={icons.circle_dot}/>"A meeting point"</li>
+      <li class="red"><Icon name={icons.x}/>"Turned away"</li>
+    </ul>
+    <button class="link" on.click={@is_open = true}>"How it works"</button>
+  </footer>
+  if @is_open {
+    <dialog.Dialog aria-label="How it works" class="help" on.close={@is_open = false}>
+      <Explanation/>
+      <shortcuts.Sheet commands={@commands}/>
+      <button class="primary" on.click={@is_open = false}>"Back to the city"</button>
+    </dialog.Dialog>
+  }
+}
+
+view Explanation() {
+  <h2 tabindex="-1" autofocus>"How it works"</h2>
+  <p>
+    "A rider walks to the nearest meeting point that's within the longest walk, and otherwise is met at the door. "
+    "The same goes for the far end of the trip."
+  </p>
+  <p>
+    "The request is offered to the ten nearest vans. Each tries every way of fitting it among its stops, "
+    "and the one that adds the least to its working time wins. If none can do it without breaking a promise "
+    "or running out of its six seats, the rider is turned away."
+  </p>
+  <p>
+    "Each rider is promised a pickup within five minutes, which the ring around them counts down. "
+    "They're also promised an arrival time, which allows for that wait, the direct ride and the detour."
+  </p>
+  <p>
+    "Avenues are more than twice as fast as side streets, and every halt takes half a minute. "
+    "So a good meeting point keeps vans on the avenues, and gathers several riders at once."
+  </p>
+}
