@@ -71,7 +71,9 @@ pub fn Service.set_fleet_size(edit self, size: FleetSize) {
 
 pub fn Service.set_scenario(edit self, take scenario: Scenario) {
   if scenario.closed != @scenario.closed {
-    for edit driver in @drivers { driver.has_old_map = true }
+    for number, edit van in @vans {
+      @drivers[number].has_old_map = not van.try_routes(scenario.routes)
+    }
   }
 
   @scenario = scenario

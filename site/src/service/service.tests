@@ -52,6 +52,14 @@ test "a closed bridge is soon unused, and is used again once it's opened" {
   expect run(edit service, 900).any(event => uses(event, a, b))
 }
 
+test "a van that has no need of a street stays on offer when it's closed" {
+  city = City()
+  var service = Service(city, Scenario(city), 20), scenario = copy service.scenario
+  expect scenario.toggle_street(city, 100)
+  service.set_scenario(scenario)
+  expect service.hail(200) is :offered(_, considered, some(_)) and considered.size == 10
+}
+
 test "an idle van goes to where someone was turned away" {
   city = City()
   var scenario = Scenario(city)
