@@ -1,6 +1,6 @@
 // Offering a trip to several vans, and giving it to the one that can fit it in most cheaply.
 import ./insertion { Insertion, Trip, is_true_to, woven }
-import ./plan { Stop, end_time, is_valid }
+import ./plan { Stop, end_time, has_room, is_on_time }
 import ./van { Van }
 
 // `van` is a position in the fleet, and `cost` is how many seconds the trip adds to its work.
@@ -12,11 +12,16 @@ pub spec fn added_seconds(van: Van, stops: [Stop]) -> Int {
     - end_time(van.routes.value, van.spot, van.time, van.stops)
 }
 
+pub spec fn could_follow(van: Van, stops: [Stop]) -> Bool {
+  is_on_time(van.routes.value, van.spot, van.time, stops)
+    and has_room(van.seats - van.aboard.size, stops)
+}
+
 // If the van has any valid way to fit the trip in, then there's a bid, and it costs no more.
 pub spec fn cannot_beat(van: Van, trip: Trip, bid: Bid?) -> Bool {
   every i in 0..=van.stops.size {
     every j in i..=van.stops.size {
-      if is_valid(van.routes.value, van.outset(), woven(van.stops, trip, i, j)) {
+      if could_follow(van, woven(van.stops, trip, i, j)) {
         bid is some(won) and won.cost <= added_seconds(van, woven(van.stops, trip, i, j))
       }
     }
@@ -40,6 +45,25 @@ pub fn offer(edit vans: List<Van>, considered: [Size], trip: Trip) -> Bid? {
     every stop in van.stops { vans[number].stops.has(stop) }
   }
 
+  // The new rider is taken from where they are to where they're going, by the times they were
+  // given.
+  claim if result is some(bid) {
+    vans[bid.van].stops.has(Stop {
+      rider: trip.rider,
+      errand: :pick_up,
+      corner: trip.from,
+      not_before: trip.ready_at,
+      due: trip.board_by,
+    })
+      and vans[bid.van].stops.has(Stop {
+        rider: trip.rider,
+        errand: :drop_off,
+        corner: trip.to,
+        not_before: trip.ready_at,
+        due: trip.arrive_by,
+      })
+  }
+
   bid = try best_bid(vans, considered, trip)
   vans[bid.van].accept(trip, bid.place)
   bid
@@ -50,8 +74,9 @@ pub spec fn has_accepted(before: Van, after: Van, trip: Trip, bid: Bid) -> Bool 
   bid.place.first <= bid.place.second <= before.stops.size
     and after.stops == woven(before.stops, trip, bid.place.first, bid.place.second)
     and bid.cost == added_seconds(before, after.stops)
-    and identical(after.outset(), before.outset())
+    and (after.spot, after.time, after.seats) == (before.spot, before.time, before.seats)
     and identical(after.aboard, before.aboard)
+    and identical(after.routes, before.routes)
 }
 
 // Of equal bids, the first one wins.

@@ -73,7 +73,17 @@ pub type Act = drive(from: Corner, to: Corner) | pull_in | wait | serve(Stop)
 
 // Does the next thing in the plan. With no plan, the van drives toward `haunt`, or else waits.
 pub fn Van.act(edit self, haunt: Corner?) -> Act {
-  claim @seats == old @seats and @time >= old @time
+  claim @seats == old @seats and identical(@routes, old @routes) and @time >= old @time
+
+  // A van only moves by driving, and then takes as long as its map says.
+  claim if result is :drive(from, to) {
+    leg = @routes.value.first_leg(from, old @goal(haunt))
+    from == old @spot.corner and to == @spot.corner == leg.to and @time == old @time + leg.seconds
+  } else {
+    @spot.corner == old @spot.corner
+  }
+
+  // A stop is made at its corner and on time, and nobody gets out who hasn't got in.
   claim if result is :serve(stop) {
     old @stops == [stop] + @stops
       and @spot.corner == stop.corner
@@ -84,11 +94,15 @@ pub fn Van.act(edit self, haunt: Corner?) -> Act {
     @stops == old @stops and identical(@aboard, old @aboard)
   }
 
-  goal = @stops.first()?.corner else haunt else @spot.corner
+  goal = @goal(haunt)
   if goal != @spot.corner { return @drive_toward(goal) }
   if not @spot.has_pulled_in { return @pull_in() }
   if @stops.is_empty() or @time < @stops[0].not_before { return @wait() }
   @serve()
+}
+
+pub fn Van.goal(self, haunt: Corner?) -> Corner {
+  @stops.first()?.corner else haunt else @spot.corner
 }
 
 fn Van.drive_toward(edit self, goal: Corner) -> Act {
