@@ -24,21 +24,50 @@ main { display: grid; grid-template-columns: 21rem 1fr; height: 100dvh; }
 .panel h1 { margin: 0; font: 600 1.55rem/1.2 Georgia, serif; }
 .panel h2 { margin: 0 0 0.6rem; font-size: 0.85rem; font-weight: 600; }
 
-.estimate { display: grid; grid-template-columns: 1fr auto; align-items: baseline; margin-bottom: 0.4rem; }
+.estimate {
+  display: grid;
+  grid-template-columns: 1fr auto;
+  align-items: baseline;
+  margin-bottom: 0.4rem;
+}
+
 .estimate strong { font-size: 1.15rem; font-variant-numeric: tabular-nums; }
 .estimate.meeting strong { color: var(--mint); }
 .bar { position: relative; grid-column: 1 / -1; height: 0.55rem; }
-.bar div { position: absolute; height: 100%; border-radius: 1rem; background: var(--yarn); transition: width 0.4s; }
+
+.bar div {
+  position: absolute;
+  height: 100%;
+  border-radius: 1rem;
+  background: var(--yarn);
+  transition: width 0.4s;
+}
+
 .bar .maybe { opacity: 0.15; }
 .solo { --yarn: #7c8197; }
-.shared { --yarn: repeating-linear-gradient(125deg, #ff5566 0 5px, #0c1020 5px 6px, #3fb8ff 6px 11px, #0c1020 11px 12px); }
-.meeting { --yarn: repeating-linear-gradient(125deg, #ffd23f 0 5px, #0c1020 5px 6px, #ff6fcf 6px 11px, #0c1020 11px 12px, #5ff0d2 12px 17px, #0c1020 17px 18px); }
+
+.shared {
+  --yarn: repeating-linear-gradient(125deg, #ff5566 0 5px, #0c1020 5px 6px, #3fb8ff 6px 11px, #0c1020 11px 12px);
+}
+
+.meeting {
+  --yarn: repeating-linear-gradient(125deg, #ffd23f 0 5px, #0c1020 5px 6px, #ff6fcf 6px 11px, #0c1020 11px 12px, #5ff0d2 12px 17px, #0c1020 17px 18px);
+}
+
 .verdict { display: flex; align-items: center; justify-content: space-between; height: 2.2rem; }
 .verdict p { margin: 0; }
 .verdict [role="status"] { color: inherit; }
 
 .sliders { display: grid; gap: 0.45rem; }
-.sliders label { display: grid; grid-template-columns: 1fr auto; gap: 0; font-size: inherit; font-weight: 400; }
+
+.sliders label {
+  display: grid;
+  grid-template-columns: 1fr auto;
+  gap: 0;
+  font-size: inherit;
+  font-weight: 400;
+}
+
 .sliders label span { grid-column: 1; }
 .sliders output { grid-column: 2; color: var(--mint); font-variant-numeric: tabular-nums; }
 .sliders input { grid-column: 1 / -1; width: 100%; height: 1.4rem; min-height: 0; margin: 0; }
@@ -51,7 +80,16 @@ main { display: grid; grid-template-columns: 21rem 1fr; height: 100dvh; }
 .figures dd { margin: 0; font-size: 1.3rem; line-height: 1.2; font-variant-numeric: tabular-nums; }
 
 .panel footer { margin-top: auto; padding-top: 0.9rem; border-top: 1px solid var(--line); }
-.legend { display: grid; grid-template-columns: 1fr 1fr; gap: 0.2rem 0.6rem; margin: 0 0 0.5rem; padding: 0; color: var(--faint); }
+
+.legend {
+  display: grid;
+  grid-template-columns: 1fr 1fr;
+  gap: 0.2rem 0.6rem;
+  margin: 0 0 0.5rem;
+  padding: 0;
+  color: var(--faint);
+}
+
 .legend li { display: flex; align-items: center; gap: 0.4rem; margin: 0; }
 .legend svg { color: #ffd23f; }
 .legend .mint svg { color: var(--mint); }
@@ -65,7 +103,16 @@ main { display: grid; grid-template-columns: 21rem 1fr; height: 100dvh; }
 /* The map */
 
 .map { container-type: inline-size; position: relative; overflow: hidden; min-height: 0; }
-.map canvas { position: absolute; inset: 0; width: 100%; height: 100%; touch-action: none; }
+
+.map canvas {
+  position: absolute;
+  inset: 0;
+  width: 100%;
+  height: 100%;
+  cursor: crosshair;
+  touch-action: none;
+}
+
 .no-gpu { position: absolute; inset: 45% 1rem auto; text-align: center; }
 
 .district {
@@ -95,21 +142,63 @@ main { display: grid; grid-template-columns: 21rem 1fr; height: 100dvh; }
 .playback { top: 0.75rem; right: 0.75rem; display: flex; align-items: center; gap: 0.1rem; }
 .playback time { padding: 0 0.6rem; font-variant-numeric: tabular-nums; }
 
-.toolbar { position: absolute; inset: auto 0 0.75rem; display: grid; justify-items: center; gap: 0.3rem; pointer-events: none; }
+.toolbar {
+  position: absolute;
+  inset: auto 0 0.75rem;
+  display: grid;
+  justify-items: center;
+  gap: 0.3rem;
+  pointer-events: none;
+}
+
 .toolbar .glass { position: static; display: flex; gap: 0.1rem; pointer-events: auto; }
-.toolbar p { margin: 0 1rem; font-size: 0.8rem; text-align: center; color: #d9dff5; background: #0c1020c0; padding: 0.1rem 0.6rem; border-radius: 0.5rem; }
+
+.toolbar p {
+  margin: 0 1rem;
+  font-size: 0.8rem;
+  text-align: center;
+  color: #d9dff5;
+  background: #0c1020c0;
+  padding: 0.1rem 0.6rem;
+  border-radius: 0.5rem;
+}
+
 .toasts { --toasts-inset: 4.2rem 0.75rem auto auto; }
 
 /* The van's card. Its dyes are those of scene/dyes.stet. */
 
-.van-card { top: 0.75rem; left: 0.75rem; width: 15.5rem; max-height: 55%; overflow-y: auto; padding: 0.3rem 0.3rem 0.6rem 0.8rem; font-size: 0.8rem; }
+.van-card {
+  top: 0.75rem;
+  left: 0.75rem;
+  width: 15.5rem;
+  max-height: 55%;
+  overflow-y: auto;
+  padding: 0.3rem 0.3rem 0.6rem 0.8rem;
+  font-size: 0.8rem;
+}
+
 .van-card header { display: flex; align-items: center; gap: 0.6rem; }
 .van-card h2 { margin: 0; font-size: 0.95rem; }
 .van-card header span { margin-right: auto; color: var(--faint); }
 .van-card p { margin: 0; color: var(--faint); }
-.van-card ol { margin: 0; padding: 0 0.5rem 0 0; list-style: none; font-variant-numeric: tabular-nums; }
+
+.van-card ol {
+  margin: 0;
+  padding: 0 0.5rem 0 0;
+  list-style: none;
+  font-variant-numeric: tabular-nums;
+}
+
 .van-card li { display: flex; align-items: center; gap: 0.45rem; margin: 0; }
-.van-card li::before { content: ""; width: 0.7rem; height: 0.7rem; border: 2px solid var(--dye); border-radius: 50%; }
+
+.van-card li::before {
+  content: "";
+  width: 0.7rem;
+  height: 0.7rem;
+  border: 2px solid var(--dye);
+  border-radius: 50%;
+}
+
 .van-card li.drop_off::before { background: var(--dye); }
 .van-card small { margin-left: auto; font-size: 0.72rem; color: var(--faint); }
 .dye-0 { --dye: #ff5566; }
@@ -121,10 +210,11 @@ main { display: grid; grid-template-columns: 21rem 1fr; height: 100dvh; }
 .dye-6 { --dye: #ff9236; }
 .dye-7 { --dye: #6482ff; }
 
-/* Where the map is narrow, the tools keep only their icons. */
+/* Where the map is narrow, the tools keep only their icons, and the labels shrink. */
 
 @container (max-width: 50rem) {
   .toolbar button span { position: absolute; clip-path: inset(50%); width: 1px; overflow: hidden; }
+  .district { font-size: 0.55rem; letter-spacing: 0.14em; }
 }
 
 /* On a phone, the panel goes under the map. */

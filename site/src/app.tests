@@ -2,6 +2,7 @@ import shading { Rgb, Vec2, vec2, vec3 }
 import test_tabs { BrowserTab, TestColor, css, open_blank_tab, open_tab, wait }
 import ./city/city { City }
 import ./city/island { cell }
+import ./city/layout { District }
 import ./itinerary { Itinerary }
 import ./page/planner
 import ./page/wording { time_of_day }
@@ -115,6 +116,25 @@ test "a lone rider leaves a thread in their own color" {
   expect are_mostly(
     lone.map(body => has_hue(color_on(tab, body.pose.at), dyes.color_of(body.riders[0])))
   )
+}
+
+test "riders who share a van leave a rope with each of their colors" {
+  set_time_limit(180s)
+  tab = open_map()
+  var world = twin_world(), path = List<Vec2>()
+  van = world.bodies.find_where(body => body.riders.size > 1 and body.speed() > 8)
+    else panic("no shared van is on an avenue")
+  riders = copy world.bodies[van].riders
+  for _ in 0..14 {
+    path.push(world.place_of(van))
+    world.advance(1)
+  }
+
+  skip(tab, 1500ms)
+  colors = path.map(at => color_on(tab, at))
+  for dye in riders {
+    expect colors.any(color => has_hue(color, dyes.color_of(dye)))
+  }
 }
 
 test "an empty van leaves gray smoke" {
@@ -318,4 +338,45 @@ test "the keys choose a tool, pause, and open the help" {
   expect tab.count(css("dialog")) == 1
   tab.click("Back to the city")
   expect tab.count(css("dialog")) == 0
+}
+
+test "the map can be zoomed and dragged, and its labels keep to their districts" {
+  set_time_limit(180s)
+  tab = open_map()
+  tab.click("Pause")
+  docks = District.docks.center.place()
+  var lens = lens_of(tab)
+  tab.click("Zoom in")
+  lens.drag(lens.window / 2, lens.window / 2, 2)
+  tab.point_at(css("canvas"), 500.0, 300.0)
+  tab.pointer_down()
+  tab.point_at(css("canvas"), 300.0, 200.0)
+  tab.pointer_up()
+  lens.drag(vec2(500, 300), vec2(300, 200), 1)
+  wait(frame)
+
+  pin = lens.to_pixel(docks)
+  expect has_hue(tab.color_at(css("canvas"), F64(pin.x), F64(pin.y)), signs.mint)
+  (label, canvas) =
+    (tab.bounding_box(css(".district", text: "Docks")), tab.bounding_box(css("canvas")))
+  expect (label.x + label.width / 2.0 - canvas.x - F64(pin.x)).abs() < 2.0
+}
+
+test "the planner's meeting points are drawn again after the GPU is lost" {
+  set_time_limit(180s)
+  tab = open_map()
+  corner = cell(12, 2).place()
+  click_on(tab, corner)
+  point_to(tab, vec2(0, 900))
+  tab.lose_gpu(missing_for: 1s)
+  wait(3s)
+  expect has_hue(color_on(tab, corner), signs.mint)
+}
+
+test "on a phone, the map and the panel both fit" {
+  tab = open_tab("/")
+  tab.resize(390, 800)
+  expect not tab.overflows_horizontally(css("html"))
+  expect tab.bounding_box(css("canvas")).height > 400.0
+  expect tab.bounding_box(css(".panel")).width == 390.0
 }

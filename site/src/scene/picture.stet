@@ -26,7 +26,7 @@ pub fn draw(
     pixel: camera.size.y / F32(frame.height),
     now: world.now(),
     time,
-    emphasis: clamp(sqrt(lens.meters_per_pixel() / 2.6), 0.6, 1.6),
+    emphasis: clamp(sqrt(lens.meters_per_pixel() / 2.6), 0.6, 1.9),
   }
 
   land = scenery.seen_through(camera, frame.width, frame.height, sight)

@@ -98,7 +98,7 @@ fn Sprite.color_at(self, at: Vec2, sight: Sight) -> Rgba {
 
 // The roof is glass, so each rider shows in a seat.
 fn Sprite.paint_at(self, local: Vec2, sight: Sight) -> Rgb {
-  shell = if @skein.count > 0 { ivory * 0.8 } else { idle_gray }
+  shell = if @skein.count > 0 { ivory * 0.7 } else { idle_gray }
   roof = outside_box(local - vec2(-5, 0), vec2(16.5, 9.8), 3)
   windshield = outside_box(local - vec2(16.5, 0), vec2(2, 8.5), 2)
   var color = shell.mix(cabin, sight.cover(min(roof, windshield)))
