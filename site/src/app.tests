@@ -87,6 +87,11 @@ fn are_mostly(sightings: [Bool]) -> Bool {
 test "the map shows the river, a park and the avenue that bridges the river" {
   set_time_limit(180s)
   tab = open_map()
+
+  // Ropes would hide the bridge, so the fleet is sent home first.
+  tab.type("Vans", "1")
+  tab.click("Fast")
+  skip(tab, 25s)
   river = color_on(tab, vec2(-90, 420))
   expect river.b > 60 and river.b > river.r * 3
   park = color_on(tab, cell(17, 12).place())
@@ -281,15 +286,15 @@ test "the panel says how few vans would do, and says again when the meeting poin
   set_time_limit(180s)
   tab = open_tab("/")
   wait(2s)
-  expect tab.texts(css(".estimate strong")) == ["51", "35", "29"]
-  expect tab.is_visible("Your meeting points save 6 vans.")
+  expect tab.texts(css(".estimate strong")) == ["46", "36", "29"]
+  expect tab.is_visible("Your meeting points save 7 vans.")
   tab.click("Try 29")
   expect tab.value("Vans") == "29"
 
   tab.click("Clear")
-  expect tab.texts(css(".estimate strong")) == ["51", "35", "…"]
+  expect tab.texts(css(".estimate strong")) == ["46", "36", "…"]
   wait(2s)
-  expect tab.texts(css(".estimate strong")) == ["51", "35", "35"]
+  expect tab.texts(css(".estimate strong")) == ["46", "36", "36"]
   expect tab.is_visible("So far, walking saves no vans.")
 }
 

@@ -56,7 +56,7 @@ view Explanation() {
     "The same goes for the far end of the trip."
   </p>
   <p>
-    "The request is offered to the ten nearest vans. Each tries every way of fitting it among its stops, "
+    "The request is offered to the ten vans that are best placed. Each tries every way of fitting it among its stops, "
     "and the one that adds the least to its working time wins. If none can do it without breaking a promise "
     "or running out of its six seats, the rider is turned away."
   </p>

@@ -10,7 +10,7 @@ import ./scenario { Journey, Scenario }
 pub const max_fleet = 120
 pub const van_seats = 6
 
-// Each request is offered to this many of the nearest vans.
+// Each request is offered to this many of the vans that could be there soonest.
 const vans_considered = 10
 
 pub type FleetSize = Int where 1 <= it <= max_fleet
@@ -131,12 +131,21 @@ fn Service.available_from(self, corner: Corner) -> List<Size> {
     if not @drivers[number].has_old_map { numbers.push(number) }
   }
 
-  numbers.sort_by(number => {
-    van = @vans[number]
-    van.time + van.routes.value.seconds(van.spot.corner, corner)
-  })
-
   numbers
+    .map(number => (soonest_at(corner, @vans[number]), number))
+    .sorted()
+    .map(ranked => ranked.1)
+}
+
+// A van whose seats are all spoken for counts as being at its last stop. Otherwise full vans that
+// happened to be passing would crowd out those that could help.
+fn soonest_at(corner: Corner, van: Van) -> Int {
+  is_booked_up = van.stops.count(stop => stop.errand == :drop_off) >= van.seats
+  if is_booked_up and van.stops.last() is some(last) {
+    return van.end() + van.routes.value.seconds(last.corner, corner)
+  }
+
+  van.time + van.routes.value.seconds(van.spot.corner, corner)
 }
 
 // Without this, vans would pile up wherever trips end.

@@ -17,10 +17,20 @@ fn uses(event: Event, a: Corner, b: Corner) -> Bool {
 }
 
 test "a request is offered to the ten vans that could get there soonest" {
-  var service = busy_service(City())
+  city = City()
+  var service = Service(city, Scenario(city), 20, seats: 99)
+  _ = run(edit service, 900)
   soonest = service.vans.map(van => van.time + van.routes.value.seconds(van.spot.corner, 200))
   :offered(_, considered, _) = service.hail(200) else panic("a hail is an offer")
   expect considered.map(number => soonest[number]) == soonest.sorted()[..10]
+}
+
+test "a van that's booked up is ranked by where its plan ends" {
+  city = City()
+  var service = Service(city, Scenario(city), 2, seats: 1)
+  here = service.vans[0].spot.corner
+  expect service.hail(here) is :offered(_, considered, some(0)) and considered == [0, 1]
+  expect service.hail(here) is :offered(_, considered, _) and considered == [1, 0]
 }
 
 test "vans that go off duty deliver their riders, and take no more" {
