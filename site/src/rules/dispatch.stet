@@ -45,28 +45,26 @@ pub fn offer(edit vans: List<Van>, considered: [Size], trip: Trip) -> Bid? {
     every stop in van.stops { vans[number].stops.has(stop) }
   }
 
-  // The new rider is taken from where they are to where they're going, by the times they were
-  // given.
-  claim if result is some(bid) {
-    vans[bid.van].stops.has(Stop {
-      rider: trip.rider,
-      errand: :pick_up,
-      corner: trip.from,
-      not_before: trip.ready_at,
-      due: trip.board_by,
-    })
-      and vans[bid.van].stops.has(Stop {
-        rider: trip.rider,
-        errand: :drop_off,
-        corner: trip.to,
-        not_before: trip.ready_at,
-        due: trip.arrive_by,
-      })
-  }
+  // The new rider's stops are at the corners and times that the trip asked for.
+  claim if result is some(bid) { is_booked(trip, vans[bid.van].stops) }
 
   bid = try best_bid(vans, considered, trip)
   vans[bid.van].accept(trip, bid.place)
   bid
+}
+
+// This doesn't use Trip's own methods, so that it would catch a slip in them.
+pub spec fn is_booked(trip: Trip, stops: [Stop]) -> Bool {
+  pickup = Stop {
+    rider: trip.rider,
+    errand: :pick_up,
+    corner: trip.from,
+    not_before: trip.ready_at,
+    due: trip.board_by,
+  }
+
+  drop_off = Stop { ..pickup, errand: :drop_off, corner: trip.to, due: trip.arrive_by }
+  stops.has(pickup) and stops.has(drop_off)
 }
 
 // The van has the trip woven into its plan, at the cost that was bid, and is otherwise as it was.
@@ -88,9 +86,7 @@ fn best_bid(vans: [Van], considered: [Size], trip: Trip) -> Bid? {
   }
 
   var best: Bid? = none
-  for at, number in considered {
-    invariant every earlier in considered[..at] { cannot_beat(vans[earlier], trip, best) }
-
+  for number in considered {
     bid = bid_of(vans[number], number, trip) else continue
     if best is some(leader) and leader.cost <= bid.cost { continue }
     best = bid

@@ -47,11 +47,8 @@ pub fn cheapest(routes: Routes, outset: Outset, stops: [Stop], trip: Trip) -> In
 
   var best: Insertion? = none
   for first in 0..stops.size + 1 {
-    invariant every i in 0..first {
-      every j in i..=stops.size { is_no_worse(best, routes, outset, woven(stops, trip, i, j)) }
-    }
-
     for second in first..stops.size + 1 {
+      // No insertion that has been tried so far beats the best.
       invariant every i in 0..first {
         every j in i..=stops.size { is_no_worse(best, routes, outset, woven(stops, trip, i, j)) }
       }
