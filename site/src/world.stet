@@ -20,7 +20,9 @@ const head_start_seconds = 25 * 60
 const crowd_size = 18
 const crowd_meters: F32 = 200
 
-// `crowd` has the doors of people who are about to ask for a ride.
+// There's a body for each van, and `riders` are found by their numbers. `part` is how much of the
+// latest second has been shown, and `crowd` has the doors of people who are about to ask for a
+// ride.
 pub type World {
   pub readonly city: City,
   pub readonly service: Service,
@@ -61,6 +63,7 @@ pub fn World.van_near(self, at: Vec2) -> Size? {
   nearest
 }
 
+// Brings the service into line with what the planner has decided.
 pub fn World.obey(edit self, scenario: Scenario, fleet_size: FleetSize) {
   if scenario.terms() != @service.scenario.terms() {
     @service.set_scenario(scenario)

@@ -31,3 +31,17 @@ test "a crowd is eighteen requests from near the venue, and the map is empty onc
   world.advance(2400)
   expect world.riders.size == 0
 }
+
+test "smoke comes from empty vans alone" {
+  var world = a_world(), puffs_seen = 0
+  for _ in 0..300 {
+    world.advance(1)
+    for puff in world.smoke.puffs.filter(puff => puff.made_at == F32(world.service.clock)) {
+      van = world.van_near(puff.at) else panic("there are vans")
+      expect world.service.vans[van].aboard.size == 0
+      puffs_seen += 1
+    }
+  }
+
+  expect puffs_seen > 100
+}

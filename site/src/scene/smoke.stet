@@ -10,10 +10,10 @@ const wind = vec2(0.11, -0.06)
 const ash = srgb(0x9c9c9f)
 
 // `meters` is how far the van drove to make it.
-data Puff { at: Vec2, meters: F32, made_at: F32 }
+pub data Puff { at: Vec2, meters: F32, made_at: F32 }
 
 // The oldest puffs come first.
-pub type Smoke { puffs: List<Puff> = [] }
+pub type Smoke { pub readonly puffs: List<Puff> = [] }
 
 pub fn Smoke.new() -> Smoke { Smoke {} }
 
