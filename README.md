@@ -22,7 +22,7 @@ It's written in Stet, and needs a browser with WebGPU.
 
 These hold for any table of travel times, any plan and any request. They're claims in site/src/rules, and the first three are on the `Van` type, so no other code can break them.
 
-- **No promise is broken.** Every stop in a van's plan is made at its corner, by the time that was promised. Adding a rider never drops anyone's stop or changes their promise, and neither does giving the van a new map.
+- **No promise is broken.** A van's plan always reaches each stop by the time that was promised, and a stop is only ever made at its corner and on time. Adding a rider never drops anyone's stop or changes their promise, and neither does giving the van a new map.
 - **The seats are never exceeded,** now or later in a van's plan.
 - **Every rider is picked up before being dropped off.** Everyone aboard has exactly one drop-off in the plan. Anyone else in it has one pickup, and then one drop-off.
 - **Each request gets the cheapest valid insertion among the vans considered,** and is only turned away if none of them has a valid one. An insertion keeps the other stops in order, and its cost is how much later the van will finish. The vans that lose are unchanged.
