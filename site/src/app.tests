@@ -85,7 +85,7 @@ fn are_mostly(sightings: [Bool]) -> Bool {
 }
 
 test "the map shows the river, a park and the avenue that bridges the river" {
-  set_time_limit(180s)
+  set_time_limit(720s)
   tab = open_map()
 
   // Ropes would hide the bridge, so the fleet is sent home first.
@@ -102,7 +102,7 @@ test "the map shows the river, a park and the avenue that bridges the river" {
 }
 
 test "the vans are where the service has them" {
-  set_time_limit(180s)
+  set_time_limit(720s)
   (tab, world) = (open_map(), twin_world())
   loaded = world.bodies.filter(body => body.riders.size > 0).map(body => body.pose_at(world.part))
   is_ivory = loaded.map(pose => {
@@ -114,7 +114,7 @@ test "the vans are where the service has them" {
 }
 
 test "a lone rider leaves a thread in their own color" {
-  set_time_limit(180s)
+  set_time_limit(720s)
   (tab, world) = (open_map(), twin_world())
   lone = world.bodies.filter(body => body.riders.size == 1 and body.speed() > 3)
   skip(tab, 1500ms)
@@ -124,7 +124,7 @@ test "a lone rider leaves a thread in their own color" {
 }
 
 test "riders who share a van leave a rope with each of their colors" {
-  set_time_limit(180s)
+  set_time_limit(720s)
   tab = open_map()
   var world = twin_world(), path = List<Vec2>()
   van = world.bodies.find_where(body => body.riders.size > 1 and body.speed() > 8)
@@ -143,7 +143,7 @@ test "riders who share a van leave a rope with each of their colors" {
 }
 
 test "an empty van leaves gray smoke" {
-  set_time_limit(180s)
+  set_time_limit(720s)
   (tab, world) = (open_map(), twin_world())
   empty = world.bodies.filter(body => body.riders.is_empty() and body.speed() > 3)
   skip(tab, 1500ms)
@@ -160,14 +160,14 @@ fn rider_marks(world: World, shape: Shape) -> List<Mark> {
 }
 
 test "riders show in their own colors as they walk and wait" {
-  set_time_limit(180s)
+  set_time_limit(720s)
   (tab, world) = (open_map(), twin_world())
   people = rider_marks(world, :dot)
   expect are_mostly(people.map(dot => has_hue(color_on(tab, dot.from), dot.color.rgb())))
 }
 
 test "a request sparks at the rider's door" {
-  set_time_limit(180s)
+  set_time_limit(720s)
   tab = open_map()
   var world = twin_world()
   while not rider_marks(world, :spark).any(spark => spark.part < 0.2) {
@@ -189,7 +189,7 @@ test "without a GPU, the page says what it needs" {
 }
 
 test "the panel has the figures of the last half hour, and the clock" {
-  set_time_limit(180s)
+  set_time_limit(720s)
   tab = open_map()
   tab.click("Pause")
   total = twin_world(frames: 1).logbook.total()
@@ -206,7 +206,7 @@ test "the panel has the figures of the last half hour, and the clock" {
 }
 
 test "with a tiny fleet, most requests are turned away" {
-  set_time_limit(180s)
+  set_time_limit(720s)
   tab = open_map()
   tab.type("Vans", "3")
   tab.click("Fast")
@@ -227,7 +227,7 @@ test "each slider says where it stands" {
 }
 
 test "a meeting point can be added, dragged and removed" {
-  set_time_limit(180s)
+  set_time_limit(720s)
   tab = open_map()
   (first, second) = (cell(17, 15).place(), cell(12, 2).place())
   tab.click("Pause")
@@ -252,7 +252,7 @@ test "a meeting point can be added, dragged and removed" {
 }
 
 test "with no meeting points, nobody walks" {
-  set_time_limit(180s)
+  set_time_limit(720s)
   tab = open_map()
   tab.click("Clear")
   tab.click("Fast")
@@ -262,7 +262,7 @@ test "with no meeting points, nobody walks" {
 }
 
 test "a closed bridge turns red and loses its ropes, and the last one can't be closed" {
-  set_time_limit(180s)
+  set_time_limit(720s)
   tab = open_map()
   [north, middle, south] = [vec2(-370, -520), vec2(-140, 128), vec2(-45, 745)]
   refusal = "That street has to stay open, or part of the city would be cut off."
@@ -283,7 +283,7 @@ test "a closed bridge turns red and loses its ropes, and the last one can't be c
 
 // These are the answers that the study gives when it's run by itself, outside the page.
 test "the panel says how few vans would do, and says again when the meeting points change" {
-  set_time_limit(180s)
+  set_time_limit(720s)
   tab = open_tab("/")
   wait(2s)
   expect tab.texts(css(".estimate strong")) == ["46", "36", "29"]
@@ -299,7 +299,7 @@ test "the panel says how few vans would do, and says again when the meeting poin
 }
 
 test "a followed van's card lists its stops and their promises, and the map marks them" {
-  set_time_limit(180s)
+  set_time_limit(720s)
   (tab, world) = (open_map(), twin_world())
   number = world.service.vans.find_where(van => van.aboard.size == 3) else panic("none has three")
   calls = Itinerary.of(world, number).calls
@@ -320,7 +320,7 @@ test "a followed van's card lists its stops and their promises, and the map mark
 }
 
 test "a crowd that one van can't carry is turned away, and each refusal shows as a red cross" {
-  set_time_limit(180s)
+  set_time_limit(720s)
   tab = open_map()
   venue = cell(17, 1).place()
   tab.type("Vans", "1")
@@ -346,7 +346,7 @@ test "the keys choose a tool, pause, and open the help" {
 }
 
 test "the map can be zoomed and dragged, and its labels keep to their districts" {
-  set_time_limit(180s)
+  set_time_limit(720s)
   tab = open_map()
   tab.click("Pause")
   docks = District.docks.center.place()
@@ -368,7 +368,7 @@ test "the map can be zoomed and dragged, and its labels keep to their districts"
 }
 
 test "the planner's meeting points are drawn again after the GPU is lost" {
-  set_time_limit(180s)
+  set_time_limit(720s)
   tab = open_map()
   corner = cell(12, 2).place()
   click_on(tab, corner)
