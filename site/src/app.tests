@@ -298,6 +298,29 @@ test "the panel says how few vans would do, and says again when the meeting poin
   expect tab.is_visible("So far, walking saves no vans.")
 }
 
+// One slider moves at a time, so that a change to another can't be what restarts the search.
+test "the detour, the longest walk and the demand each change how few vans would do" {
+  set_time_limit(720s)
+  tab = open_tab("/")
+  wait(2s)
+  tab.type("Longest walk", "2")
+  expect tab.texts(css(".estimate strong")) == ["46", "36", "…"]
+  wait(2s)
+  expect tab.texts(css(".estimate strong")) == ["46", "36", "33"]
+
+  tab.type("Longest walk", "4")
+  wait(2s)
+  tab.type("Allowed detour", "0")
+  wait(2s)
+  expect tab.texts(css(".estimate strong")) == ["46", "41", "34"]
+
+  tab.type("Allowed detour", "50")
+  wait(2s)
+  tab.type("Requests", "100")
+  wait(2s)
+  expect tab.texts(css(".estimate strong")) == ["15", "12", "11"]
+}
+
 test "a followed van's card lists its stops and their promises, and the map marks them" {
   set_time_limit(720s)
   (tab, world) = (open_map(), twin_world())

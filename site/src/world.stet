@@ -65,6 +65,8 @@ pub fn World.van_near(self, at: Vec2) -> Size? {
 
 // Brings the service into line with what the planner has decided.
 pub fn World.obey(edit self, scenario: Scenario, fleet_size: FleetSize) {
+  claim @service.scenario.terms() == scenario.terms() and @service.fleet_size == fleet_size
+
   if scenario.terms() != @service.scenario.terms() {
     @service.set_scenario(scenario)
     @signs = Signs.of(@city, scenario)

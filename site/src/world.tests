@@ -17,6 +17,38 @@ test "each van is drawn by the street that it's on, with as many riders as it ha
   }
 }
 
+// The journeys that are asked for in the next five minutes, and are still on the map.
+fn next_journeys(edit world: World) -> List<Journey> {
+  start = world.service.clock
+  world.advance(300)
+  world.riders.map((_, rider) => rider.journey).filter(journey => journey.asked_at > start)
+}
+
+test "moving the detour alone changes what the next riders are promised" {
+  var world = a_world(), scenario = copy world.service.scenario
+  for (percent, times_direct) in [(0, 1), (100, 2)] {
+    scenario.detour_percent = percent
+    world.obey(scenario, 25)
+    trips = next_journeys(edit world).map(journey => journey.trip)
+    expect trips.size > 10
+    for trip in trips {
+      direct = scenario.routes.value.seconds(trip.from, trip.to) + 30
+      expect trip.arrive_by - trip.board_by == direct * times_direct
+    }
+  }
+}
+
+test "moving the longest walk alone changes how far the next riders walk" {
+  var world = a_world(), scenario = copy world.service.scenario
+  scenario.points = [48, 60, 164, 199, 257, 291]
+  for minutes in [2, 5, 0] {
+    scenario.walk_minutes = minutes
+    world.obey(scenario, 25)
+    longest = next_journeys(edit world).map(journey => journey.first_walk.seconds).max()
+    expect longest is some(seconds) and (minutes - 1) * 60 < seconds <= minutes * 60
+  }
+}
+
 test "a crowd is eighteen requests from near the venue, and the map is empty once they're home" {
   var world = a_world(), quiet = copy world.service.scenario
   quiet.requests_per_hour = 0

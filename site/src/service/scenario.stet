@@ -51,7 +51,12 @@ pub data Terms {
   requests_per_hour: Int,
 }
 
+// The map and the panel only hear of a change if it shows here, so nothing may be left out.
 pub fn Scenario.terms(self) -> Terms {
+  claim (result.closed, result.points) == (@closed, @points)
+  claim (result.walk_minutes, result.detour_percent) == (@walk_minutes, @detour_percent)
+  claim result.requests_per_hour == @requests_per_hour
+
   Terms {
     closed: @closed,
     points: @points,

@@ -21,6 +21,11 @@ pub table Scheme | title: Str             | seats: Size | has_walks: Bool {
 
 // The part of a scenario that matters to this scheme.
 pub fn Scheme.view_of(self, scenario: Scenario) -> Scenario {
+  claim if @has_walks { identical(result, scenario) } else { result.points.is_empty() }
+  claim identical(result.routes, scenario.routes) and result.closed == scenario.closed
+  claim result.detour_percent == scenario.detour_percent
+  claim result.requests_per_hour == scenario.requests_per_hour
+
   var seen = copy scenario
   if not @has_walks { (seen.points, seen.walk_minutes) = ([], 0) }
   seen
