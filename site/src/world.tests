@@ -1,3 +1,5 @@
+import ./service/meddling { Meddlings }
+
 fn a_world() -> World {
   city = City()
   World(city, Scenario(city), 25)
@@ -76,4 +78,30 @@ test "smoke comes from empty vans alone" {
   }
 
   expect puffs_seen > 100
+}
+
+test "whatever the planner does, the map has each van's riders, and is empty once they're home" (
+  meddlings: Meddlings,
+) {
+  set_time_limit(120s)
+  var world = a_world()
+  for meddling in meddlings {
+    decision = meddling.decide(world.service, world.city)
+    world.obey(decision.scenario, decision.fleet_size)
+    if decision.crowd is some(venue) { world.let_out_crowd(venue) }
+    world.advance(45)
+    expect world.bodies.size == world.service.vans.size
+    for number, van in world.service.vans {
+      dyes = van.aboard.map(rider => world.riders.get(rider)?.dye else panic("not on the map"))
+      expect world.bodies[number].riders.sorted() == dyes.sorted()
+      expect van.stops.all(stop => world.riders.has(stop.rider))
+    }
+  }
+
+  var quiet = copy world.service.scenario
+  quiet.requests_per_hour = 0
+  world.obey(quiet, world.service.fleet_size)
+  while world.service.vans.any(van => not van.stops.is_empty()) { world.advance(60) }
+  world.advance(600)
+  expect world.riders.size == 0
 }

@@ -1,4 +1,6 @@
 import shading
+import ./inspector { Inspector }
+import ./meddling { Meddling, Meddlings }
 
 fn run(edit service: Service, seconds: Int) -> List<Event> {
   var events = List<Event>()
@@ -70,6 +72,29 @@ test "a van that has no need of a street stays on offer when it's closed" {
   expect service.hail(200) is :offered(_, considered, some(_)) and considered.size == 10
 }
 
+// The only van has just taken a rider, who would be late if it kept off the closed avenues.
+fn with_van_on_old_map(city: City) -> Service {
+  var scenario = Scenario(city)
+  (scenario.requests_per_hour, scenario.detour_percent) = (0, 0)
+  var service = Service(city, scenario, 1)
+  :offered(journey, _, some(0)) = service.hail(service.vans[0].spot.corner) else panic("refused")
+  for number, street in city.streets {
+    if street.road == :avenue { _ = scenario.toggle_street(city, number) }
+  }
+
+  expect scenario.routes.value.seconds(journey.trip.from, journey.trip.to) > journey.trip.arrive_by
+  service.set_scenario(scenario)
+  service
+}
+
+test "a van that keeps its old map is offered nobody until it has changed over" {
+  var service = with_van_on_old_map(City())
+  expect service.hail(service.vans[0].spot.corner) is :offered(_, considered, none)
+    and considered.is_empty()
+  _ = run(edit service, 900)
+  expect service.hail(service.vans[0].spot.corner) is :offered(_, _, some(0))
+}
+
 test "an idle van goes to where someone was turned away" {
   city = City()
   var scenario = Scenario(city)
@@ -82,47 +107,61 @@ test "an idle van goes to where someone was turned away" {
   expect service.hail(far_corner) is :offered(_, _, some(0))
 }
 
-type AnyCorner = Int where 0 <= it < 300
+// ## With a planner who meddles
 
-type Meddling =
-  | add_point(AnyCorner)
-  | toggle_street(u8)
-  | resize(FleetSize)
-  | detour(scenario.Percent)
-
-type Meddlings = List<Meddling> where it.size <= 8
-
-fn meddle(edit service: Service, city: City, meddling: Meddling) {
-  var changed = copy service.scenario
-  match meddling {
-    :add_point(corner) => changed.points.push(corner)
-    :toggle_street(street) => _ = changed.toggle_street(city, street)
-    :resize(size) => service.set_fleet_size(size)
-    :detour(percent) => changed.detour_percent = percent
-  }
-
-  service.set_scenario(changed)
-}
-
-test "whatever the planner does, each rider who's accepted arrives by the time that was promised" (
-  meddlings: Meddlings,
-) {
+// The planner acts every 90 seconds. Then the requests stop, and the vans finish their work.
+fn inspect(meddlings: [Meddling], seed: Int = 1) -> Inspector {
   city = City()
-  var service = Service(city, Scenario(city), 12), promised = Map<Int, Journey>()
-  for minute in 0..50 {
-    if meddlings.get(minute / 2) is some(meddling) { meddle(edit service, city, meddling) }
-    if minute == 20 { service.scenario.requests_per_hour = 0 }
-    for _ in 0..60 {
-      for event in service.tick() {
-        if event is :offered(journey, _, some(_)) { promised[journey.trip.rider] = journey }
-        if event is :served(_, stop) and stop.errand == :drop_off {
-          journey = promised.swap_remove(stop.rider) else panic("nobody was promised this")
-          expect service.clock <= journey.trip.arrive_by
-          expect stop.corner == journey.trip.to
-        }
+  var service = Service(city, Scenario(city), 12, seed: seed), inspector = Inspector(city)
+  run_watched(edit service, edit inspector, 300)
+  for meddling in meddlings {
+    decision = meddling.decide(service, city)
+    service.set_scenario(decision.scenario)
+    service.set_fleet_size(decision.fleet_size)
+    if decision.crowd is some(venue) {
+      for _ in 0..18 {
+        event = service.hail(venue)
+        inspector.watch(service, [event])
       }
     }
+
+    run_watched(edit service, edit inspector, 90)
   }
 
-  expect promised.size == 0
+  run_watched(edit service, edit inspector, 600)
+  service.scenario.requests_per_hour = 0
+  run_watched(edit service, edit inspector, 1800)
+  inspector
+}
+
+fn run_watched(edit service: Service, edit inspector: Inspector, seconds: Int) {
+  for _ in 0..seconds {
+    events = service.tick()
+    inspector.watch(service, events)
+  }
+}
+
+test "whatever the planner does, the inspector finds no fault, and everyone gets home" (
+  meddlings: Meddlings,
+  seed: u8,
+) {
+  set_time_limit(120s)
+  inspector = inspect(meddlings, seed: seed)
+  expect inspector.is_everyone_home() and inspector.delivered > 0
+}
+
+test "a crowd at a meeting point fills a van to its six seats, and no further" {
+  inspector = inspect([:resize(60), :add_point(164), :detour(100), :crowd(164)])
+  expect inspector.is_everyone_home() and inspector.fullest_van == 6
+}
+
+test "with the streets closed under them, vans pass barriers only for riders that they had" {
+  inspector = inspect([Meddling.detour(0)] + List.filled_by(11, van => Meddling.block_van(u8(van))))
+  expect inspector.is_everyone_home() and inspector.barriers_passed > 0
+}
+
+test "vans that were off duty when a bridge was closed don't use it when they come back" {
+  bridge = City().nearest_street(shading.vec2(-140, 120))
+  inspector = inspect([:resize(40), :resize(1), :toggle_street(bridge), :resize(40), :demand(900)])
+  expect inspector.is_everyone_home() and inspector.delivered > 100
 }
