@@ -1,4 +1,5 @@
 // The quickest way between every two corners of a street map.
+part search
 
 // The table has a row and a column for each possible corner, so that no lookup can miss.
 pub const max_corners = 384
@@ -14,58 +15,104 @@ pub data Link { a: Corner, b: Corner, seconds: Seconds } where seconds > 0
 // One street of a longer way.
 pub data Leg { to: Corner, seconds: Seconds }
 
-pub type Routes { times: List<Seconds>, next_corners: List<Corner> }
-  where times.size == max_corners * max_corners and next_corners.size == times.size
+// One of the links joins these two corners, and takes just this long.
+pub spec fn is_street(links: [Link], from: Int, to: Int, seconds: Int) -> Bool {
+  any link in links {
+    link.seconds == seconds and ((link.a, link.b) == (from, to) or (link.b, link.a) == (from, to))
+  }
+}
 
-// Returns none if the links leave any of the first `corner_count` corners cut off from another.
-pub fn Routes.find(corner_count: Int, links: [Link]) -> Routes? {
-  var exits = List.filled(corner_count, List<Leg>())
-  for link in links {
-    exits[link.a].push(Leg { to: link.b, seconds: link.seconds })
-    exits[link.b].push(Leg { to: link.a, seconds: link.seconds })
+// Only the first `corner_count` corners are on the map, and `links` are its streets.
+pub type Routes {
+  pub readonly corner_count: Size,
+  pub readonly links: List<Link>,
+  times: List<Seconds>,
+  next_corners: List<Corner>,
+} where times.size == max_corners * max_corners and next_corners.size == times.size
+  claim @corner_count <= max_corners
+  claim every goal in 0..@corner_count {
+    leads_to(
+      goal,
+      @links,
+      row(@times, goal, @corner_count),
+      row(@next_corners, goal, @corner_count),
+    )
   }
 
+spec fn row<T>(cells: [T], goal: Int, size: Int) -> [T] {
+  require 0 <= goal < size <= max_corners and cells.size == max_corners * max_corners
+
+  cells[goal * max_corners..goal * max_corners + size]
+}
+
+// From each corner, the next is one real street away, and that much nearer to the goal. No street
+// is a short cut.
+spec fn leads_to(goal: Int, links: [Link], times: [Seconds], next: [Corner]) -> Bool {
+  opaque
+
+  0 <= goal < times.size == next.size
+    and times[goal] == 0
+    and (every from in 0..times.size {
+      from == goal
+        or (next[from] < times.size
+          and is_street(links, from, next[from], times[from] - times[next[from]]))
+    })
+    and every link in links {
+      link.a < times.size
+        and link.b < times.size
+        and times[link.a] <= times[link.b] + link.seconds
+        and times[link.b] <= times[link.a] + link.seconds
+    }
+}
+
+// Returns none if the links leave any of the first `corner_count` corners cut off from another.
+pub fn Routes.find(corner_count: Size, links: [Link]) -> Routes? {
+  require corner_count <= max_corners
+  claim if result is some(found) { found.corner_count == corner_count and found.links == links }
+
+  exits = exits_of(corner_count, links)
   var times: List<Seconds> = List.filled(max_corners * max_corners, a_day)
   var next_corners: List<Corner> = List.filled(max_corners * max_corners, 0)
   for goal in 0..corner_count {
+    invariant every done in 0..goal {
+      leads_to(done, links, row(times, done, corner_count), row(next_corners, done, corner_count))
+    }
+
     (start, end) = (cell(0, goal), cell(0, goal) + corner_count)
     spread_from(goal, exits, edit times[start..end], edit next_corners[start..end])
     if times[start..end].has(a_day) { return none }
+    proof settled_row_leads(goal, links, exits, times[start..end], next_corners[start..end])
   }
 
-  Routes { times, next_corners }
+  Routes { corner_count, links, times, next_corners }
 }
 
 fn cell(from: Corner, to: Corner) -> Int { to * max_corners + from }
-
-// This is Dijkstra's search. It runs outward from the goal, so each corner learns which of its
-// neighbors to head for.
-fn spread_from(goal: Corner, exits: [List<Leg>], edit times: [Seconds], edit next: [Corner]) {
-  var frontier = Heap<Leg>()
-  (times[goal], next[goal]) = (0, goal)
-  frontier.push(Leg { to: goal, seconds: 0 }, is_nearer)
-  while frontier.pop(is_nearer) is some(reached) {
-    if reached.seconds > times[reached.to] { continue }
-    for exit in exits[reached.to] {
-      seconds = Int(reached.seconds) + exit.seconds
-      if seconds >= times[exit.to] { continue }
-      (times[exit.to], next[exit.to]) = (seconds, reached.to)
-      frontier.push(Leg { to: exit.to, seconds }, is_nearer)
-    }
-  }
-}
-
-fn is_nearer(a: Leg, b: Leg) -> Bool { a.seconds < b.seconds }
 
 pub fn Routes.seconds(self, from: Corner, to: Corner) -> Seconds {
   if from == to { 0 } else { @times[cell(from, to)] }
 }
 
 pub fn Routes.first_leg(self, from: Corner, to: Corner) -> Leg {
+  require from != to and from < @corner_count and to < @corner_count
   claim result.seconds + @seconds(result.to, to) == @seconds(from, to)
+  claim is_street(@links, from, result.to, result.seconds)
 
   next = @next_corners[cell(from, to)]
   Leg { to: next, seconds: @seconds(from, to) - @seconds(next, to) }
+}
+
+// No way along the streets is quicker than the table says. Each leg starts where the last ended.
+pub proof fn no_way_is_quicker(routes: Routes, from: Corner, to: Corner, legs: [Leg]) {
+  require to < routes.corner_count and is_way(routes.links, from, to, legs)
+  claim routes.seconds(from, to) <= legs.sum(leg => leg.seconds)
+
+  if legs.first() is some(leg) { no_way_is_quicker(routes, leg.to, to, legs[1..]) }
+}
+
+pub spec fn is_way(links: [Link], from: Corner, to: Corner, legs: [Leg]) -> Bool {
+  leg = legs.first() else return from == to
+  is_street(links, from, leg.to, leg.seconds) and is_way(links, leg.to, to, legs[1..])
 }
 
 // Every corner on the way, including both ends.

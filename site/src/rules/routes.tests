@@ -53,3 +53,10 @@ test "routes are the quickest, and follow real streets at their real speed" (
     }
   }
 }
+
+test "a map is refused just when some corner can't be reached" (
+  streets: List<(TownCorner, TownCorner, ShortTime)>,
+) {
+  links = streets.map(((a, b, seconds)) => link(a, b, seconds))
+  expect (Routes.find(town_size, links) is none) == slow_times(links)[0].has(a_day)
+}

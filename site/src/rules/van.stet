@@ -2,7 +2,7 @@
 // whatever they do.
 import ./insertion { Insertion, Trip, is_true_to, weave, woven }
 import ./plan { Errand, Outset, Spot, Stop, halt_seconds, has_room, is_on_time, rehearse }
-import ./routes { Corner, Routes }
+import ./routes { Corner, Routes, is_street }
 
 // `spot` is where the van will be at `time`, once it has finished the street or the halt that it's
 // in. Each van has its own `routes`, so that closing a street can't undo a promise.
@@ -81,6 +81,13 @@ pub fn Van.act(edit self, haunt: Corner?) -> Act {
     from == old @spot.corner and to == @spot.corner == leg.to and @time == old @time + leg.seconds
   } else {
     @spot.corner == old @spot.corner
+  }
+
+  // It drives one of its map's streets, in that street's time, and by a quickest way to its goal.
+  claim if result is :drive(from, to) {
+    (map, bound_for, seconds) = (@routes.value, old @goal(haunt), @time - old @time)
+    is_street(map.links, from, to, seconds)
+      and seconds + map.seconds(to, bound_for) == map.seconds(from, bound_for)
   }
 
   // A stop is made at its corner and on time, and nobody gets out who hasn't got in.
