@@ -110,14 +110,14 @@ pub fn distance_to_line(at: Vec2, from: Vec2, to: Vec2) -> F32 {
 
 // ## Getting around
 
-// Returns none if closing these streets would cut part of the city off.
-pub fn City.driving_routes(self, closed: [Size]) -> Routes? {
-  var links = List<Link>()
-  for number, street in @streets {
-    if not closed.has(number) { links.push(@link(street, street.road.speed)) }
+// Each street, with the time that it takes a van.
+pub fn City.driving_links(self) -> List<Link> {
+  claim result.size == @streets.size
+  claim every number, link in result {
+    (link.a, link.b) == (@streets[number].a, @streets[number].b)
   }
 
-  Routes.find(@corners.size, links)
+  @streets.map(street => @link(street, street.road.speed))
 }
 
 // People can walk along any street, even one that's closed to vans.

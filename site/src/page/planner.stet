@@ -57,4 +57,4 @@ pub fn line_avenues() {
 // ## Streets
 
 // Returns false, and does nothing, if closing the street would cut part of the city off.
-pub fn toggle_street(street: Size) -> Bool { @scenario.toggle_street(@city, street) }
+pub fn toggle_street(street: Size) -> Bool { @scenario.toggle_street(street) }

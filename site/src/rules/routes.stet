@@ -87,6 +87,33 @@ pub fn Routes.find(corner_count: Size, links: [Link]) -> Routes? {
   Routes { corner_count, links, times, next_corners }
 }
 
+// Finds the routes that keep off the closed streets, which are known by their positions.
+pub fn Routes.avoiding(closed: [Size], corner_count: Size, streets: [Link]) -> Routes? {
+  claim if result is some(found) {
+    found.corner_count == corner_count and are_the_open(found.links, streets, closed)
+  }
+
+  var links = List<Link>()
+  for number, street in streets {
+    invariant every link in links { is_open(link, streets, closed) }
+    invariant every done in 0..number { closed.has(done) or links.has(streets[done]) }
+
+    if not closed.has(number) { links.push(street) }
+  }
+
+  Routes.find(corner_count, links)
+}
+
+// The links are all of the streets that are open, and no others.
+pub spec fn are_the_open(links: [Link], streets: [Link], closed: [Size]) -> Bool {
+  (every link in links { is_open(link, streets, closed) })
+    and every number, street in streets { closed.has(number) or links.has(street) }
+}
+
+pub spec fn is_open(link: Link, streets: [Link], closed: [Size]) -> Bool {
+  any number, street in streets { street == link and not closed.has(number) }
+}
+
 fn cell(from: Corner, to: Corner) -> Int { to * max_corners + from }
 
 pub fn Routes.seconds(self, from: Corner, to: Corner) -> Seconds {

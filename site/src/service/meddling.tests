@@ -35,13 +35,13 @@ pub fn Meddling.decide(self, service: Service, city: City) -> Decision {
     :add_point(corner) => scenario.points.push(corner)
     :move_point(pick, corner) => if points > 0 { scenario.points[Int(pick) % points] = corner }
     :remove_point(pick) => if points > 0 { scenario.points.remove(Int(pick) % points) }
-    :toggle_street(street) => _ = scenario.toggle_street(city, street)
+    :toggle_street(street) => _ = scenario.toggle_street(street)
     :block_van(pick) => if next_street(service, city, Int(pick) % service.vans.size)
         is some(street) {
-      _ = scenario.toggle_street(city, street)
+      _ = scenario.toggle_street(street)
     }
     :reopen_street(pick) => if closed > 0 {
-      expect scenario.toggle_street(city, service.scenario.closed[Int(pick) % closed])
+      expect scenario.toggle_street(service.scenario.closed[Int(pick) % closed])
     }
     :resize(size) => fleet_size = size
     :detour(percent) => scenario.detour_percent = percent

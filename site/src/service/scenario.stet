@@ -3,7 +3,7 @@
 import ../city/city { City }
 import ../rules/insertion { Trip }
 import ../rules/plan
-import ../rules/routes { Corner, Routes }
+import ../rules/routes { Corner, Link, Routes, are_the_open }
 import ./demand { Request }
 import ./meeting { Walk }
 
@@ -13,31 +13,50 @@ pub const patience_seconds = 300
 pub type Percent = Int where 0 <= it <= 100
 pub type WalkMinutes = Int where 0 <= it <= 5
 
+// `streets` are all of the city's, open or not, and `closed` has positions among them.
 pub type Scenario {
   pub readonly walks: Frozen<Routes>,
   pub readonly routes: Frozen<Routes>,
+  pub readonly streets: Frozen<List<Link>>,
   pub readonly closed: List<Size> = [],
   pub points: List<Corner> = [],
   pub walk_minutes: WalkMinutes = 4,
   pub detour_percent: Percent = 50,
   pub requests_per_hour: Int = 450,
 }
+  // The vans' map has every open street, and no closed one.
+  claim are_the_open(@routes.value.links, @streets.value, @closed)
 
 pub fn Scenario.new(city: City) -> Scenario {
-  routes = city.driving_routes([]) else panic("the city is in one piece")
-  Scenario { walks: Frozen.of(city.walking_routes()), routes: Frozen.of(routes) }
+  claim result.streets.value == city.driving_links() and result.closed.is_empty()
+  claim result.routes.value.corner_count == city.corners.size
+
+  streets = city.driving_links()
+  routes = Routes.avoiding([], city.corners.size, streets) else panic("the city is in one piece")
+  Scenario {
+    walks: Frozen.of(city.walking_routes()),
+    routes: Frozen.of(routes),
+    streets: Frozen.of(streets),
+  }
 }
 
 // Closes a street, or opens it again. Returns false, and does nothing, if that would cut part of
 // the city off.
-pub fn Scenario.toggle_street(edit self, city: City, street: Size) -> Bool {
+pub fn Scenario.toggle_street(edit self, street: Size) -> Bool {
+  claim if not result { identical(self, old self) }
+  claim identical(self, Scenario { ..old self, closed: @closed, routes: @routes })
+  claim @routes.value.corner_count == old @routes.value.corner_count
+  claim every other: Size {
+    (@closed.has(other) != (old @closed).has(other)) == (result and other == street)
+  }
+
   closed = if @closed.has(street) {
     @closed.filter(other => other != street)
   } else {
     @closed + [street]
   }
 
-  routes = city.driving_routes(closed) else return false
+  routes = Routes.avoiding(closed, @routes.value.corner_count, @streets.value) else return false
   (@closed, @routes) = (closed, Frozen.of(routes))
   true
 }

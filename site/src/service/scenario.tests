@@ -1,7 +1,8 @@
 import ../rules/fixtures { ring_road }
 
 fn on_the_ring() -> Scenario {
-  Scenario { walks: Frozen.of(ring_road()), routes: Frozen.of(ring_road()) }
+  ring = Frozen.of(ring_road())
+  Scenario { walks: ring, routes: ring, streets: Frozen.of(ring.value.links) }
 }
 
 test "a promise is five minutes' wait, and the direct ride with its detour" {
@@ -23,10 +24,10 @@ test "a street can be closed and opened, but the last way to a corner can't be c
   exits: List<Size> = List
     .filled_by(city.streets.size, number => Size(number))
     .filter(number => city.streets[number].a == 0 or city.streets[number].b == 0)
-  for street in exits[1..] { expect scenario.toggle_street(city, street) }
-  expect not scenario.toggle_street(city, exits[0])
+  for street in exits[1..] { expect scenario.toggle_street(street) }
+  expect not scenario.toggle_street(exits[0])
   expect scenario.closed.size == exits.size - 1
 
-  for street in exits[1..] { expect scenario.toggle_street(city, street) }
+  for street in exits[1..] { expect scenario.toggle_street(street) }
   expect scenario.closed.is_empty()
 }

@@ -53,13 +53,13 @@ test "a closed bridge is soon unused, and is used again once it's opened" {
   (a, b) = (city.streets[bridge].a, city.streets[bridge].b)
   expect run(edit service, 900).any(event => uses(event, a, b))
 
-  expect scenario.toggle_street(city, bridge)
+  expect scenario.toggle_street(bridge)
   service.set_scenario(scenario)
   _ = run(edit service, 900)
   expect not run(edit service, 900).any(event => uses(event, a, b))
   expect service.available_from(0).size == 20
 
-  expect scenario.toggle_street(city, bridge)
+  expect scenario.toggle_street(bridge)
   service.set_scenario(scenario)
   expect run(edit service, 900).any(event => uses(event, a, b))
 }
@@ -67,7 +67,7 @@ test "a closed bridge is soon unused, and is used again once it's opened" {
 test "a van that has no need of a street stays on offer when it's closed" {
   city = City()
   var service = Service(city, Scenario(city), 20), scenario = copy service.scenario
-  expect scenario.toggle_street(city, 100)
+  expect scenario.toggle_street(100)
   service.set_scenario(scenario)
   expect service.hail(200) is :offered(_, considered, some(_)) and considered.size == 10
 }
@@ -79,7 +79,7 @@ fn with_van_on_old_map(city: City) -> Service {
   var service = Service(city, scenario, 1)
   :offered(journey, _, some(0)) = service.hail(service.vans[0].spot.corner) else panic("refused")
   for number, street in city.streets {
-    if street.road == :avenue { _ = scenario.toggle_street(city, number) }
+    if street.road == :avenue { _ = scenario.toggle_street(number) }
   }
 
   expect scenario.routes.value.seconds(journey.trip.from, journey.trip.to) > journey.trip.arrive_by

@@ -50,7 +50,7 @@ test "only the scheme with a walk depends on the meeting points, and all depend 
   city = City()
   (plain, with_points) = (Scenario(city), with_district_points(city))
   var with_closure = copy plain
-  expect with_closure.toggle_street(city, 100)
+  expect with_closure.toggle_street(100)
   for scheme in Scheme.all {
     terms = scheme.view_of(plain).terms()
     expect (scheme.view_of(with_points).terms() != terms) == (scheme == :meeting)
