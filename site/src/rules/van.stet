@@ -32,6 +32,8 @@ pub spec fn is_in_order(errands: [Errand], is_aboard: Bool) -> Bool {
 }
 
 pub fn Van.new(take routes: Frozen<Routes>, seats: Size, corner: Corner, time: Int) -> Van {
+  claim identical(result.routes, routes) and result.stops.is_empty()
+
   Van { routes, seats, spot: Spot { corner, has_pulled_in: true }, time }
 }
 
@@ -74,6 +76,9 @@ pub type Act = drive(from: Corner, to: Corner) | pull_in | wait | serve(Stop)
 // Does the next thing in the plan. With no plan, the van drives toward `haunt`, or else waits.
 pub fn Van.act(edit self, haunt: Corner?) -> Act {
   claim @seats == old @seats and identical(@routes, old @routes) and @time >= old @time
+
+  // Only making a stop takes no time, so a van can't stall.
+  claim (@time == old @time) == (result is :serve(_))
 
   // A van only moves by driving, and then takes as long as its map says.
   claim if result is :drive(from, to) {

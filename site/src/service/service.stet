@@ -1,8 +1,8 @@
 // A fleet at work: requests come in, the nearest vans bid for them, and the vans drive.
 import ../city/city { City }
 import ../rules/dispatch
-import ../rules/plan { Stop }
-import ../rules/routes { Corner }
+import ../rules/plan { Stop, is_on_time }
+import ../rules/routes { Corner, Routes }
 import ../rules/van { Van }
 import ./demand { Demand, Request }
 import ./scenario { Journey, Scenario }
@@ -36,6 +36,20 @@ pub type Service {
   corner_count: Size,
   riders_so_far: Int = 0,
 }
+  claim @drivers.size == @vans.size
+  // Every van, on duty or off, has the current map unless that would make one of its riders late.
+  claim every number, van in @vans { has_right_map(van, @drivers[number], @scenario.routes) }
+  // No van falls behind the city's clock, and they all have the same seats.
+  claim every van in @vans { van.time > @clock and van.seats == @seats }
+
+spec fn would_be_late(van: Van, routes: Frozen<Routes>) -> Bool {
+  not is_on_time(routes.value, van.spot, van.time, van.stops)
+}
+
+spec fn has_right_map(van: Van, driver: Driver, current: Frozen<Routes>) -> Bool {
+  driver.has_old_map == would_be_late(van, current)
+    and (driver.has_old_map or identical(van.routes, current))
+}
 
 pub fn Service.new(
   city: City,
@@ -58,6 +72,12 @@ pub fn Service.new(
 // ## What the planner changes
 
 pub fn Service.set_fleet_size(edit self, size: FleetSize) {
+  claim @fleet_size == size and @vans.size == max(old @vans.size, size)
+  claim identical(@scenario, old @scenario) and @clock == old @clock
+
+  // A van that goes off duty keeps its riders.
+  claim every number, van in old @vans { identical(@vans[number], van) }
+
   @fleet_size = size
   while @vans.size < size {
     // Stepping by a prime scatters the vans over the map.
@@ -70,10 +90,18 @@ pub fn Service.set_fleet_size(edit self, size: FleetSize) {
 }
 
 pub fn Service.set_scenario(edit self, take scenario: Scenario) {
-  if scenario.closed != @scenario.closed {
-    for number, edit van in @vans {
-      @drivers[number].has_old_map = not van.try_routes(scenario.routes)
-    }
+  claim identical(@scenario, scenario) and (@fleet_size, @clock) == old (@fleet_size, @clock)
+
+  // All that can change about a van is that it takes the new map.
+  claim @vans.size == old @vans.size and every number, van in old @vans {
+    after = @vans[number]
+    (after.spot, after.time, after.stops) == (van.spot, van.time, van.stops)
+      and identical(after.aboard, van.aboard)
+      and (identical(after.routes, van.routes) or identical(after.routes, scenario.routes))
+  }
+
+  for number, edit van in @vans {
+    @drivers[number].has_old_map = not van.try_routes(scenario.routes)
   }
 
   @scenario = scenario
@@ -87,22 +115,34 @@ pub fn Service.hail(edit self, from: Corner) -> Event { @offer(@demand.leaving(f
 pub fn Service.tick(edit self) -> List<Event> {
   @clock += 1
   var events = List<Event>()
-  for number in 0..@vans.size { @drive(number, edit events) }
+  for number, edit van in @vans {
+    @drivers[number].drive(edit van, number, @scenario.routes, @clock, edit events)
+  }
+
   if @demand.next(@scenario.requests_per_hour) is some(request) { events.push(@offer(request)) }
   events
 }
 
-fn Service.drive(edit self, number: Size, edit events: List<Event>) {
-  edit van = @vans[number]
-  edit driver = @drivers[number]
-  while van.time <= @clock {
-    if driver.has_old_map and van.try_routes(@scenario.routes) { driver.has_old_map = false }
-    if driver.haunt == van.spot.corner { driver.haunt = none }
-    match van.act(driver.haunt) {
-      :drive(from, to) => events.push(:drove(number, from, to, van.time - @clock, van.aboard.size))
+fn Driver.drive(
+  edit self,
+  edit van: Van,
+  number: Size,
+  current: Frozen<Routes>,
+  clock: Int,
+  edit events: List<Event>,
+) {
+  proved require van.time >= clock and has_right_map(van, self, current)
+  claim van.time > clock and has_right_map(van, self, current) and van.seats == old van.seats
+
+  while van.time <= clock {
+    if @haunt == van.spot.corner { @haunt = none }
+    match van.act(@haunt) {
+      :drive(from, to) => events.push(:drove(number, from, to, van.time - clock, van.aboard.size))
       :serve(stop) => events.push(:served(number, stop))
       :pull_in | :wait => {}
     }
+
+    if @has_old_map and van.try_routes(current) { @has_old_map = false }
   }
 }
 
@@ -126,6 +166,10 @@ fn Service.offer(edit self, request: Request) -> Event {
 // The vans that may take a new rider, with those that could reach this corner soonest first. A van
 // that still needs a closed street takes nobody new, so that it soon stops needing it.
 fn Service.available_from(self, corner: Corner) -> List<Size> {
+  claim every number in result {
+    number < @fleet_size and number < @vans.size and not @drivers[number].has_old_map
+  }
+
   var numbers = List<Size>()
   for number in 0..@fleet_size {
     if not @drivers[number].has_old_map { numbers.push(number) }

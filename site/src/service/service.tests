@@ -95,6 +95,15 @@ test "a van that keeps its old map is offered nobody until it has changed over" 
   expect service.hail(service.vans[0].spot.corner) is :offered(_, _, some(0))
 }
 
+test "a van is back on offer in the very second that it can change over" {
+  var service = with_van_on_old_map(City())
+  while not service.vans[0].stops.is_empty() {
+    _ = service.tick()
+    var van = copy service.vans[0]
+    expect van.try_routes(service.scenario.routes) == (service.available_from(0) == [0])
+  }
+}
+
 test "an idle van goes to where someone was turned away" {
   city = City()
   var scenario = Scenario(city)
