@@ -38,6 +38,16 @@ pub spec fn is_on_time(routes: Routes, spot: Spot, time: Int, stops: [Stop]) -> 
   served <= stop.due and is_on_time(routes, stop.spot(), served, stops[1..])
 }
 
+// So none of its promises has run out yet.
+pub proof fn none_is_overdue(routes: Routes, spot: Spot, time: Int, stops: [Stop]) {
+  require is_on_time(routes, spot, time, stops)
+  claim every stop in stops { stop.due >= time }
+
+  if stops.first() is some(stop) {
+    none_is_overdue(routes, stop.spot(), served_at(routes, spot, time, stop), stops[1..])
+  }
+}
+
 // When such a van makes its last stop.
 pub spec fn end_time(routes: Routes, spot: Spot, time: Int, stops: [Stop]) -> Int {
   stop = stops.first() else return time

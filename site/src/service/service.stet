@@ -1,9 +1,10 @@
 // A fleet at work: requests come in, the nearest vans bid for them, and the vans drive.
 import ../city/city { City }
 import ../rules/dispatch
-import ../rules/plan { Stop, is_on_time }
+import ../rules/plan { Stop }
 import ../rules/routes { Corner, Routes }
 import ../rules/van { Van }
+import ./conduct { is_accounted_for, is_lawful, may_do, would_be_late }
 import ./demand { Demand, Request }
 import ./scenario { Journey, Scenario }
 
@@ -41,10 +42,6 @@ pub type Service {
   claim every number, van in @vans { has_right_map(van, @drivers[number], @scenario.routes) }
   // No van falls behind the city's clock, and they all have the same seats.
   claim every van in @vans { van.time > @clock and van.seats == @seats }
-
-spec fn would_be_late(van: Van, routes: Frozen<Routes>) -> Bool {
-  not is_on_time(routes.value, van.spot, van.time, van.stops)
-}
 
 spec fn has_right_map(van: Van, driver: Driver, current: Frozen<Routes>) -> Bool {
   driver.has_old_map == would_be_late(van, current)
@@ -113,13 +110,51 @@ pub fn Service.hail(edit self, from: Corner) -> Event { @offer(@demand.leaving(f
 // ## Each second
 
 pub fn Service.tick(edit self) -> List<Event> {
+  claim @clock == old @clock + 1 and @vans.size == old @vans.size
+  claim identical(@scenario, old @scenario) and @fleet_size == old @fleet_size
+  claim every event in result {
+    event is :offered(_, _, _) or is_lawful(event, old @vans, @scenario.routes, @clock)
+  }
+
+  // A stop only leaves a plan by being made. With `nobody_is_overdue`, it's made by its due time.
+  claim every number, van in old @vans {
+    every stop in van.stops {
+      @vans[number].stops.has(stop) or result.has(:served(number, stop))
+    }
+  }
+
+  var events = @drive_vans()
+  if @demand.next(@scenario.requests_per_hour) is some(request) { events.push(@offer(request)) }
+  events
+}
+
+// The clock never reaches the time that was promised for a stop that's still to be made.
+pub proof fn nobody_is_overdue(service: Service, van: Van) {
+  require service.vans.has(van)
+  claim every stop in van.stops { service.clock < stop.due }
+
+  plan.none_is_overdue(van.routes.value, van.spot, van.time, van.stops)
+}
+
+fn Service.drive_vans(edit self) -> List<Event> {
+  claim identical(self, Service { ..old self, clock: @clock, vans: @vans, drivers: @drivers })
+  claim @clock == old @clock + 1 and @vans.size == old @vans.size
+  claim every event in result { is_lawful(event, old @vans, @scenario.routes, @clock) }
+  claim every number, van in old @vans {
+    is_accounted_for(number, van.stops, @vans[number].stops, result)
+  }
+
   @clock += 1
   var events = List<Event>()
   for number, edit van in @vans {
+    invariant every event in events { is_lawful(event, old @vans, @scenario.routes, @clock) }
+    invariant every done in 0..number {
+      is_accounted_for(done, (old @vans)[done].stops, @vans[done].stops, events)
+    }
+
     @drivers[number].drive(edit van, number, @scenario.routes, @clock, edit events)
   }
 
-  if @demand.next(@scenario.requests_per_hour) is some(request) { events.push(@offer(request)) }
   events
 }
 
@@ -133,8 +168,29 @@ fn Driver.drive(
 ) {
   proved require van.time >= clock and has_right_map(van, self, current)
   claim van.time > clock and has_right_map(van, self, current) and van.seats == old van.seats
+  claim every event in old events { events.has(event) }
+  claim every event in events {
+    (old events).has(event) or may_do(event, number, old van, current, clock)
+  }
+
+  claim is_accounted_for(number, old van.stops, van.stops, events)
+  claim terminates
 
   while van.time <= clock {
+    decreases (max(clock + 1 - van.time, 0), van.stops.size)
+    invariant van.time >= clock and has_right_map(van, self, current)
+    invariant if van.time == clock {
+      van.spot.corner == old van.spot.corner and old van.time == clock
+    }
+
+    invariant if @has_old_map { old @has_old_map and identical(van.routes, old van.routes) }
+    invariant every event in old events { events.has(event) }
+    invariant every event in events {
+      (old events).has(event) or may_do(event, number, old van, current, clock)
+    }
+
+    invariant is_accounted_for(number, old van.stops, van.stops, events)
+
     if @haunt == van.spot.corner { @haunt = none }
     match van.act(@haunt) {
       :drive(from, to) => events.push(:drove(number, from, to, van.time - clock, van.aboard.size))
