@@ -30,7 +30,9 @@ pub spec fn cannot_beat(van: Van, trip: Trip, bid: Bid?) -> Bool {
 
 // Returns the winning bid, or none if the trip had to be turned away.
 pub fn offer(edit vans: List<Van>, considered: [Size], trip: Trip) -> Bid? {
-  require considered.all(number => number < vans.size and not vans[number].knows(trip.rider))
+  proved require every number in considered {
+    number < vans.size and not vans[number].knows(trip.rider)
+  }
 
   claim vans.size == old vans.size
   claim every number in considered { cannot_beat((old vans)[number], trip, result) }

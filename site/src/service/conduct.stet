@@ -1,8 +1,10 @@
 // What a fleet may do, in the terms that service.stet's claims use. None of this is ever run.
+import ../rules/dispatch { Bid, cannot_beat, has_accepted, is_booked }
 import ../rules/plan { Stop, is_on_time }
-import ../rules/routes { Routes, is_street }
+import ../rules/routes { Corner, Routes, is_street }
 import ../rules/van { Van }
-import ./service { Event }
+import ./scenario { Journey }
+import ./service { Event, Service }
 
 pub spec fn would_be_late(van: Van, routes: Frozen<Routes>) -> Bool {
   not is_on_time(routes.value, van.spot, van.time, van.stops)
@@ -49,4 +51,55 @@ pub spec fn may_do(
 pub spec fn is_accounted_for(number: Size, before: [Stop], after: [Stop], events: [Event]) -> Bool {
   (every stop in before { after.has(stop) or events.has(:served(number, stop)) })
     and every stop in after { before.has(stop) }
+}
+
+// ## Offers
+
+// A van that's on duty, and has no need of an old map.
+pub spec fn is_available(service: Service, number: Int) -> Bool {
+  0 <= number < min(service.fleet_size, service.vans.size)
+    and not would_be_late(service.vans[number], service.scenario.routes)
+}
+
+// When a van could be at a corner. If its seats are all spoken for, it finishes its plan first.
+pub spec fn could_reach(corner: Corner, van: Van) -> Int {
+  map = van.routes.value
+  if van.stops.last() is some(last)
+      and van.stops.count(stop => stop.errand == :drop_off) >= van.seats {
+    return plan.end_time(map, van.spot, van.time, van.stops) + map.seconds(last.corner, corner)
+  }
+
+  van.time + map.seconds(van.spot.corner, corner)
+}
+
+// These are the ten available vans that could be there soonest, or all of them if there are fewer.
+pub spec fn are_best_placed(considered: [Size], service: Service, corner: Corner) -> Bool {
+  considered.size <= 10
+    and (every i, number in considered {
+      is_available(service, number) and not considered[..i].has(number)
+    })
+    and every other, van in service.vans {
+      if is_available(service, other) and not considered.has(other) {
+        considered.size == 10 and every number in considered {
+          could_reach(corner, service.vans[number]) <= could_reach(corner, van)
+        }
+      }
+    }
+}
+
+// The trip went to the cheapest valid insertion among the best placed vans, and was only turned
+// away if there was none. No other van changed.
+pub spec fn is_fair(event: Event, before: Service, after: [Van]) -> Bool {
+  :offered(journey, considered, winner) = event else return false
+  (trip, vans) = (journey.trip, before.vans)
+  if after.size != vans.size or not are_best_placed(considered, before, trip.from) { return false }
+  if any number, van in after { winner != number and not identical(van, vans[number]) } {
+    return false
+  }
+
+  won = winner else return every number in considered { cannot_beat(vans[number], trip, none) }
+  considered.has(won) and is_booked(trip, after[won].stops) and any bid: Bid {
+    has_accepted(vans[won], after[won], trip, bid)
+      and every number in considered { cannot_beat(vans[number], trip, bid) }
+  }
 }

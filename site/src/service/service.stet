@@ -4,7 +4,10 @@ import ../rules/dispatch
 import ../rules/plan { Stop }
 import ../rules/routes { Corner, Routes }
 import ../rules/van { Van }
-import ./conduct { is_accounted_for, is_lawful, may_do, would_be_late }
+import ./conduct {
+  are_best_placed, could_reach, is_accounted_for, is_available, is_fair, is_lawful, may_do,
+  would_be_late,
+}
 import ./demand { Demand, Request }
 import ./scenario { Journey, Scenario }
 
@@ -42,6 +45,15 @@ pub type Service {
   claim every number, van in @vans { has_right_map(van, @drivers[number], @scenario.routes) }
   // No van falls behind the city's clock, and they all have the same seats.
   claim every van in @vans { van.time > @clock and van.seats == @seats }
+  // Each request's rider is a new one, and no rider is in the plans of two vans.
+  claim every van in @vans {
+    every stop in van.stops { stop.rider <= @riders_so_far }
+  }
+  claim every number, van in @vans {
+    every stop in van.stops {
+      every other in 0..number { not @vans[other].knows(stop.rider) }
+    }
+  }
 
 spec fn has_right_map(van: Van, driver: Driver, current: Frozen<Routes>) -> Bool {
   driver.has_old_map == would_be_late(van, current)
@@ -55,6 +67,9 @@ pub fn Service.new(
   seats: Size = van_seats,
   seed: Int = 1,
 ) -> Service {
+  claim identical(result.scenario, scenario) and result.vans.size == result.fleet_size == fleet_size
+  claim every van in result.vans { van.seats == seats and van.stops.is_empty() }
+
   var service = Service {
     scenario,
     demand: Demand(city, seed),
@@ -74,6 +89,7 @@ pub fn Service.set_fleet_size(edit self, size: FleetSize) {
 
   // A van that goes off duty keeps its riders.
   claim every number, van in old @vans { identical(@vans[number], van) }
+  claim @seats == old @seats and every van in @vans[old @vans.size..] { van.stops.is_empty() }
 
   @fleet_size = size
   while @vans.size < size {
@@ -105,7 +121,12 @@ pub fn Service.set_scenario(edit self, take scenario: Scenario) {
 }
 
 // Makes one more request than the day would have had.
-pub fn Service.hail(edit self, from: Corner) -> Event { @offer(@demand.leaving(from)) }
+pub fn Service.hail(edit self, from: Corner) -> Event {
+  claim is_fair(result, old self, @vans)
+  claim identical(@scenario, old @scenario) and (@fleet_size, @clock) == old (@fleet_size, @clock)
+
+  @offer(@demand.leaving(from))
+}
 
 // ## Each second
 
@@ -114,6 +135,17 @@ pub fn Service.tick(edit self) -> List<Event> {
   claim identical(@scenario, old @scenario) and @fleet_size == old @fleet_size
   claim every event in result {
     event is :offered(_, _, _) or is_lawful(event, old @vans, @scenario.routes, @clock)
+  }
+
+  // A request comes after the vans have driven, and is offered to them as they then stand.
+  claim every event in result {
+    if event is :offered(_, _, _) {
+      any driven: Service {
+        identical(driven.scenario, @scenario)
+          and driven.fleet_size == @fleet_size
+          and is_fair(event, driven, @vans)
+      }
+    }
   }
 
   // A stop only leaves a plan by being made. With `nobody_is_overdue`, it's made by its due time.
@@ -203,12 +235,14 @@ fn Driver.drive(
 }
 
 fn Service.offer(edit self, request: Request) -> Event {
+  claim is_fair(result, old self, @vans)
+  claim result is :offered(journey, _, _)
+    and journey == @scenario.journey(@riders_so_far, request, @clock)
+  claim identical(@scenario, old @scenario) and (@fleet_size, @clock) == old (@fleet_size, @clock)
+
   @riders_so_far += 1
   journey = @scenario.journey(@riders_so_far, request, @clock)
-  var considered = @available_from(journey.trip.from)
-  considered.truncate(vans_considered)
-
-  // allow(slow-guard): Checking that the rider is new to ten vans costs far less than their bids.
+  considered = @best_placed(journey.trip.from)
   winner = dispatch.offer(edit @vans, considered, journey.trip)?.van
   if winner is some(number) {
     @drivers[number].haunt = none
@@ -219,11 +253,23 @@ fn Service.offer(edit self, request: Request) -> Event {
   :offered(journey, considered, winner)
 }
 
+fn Service.best_placed(self, corner: Corner) -> List<Size> {
+  claim are_best_placed(result, self, corner)
+
+  var considered = @available_from(corner)
+  considered.truncate(vans_considered)
+  considered
+}
+
 // The vans that may take a new rider, with those that could reach this corner soonest first. A van
 // that still needs a closed street takes nobody new, so that it soon stops needing it.
 fn Service.available_from(self, corner: Corner) -> List<Size> {
-  claim every number in result {
-    number < @fleet_size and number < @vans.size and not @drivers[number].has_old_map
+  claim every i, number in result { is_available(self, number) and not result[..i].has(number) }
+  claim every number in 0..@vans.size { result.has(number) or not is_available(self, number) }
+  claim every later in 0..result.size {
+    every sooner in 0..later {
+      could_reach(corner, @vans[result[sooner]]) <= could_reach(corner, @vans[result[later]])
+    }
   }
 
   var numbers = List<Size>()
@@ -240,6 +286,8 @@ fn Service.available_from(self, corner: Corner) -> List<Size> {
 // A van whose seats are all spoken for counts as being at its last stop. Otherwise full vans that
 // happened to be passing would crowd out those that could help.
 fn soonest_at(corner: Corner, van: Van) -> Int {
+  claim result == could_reach(corner, van)
+
   is_booked_up = van.stops.count(stop => stop.errand == :drop_off) >= van.seats
   if is_booked_up and van.stops.last() is some(last) {
     return van.end() + van.routes.value.seconds(last.corner, corner)
@@ -250,6 +298,8 @@ fn soonest_at(corner: Corner, van: Van) -> Int {
 
 // Without this, vans would pile up wherever trips end.
 fn Service.send_idle_van(edit self, corner: Corner) {
+  claim identical(self, Service { ..old self, drivers: @drivers })
+
   idle = @available_from(corner)
     .first_where(number => @vans[number].stops.is_empty() and @drivers[number].haunt is none)
   if idle is some(number) { @drivers[number].haunt = corner }

@@ -116,6 +116,29 @@ test "an idle van goes to where someone was turned away" {
   expect service.hail(far_corner) is :offered(_, _, some(0))
 }
 
+test "each refusal sends the nearest van that's idle and on duty, and a resize calls it off" {
+  city = City()
+  var scenario = Scenario(city)
+  scenario.requests_per_hour = 0
+  var service = Service(city, scenario, 8, seats: 0)  // With no seats, everyone is refused.
+  service.set_fleet_size(5)
+  nearest = [0, 1, 2, 3, 4].sorted_by(
+    van => scenario.routes.value.seconds(service.vans[van].spot.corner, 20)
+  )
+  starts = service.vans.map(van => van.spot.corner)
+  for _ in 0..2 { expect service.hail(20) is :offered(_, _, none) }
+
+  var shrunk = copy service
+  _ = run(edit service, 900)
+  for number, van in service.vans {
+    expect van.spot.corner == if nearest[..2].has(number) { 20 } else { starts[number] }
+  }
+
+  shrunk.set_fleet_size(1)
+  _ = run(edit shrunk, 900)
+  expect shrunk.vans[1..].map(van => van.spot.corner) == starts[1..]
+}
+
 // ## With a planner who meddles
 
 // The planner acts every 90 seconds. Then the requests stop, and the vans finish their work.
