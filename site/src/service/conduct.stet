@@ -87,11 +87,12 @@ pub spec fn are_best_placed(considered: [Size], service: Service, corner: Corner
     }
 }
 
-// The trip went to the cheapest valid insertion among the best placed vans, and was only turned
-// away if there was none. No other van changed.
+// The trip is the one that the scenario promises. It went to the cheapest valid insertion among the
+// best placed vans, and was only turned away if there was none. No other van changed.
 pub spec fn is_fair(event: Event, before: Service, after: [Van]) -> Bool {
   :offered(journey, considered, winner) = event else return false
   (trip, vans) = (journey.trip, before.vans)
+  if journey.asked_at != before.clock or not before.scenario.would_promise(journey) { return false }
   if after.size != vans.size or not are_best_placed(considered, before, trip.from) { return false }
   if any number, van in after { winner != number and not identical(van, vans[number]) } {
     return false

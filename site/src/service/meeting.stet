@@ -5,13 +5,23 @@ import ../rules/routes { Corner, Routes, Seconds }
 pub data Walk { curb: Corner, seconds: Seconds }
 
 // A rider walks to the nearest meeting point, unless that takes longer than the limit.
-pub fn walk_from(door: Corner, points: [Corner], walks: Routes, limit: Seconds) -> Walk {
-  claim result.seconds <= limit and result.seconds == walks.seconds(door, result.curb)
-  claim if points.any(point => walks.seconds(door, point) <= limit) {
-    points.has(result.curb) and points.all(point => result.seconds <= walks.seconds(door, point))
+pub spec fn is_right(
+  walk: Walk,
+  door: Corner,
+  points: [Corner],
+  walks: Routes,
+  limit: Int,
+) -> Bool {
+  if walk.seconds > limit or walk.seconds != walks.seconds(door, walk.curb) { return false }
+  if points.any(point => walks.seconds(door, point) <= limit) {
+    points.has(walk.curb) and points.all(point => walk.seconds <= walks.seconds(door, point))
   } else {
-    result.curb == door
+    walk.curb == door
   }
+}
+
+pub fn walk_from(door: Corner, points: [Corner], walks: Routes, limit: Seconds) -> Walk {
+  claim is_right(result, door, points, walks, limit)
 
   if points.min_by(point => walks.seconds(door, point)) is some(curb)
       and walks.seconds(door, curb) <= limit {

@@ -92,8 +92,27 @@ pub fn Scenario.walk_from(self, door: Corner) -> Walk {
 // A request, with the walk at each end of it and the trip that the vans are asked to make.
 pub data Journey { request: Request, asked_at: Int, first_walk: Walk, last_walk: Walk, trip: Trip }
 
-// The promise allows for the longest wait, and then for the direct ride plus the detour.
+// The promise allows for five minutes at the curb, and then for the direct ride plus the detour.
+// This has README.md's numbers, so that it would catch a slip in a constant.
+pub spec fn Scenario.would_promise(self, journey: Journey) -> Bool {
+  (request, trip, limit) = (journey.request, journey.trip, @walk_minutes * 60)
+  direct = @routes.value.seconds(trip.from, trip.to) + 30
+  meeting.is_right(journey.first_walk, request.from, @points, @walks.value, limit)
+    and meeting.is_right(journey.last_walk, request.to, @points, @walks.value, limit)
+    and (trip.from, trip.to) == (journey.first_walk.curb, journey.last_walk.curb)
+    and trip.ready_at == journey.asked_at + journey.first_walk.seconds
+    and trip.board_by == trip.ready_at + 5 * 60
+    and trip.arrive_by == trip.board_by + direct + direct * @detour_percent / 100
+}
+
 pub fn Scenario.journey(self, rider: Int, request: Request, now: Int) -> Journey {
+  claim (result.trip.rider, result.request, result.asked_at) == (rider, request, now)
+  claim @would_promise(result)
+
+  // No promise is hopeless. A van that picks the rider up at the last moment can still be on time.
+  spec pickup = result.trip.pickup()
+  claim plan.is_on_time(@routes.value, pickup.spot(), pickup.due, [pickup, result.trip.drop_off()])
+
   (first_walk, last_walk) = (@walk_from(request.from), @walk_from(request.to))
   (from, to) = (first_walk.curb, last_walk.curb)
   direct = @routes.value.seconds(from, to) + plan.halt_seconds

@@ -142,7 +142,7 @@ pub fn Service.tick(edit self) -> List<Event> {
     if event is :offered(_, _, _) {
       any driven: Service {
         identical(driven.scenario, @scenario)
-          and driven.fleet_size == @fleet_size
+          and (driven.fleet_size, driven.clock) == (@fleet_size, @clock)
           and is_fair(event, driven, @vans)
       }
     }
@@ -236,8 +236,7 @@ fn Driver.drive(
 
 fn Service.offer(edit self, request: Request) -> Event {
   claim is_fair(result, old self, @vans)
-  claim result is :offered(journey, _, _)
-    and journey == @scenario.journey(@riders_so_far, request, @clock)
+  claim result is :offered(journey, _, _) and journey.request == request
   claim identical(@scenario, old @scenario) and (@fleet_size, @clock) == old (@fleet_size, @clock)
 
   @riders_so_far += 1

@@ -40,6 +40,9 @@ pub fn Bracket.is_settled(self) -> Bool { @enough - @too_few <= 1 }
 fn Bracket.middle(self) -> FleetSize { (@too_few + @enough) / 2 }
 
 pub type Study { city: City, scheme: Scheme, scenario: Scenario, bracket: Bracket = Bracket {} }
+  claim 0 <= @bracket.too_few < @bracket.enough <= max_fleet + 1
+  claim @bracket.too_few == 0 or not is_enough(@bracket.too_few, @city, @scheme, @scenario)
+  claim @bracket.enough > max_fleet or is_enough(@bracket.enough, @city, @scheme, @scenario)
 
 pub fn Study.new(city: City, scheme: Scheme, scenario: Scenario) -> Study {
   Study { city, scheme, scenario: scheme.view_of(scenario) }
@@ -47,14 +50,24 @@ pub fn Study.new(city: City, scheme: Scheme, scenario: Scenario) -> Study {
 
 // Tries one more size of fleet, and returns what's known so far.
 pub fn Study.narrow(edit self) -> Bracket {
+  claim identical(self, Study { ..old self, bracket: result })
+
+  // The gap is halved each time, so the search ends.
+  claim (result.enough - result.too_few) * 2 <= old (@bracket.enough - @bracket.too_few) + 1
+
   if @bracket.is_settled() { return @bracket }
   size = @bracket.middle()
-  if @is_enough(size) { @bracket.enough = size } else { @bracket.too_few = size }
+  if is_enough(size, @city, @scheme, @scenario) {
+    @bracket.enough = size
+  } else {
+    @bracket.too_few = size
+  }
+
   @bracket
 }
 
-fn Study.is_enough(self, size: FleetSize) -> Bool {
-  var service = Service(@city, @scenario, size, seats: @scheme.seats, seed: study_seed)
+fn is_enough(size: FleetSize, city: City, scheme: Scheme, scenario: Scenario) -> Bool {
+  var service = Service(city, scenario, size, seats: scheme.seats, seed: study_seed)
   for _ in 0..warm_up_seconds { _ = service.tick() }
 
   var tally = Tally {}
