@@ -251,6 +251,23 @@ test "a meeting point can be added, dragged and removed" {
   expect tab.is_visible("6 meeting points")
 }
 
+test "a meeting point that's dragged onto another stays where it was" {
+  set_time_limit(720s)
+  tab = open_map()
+  (docks, market) = (District.docks.center.place(), District.market.center.place())
+  tab.click("Pause")
+  point_to(tab, docks)
+  tab.pointer_down()
+  point_to(tab, market)
+  tab.pointer_up()
+
+  // If both were now at the market, this would remove both.
+  click_on(tab, market)
+  expect tab.is_visible("5 meeting points")
+  click_on(tab, docks)
+  expect tab.is_visible("4 meeting points")
+}
+
 test "with no meeting points, nobody walks" {
   set_time_limit(720s)
   tab = open_map()

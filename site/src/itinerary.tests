@@ -18,3 +18,26 @@ test "with no new riders, each call is made just when the itinerary expects" {
     expect (world.place_of(van) - call.at).length() < 45
   }
 }
+
+test "a van that keeps its old map is shown with its old route, times and promises" {
+  city = City()
+  var scenario = Scenario(city), world = World(city, scenario, 20)
+  before = List.filled_by(20, van => Itinerary.of(world, van))
+  for number, street in city.streets {
+    if street.road == :avenue { _ = scenario.toggle_street(number) }
+  }
+
+  world.obey(scenario, 20)
+  var on_old_map = 0
+  for number, van in world.service.vans {
+    shown = Itinerary.of(world, number)
+    expect shown.calls.map(call => call.promised) == van.stops.map(stop => stop.due)
+    expect shown.calls.all(call => call.expected <= call.promised)
+    if van.routes.value.links.size == city.streets.size {
+      expect shown == before[number]
+      on_old_map += 1
+    }
+  }
+
+  expect on_old_map > 0
+}

@@ -66,6 +66,32 @@ test "a crowd is eighteen requests from near the venue, and the map is empty onc
   expect world.riders.size == 0
 }
 
+test "a crowd counts in the figures" {
+  city = City()
+  var scenario = Scenario(city)
+  scenario.requests_per_hour = 0
+  var world = World(city, scenario, 25)
+  world.let_out_crowd(200)
+  world.advance(20)
+  expect world.logbook.total().asked == 18
+}
+
+test "a van that goes off duty stays on the map until it has delivered its riders" {
+  var world = a_world(), seen_working = 0
+  world.obey(world.service.scenario, 1)
+  for _ in 0..180 {
+    world.advance(10)
+    for number, van in world.service.vans {
+      if van.aboard.size == 0 or number == 0 { continue }
+      expect world.bodies[number].presence == 1
+      seen_working += 1
+    }
+  }
+
+  expect seen_working > 100
+  expect world.bodies[0].presence == 1 and world.bodies[1..].all(body => body.presence == 0)
+}
+
 test "smoke comes from empty vans alone" {
   var world = a_world(), puffs_seen = 0
   for _ in 0..300 {

@@ -144,11 +144,22 @@ pub spec fn is_way(links: [Link], from: Corner, to: Corner, legs: [Leg]) -> Bool
 
 // Every corner on the way, including both ends.
 pub fn Routes.path(self, from: Corner, to: Corner) -> List<Corner> {
+  claim result.first() == from and result.last() == to
+  claim every at in 1..result.size { @is_step(result[at - 1], result[at], to) }
+
   var corners: List<Corner> = [from], here = from
   while here != to {
+    invariant corners.first() == from and corners.last() == here
+    invariant every at in 1..corners.size { @is_step(corners[at - 1], corners[at], to) }
+
     here = @first_leg(here, to).to
     corners.push(here)
   }
 
   corners
+}
+
+// A street joins the two corners, and is on a quickest way to the goal.
+spec fn Routes.is_step(self, from: Corner, to: Corner, goal: Corner) -> Bool {
+  is_street(@links, from, to, @seconds(from, goal) - @seconds(to, goal))
 }

@@ -139,6 +139,50 @@ test "each refusal sends the nearest van that's idle and on duty, and a resize c
   expect shrunk.vans[1..].map(van => van.spot.corner) == starts[1..]
 }
 
+test "only a van with no riders is sent to a refusal, and it can be sent again once it's there" {
+  city = City()
+  var scenario = Scenario(city)
+  scenario.requests_per_hour = 0
+  var service = Service(city, scenario, 2, seats: 1)
+  here = service.vans[0].spot.corner
+  expect service.hail(here) is :offered(_, _, some(0))
+  service.set_fleet_size(1)
+  expect service.hail(here) is :offered(_, _, none)
+  expect service.drivers.all(driver => driver.haunt is none)
+
+  var seatless = Service(city, scenario, 1, seats: 0)
+  for corner in [20, 300] {
+    _ = seatless.hail(corner)
+    _ = run(edit seatless, 900)
+    expect seatless.vans[0].spot.corner == corner
+  }
+}
+
+test "a van that finds a rider on its way to a refusal doesn't go on there afterward" {
+  city = City()
+  var scenario = Scenario(city)
+  scenario.requests_per_hour = 0
+  var service = Service(city, scenario, 1)
+  expect service.hail(city.corners.size - 1) is :offered(_, _, none)
+  :offered(journey, _, some(0)) = service.hail(service.vans[0].spot.corner) else panic("refused")
+  _ = run(edit service, 1800)
+  expect service.vans[0].spot.corner == journey.trip.to
+}
+
+test "the service gets the requests that its demand makes, at each rate" {
+  city = City()
+  var scenario = Scenario(city)
+  for rate in [50, 900] {
+    scenario.requests_per_hour = rate
+    var service = Service(city, scenario, 5, seed: 3), demand = Demand(city, 3)
+    for _ in 0..1200 {
+      offers = service.tick()
+        .filter_map(event => if event is :offered(journey, _, _) { journey.request } else { none })
+      expect offers.first() == demand.next(rate) and offers.size <= 1
+    }
+  }
+}
+
 // ## With a planner who meddles
 
 // The planner acts every 90 seconds. Then the requests stop, and the vans finish their work.

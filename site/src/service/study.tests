@@ -17,8 +17,9 @@ fn answer_for(city: City, scheme: Scheme, scenario: Scenario) -> Int {
 }
 
 // Counts the requests again, without a Study or a Tally.
-fn accepts_nine_in_ten(city: City, scenario: Scenario, size: FleetSize) -> Bool {
-  var service = Service(city, scenario, size, seed: study_seed), answers = List<Bool>()
+fn accepts_nine_in_ten(city: City, scenario: Scenario, size: FleetSize, seats: Size) -> Bool {
+  var service = Service(city, scenario, size, seats: seats, seed: study_seed)
+  var answers = List<Bool>()
   for second in 1..=8100 {
     for event in service.tick() {
       if event is :offered(_, _, winner) and second > 900 { answers.push(winner is not none) }
@@ -41,9 +42,26 @@ test "the answer is enough, and one van fewer isn't" {
   set_time_limit(120s)
   city = City()
   scenario = with_district_points(city)
-  answer = answer_for(city, :meeting, scenario)
-  expect accepts_nine_in_ten(city, scenario, answer)
-  expect not accepts_nine_in_ten(city, scenario, answer - 1)
+  no_points = Scenario(city)
+  for (scheme, seen, seats) in [
+    (Scheme.solo, no_points, 1),
+    (Scheme.shared, no_points, 6),
+    (Scheme.meeting, scenario, 6),
+  ] {
+    answer = answer_for(city, scheme, scenario)
+    expect accepts_nine_in_ten(city, seen, answer, seats)
+    expect not accepts_nine_in_ten(city, seen, answer - 1, seats)
+  }
+}
+
+test "with no requests one van is enough, and with too many no fleet is" {
+  set_time_limit(120s)
+  city = City()
+  var scenario = Scenario(city)
+  scenario.requests_per_hour = 0
+  expect answer_for(city, :solo, scenario) == 1
+  scenario.requests_per_hour = 2400
+  expect answer_for(city, :solo, scenario) == max_fleet + 1
 }
 
 test "only the scheme with a walk depends on the meeting points, and all depend on the streets" {
