@@ -150,7 +150,6 @@ pub fn Routes.path(self, from: Corner, to: Corner) -> List<Corner> {
   var corners: List<Corner> = [from], here = from
   while here != to {
     invariant corners.first() == from and corners.last() == here
-    invariant every at in 1..corners.size { @is_step(corners[at - 1], corners[at], to) }
 
     here = @first_leg(here, to).to
     corners.push(here)

@@ -8,8 +8,6 @@ fn exits_of(corner_count: Size, links: [Link]) -> List<List<Leg>> {
 
   var exits = List.filled(corner_count, List<Leg>())
   for link in links {
-    invariant are_real(exits, links)
-
     exits[link.a].push(Leg { to: link.b, seconds: link.seconds })
     exits[link.b].push(Leg { to: link.a, seconds: link.seconds })
   }

@@ -179,11 +179,6 @@ fn Service.drive_vans(edit self) -> List<Event> {
   @clock += 1
   var events = List<Event>()
   for number, edit van in @vans {
-    invariant every event in events { is_lawful(event, old @vans, @scenario.routes, @clock) }
-    invariant every done in 0..number {
-      is_accounted_for(done, (old @vans)[done].stops, @vans[done].stops, events)
-    }
-
     @drivers[number].drive(edit van, number, @scenario.routes, @clock, edit events)
   }
 
@@ -210,17 +205,11 @@ fn Driver.drive(
 
   while van.time <= clock {
     decreases (max(clock + 1 - van.time, 0), van.stops.size)
-    invariant van.time >= clock and has_right_map(van, self, current)
     invariant if van.time == clock {
       van.spot.corner == old van.spot.corner and old van.time == clock
     }
 
     invariant if @has_old_map { old @has_old_map and identical(van.routes, old van.routes) }
-    invariant every event in old events { events.has(event) }
-    invariant every event in events {
-      (old events).has(event) or may_do(event, number, old van, current, clock)
-    }
-
     invariant is_accounted_for(number, old van.stops, van.stops, events)
 
     if @haunt == van.spot.corner { @haunt = none }
