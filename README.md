@@ -20,22 +20,33 @@ It's written in Stet, and needs a browser with WebGPU.
 
 ### Proved
 
-These hold for any table of travel times, any plan and any request. They're claims in site/src/rules, and the first three are on the `Van` type, so no other code can break them.
+These hold for any street map, any plan and any request. The first three are claims on the `Van` type, so no other code can break them. The fleet's rules are on the `Service` type and on each of its public methods, in the words of service/conduct.stet.
 
-- **No promise is broken.** A van's plan always reaches each stop by the time that was promised, and a stop is only ever made at its corner and on time. Adding a rider never drops anyone's stop or changes their promise, and neither does giving the van a new map.
+- **No promise is broken.** A van's plan always reaches each stop by the time that was promised, and a stop is only ever made at its corner and on time by the city's clock. Adding a rider never drops anyone's stop or changes their promise, and neither does a new map or a smaller fleet.
 - **The seats are never exceeded,** now or later in a van's plan.
-- **Every rider is picked up before being dropped off.** Everyone aboard has exactly one drop-off in the plan. Anyone else in it has one pickup, and then one drop-off.
+- **Every rider is picked up before being dropped off.** Everyone aboard has exactly one drop-off in the plan. Anyone else in it has one pickup, and then one drop-off. Nobody is in the plans of two vans.
+- **Everyone who's accepted gets there,** as long as the clock runs. A stop only leaves a plan by being made, and the clock never reaches its promised time while it's still there.
 - **Each request gets the cheapest valid insertion among the vans considered,** and is only turned away if none of them has a valid one. An insertion keeps the other stops in order, and its cost is how much later the van will finish. The vans that lose are unchanged.
-- **A rider walks to the nearest meeting point that's within the limit,** and is met at the door if there's none. This one is in site/src/service/meeting.stet.
+- **The vans considered are the ten that could be there soonest,** of those that are on duty and have the current map, or all of those if there are fewer. A van whose seats are all spoken for counts as finishing its plan first.
+- **A van drives along a street of its map, in that street's time,** and by a quickest way to its next stop. No way along the streets is quicker than the tables of travel times say.
+- **The current map has every open street and no closed one,** and reaches every corner. Every van has it, on duty or off, unless that would make one of its riders late.
+- **A rider walks to the nearest meeting point that's within the limit,** and is met at the door if there's none.
+- **A promise follows from the sliders,** as described below. A van that makes the pickup at the last moment can still keep it by driving straight there.
+- **The fleet search's answer passed its trial, and one van fewer failed.** If it says that no fleet will do, then the largest failed.
 
-That a request's rider is new to those vans is checked on every call.
+### Where the proofs stop
+
+- They're about calls that return, and don't rule out a panic. That a corner is on the map is checked each time a van or a walker asks the way.
+- They take each street's time as given. Working that out from its length and speed is only tested.
+- A closure that's refused changes nothing. That it's only refused if it would cut part of the city off is only tested.
+- `World.obey` is proved to give the service the planner's settings, and the terms that restart the fleet search are proved to have every one of them but the fleet's size. That the page's controls set them, and that the page then calls `obey` and searches again, is only tested.
+- A trial in the fleet search is taken as it's written. That it replays the evening with the right seats, and counts to 90%, is only tested.
 
 ### Only tested
 
-- The tables of travel times have the quickest routes along open streets. They're compared with a slower method on small maps.
-- Which ten vans are considered, and how a promise is worked out from the sliders.
-- Vans keep step with the city's clock, and everyone who's accepted does get there, while a generated planner meddles.
-- The figures, and the search for the fewest vans.
+- The whole service at work. A generated planner uses every slider, adds, moves and removes meeting points, closes and opens streets, and sends crowds. An inspector keeps their own account from the events, and checks each promise, pickup, drop-off, seat, street and barrier.
+- The island's streets, the made-up requests, and which idle van goes to a refusal.
+- The figures, and what's on a followed van's card.
 - All of the drawing. The page's tests look in the picture for the map, vans, threads, ropes, smoke, riders, sparks, refusals, meeting points and closed streets, and read the panel and the van's card.
 
 It has only been drawn on a software GPU, so its frame rate on a real one hasn't been measured.
@@ -43,8 +54,8 @@ It has only been drawn on a software GPU, so its frame rate on a real one hasn't
 ## Where the brief is silent
 
 - A van has six seats, and a halt takes 30 seconds however many riders use it.
-- A rider is promised a pickup within five minutes of reaching the curb. The promised arrival is those five minutes, plus the direct ride and the allowed detour. It's a time at the far curb, so the walk from there comes on top.
-- Closing a street never makes anyone late. A van that can't keep its promises on the new map keeps its old one, barriers or not, and takes nobody new until it can change over. A closure that would cut part of the city off is refused.
+- A rider is promised a pickup within five minutes of reaching the curb. The promised arrival is those five minutes, plus the direct ride with its one halt, and the allowed detour as a share of that. It's a time at the far curb, so the walk from there comes on top.
+- Closing a street never makes anyone late. A van that can't keep its promises on the new map keeps its old one, whatever barriers have gone up since, and takes nobody new until it can change over. A closure that would cut part of the city off is refused.
 - When the fleet shrinks, the vans that go off duty first deliver their riders.
 - When someone is turned away, the nearest idle van drives there.
 - "Fewest vans" is found by halving, on one made-up evening. That many passed and one fewer failed, but luck can move it by a van or two. The map runs on other requests, so its figures differ a little.
@@ -54,7 +65,7 @@ It has only been drawn on a software GPU, so its frame rate on a real one hasn't
 
 | In site/src | |
 |-|-|
-| rules/ | Plans, insertion, vans and dispatch, all in whole numbers. Start with plan.stet. |
+| rules/ | Routes, plans, insertion, vans and dispatch, all in whole numbers. Start with plan.stet. |
 | city/ | The island and its streets |
 | service/ | Requests, promises, the fleet at work, and the search for the fewest vans |
 | world.stet | Turns the service's events into things to draw |
