@@ -1,3 +1,4 @@
+import shading { vec2 }
 import ../city/layout { District }
 
 fn with_district_points(city: City) -> Scenario {
@@ -11,7 +12,7 @@ fn with_district_points(city: City) -> Scenario {
 
 fn answer_for(city: City, scheme: Scheme, scenario: Scenario) -> Int {
   var study = Study(city, scheme, scenario)
-  for _ in 0..7 { _ = study.narrow() }
+  for _ in 0..max_fleet { _ = study.narrow() }
   expect study.bracket.is_settled()
   study.bracket.enough
 }
@@ -52,6 +53,20 @@ test "the answer is enough, and one van fewer isn't" {
     expect accepts_nine_in_ten(city, seen, answer, seats)
     expect not accepts_nine_in_ten(city, seen, answer - 1, seats)
   }
+}
+
+test "the answer is the smallest fleet that's enough, even where a larger one isn't" {
+  set_time_limit(120s)
+  city = City()
+  var scenario = Scenario(city)
+  scenario.detour_percent = 0
+  for bridge in [vec2(-140, 128), vec2(-45, 745)] {
+    expect scenario.toggle_street(city.nearest_street(bridge))
+  }
+
+  expect accepts_nine_in_ten(city, scenario, 46, 6)
+  expect not accepts_nine_in_ten(city, scenario, 60, 6)
+  expect answer_for(city, :shared, scenario) == 46
 }
 
 test "with no requests one van is enough, and with too many no fleet is" {
