@@ -41,7 +41,8 @@ fn Bracket.middle(self) -> FleetSize { (@too_few + @enough) / 2 }
 
 pub type Study { city: City, scheme: Scheme, scenario: Scenario, bracket: Bracket = Bracket {} }
   claim 0 <= @bracket.too_few < @bracket.enough <= max_fleet + 1
-  claim @bracket.too_few == 0 or not is_enough(@bracket.too_few, @city, @scheme, @scenario)
+  // The planner is never told to buy more vans than would do.
+  claim every size in 1..=@bracket.too_few { not is_enough(size, @city, @scheme, @scenario) }
   claim @bracket.enough > max_fleet or is_enough(@bracket.enough, @city, @scheme, @scenario)
 
 pub fn Study.new(city: City, scheme: Scheme, scenario: Scenario) -> Study {
