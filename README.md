@@ -32,7 +32,7 @@ These hold for any street map, any plan and any request. The first three are cla
 - **The current map has every open street and no closed one,** and reaches every corner. Every van has it, on duty or off, unless that would make one of its riders late.
 - **A rider walks to the nearest meeting point that's within the limit,** and is met at the door if there's none.
 - **A promise follows from the sliders,** as described below. A van that makes the pickup at the last moment can still keep it by driving straight there.
-- **The fleet search's answer passed its trial, and one van fewer failed.** If it says that no fleet will do, then the largest failed.
+- **The fleet search's answer passed its trial, and every smaller fleet failed.** If it says that no fleet will do, then they all failed.
 
 ### Where the proofs stop
 
@@ -58,7 +58,7 @@ It has only been drawn on a software GPU, so its frame rate on a real one hasn't
 - Closing a street never makes anyone late. A van that can't keep its promises on the new map keeps its old one, whatever barriers have gone up since, and takes nobody new until it can change over. A closure that would cut part of the city off is refused.
 - When the fleet shrinks, the vans that go off duty first deliver their riders.
 - When someone is turned away, the nearest idle van drives there.
-- "Fewest vans" is found by halving, on one made-up evening. That many passed and one fewer failed, but luck can move it by a van or two. The map runs on other requests, so its figures differ a little.
+- "Fewest vans" is the smallest fleet that passes on one made-up evening. A larger one may still fail, above all with no detour and bridges closed, where extra vans barely help. The map runs on other requests, so its figures differ.
 - Nothing is saved. If the browser takes the GPU away, the evening starts again with your changes.
 
 ## The code

@@ -31,13 +31,11 @@ pub fn Scheme.view_of(self, scenario: Scenario) -> Scenario {
   seen
 }
 
-// A fleet of `too_few` has failed its trial, and one of `enough` has passed. They start just
-// outside the sizes that can be tried, and close in by halves.
+// Every fleet up to `too_few` has failed its trial, and one of `enough` has passed. They start just
+// outside the sizes that can be tried.
 pub data Bracket { too_few: Int = 0, enough: Int = max_fleet + 1 }
 
 pub fn Bracket.is_settled(self) -> Bool { @enough - @too_few <= 1 }
-
-fn Bracket.middle(self) -> FleetSize { (@too_few + @enough) / 2 }
 
 pub type Study { city: City, scheme: Scheme, scenario: Scenario, bracket: Bracket = Bracket {} }
   claim 0 <= @bracket.too_few < @bracket.enough <= max_fleet + 1
@@ -49,15 +47,16 @@ pub fn Study.new(city: City, scheme: Scheme, scenario: Scenario) -> Study {
   Study { city, scheme, scenario: scheme.view_of(scenario) }
 }
 
-// Tries one more size of fleet, and returns what's known so far.
+// Tries the next size of fleet, and returns what's known so far. No size can be skipped, since an
+// extra van changes who gets each later request, and sometimes for the worse.
 pub fn Study.narrow(edit self) -> Bracket {
   claim identical(self, Study { ..old self, bracket: result })
 
-  // The gap is halved each time, so the search ends.
-  claim (result.enough - result.too_few) * 2 <= old (@bracket.enough - @bracket.too_few) + 1
+  // The search ends.
+  claim result.is_settled() or result.too_few > old @bracket.too_few
 
   if @bracket.is_settled() { return @bracket }
-  size = @bracket.middle()
+  size: FleetSize = @bracket.too_few + 1
   if is_enough(size, @city, @scheme, @scenario) {
     @bracket.enough = size
   } else {
