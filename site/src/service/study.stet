@@ -1,9 +1,9 @@
 // How few vans does the city need? A study finds out by replaying one evening's requests with
 // fleets of different sizes.
 import ../city/city { City }
+import ./demand { Demand }
 import ./scenario { Scenario }
 import ./service { FleetSize, Service, max_fleet, van_seats }
-import ./tally { Tally }
 
 // A fleet is enough if it accepts this share of the requests.
 pub const target_percent = 90
@@ -66,14 +66,27 @@ pub fn Study.narrow(edit self) -> Bracket {
   @bracket
 }
 
+// Most trials are of fleets that are far too small, so each stops as soon as it's lost.
 fn is_enough(size: FleetSize, city: City, scheme: Scheme, scenario: Scenario) -> Bool {
   var service = Service(city, scenario, size, seats: scheme.seats, seed: study_seed)
   for _ in 0..warm_up_seconds { _ = service.tick() }
 
-  var tally = Tally {}
+  var refusals_left = count_requests(city, scenario) * (100 - target_percent) / 100
   for _ in 0..counted_seconds {
-    for event in service.tick() { tally.count(event) }
+    refusals_left -= service.tick().count(event => event is :offered(_, _, none))
+    if refusals_left < 0 { return false }
   }
 
-  tally.accepted * 100 >= tally.asked * target_percent
+  true
+}
+
+// How many requests will come after the warm-up, which is the same for any fleet.
+fn count_requests(city: City, scenario: Scenario) -> Int {
+  var demand = Demand(city, study_seed), count = 0
+  for second in 0..warm_up_seconds + counted_seconds {
+    is_asked = demand.next(scenario.requests_per_hour) is not none
+    if is_asked and second >= warm_up_seconds { count += 1 }
+  }
+
+  count
 }

@@ -17,7 +17,7 @@ fn answer_for(city: City, scheme: Scheme, scenario: Scenario) -> Int {
   study.bracket.enough
 }
 
-// Counts the requests again, without a Study or a Tally.
+// Counts the requests again, to the end of the evening and without a Study.
 fn accepts_nine_in_ten(city: City, scenario: Scenario, size: FleetSize, seats: Size) -> Bool {
   var service = Service(city, scenario, size, seats: seats, seed: study_seed)
   var answers = List<Bool>()
@@ -67,6 +67,20 @@ test "the answer is the smallest fleet that's enough, even where a larger one is
   expect accepts_nine_in_ten(city, scenario, 46, 6)
   expect not accepts_nine_in_ten(city, scenario, 60, 6)
   expect answer_for(city, :shared, scenario) == 46
+}
+
+// With so few requests, one refusal more or less often decides a trial.
+test "a trial that may stop early has the verdict of one that runs to the end" {
+  set_time_limit(120s)
+  city = City()
+  var scenario = Scenario(city)
+  for rate in 1..=30 {
+    scenario.requests_per_hour = rate * 2
+    for size in 1..=12 {
+      expect is_enough(size, city, :shared, scenario)
+        == accepts_nine_in_ten(city, scenario, size, 6)
+    }
+  }
 }
 
 test "with no requests one van is enough, and with too many no fleet is" {
