@@ -104,6 +104,34 @@ test "a van is back on offer in the very second that it can change over" {
   }
 }
 
+test "a van that has to cross a closed bridge still goes round another closed street" {
+  city = City()
+  var scenario = Scenario(city)
+  (scenario.requests_per_hour, scenario.detour_percent) = (0, 0)
+  var service = Service(city, scenario, 1)
+
+  // This trip takes the avenue and then the middle bridge, with under two minutes to spare.
+  expect service.hail(156) is :offered(_, _, some(0))
+  bridge = (182, 183)
+  avenue = (180, 181)
+  var undisturbed = copy service
+  expect run(edit undisturbed, 900).any(event => uses(event, avenue.0, avenue.1))
+
+  // There's time to go round the avenue's barrier, but not the bridge's.
+  for (a, b) in [bridge, avenue] {
+    street = city.street_between(a, b) else panic("no such street")
+    var alone = Scenario(city), van = copy service.vans[0]
+    expect alone.toggle_street(street) and van.try_routes(alone.routes) == ((a, b) == avenue)
+    expect scenario.toggle_street(street)
+    service.set_scenario(scenario)
+  }
+
+  events = run(edit service, 900)
+  expect service.vans[0].stops.is_empty()
+  expect events.any(event => uses(event, bridge.0, bridge.1))
+  expect not events.any(event => uses(event, avenue.0, avenue.1))
+}
+
 test "an idle van goes to where someone was turned away" {
   city = City()
   var scenario = Scenario(city)
