@@ -1,5 +1,6 @@
 // A fleet at work: requests come in, the nearest vans bid for them, and the vans drive.
 import ../city/city { City }
+import ../rules/barriers { needs_each_barrier }
 import ../rules/dispatch
 import ../rules/plan { Stop }
 import ../rules/routes { Corner, Routes }
@@ -42,6 +43,7 @@ pub type Service {
 }
   claim @drivers.size == @vans.size
   // Every van, on duty or off, has the current map unless that would make one of its riders late.
+  // Even then, its map has no closed street that it could do without.
   claim every number, van in @vans { has_right_map(van, @drivers[number], @scenario.routes) }
   // No van falls behind the city's clock, and they all have the same seats.
   claim every van in @vans { van.time > @clock and van.seats == @seats }
@@ -58,6 +60,7 @@ pub type Service {
 spec fn has_right_map(van: Van, driver: Driver, current: Frozen<Routes>) -> Bool {
   driver.has_old_map == would_be_late(van, current)
     and (driver.has_old_map or identical(van.routes, current))
+    and (not driver.has_old_map or needs_each_barrier(van, current.value.links))
 }
 
 pub fn Service.new(
