@@ -30,6 +30,7 @@ These hold for any street map, any plan and any request. The first three are cla
 - **The vans considered are the ten that could be there soonest,** of those that are on duty and have the current map, or all of those if there are fewer. A van whose seats are all spoken for counts as finishing its plan first.
 - **A van drives along a street of its map, in that street's time,** and by a quickest way to its next stop. No way along the streets is quicker than the tables of travel times say.
 - **The current map has every open street and no closed one,** and reaches every corner. Every van has it, on duty or off, unless that would make one of its riders late.
+- **A van only passes a barrier to keep a promise.** If its map has a closed street, then someone would be late without that street, even with all the rest of its map and every open one.
 - **A rider walks to the nearest meeting point that's within the limit,** and is met at the door if there's none.
 - **A promise follows from the sliders,** as described below. A van that makes the pickup at the last moment can still keep it by driving straight there.
 - **The fleet search's answer passed its trial, and every smaller fleet failed.** If it says that no fleet will do, then they all failed.
@@ -55,7 +56,7 @@ It has only been drawn on a software GPU, so its frame rate on a real one hasn't
 
 - A van has six seats, and a halt takes 30 seconds however many riders use it.
 - A rider is promised a pickup within five minutes of reaching the curb. The promised arrival is those five minutes, plus the direct ride with its one halt, and the allowed detour as a share of that. It's a time at the far curb, so the walk from there comes on top.
-- Closing a street never makes anyone late. A van that can't keep its promises on the new map keeps its old one, whatever barriers have gone up since, and takes nobody new until it can change over. A closure that would cut part of the city off is refused.
+- Closing a street never makes anyone late. A van that can't keep its promises on the new map passes the barriers that it needs to and goes round the rest, and takes nobody new until it can change over. A closure that would cut part of the city off is refused.
 - When the fleet shrinks, the vans that go off duty first deliver their riders.
 - When someone is turned away, the nearest idle van drives there.
 - "Fewest vans" is the smallest fleet that passes on one made-up evening. A larger one may still fail, above all with no detour and bridges closed, where extra vans barely help. The map runs on other requests, so its figures differ.

@@ -19,10 +19,9 @@ test "with no new riders, each call is made just when the itinerary expects" {
   }
 }
 
-test "a van that keeps its old map is shown with its old route, times and promises" {
+test "a van that has to pass a barrier is shown with its own route, times and promises" {
   city = City()
   var scenario = Scenario(city), world = World(city, scenario, 20)
-  before = List.filled_by(20, van => Itinerary.of(world, van))
   for number, street in city.streets {
     if street.road == :avenue { _ = scenario.toggle_street(number) }
   }
@@ -33,10 +32,20 @@ test "a van that keeps its old map is shown with its old route, times and promis
     shown = Itinerary.of(world, number)
     expect shown.calls.map(call => call.promised) == van.stops.map(stop => stop.due)
     expect shown.calls.all(call => call.expected <= call.promised)
-    if van.routes.value.links.size == city.streets.size {
-      expect shown == before[number]
-      on_old_map += 1
+    if van.routes.value.links == scenario.routes.value.links { continue }
+    var way: List<Int> = [van.spot.corner], clock = van.time, spot = van.spot
+    for at, stop in van.stops {
+      for corner in van.routes.value.path(spot.corner, stop.corner)[1..] { way.push(corner) }
+      if spot != stop.spot() {
+        clock += van.routes.value.seconds(spot.corner, stop.corner) + 30
+      }
+
+      (clock, spot) = (max(clock, stop.not_before), stop.spot())
+      expect shown.calls[at].expected == clock
     }
+
+    expect shown.route[1..] == way.map(corner => city.corners[corner])
+    on_old_map += 1
   }
 
   expect on_old_map > 0

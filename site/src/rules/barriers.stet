@@ -1,7 +1,7 @@
 // A van may pass a barrier to keep a promise that it made before the street was closed. This file
 // holds it to the barriers that it can't do without.
-import ./plan { is_on_time }
-import ./routes { Link, Routes }
+import ./plan { halt_seconds, is_on_time }
+import ./routes { Link, Routes, is_street }
 import ./van { Van }
 
 // Each street on the van's map is open, or else someone would be late without it.
@@ -17,5 +17,122 @@ spec fn needs(van: Van, barrier: Link, open: [Link]) -> Bool {
       and (every link in open { without.links.has(link) })
       and (every link in own.links { link == barrier or without.links.has(link) })
       and not is_on_time(without, van.spot, van.time, van.stops)
+  }
+}
+
+// Takes closed streets off the van's map until it needs all that are left. Routes are slow to find,
+// so any of the `known` maps that fits is used again.
+pub fn shed(edit van: Van, open: [Link], known: [Frozen<Routes>]) {
+  claim needs_each_barrier(van, open) and has_only_changed_maps(old van, van, open)
+  claim terminates
+
+  // Those that aren't on its way can all go at once.
+  corner_count = van.routes.value.corner_count
+  var barriers = van.routes.value.links.filter(link => not open.has(link))
+  ahead = barriers.filter(barrier => is_on_the_way(van, barrier))
+  if van.try_routes(map_of(corner_count, open + ahead, known)) { barriers = ahead }
+
+  var needed = 0
+  while needed < barriers.size {
+    decreases (barriers.size, barriers.size - needed)
+    invariant 0 <= needed <= barriers.size and van.routes.value.corner_count == corner_count
+    invariant has_only_changed_maps(old van, van, open)
+    invariant every link in van.routes.value.links { open.has(link) or barriers.has(link) }
+    invariant every link in barriers { (old van).routes.value.links.has(link) }
+    invariant every at in 0..needed { needs(van, barriers[at], open) }
+
+    others = barriers[..needed] + barriers[needed + 1..]
+    if van.try_routes(map_of(corner_count, open + others, known)) {
+      (barriers, needed) = (others, 0)
+    } else {
+      needed += 1
+    }
+  }
+}
+
+// The van is as it was, and each street on its map is open or was there before.
+pub spec fn has_only_changed_maps(before: Van, after: Van, open: [Link]) -> Bool {
+  (after.spot, after.time, after.stops, after.seats)
+      == (before.spot, before.time, before.stops, before.seats)
+    and identical(after.aboard, before.aboard)
+    and every link in after.routes.value.links {
+      open.has(link) or before.routes.value.links.has(link)
+    }
+}
+
+// Whether the street is on a quickest way to one of the van's stops from the one before.
+fn is_on_the_way(van: Van, street: Link) -> Bool {
+  var from = van.spot.corner
+  for stop in van.stops {
+    (map, to) = (van.routes.value, stop.corner)
+    for (near, far) in [(street.a, street.b), (street.b, street.a)] {
+      by_street = Int(map.seconds(from, near)) + street.seconds + map.seconds(far, to)
+      if by_street == map.seconds(from, to) { return true }
+    }
+
+    from = to
+  }
+
+  false
+}
+
+fn map_of(corner_count: Size, links: [Link], known: [Frozen<Routes>]) -> Frozen<Routes> {
+  claim result.value.corner_count == corner_count and result.value.links == links
+
+  known.first_where(map => map.value.corner_count == corner_count and map.value.links == links)
+    else Frozen.of(Routes.find(corner_count, links) else panic("open streets reach every corner"))
+}
+
+// ## Between barriers
+
+// Open streets never make up for lost time, so there's nothing to shed until a barrier is passed.
+pub proof fn still_needs_each(before: Van, after: Van, open: [Link]) {
+  require needs_each_barrier(before, open) and is_one_act(before, after, open)
+  claim needs_each_barrier(after, open)
+
+  prove every map: Routes {
+    if map.corner_count == before.routes.value.corner_count
+        and (every link in open { map.links.has(link) })
+        and is_on_time(map, after.spot, after.time, after.stops) {
+      is_on_time(map, before.spot, before.time, before.stops)
+    }
+  } by {
+    was_on_time(map, before, after, open)
+  }
+}
+
+proof fn was_on_time(map: Routes, before: Van, after: Van, open: [Link]) {
+  require is_one_act(before, after, open) and is_on_time(map, after.spot, after.time, after.stops)
+  require map.corner_count == before.routes.value.corner_count
+  require every link in open { map.links.has(link) }
+  claim is_on_time(map, before.spot, before.time, before.stops)
+
+  if after.stops == before.stops and before.stops.first() is some(stop) {
+    (from, to) = (before.spot.corner, after.spot.corner)
+    if from != to {
+      routes.no_street_is_quicker(map, from, to, after.time - before.time, stop.corner)
+    }
+
+    plan.sooner_is_no_worse(map, before.stops, before.spot, before.time, after.spot, after.time)
+  }
+}
+
+// The van has made a stop, waited, pulled in, or driven one of the open streets.
+pub spec fn is_one_act(before: Van, after: Van, open: [Link]) -> Bool {
+  if not identical(after.routes, before.routes) { return false }
+  stop = before.stops.first() else return true
+  (from, to, seconds) = (before.spot.corner, after.spot.corner, after.time - before.time)
+  if after.stops != before.stops {
+    before.stops == [stop] + after.stops
+      and before.spot == after.spot == stop.spot()
+      and seconds == 0
+      and stop.not_before <= before.time <= stop.due
+  } else if from == to {
+    seconds
+      >= if after.spot.has_pulled_in and not before.spot.has_pulled_in { halt_seconds } else { 0 }
+  } else {
+    is_street(open, from, to, seconds)
+      and not after.spot.has_pulled_in
+      and stop.corner < before.routes.value.corner_count
   }
 }

@@ -48,6 +48,29 @@ pub proof fn none_is_overdue(routes: Routes, spot: Spot, time: Int, stops: [Stop
   }
 }
 
+// A van that would make the first stop no later than another is on time if the other is.
+pub proof fn sooner_is_no_worse(
+  routes: Routes,
+  stops: [Stop],
+  spot: Spot,
+  time: Int,
+  other_spot: Spot,
+  other_time: Int,
+) {
+  require is_on_time(routes, other_spot, other_time, stops)
+  require if stops.first() is some(stop) {
+    served_at(routes, spot, time, stop) <= served_at(routes, other_spot, other_time, stop)
+  }
+
+  claim is_on_time(routes, spot, time, stops)
+
+  if stops.first() is some(stop) {
+    (ours, theirs) =
+      (served_at(routes, spot, time, stop), served_at(routes, other_spot, other_time, stop))
+    sooner_is_no_worse(routes, stops[1..], stop.spot(), ours, stop.spot(), theirs)
+  }
+}
+
 // When such a van makes its last stop.
 pub spec fn end_time(routes: Routes, spot: Spot, time: Int, stops: [Stop]) -> Int {
   stop = stops.first() else return time

@@ -120,6 +120,12 @@ pub fn Routes.seconds(self, from: Corner, to: Corner) -> Seconds {
   if from == to { 0 } else { @times[cell(from, to)] }
 }
 
+pub fn Routes.has_street(self, from: Corner, to: Corner, seconds: Int) -> Bool {
+  claim result == is_street(@links, from, to, seconds)
+
+  @links.any(link => link.seconds == seconds and [(from, to), (to, from)].has((link.a, link.b)))
+}
+
 pub fn Routes.first_leg(self, from: Corner, to: Corner) -> Leg {
   require from != to and from < @corner_count and to < @corner_count
   claim result.seconds + @seconds(result.to, to) == @seconds(from, to)
@@ -135,6 +141,18 @@ pub proof fn no_way_is_quicker(routes: Routes, from: Corner, to: Corner, legs: [
   claim routes.seconds(from, to) <= legs.sum(leg => leg.seconds)
 
   if legs.first() is some(leg) { no_way_is_quicker(routes, leg.to, to, legs[1..]) }
+}
+
+// So a street can't bring a van nearer by more than its own time.
+pub proof fn no_street_is_quicker(
+  routes: Routes,
+  from: Corner,
+  to: Corner,
+  seconds: Int,
+  goal: Corner,
+) {
+  require goal < routes.corner_count and is_street(routes.links, from, to, seconds)
+  claim routes.seconds(from, goal) <= seconds + routes.seconds(to, goal)
 }
 
 pub spec fn is_way(links: [Link], from: Corner, to: Corner, legs: [Leg]) -> Bool {

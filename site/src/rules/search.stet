@@ -21,11 +21,13 @@ fn spread_from(goal: Corner, exits: [List<Leg>], edit times: [Seconds], edit nex
   proved require goal < times.size <= max_corners and exits.size == times.size == next.size
   proved require every time in times { time == a_day }
   claim is_settled(goal, exits, times, next)
+  claim terminates
 
   var frontier = Heap<Leg>()
   (times[goal], next[goal]) = (0, goal)
   frontier.push(Leg { to: goal, seconds: 0 }, is_nearer)
   while frontier.pop(is_nearer) is some(reached) {
+    decreases work_left(times, frontier.items())
     invariant every leg in frontier.items() {
       leg.to < times.size and times[leg.to] <= leg.seconds < a_day
     }
@@ -34,7 +36,10 @@ fn spread_from(goal: Corner, exits: [List<Leg>], edit times: [Seconds], edit nex
     invariant every at in 0..times.size { is_in_hand(at, exits, times, frontier.items()) }
 
     if reached.seconds > times[reached.to] { continue }
+    spec before = work_left(times, frontier.items())
     for tried, exit in exits[reached.to] {
+      // Only a corner whose time has got shorter joins the line.
+      invariant work_left(times, frontier.items()) <= before
       invariant times[goal] == 0 and times[reached.to] == reached.seconds
       invariant is_passed_on(reached.seconds, exits[reached.to][..tried], times)
       invariant every at in 0..times.size {
@@ -52,6 +57,10 @@ fn spread_from(goal: Corner, exits: [List<Leg>], edit times: [Seconds], edit nex
 fn is_nearer(a: Leg, b: Leg) -> Bool { a.seconds < b.seconds }
 
 // ## The proof
+
+spec fn work_left(times: [Seconds], frontier: [Leg]) -> Int {
+  times.sum(time => Int(time)) + frontier.size
+}
 
 spec fn are_real(exits: [List<Leg>], links: [Link]) -> Bool {
   every from, legs in exits {

@@ -95,6 +95,13 @@ pub fn Van.act(edit self, haunt: Corner?) -> Act {
       and seconds + map.seconds(to, bound_for) == map.seconds(from, bound_for)
   }
 
+  // A van has to pull in after driving, which takes half a minute.
+  claim match result {
+    :drive(_, _) => not @spot.has_pulled_in and old @goal(haunt) < @routes.value.corner_count
+    :pull_in => @spot.has_pulled_in and @time == old @time + 30
+    :wait | :serve(_) => @spot == old @spot and @spot.has_pulled_in
+  }
+
   // A stop is made at its corner and on time, and nobody gets out who hasn't got in.
   claim if result is :serve(stop) {
     old @stops == [stop] + @stops

@@ -23,7 +23,7 @@ pub spec fn is_lawful(event: Event, vans: [Van], current: Frozen<Routes>, clock:
 }
 
 // A van acts where it is, and only once it has got there. It drives an open street in that street's
-// time, or else a street of its old map if the current one would make someone late. It makes a stop
+// time, or else a street of its own map if the current one would make someone late. It makes a stop
 // that it had planned, within the times that the rider was given.
 pub spec fn may_do(
   event: Event,
@@ -55,7 +55,7 @@ pub spec fn is_accounted_for(number: Size, before: [Stop], after: [Stop], events
 
 // ## Offers
 
-// A van that's on duty, and has no need of an old map.
+// A van that's on duty, and has no need of a closed street.
 pub spec fn is_available(service: Service, number: Int) -> Bool {
   0 <= number < min(service.fleet_size, service.vans.size)
     and not would_be_late(service.vans[number], service.scenario.routes)

@@ -1,6 +1,6 @@
 // A fleet at work: requests come in, the nearest vans bid for them, and the vans drive.
 import ../city/city { City }
-import ../rules/barriers { needs_each_barrier }
+import ../rules/barriers { has_only_changed_maps, needs_each_barrier }
 import ../rules/dispatch
 import ../rules/plan { Stop }
 import ../rules/routes { Corner, Routes }
@@ -27,7 +27,7 @@ pub type Event =
   | served(van: Size, stop: Stop)
 
 // A van that has no riders drives to its `haunt`, which is where someone was just turned away.
-type Driver { haunt: Corner? = none, has_old_map: Bool = false }
+type Driver { haunt: Corner? = none, has_own_map: Bool = false }
 
 // Only the first `fleet_size` vans are on duty. The others keep the promises that they've made.
 pub type Service {
@@ -58,9 +58,9 @@ pub type Service {
   }
 
 spec fn has_right_map(van: Van, driver: Driver, current: Frozen<Routes>) -> Bool {
-  driver.has_old_map == would_be_late(van, current)
-    and (driver.has_old_map or identical(van.routes, current))
-    and (not driver.has_old_map or needs_each_barrier(van, current.value.links))
+  driver.has_own_map == would_be_late(van, current)
+    and (driver.has_own_map or identical(van.routes, current))
+    and (not driver.has_own_map or needs_each_barrier(van, current.value.links))
 }
 
 pub fn Service.new(
@@ -108,16 +108,20 @@ pub fn Service.set_fleet_size(edit self, size: FleetSize) {
 pub fn Service.set_scenario(edit self, take scenario: Scenario) {
   claim identical(@scenario, scenario) and (@fleet_size, @clock) == old (@fleet_size, @clock)
 
-  // All that can change about a van is that it takes the new map.
   claim @vans.size == old @vans.size and every number, van in old @vans {
-    after = @vans[number]
-    (after.spot, after.time, after.stops) == (van.spot, van.time, van.stops)
-      and identical(after.aboard, van.aboard)
-      and (identical(after.routes, van.routes) or identical(after.routes, scenario.routes))
+    has_only_changed_maps(van, @vans[number], scenario.routes.value.links)
   }
 
+  open = scenario.routes.value.links
+  has_new_streets = open != @scenario.routes.value.links
+  var known: List<Frozen<Routes>> = [scenario.routes]
   for number, edit van in @vans {
-    @drivers[number].has_old_map = not van.try_routes(scenario.routes)
+    is_late = not van.try_routes(scenario.routes)
+    @drivers[number].has_own_map = is_late
+    if is_late and has_new_streets {
+      barriers.shed(edit van, open, known)
+      known.push(van.routes)
+    }
   }
 
   @scenario = scenario
@@ -212,17 +216,29 @@ fn Driver.drive(
       van.spot.corner == old van.spot.corner and old van.time == clock
     }
 
-    invariant if @has_old_map { old @has_old_map and identical(van.routes, old van.routes) }
+    invariant if @has_own_map and van.time == clock {
+      old @has_own_map and identical(van.routes, old van.routes)
+    }
+
     invariant is_accounted_for(number, old van.stops, van.stops, events)
 
     if @haunt == van.spot.corner { @haunt = none }
-    match van.act(@haunt) {
+    spec before = van
+    act = van.act(@haunt)
+    match act {
       :drive(from, to) => events.push(:drove(number, from, to, van.time - clock, van.aboard.size))
       :serve(stop) => events.push(:served(number, stop))
       :pull_in | :wait => {}
     }
 
-    if @has_old_map and van.try_routes(current) { @has_old_map = false }
+    if not @has_own_map { continue }
+    if van.try_routes(current) {
+      @has_own_map = false
+    } else if act is :drive(from, to) and not current.value.has_street(from, to, van.time - clock) {
+      barriers.shed(edit van, current.value.links, [current, van.routes])
+    } else {
+      proof barriers.still_needs_each(before, van, current.value.links)
+    }
   }
 }
 
@@ -265,7 +281,7 @@ fn Service.available_from(self, corner: Corner) -> List<Size> {
 
   var numbers = List<Size>()
   for number in 0..@fleet_size {
-    if not @drivers[number].has_old_map { numbers.push(number) }
+    if not @drivers[number].has_own_map { numbers.push(number) }
   }
 
   numbers
