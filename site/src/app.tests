@@ -268,6 +268,38 @@ test "a meeting point that's dragged onto another stays where it was" {
   expect tab.is_visible("4 meeting points")
 }
 
+fn put_finger(tab: BrowserTab, finger: Int, pixel: Vec2) {
+  tab.finger_down(css("canvas"), F64(pixel.x), F64(pixel.y), finger: finger)
+}
+
+fn slide_finger(tab: BrowserTab, finger: Int, pixel: Vec2) {
+  tab.finger_move(css("canvas"), F64(pixel.x), F64(pixel.y), finger: finger)
+}
+
+// A click removes a meeting point if there's one there, and otherwise adds one.
+fn has_point_at(tab: BrowserTab, at: Vec2) -> Bool {
+  if not tab.is_disabled("Show all") { tab.click("Show all") }
+  click_on(tab, at)
+  was_there = tab.is_visible("5 meeting points")
+  click_on(tab, at)
+  was_there
+}
+
+test "a pinch that begins on a meeting point doesn't throw it to the other finger" {
+  set_time_limit(720s)
+  tab = open_map()
+  tab.set_gpu_drawing(false)
+  docks = District.docks.center.place()
+  elsewhere = lens_of(tab).to_pixel(cell(12, 2).place())
+  put_finger(tab, 1, elsewhere)
+  put_finger(tab, 2, lens_of(tab).to_pixel(docks))
+  slide_finger(tab, 1, elsewhere - vec2(20, 0))
+  tab.finger_up(finger: 2)
+  slide_finger(tab, 1, elsewhere - vec2(24, 0))
+  tab.finger_up(finger: 1)
+  expect has_point_at(tab, docks)
+}
+
 test "with no meeting points, nobody walks" {
   set_time_limit(720s)
   tab = open_map()
