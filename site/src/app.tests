@@ -300,6 +300,42 @@ test "a pinch that begins on a meeting point doesn't throw it to the other finge
   expect has_point_at(tab, docks)
 }
 
+// Fingers never land or lift at quite the same time, so either may slide while it's alone.
+test "no gesture with two fingers changes a meeting point" {
+  set_time_limit(720s)
+  tab = open_map()
+  tab.click("Pause")
+  tab.set_gpu_drawing(false)
+  station = District.station.center.place()
+  (on_point, off_point) =
+    (lens_of(tab).to_pixel(station), lens_of(tab).to_pixel(cell(12, 2).place()))
+  for starts in [[on_point, off_point], [off_point, on_point]] {
+    for head_start in [vec2(0, 0), vec2(35, 0)] {
+      for last in [1, 2] {
+        put_finger(tab, 1, starts[0])
+        slide_finger(tab, 1, starts[0] + head_start)
+        put_finger(tab, 2, starts[1])
+        slide_finger(tab, 2, starts[1] + vec2(0, 40))
+        tab.finger_up(finger: 3 - last)
+        slide_finger(tab, last, starts[last - 1] + vec2(70, 70))
+        tab.finger_up(finger: last)
+        expect tab.is_visible("6 meeting points") and has_point_at(tab, station)
+      }
+    }
+  }
+}
+
+test "one finger drags a meeting point" {
+  set_time_limit(720s)
+  tab = open_map()
+  tab.set_gpu_drawing(false)
+  (docks, goal) = (District.docks.center.place(), cell(12, 2).place())
+  put_finger(tab, 1, lens_of(tab).to_pixel(docks))
+  slide_finger(tab, 1, lens_of(tab).to_pixel(goal))
+  tab.finger_up()
+  expect has_point_at(tab, goal) and not has_point_at(tab, docks)
+}
+
 test "with no meeting points, nobody walks" {
   set_time_limit(720s)
   tab = open_map()
