@@ -18,14 +18,14 @@ fn under(event: PointerEvent) -> Vec2 { stage.lens.to_map(vec2(F32(event.x), F32
 fn press(event: PointerEvent) {
   if event.button != 0 { return }
   @pointers.press(event)
-  tools.press(under(event))
+  if @pointers.count() == 1 { tools.press(under(event)) } else { tools.put_back() }
 }
 
 // One pointer drags whatever the tool has hold of. Any other gesture moves the map.
 fn move(event: PointerEvent) {
   if not event.touch { tools.hover(under(event)) }
   motion = @pointers.move(event) else return
-  if motion.pointer_count == 1 and tools.drag_to(under(event)) { return }
+  if tools.drag_to(under(event)) { return }
   pan(motion)
 }
 

@@ -17,9 +17,12 @@ pub table Tool | title: Str       | hint: Str {
   crowd        | "Send a crowd"   | "Click a corner, and eighteen people near it will ask for a ride at once."
 }
 
+// A meeting point that's being dragged.
+data Grip { taken_from: Corner, now_at: Corner }
+
 pub var tool = Tool.points
 var hovered: Vec2? = none
-var held_point: Corner? = none
+var grip: Grip? = none
 
 pub live aim: Aim? = if @hovered is some(at) { aim_at(at) } else { none }
 
@@ -51,17 +54,27 @@ fn aim_at(at: Vec2) -> Aim? {
 }
 
 pub fn press(at: Vec2) {
-  @held_point = none
+  @grip = none
   if aim_at(at) is some(:meeting_point(corner)) and planner.scenario.points.has(corner) {
-    @held_point = corner
+    @grip = Grip { taken_from: corner, now_at: corner }
   }
 }
 
 // Returns false if nothing is held, so that the drag can move the map instead.
 pub fn drag_to(at: Vec2) -> Bool {
-  held = @held_point else return false
-  if corner_near(at) is some(corner) and planner.move_point(held, corner) { @held_point = corner }
+  held = @grip else return false
+  if corner_near(at) is some(corner) and planner.move_point(held.now_at, corner) {
+    @grip = Grip { ..held, now_at: corner }
+  }
+
   true
+}
+
+// What began as a drag has turned out to be a pinch.
+pub fn put_back() {
+  held = @grip else return
+  _ = planner.move_point(held.now_at, held.taken_from)
+  @grip = none
 }
 
 pub fn click(at: Vec2) {
