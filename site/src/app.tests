@@ -453,6 +453,22 @@ test "the keys choose a tool, pause, and open the help" {
   expect tab.count(css("dialog")) == 0
 }
 
+// Tabs to the map from the control before it.
+fn tab_to_map(tab: BrowserTab) {
+  tab.press_in("How it works", "tab")
+  expect tab.is_focused(css("canvas"))
+}
+
+test "a meeting point can be added and removed without a mouse" {
+  tab = open_tab("/")
+  tab_to_map(tab)
+  for _ in 0..10 { tab.press("right") }
+  tab.press("enter")
+  expect tab.is_visible("7 meeting points")
+  tab.press("space")
+  expect tab.is_visible("6 meeting points")
+}
+
 test "the map can be zoomed and dragged, and its labels keep to their districts" {
   set_time_limit(720s)
   tab = open_map()
