@@ -5,6 +5,7 @@ import ./city/island { cell }
 import ./city/layout { District }
 import ./itinerary { Itinerary }
 import ./page/planner
+import ./page/tools { Tool }
 import ./page/wording { time_of_day }
 import ./scene/dyes
 import ./scene/lens { Lens }
@@ -467,6 +468,65 @@ test "a meeting point can be added and removed without a mouse" {
   expect tab.is_visible("7 meeting points")
   tab.press("space")
   expect tab.is_visible("6 meeting points")
+}
+
+// The crosshair starts in the middle of the island, and each arrow moves it 40 meters.
+fn steer_to(tab: BrowserTab, at: Vec2) {
+  for (meters, less, more) in [(at.x, "left", "right"), (at.y, "up", "down")] {
+    for _ in 0..(meters.abs() / 40).round().to_int_clamped(0, 99) {
+      tab.press(if meters < 0 { less } else { more })
+    }
+  }
+}
+
+// The match makes a new tool say what it does here too.
+test "every tool works from the keyboard, where the crosshair is" {
+  set_time_limit(720s)
+  for tool in Tool.all {
+    (tab, world) = (open_map(), twin_world())
+    tab.set_gpu_drawing(false)
+    tab.click("Pause")
+    tab.type("Vans", "1")
+    tab_to_map(tab)
+    tab.press("{Int(tool) + 1}")
+    (corner, bridge) = (cell(17, 1).place(), vec2(-140, 128))
+    steer_to(tab, match tool {
+      :points | :crowd => corner
+      :streets => bridge
+      :follow => world.place_of(2)
+    })
+
+    tab.press("enter")
+    tab.press("p")
+    tab.focus("Vans")  // This takes the preview away.
+    skip(tab, if tool == :streets { 40s } else { 2500ms })
+    match tool {
+      :points => expect has_hue(color_on(tab, corner), signs.mint)
+      :streets => expect color_on(tab, bridge).r > 110 and color_on(tab, bridge).g < 70
+      :follow => expect tab.is_visible("Van 3")
+      :crowd => {
+        doors = world.city.corners.filter(door => (door - corner).length() < 200)
+        expect are_mostly(doors.map(door => has_hue(color_on(tab, door), signs.warning_red)))
+      }
+    }
+
+    tab.close()
+  }
+}
+
+test "the keyboard brings any part of a zoomed map into view" {
+  set_time_limit(720s)
+  tab = open_map()
+  tab.set_gpu_drawing(false)
+  for _ in 0..2 { tab.press_in("Zoom in", "enter") }
+  tab_to_map(tab)
+  steer_to(tab, District.docks.center.place())
+  canvas = tab.bounding_box(css("canvas"))
+  for target in [css(".district", text: "Docks"), css(".crosshair")] {
+    box = tab.bounding_box(target)
+    expect canvas.x < box.x and box.x + box.width < canvas.x + canvas.width
+    expect canvas.y < box.y and box.y + box.height < canvas.y + canvas.height
+  }
 }
 
 test "the map can be zoomed and dragged, and its labels keep to their districts" {
