@@ -9,6 +9,7 @@ You're the planner, and the question is how few vans the city needs. After each 
 - **Change** the fleet, the allowed detour, the longest walk and the demand.
 - **Follow a van,** and watch new riders being fitted in between its promises.
 - **Send a crowd,** zoom in, pause or hurry. `?` explains the rest.
+- **Without a mouse,** tab to the map. The arrow keys move a crosshair, and Enter clicks.
 
 It's written in Stet, and needs a browser with WebGPU.
 

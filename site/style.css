@@ -113,6 +113,22 @@ main { display: grid; grid-template-columns: 21rem 1fr; height: 100dvh; }
   touch-action: none;
 }
 
+.map canvas:focus-visible { outline: 2px solid var(--mint); outline-offset: -2px; }
+.map canvas:not(:focus) ~ .crosshair, .map canvas:not(:focus-visible) ~ * #map-keys { display: none; }
+
+.crosshair {
+  z-index: 1;
+  position: absolute;
+  width: 1.5rem;
+  height: 1.5rem;
+  translate: -50% -50%;
+  background:
+    linear-gradient(#fff 0 0) center / 2px 100% no-repeat,
+    linear-gradient(#fff 0 0) center / 100% 2px no-repeat;
+  filter: drop-shadow(0 0 2px #000);
+  pointer-events: none;
+}
+
 .no-gpu { position: absolute; inset: 45% 1rem auto; text-align: center; }
 
 .district {

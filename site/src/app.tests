@@ -499,10 +499,14 @@ test "every tool works from the keyboard, where the crosshair is" {
     tab.press("enter")
     tab.press("p")
     tab.focus("Vans")  // This takes the preview away.
-    skip(tab, if tool == :streets { 40s } else { 2500ms })
+    skip(tab, 2500ms)
     match tool {
       :points => expect has_hue(color_on(tab, corner), signs.mint)
-      :streets => expect color_on(tab, bridge).r > 110 and color_on(tab, bridge).g < 70
+      :streets => {
+        tab.click("Fast")
+        skip(tab, 25s)  // Until then, ropes hide the paint.
+        expect color_on(tab, bridge).r > 110 and color_on(tab, bridge).g < 70
+      }
       :follow => expect tab.is_visible("Van 3")
       :crowd => {
         doors = world.city.corners.filter(door => (door - corner).length() < 200)

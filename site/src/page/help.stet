@@ -68,4 +68,5 @@ view Explanation() {
     "Avenues are more than twice as fast as side streets, and every halt takes half a minute. "
     "So a good meeting point keeps vans on the avenues, and gathers several riders at once."
   </p>
+  <p>"Without a mouse, tab to the map. The arrow keys then move a crosshair, and Enter clicks."</p>
 }

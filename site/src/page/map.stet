@@ -6,6 +6,7 @@ import extra/gestures { Motion }
 import extra/zoomable/buttons
 import ../city/layout { District }
 import ../scene/lens { max_zoom }
+import ./crosshair { Crosshair }
 import ./stage { Pace }
 import ./tools { Toolbar }
 import ./van_card { VanCard }
@@ -17,6 +18,7 @@ fn under(event: PointerEvent) -> Vec2 { stage.lens.to_map(vec2(F32(event.x), F32
 
 fn press(event: PointerEvent) {
   if event.button != 0 { return }
+  crosshair.put_away()
   @pointers.press(event)
   if @pointers.count() == 1 { tools.press(under(event)) } else { tools.put_back() }
 }
@@ -37,20 +39,25 @@ fn pan(motion: Motion) {
 pub view CityMap() {
   <section class="map">
     <canvas
-      role="img"
+      role="application"
+      tabindex="0"
       aria-label="An island city at night. Vans trail a colored thread for each rider, and leave smoke when they're empty."
+      aria-describedby="map-keys"
       on.mount={stage.draw_on(element)}
       on.pointerdown={press(event)}
       on.pointermove={move(event)}
       on.pointerup={if @pointers.lift(event) { tools.click(under(event)) }}
       on.pointerleave={tools.hover(none)}
       on.pointercancel={@pointers.cancel(event)}
+      on.keydown={crosshair.press(event)}
+      on.blur={tools.hover(none)}
       on.wheel.prevent={pan(gestures.wheel(event, always_zooms: true))}
     ></canvas>
     if stage.has_gpu == false {
       <p class="no-gpu">"This page needs WebGPU."</p>
     } else {
       <Labels/>
+      <Crosshair/>
     }
     <Playback/>
     if stage.itinerary is some(itinerary) { <VanCard itinerary={itinerary}/> }

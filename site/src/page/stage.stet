@@ -50,6 +50,11 @@ pub fn move_lens(from: Vec2, to: Vec2, scale: F32) {
   @lens.drag(from, to, scale)
 }
 
+pub fn look_at(place: Vec2) {
+  @is_tracking = false
+  @lens.look_at(place)
+}
+
 // A browser may take its GPU away, as after a long sleep, and then have none for a while.
 task find_gpu {
   loop {

@@ -1,4 +1,4 @@
-// What the pointer does on the map.
+// What the pointer, or the keyboard's crosshair, does on the map.
 import icons { Icon }
 import shading { Vec2 }
 import widgets/toasts
@@ -90,6 +90,7 @@ pub fn click(at: Vec2) {
 
 pub view Toolbar() {
   <div class="toolbar">
+    <p id="map-keys">"The arrow keys move a crosshair, faster with Shift, and Enter clicks."</p>
     <p>{@tool.hint}</p>
     <div class="glass" role="group" aria-label="Tools">
       for each_tool in Tool.all {
