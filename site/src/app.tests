@@ -566,6 +566,22 @@ test "the planner's meeting points are drawn again after the GPU is lost" {
   expect has_hue(color_on(tab, corner), signs.mint)
 }
 
+test "the planner's meeting points and closed streets are still there after a reload" {
+  set_time_limit(720s)
+  tab = open_map()
+  tab.set_gpu_drawing(false)
+  (corner, bridge) = (cell(12, 2).place(), vec2(-140, 128))
+  click_on(tab, corner)
+  tab.click("Close streets")
+  click_on(tab, bridge)
+  tab.reload()
+  expect tab.is_visible("7 meeting points")
+
+  skip(tab, 1s)
+  expect has_hue(color_on(tab, corner), signs.mint)
+  expect color_on(tab, bridge).r > 110 and color_on(tab, bridge).g < 70
+}
+
 test "on a phone, the map and the panel both fit" {
   tab = open_tab("/")
   tab.resize(390, 800)
