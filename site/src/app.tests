@@ -582,6 +582,51 @@ test "the planner's meeting points and closed streets are still there after a re
   expect color_on(tab, bridge).r > 110 and color_on(tab, bridge).g < 70
 }
 
+type Notch = Int where 0 <= it <= 5
+
+type Change =
+  | vans(Notch)
+  | detour(Notch)
+  | longest_walk(Notch)
+  | requests(Notch)
+  | toggle_point(Notch)
+  | toggle_street(Notch)
+  | line_avenues
+  | clear
+
+type Changes = List<Change> where it.size <= 5
+
+fn use_tool(tab: BrowserTab, key: Str, steps: Int) {
+  tab.press_in(css("canvas"), key)
+  for _ in 0..=steps { tab.press("down") }
+  tab.press("shift+right")
+  tab.press("enter")
+}
+
+fn make(tab: BrowserTab, change: Change) {
+  match change {
+    :vans(notch) => tab.type("Vans", "{1 + notch * 20}")
+    :detour(notch) => tab.type("Allowed detour", "{notch * 20}")
+    :longest_walk(notch) => tab.type("Longest walk", "{notch}")
+    :requests(notch) => tab.type("Requests", "{50 + notch * 150}")
+    :toggle_point(steps) => use_tool(tab, "1", steps)
+    :toggle_street(steps) => use_tool(tab, "2", steps)
+    :line_avenues => tab.click("Line avenues")
+    :clear => tab.click("Clear")
+  }
+}
+
+fn settings_of(tab: BrowserTab) -> List<Text> { tab.texts(css(".sliders output, .presets span")) }
+
+test "whatever the planner changes is the same after a reload" (changes: Changes) {
+  set_time_limit(720s)
+  tab = open_tab("/")
+  for change in changes { make(tab, change) }
+  before = settings_of(tab)
+  tab.reload()
+  expect settings_of(tab) == before
+}
+
 test "on a phone, the map and the panel both fit" {
   tab = open_tab("/")
   tab.resize(390, 800)
