@@ -4,13 +4,14 @@ import ./city/city { City }
 import ./city/island { cell }
 import ./city/layout { District }
 import ./itinerary { Itinerary }
-import ./page/planner
+import ./page/draft { Draft }
 import ./page/tools { Tool }
 import ./page/wording { time_of_day }
 import ./scene/dyes
 import ./scene/lens { Lens }
 import ./scene/marks { Mark, Shape }
 import ./scene/signs
+import ./service/scenario { Scenario }
 import ./world { World }
 
 with test_tabs
@@ -32,7 +33,7 @@ fn open_map() -> BrowserTab {
 // A world like the one that `open_map` shows, which says where to look for things.
 fn twin_world(frames: Int = 2) -> World {
   city = City()
-  var world = World(city, planner.opening_scenario(city), 30)
+  var world = World(city, Draft.opening(city).laid_over(Scenario(city)), 30)
   world.advance(F32(frames) * seconds_a_frame)
   world
 }
@@ -625,6 +626,36 @@ test "whatever the planner changes is the same after a reload" (changes: Changes
   before = settings_of(tab)
   tab.reload()
   expect settings_of(tab) == before
+}
+
+test "two tabs work on one plan, and neither undoes the other's changes" {
+  (first, second) = (open_tab("/"), open_tab("/"))
+  make(first, :toggle_point(3))
+  make(second, :toggle_street(3))
+  make(first, :vans(2))
+  for tab in [first, second] {
+    expect settings_of(tab)
+      == ["41", "50%", "4 min", "450 an hour", "7 meeting points", "1 closed street"]
+  }
+}
+
+test "the plan can still be changed when it can't be saved" {
+  tab = open_tab("/")
+  tab.set_storage_full(true)
+  make(tab, :toggle_point(3))
+  make(tab, :toggle_street(3))
+  expect settings_of(tab)[4..] == ["7 meeting points", "1 closed street"]
+}
+
+// The three bridges can't all be closed, and there's no corner 380 or street 9000.
+test "a saved plan that doesn't fit the city keeps its sliders and its other points" {
+  closed = each("[5, 26, 46]", "[9000]")
+  tab = open_tab("/")
+  sliders = `"fleet_size": 9, "walk_minutes": 2, "detour_percent": 0, "requests_per_hour": 50`
+  tab.store(:local, "draft", "\{\"points\": [12, 380], \"closed\": {closed}, {sliders}}")
+  tab.reload()
+  expect settings_of(tab)
+    == ["9", "0%", "2 min", "50 an hour", "1 meeting point", "0 closed streets"]
 }
 
 test "on a phone, the map and the panel both fit" {

@@ -58,6 +58,9 @@ view Sliders() {
       <button class="small" on.click={planner.line_avenues()}>"Line avenues"</button>
       <button class="small" on.click={planner.clear_points()}>"Clear"</button>
     </div>
+    <div class="presets">
+      <span>{planner.scenario.closed.size.with_noun("closed street", "closed streets")}</span>
+    </div>
   </section>
 }
 

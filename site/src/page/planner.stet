@@ -1,47 +1,49 @@
-// What the planner has decided.
+// What the planner has decided. It all follows from the saved draft, so no change can go unsaved.
+import storage
 import ../city/city { City }
-import ../city/layout { District }
 import ../rules/routes { Corner }
 import ../service/scenario { Percent, Scenario, WalkMinutes }
 import ../service/service { FleetSize }
+import ./draft { Draft, RequestsPerHour, with_closures }
 
 pub var city = City()
-pub var scenario = opening_scenario(@city)
-pub var fleet_size: FleetSize = 30
+var all_open = Scenario(@city)
 
-// The page opens with a meeting point in each district, which leaves plenty to improve on.
-pub fn opening_scenario(island: City) -> Scenario {
-  var opening = Scenario(island)
-  opening.points = District.all.map(district => island.nearest_corner(district.center.place()))
-  opening
-}
+live saved = storage.slot("draft", Draft.opening(@city))
 
-pub fn set_fleet_size(size: FleetSize) { @fleet_size = size }
+// The routes are only found again when the closures change.
+live closed = @saved.value.closed
+live streets = with_closures(@all_open, @closed)
 
-pub fn set_detour(percent: Percent) { @scenario.detour_percent = percent }
+pub live scenario = @saved.value.laid_over(@streets)
+pub live fleet_size = @saved.value.fleet_size
 
-pub fn set_longest_walk(minutes: WalkMinutes) { @scenario.walk_minutes = minutes }
+pub fn set_fleet_size(size: FleetSize) { @saved.change(it => it.fleet_size = size) }
 
-pub fn set_demand(requests_per_hour: Int) { @scenario.requests_per_hour = requests_per_hour }
+pub fn set_detour(percent: Percent) { @saved.change(it => it.detour_percent = percent) }
+
+pub fn set_longest_walk(minutes: WalkMinutes) { @saved.change(it => it.walk_minutes = minutes) }
+
+pub fn set_demand(rate: RequestsPerHour) { @saved.change(it => it.requests_per_hour = rate) }
 
 // ## Meeting points
 
 pub fn toggle_point(corner: Corner) {
-  if @scenario.points.has(corner) {
-    @scenario.points.retain(point => point != corner)
+  @saved.change(it => if it.points.has(corner) {
+    it.points.retain(point => point != corner)
   } else {
-    @scenario.points.push(corner)
-  }
+    it.points.push(corner)
+  })
 }
 
 // Returns false, and does nothing, if there's a point there already.
 pub fn move_point(from: Corner, to: Corner) -> Bool {
   if @scenario.points.has(to) { return false }
-  @scenario.points = @scenario.points.map(point => if point == from { to } else { point })
+  @saved.change(it => it.points = it.points.map(point => if point == from { to } else { point }))
   true
 }
 
-pub fn clear_points() { @scenario.points = [] }
+pub fn clear_points() { @saved.change(it => it.points = []) }
 
 // Puts a point at about every third corner of each avenue.
 pub fn line_avenues() {
@@ -51,10 +53,15 @@ pub fn line_avenues() {
     if street.road == :avenue and not is_crowded { points.push(street.b) }
   }
 
-  @scenario.points = points
+  @saved.change(it => it.points = copy points)
 }
 
 // ## Streets
 
 // Returns false, and does nothing, if closing the street would cut part of the city off.
-pub fn toggle_street(street: Size) -> Bool { @scenario.toggle_street(street) }
+pub fn toggle_street(street: Size) -> Bool {
+  var changed = copy @streets
+  if not changed.toggle_street(street) { return false }
+  @saved.change(it => it.closed = copy changed.closed)
+  true
+}

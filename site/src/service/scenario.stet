@@ -56,6 +56,17 @@ pub fn Scenario.toggle_street(edit self, street: Size) -> Bool {
     @closed + [street]
   }
 
+  @close_only(closed)
+}
+
+// Closes just these streets. Returns false, and does nothing, if one of them isn't in the city, or
+// if they'd cut part of it off.
+pub fn Scenario.close_only(edit self, closed: List<Size>) -> Bool {
+  claim if result { @closed == closed } else { identical(self, old self) }
+  claim identical(self, Scenario { ..old self, closed: @closed, routes: @routes })
+  claim @routes.value.corner_count == old @routes.value.corner_count
+
+  if closed.any(street => street >= @streets.value.size) { return false }
   routes = Routes.avoiding(closed, @routes.value.corner_count, @streets.value) else return false
   (@closed, @routes) = (closed, Frozen.of(routes))
   true

@@ -1,0 +1,57 @@
+// The planner's decisions, as the browser keeps them. Corners and streets are known by their
+// positions in the city, so a new layout would need a new name to save them under.
+import json { Json }
+import ../city/city { City }
+import ../city/layout { District }
+import ../rules/routes { Corner }
+import ../service/scenario { Percent, Scenario, WalkMinutes }
+import ../service/service { FleetSize }
+
+pub type RequestsPerHour = Int where 50 <= it <= 900
+
+pub data Draft {
+  points: List<Corner>,
+  closed: List<Size>,
+  fleet_size: FleetSize,
+  walk_minutes: WalkMinutes,
+  detour_percent: Percent,
+  requests_per_hour: RequestsPerHour,
+}
+
+Draft is Json
+
+// The page opens with a meeting point in each district, which leaves plenty to improve on.
+pub fn Draft.opening(city: City) -> Draft {
+  Draft {
+    points: District.all.map(district => city.nearest_corner(district.center.place())),
+    closed: [],
+    fleet_size: 30,
+    walk_minutes: 4,
+    detour_percent: 50,
+    requests_per_hour: 450,
+  }
+}
+
+// Adds all but the closures, which are slow to work out, to a scenario. Saved text can be changed
+// by hand, so points that aren't on the map are left out.
+pub fn Draft.laid_over(self, streets: Scenario) -> Scenario {
+  claim (result.walk_minutes, result.detour_percent) == (@walk_minutes, @detour_percent)
+  claim result.requests_per_hour == @requests_per_hour and result.closed == streets.closed
+  claim every point: Corner {
+    result.points.has(point) == (@points.has(point) and point < streets.routes.value.corner_count)
+  }
+
+  var scenario = copy streets
+  scenario.points = @points.filter(point => point < streets.routes.value.corner_count)
+  scenario.walk_minutes = @walk_minutes
+  scenario.detour_percent = @detour_percent
+  scenario.requests_per_hour = @requests_per_hour
+  scenario
+}
+
+// If saved closures can't be made, every street stays open.
+pub fn with_closures(all_open: Scenario, closed: List<Size>) -> Scenario {
+  var scenario = copy all_open
+  _ = scenario.close_only(closed)
+  scenario
+}
