@@ -628,6 +628,16 @@ test "whatever the planner changes is the same after a reload" (changes: Changes
   expect settings_of(tab) == before
 }
 
+test "meeting points that a button swept away can be had back" {
+  tab = open_tab("/")
+  make(tab, :toggle_point(3))
+  before = tab.stored(:local, "draft")
+  tab.click(each("Clear", "Line avenues"))
+  expect not tab.is_visible("7 meeting points")
+  tab.click("Undo")
+  expect tab.is_visible("7 meeting points") and tab.stored(:local, "draft") == before
+}
+
 test "two tabs work on one plan, and neither undoes the other's changes" {
   (first, second) = (open_tab("/"), open_tab("/"))
   make(first, :toggle_point(3))
