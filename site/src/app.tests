@@ -638,6 +638,27 @@ test "meeting points that a button swept away can be had back" {
   expect tab.is_visible("7 meeting points") and tab.stored(:local, "draft") == before
 }
 
+test "every button in the panel leaves the planner's work alone, or can be undone" {
+  set_time_limit(720s)
+  tab = open_tab("/")
+  make(tab, :toggle_point(3))
+  make(tab, :toggle_street(3))
+  before = tab.stored(:local, "draft")
+  var undone = 0
+  for label in tab.texts(css(".panel button")) {
+    tab.click(label)
+    if tab.stored(:local, "draft") != before {
+      tab.click("Undo")
+      undone += 1
+    }
+
+    expect tab.stored(:local, "draft") == before
+    tab.reload()
+  }
+
+  expect undone >= 2
+}
+
 test "two tabs work on one plan, and neither undoes the other's changes" {
   (first, second) = (open_tab("/"), open_tab("/"))
   make(first, :toggle_point(3))
