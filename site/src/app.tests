@@ -638,6 +638,7 @@ test "meeting points that a button swept away can be had back" {
   expect tab.is_visible("7 meeting points") and tab.stored(:local, "draft") == before
 }
 
+// The button that tries a fleet isn't there yet, and it only moves a slider.
 test "every button in the panel leaves the planner's work alone, or can be undone" {
   set_time_limit(720s)
   tab = open_tab("/")
@@ -657,6 +658,27 @@ test "every button in the panel leaves the planner's work alone, or can be undon
   }
 
   expect undone >= 2
+}
+
+test "after two sweeps, the first one's Undo still has the planner's own points" {
+  tab = open_tab("/")
+  make(tab, :toggle_point(3))
+  tab.click("Clear")
+  tab.click("Line avenues")
+  tab.press("f8")  // This goes to the newer Undo.
+  tab.press("enter")
+  expect tab.is_visible("0 meeting points")
+  tab.click("Undo")
+  expect tab.is_visible("7 meeting points")
+}
+
+test "Undo is withdrawn once another tab has changed the plan" {
+  (first, second) = (open_tab("/"), open_tab("/"))
+  first.click("Clear")
+  expect first.is_visible("Undo")
+  make(second, :toggle_point(3))
+  wait(250ms)
+  expect not first.is_visible("Undo") and first.is_visible("1 meeting point")
 }
 
 test "two tabs work on one plan, and neither undoes the other's changes" {

@@ -1,5 +1,6 @@
 // What the planner has decided. It all follows from the saved draft, so no change can go unsaved.
 import storage
+import widgets/toasts
 import ../city/city { City }
 import ../rules/routes { Corner }
 import ../service/scenario { Percent, Scenario, WalkMinutes }
@@ -9,7 +10,7 @@ import ./draft { Draft, RequestsPerHour, with_closures }
 pub var city = City()
 var all_open = Scenario(@city)
 
-live saved = storage.slot("draft", Draft.opening(@city))
+live saved = storage.slot("draft", Draft.opening(@city), on.outside_change: withdraw_undo())
 
 // The routes are only found again when the closures change.
 live closed = @saved.value.closed
@@ -43,7 +44,7 @@ pub fn move_point(from: Corner, to: Corner) -> Bool {
   true
 }
 
-pub fn clear_points() { @saved.change(it => it.points = []) }
+pub fn clear_points() { replace_points([], "The meeting points were cleared.") }
 
 // Puts a point at about every third corner of each avenue.
 pub fn line_avenues() {
@@ -53,8 +54,21 @@ pub fn line_avenues() {
     if street.road == :avenue and not is_crowded { points.push(street.b) }
   }
 
-  @saved.change(it => it.points = copy points)
+  replace_points(points, "The meeting points now line the avenues.")
 }
+
+// Each press has its own Undo, so a second can't cost the planner what the first swept away.
+action replace_points(points: List<Corner>, notice: Text) {
+  overlap if running
+
+  before = copy @saved.value.points
+  if points == before { return }
+  @saved.change(it => it.points = copy points)
+  if await toasts.show_with_button(notice, "Undo") { @saved.change(it => it.points = copy before) }
+}
+
+// Otherwise Undo would erase what was done in another tab.
+fn withdraw_undo() { replace_points.stop() }
 
 // ## Streets
 
