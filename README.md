@@ -61,7 +61,7 @@ It has only been drawn on a software GPU, so its frame rate on a real one hasn't
 - When the fleet shrinks, the vans that go off duty first deliver their riders.
 - When someone is turned away, the nearest idle van drives there.
 - "Fewest vans" is the smallest fleet that passes on one made-up evening. A larger one may still fail, above all with no detour and bridges closed, where extra vans barely help. The map runs on other requests, so its figures differ.
-- The browser keeps your meeting points, closures and sliders, and all its tabs share them. The evening isn't kept, so it starts again with your changes after a reload, or if the browser takes the GPU away.
+- The browser keeps your meeting points, closures and sliders, and all its tabs share them. Start over brings back the opening plan. That, Clear and Line avenues each offer Undo for ten seconds. The evening isn't kept, so it starts again with your changes after a reload, or if the browser takes the GPU away.
 
 ## The code
 

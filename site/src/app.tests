@@ -657,7 +657,7 @@ test "every button in the panel leaves the planner's work alone, or can be undon
     tab.reload()
   }
 
-  expect undone >= 2
+  expect undone == 3
 }
 
 test "after two sweeps, the first one's Undo still has the planner's own points" {
@@ -674,11 +674,24 @@ test "after two sweeps, the first one's Undo still has the planner's own points"
 
 test "Undo is withdrawn once another tab has changed the plan" {
   (first, second) = (open_tab("/"), open_tab("/"))
-  first.click("Clear")
+  make(first, :vans(2))
+  first.click(each("Clear", "Start over"))
   expect first.is_visible("Undo")
-  make(second, :toggle_point(3))
+  make(second, :toggle_street(3))
   wait(250ms)
-  expect not first.is_visible("Undo") and first.is_visible("1 meeting point")
+  expect not first.is_visible("Undo") and first.is_visible("1 closed street")
+}
+
+test "starting over brings back the opening plan" {
+  tab = open_tab("/")
+  opening = settings_of(tab)
+  for change in [Change.vans(2), :detour(0), :toggle_point(3), :toggle_street(3)] {
+    make(tab, change)
+  }
+
+  tab.click("Start over")
+  tab.reload()
+  expect settings_of(tab) == opening
 }
 
 test "two tabs work on one plan, and neither undoes the other's changes" {

@@ -60,6 +60,7 @@ view Sliders() {
     </div>
     <div class="presets">
       <span>{planner.scenario.closed.size.with_noun("closed street", "closed streets")}</span>
+      <button class="small" on.click={planner.start_over()}>"Start over"</button>
     </div>
   </section>
 }

@@ -67,9 +67,6 @@ action replace_points(points: List<Corner>, notice: Text) {
   if await toasts.show_with_button(notice, "Undo") { @saved.change(it => it.points = copy before) }
 }
 
-// Otherwise Undo would erase what was done in another tab.
-fn withdraw_undo() { replace_points.stop() }
-
 // ## Streets
 
 // Returns false, and does nothing, if closing the street would cut part of the city off.
@@ -78,4 +75,21 @@ pub fn toggle_street(street: Size) -> Bool {
   if not changed.toggle_street(street) { return false }
   @saved.change(it => it.closed = copy changed.closed)
   true
+}
+
+// ## The whole plan
+
+pub action start_over() {
+  overlap if running
+
+  (before, opening) = (copy @saved.value, Draft.opening(@city))
+  if before == opening { return }
+  @saved.set(opening)
+  if await toasts.show_with_button("The plan is as it first was.", "Undo") { @saved.set(before) }
+}
+
+// Otherwise Undo would erase what was done in another tab.
+fn withdraw_undo() {
+  replace_points.stop()
+  start_over.stop()
 }
