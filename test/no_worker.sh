@@ -1,0 +1,22 @@
+#!/bin/sh
+# The search's worker is fetched again after each change, and that fails once the network has gone
+# or the site has been redeployed. A page test has no real workers, so this serves the built site
+# without that script, and reads the panel in Chromium.
+set -eu
+site=$(mktemp -d)
+trap 'kill "$server"; rm -rf "$site"' EXIT
+cp -R "$SITE/." "$site"
+rm "$site"/assets/worker-*.js
+timeout 120 python3 -u -m http.server "$PORT" --bind 127.0.0.1 --directory "$site" >"$site/log" 2>&1 &
+server=$!
+until grep -q Serving "$site/log"; do kill -0 "$server"; sleep 0.1; done
+
+answers=$(
+  timeout 100 "${CHROME_PATH:-chromium}" --headless --no-sandbox --disable-gpu \
+    --user-data-dir="$site/profile" --virtual-time-budget=20000 \
+    --dump-dom "http://127.0.0.1:$PORT/" 2>/dev/null |
+    sed 's/<!--[^>]*>//g' | grep -o '<strong>[^<]*' | sed 's/<strong>//' | paste -sd ' '
+)
+
+echo "The panel says: $answers"
+[ "$answers" = "46 36 29" ]
