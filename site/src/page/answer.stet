@@ -44,7 +44,7 @@ view Estimate(scheme: Scheme) {
     @brackets[Int(scheme)] = Bracket {}
     await sleep(300ms)
     fresh = Study(planner.city, scheme, planner.scenario)
-    var kept = await worker.keep(() => fresh) else return
+    var kept = await worker.keep(() => fresh) else return await search_here(scheme, fresh)
     while not @bracket.is_settled() {
       narrower = await kept.run((edit search) => search.narrow())
       @brackets[Int(scheme)] = narrower
@@ -68,6 +68,14 @@ view Estimate(scheme: Scheme) {
       <div style.width="{bar_percent(@bracket.too_few + 1)}%"></div>
     </div>
   </div>
+}
+
+// Without a network, there may be no worker. The map then stutters, but the answer comes.
+fn search_here(scheme: Scheme, take study: Study) {
+  while not @brackets[Int(scheme)].is_settled() {
+    @brackets[Int(scheme)] = study.narrow()
+    await sleep(20ms)
+  }
 }
 
 // The bars are drawn to a scale on which the solo taxis fill theirs.
