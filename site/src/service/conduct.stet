@@ -53,6 +53,16 @@ pub spec fn is_accounted_for(number: Size, before: [Stop], after: [Stop], events
     and every stop in after { before.has(stop) }
 }
 
+// The van is where it was, or else an event says that it drove from there, and for how long.
+pub spec fn has_moved_openly(number: Size, before: Van, after: Van, events: [Event]) -> Bool {
+  (from, to) = (before.spot.corner, after.spot.corner)
+  from == to or any event in events {
+    event is :drove(who, start, end, seconds, _)
+      and (who, start, end) == (number, from, to)
+      and after.time == before.time + seconds
+  }
+}
+
 // ## Offers
 
 // A van that's on duty, and has no need of a closed street.

@@ -30,6 +30,7 @@ pub type Scenario {
 pub fn Scenario.new(city: City) -> Scenario {
   claim result.streets.value == city.driving_links() and result.closed.is_empty()
   claim result.routes.value.corner_count == city.corners.size
+  claim identical(result.walks.value, city.walking_routes())
 
   streets = city.driving_links()
   routes = Routes.avoiding([], city.corners.size, streets) else panic("the city is in one piece")

@@ -6,8 +6,8 @@ import ../rules/plan { Stop }
 import ../rules/routes { Corner, Routes }
 import ../rules/van { Van }
 import ./conduct {
-  are_best_placed, could_reach, is_accounted_for, is_available, is_fair, is_lawful, may_do,
-  would_be_late,
+  are_best_placed, could_reach, has_moved_openly, is_accounted_for, is_available, is_fair,
+  is_lawful, may_do, would_be_late,
 }
 import ./demand { Demand, Request }
 import ./scenario { Journey, Scenario }
@@ -155,6 +155,9 @@ pub fn Service.tick(edit self) -> List<Event> {
     }
   }
 
+  // No van gets anywhere except by one of those events.
+  claim every number, van in old @vans { has_moved_openly(number, van, @vans[number], result) }
+
   // A stop only leaves a plan by being made. With `nobody_is_overdue`, it's made by its due time.
   claim every number, van in old @vans {
     every stop in van.stops {
@@ -181,6 +184,7 @@ fn Service.drive_vans(edit self) -> List<Event> {
   claim every event in result { is_lawful(event, old @vans, @scenario.routes, @clock) }
   claim every number, van in old @vans {
     is_accounted_for(number, van.stops, @vans[number].stops, result)
+      and has_moved_openly(number, van, @vans[number], result)
   }
 
   @clock += 1
@@ -208,6 +212,7 @@ fn Driver.drive(
   }
 
   claim is_accounted_for(number, old van.stops, van.stops, events)
+  claim has_moved_openly(number, old van, van, events)
   claim terminates
 
   while van.time <= clock {
@@ -221,6 +226,7 @@ fn Driver.drive(
     }
 
     invariant is_accounted_for(number, old van.stops, van.stops, events)
+    invariant has_moved_openly(number, old van, van, events)
 
     if @haunt == van.spot.corner { @haunt = none }
     spec before = van

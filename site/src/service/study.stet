@@ -44,6 +44,8 @@ pub type Study { city: City, scheme: Scheme, scenario: Scenario, bracket: Bracke
   claim @bracket.enough > max_fleet or is_enough(@bracket.enough, @city, @scheme, @scenario)
 
 pub fn Study.new(city: City, scheme: Scheme, scenario: Scenario) -> Study {
+  claim result.scheme == scheme and identical(result.scenario, scheme.view_of(scenario))
+
   Study { city, scheme, scenario: scheme.view_of(scenario) }
 }
 
