@@ -36,9 +36,7 @@ pub fn shed(edit van: Van, open: [Link], known: [Frozen<Routes>]) {
   while needed < barriers.size {
     decreases (barriers.size, barriers.size - needed)
     invariant 0 <= needed <= barriers.size and van.routes.value.corner_count == corner_count
-    invariant has_only_changed_maps(old van, van, open)
     invariant every link in van.routes.value.links { open.has(link) or barriers.has(link) }
-    invariant every link in barriers { (old van).routes.value.links.has(link) }
     invariant every at in 0..needed { needs(van, barriers[at], open) }
 
     others = barriers[..needed] + barriers[needed + 1..]

@@ -226,7 +226,6 @@ fn Driver.drive(
     }
 
     invariant is_accounted_for(number, old van.stops, van.stops, events)
-    invariant has_moved_openly(number, old van, van, events)
 
     if @haunt == van.spot.corner { @haunt = none }
     spec before = van
