@@ -29,9 +29,9 @@ These hold for any street map, any plan and any request. The first three are cla
 - **Everyone who's accepted gets there,** as long as the clock runs. A stop only leaves a plan by being made, and the clock never reaches its promised time while it's still there.
 - **Each request gets the cheapest valid insertion among the vans considered,** and is only turned away if none of them has a valid one. An insertion keeps the other stops in order, and its cost is how much later the van will finish. The vans that lose are unchanged.
 - **The vans considered are the ten that could be there soonest,** of those that are on duty and have the current map, or all of those if there are fewer. A van whose seats are all spoken for counts as finishing its plan first.
-- **A van drives along a street of its map, in that street's time,** and by a quickest way to its next stop. No way along the streets is quicker than the tables of travel times say.
+- **A van drives along a street of its map, in that street's time,** and by a quickest way to its next stop. It gets nowhere by any other means. No way along the streets is quicker than the tables of travel times say.
 - **The current map has every open street and no closed one,** and reaches every corner. Every van has it, on duty or off, unless that would make one of its riders late.
-- **A van only passes a barrier to keep a promise.** If its map has a closed street, then someone would be late without that street, even with all the rest of its map and every open one.
+- **A van only passes a barrier to keep a promise.** If its map has a closed street, then someone would be late without that street, even with all the rest of its map and every open one. A van that's already in a street when it's closed drives on to its end.
 - **A rider walks to the nearest meeting point that's within the limit,** and is met at the door if there's none.
 - **A promise follows from the sliders,** as described below. A van that makes the pickup at the last moment can still keep it by driving straight there.
 - **The fleet search's answer passed its trial, and every smaller fleet failed.** If it says that no fleet will do, then they all failed.
@@ -42,13 +42,15 @@ These hold for any street map, any plan and any request. The first three are cla
 - They take each street's time as given. Working that out from its length and speed is only tested.
 - A closure that's refused changes nothing. That it's only refused if it would cut part of the city off is only tested.
 - `World.obey` is proved to give the service the planner's settings, and the terms that restart the fleet search are proved to have every one of them but the fleet's size. That the page's controls set them, and that the page then calls `obey` and searches again, is only tested.
-- A trial in the fleet search is taken as it's written. That it replays the evening with the right seats, and counts to 90%, is only tested.
+- A trial in the fleet search is taken as it's written. That it replays the evening with the right seats, counts to 90%, and only stops early when it can no longer get there, is only tested.
 
 ### Only tested
 
 - The whole service at work. A generated planner uses every slider, adds, moves and removes meeting points, closes and opens streets, and sends crowds. An inspector keeps their own account from the events, and checks each promise, pickup, drop-off, seat, street and barrier.
 - The island's streets, the made-up requests, and which idle van goes to a refusal.
 - The figures, and what's on a followed van's card.
+- The mouse, fingers and keyboard, saving the plan, and Undo.
+- That the panel still answers if the browser can't load its worker. That's test/no_worker.sh, which `stet test --scripts` runs.
 - All of the drawing. The page's tests look in the picture for the map, vans, threads, ropes, smoke, riders, sparks, refusals, meeting points and closed streets, and read the panel and the van's card.
 
 It has only been drawn on a software GPU, so its frame rate on a real one hasn't been measured.
@@ -67,11 +69,11 @@ It has only been drawn on a software GPU, so its frame rate on a real one hasn't
 
 | In site/src | |
 |-|-|
-| rules/ | Routes, plans, insertion, vans and dispatch, all in whole numbers. Start with plan.stet. |
+| rules/ | Routes, plans, insertion, vans, dispatch and barriers, all in whole numbers. Start with plan.stet. |
 | city/ | The island and its streets |
 | service/ | Requests, promises, the fleet at work, and the search for the fewest vans |
 | world.stet | Turns the service's events into things to draw |
 | scene/ | The shaders, which picture.stet puts together |
-| page/ | The controls, and the loop that runs each frame |
+| page/ | The controls, the saved plan, and the loop that runs each frame |
 
 The page uses Stet's look, icons, dialog, toasts, tooltips, shortcuts, gestures and zoom buttons. It leaves out `Zoomable`, which scales markup, because the map is drawn afresh at each zoom and its drags also move meeting points. It leaves out extra/data_table because a van's stops are a short list whose order is its meaning, with nothing to sort or filter.

@@ -3,7 +3,7 @@ import ./service { Event }
 
 const minutes_kept = 30
 
-// The sums are of seconds. Walks and waits are only those of riders who were accepted.
+// The sums are of seconds. Walks are only those of riders who were accepted.
 pub data Tally {
   asked: Int = 0,
   accepted: Int = 0,
