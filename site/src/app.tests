@@ -483,39 +483,36 @@ fn steer_to(tab: BrowserTab, at: Vec2) {
 // The match makes a new tool say what it does here too.
 test "every tool works from the keyboard, where the crosshair is" {
   set_time_limit(720s)
-  for tool in Tool.all {
-    (tab, world) = (open_map(), twin_world())
-    tab.set_gpu_drawing(false)
-    tab.click("Pause")
-    tab.type("Vans", "1")
-    tab_to_map(tab)
-    tab.press("{Int(tool) + 1}")
-    (corner, bridge) = (cell(17, 1).place(), vec2(-140, 128))
-    steer_to(tab, match tool {
-      :points | :crowd => corner
-      :streets => bridge
-      :follow => world.place_of(2)
-    })
+  tool = each(Tool.all)
+  (tab, world) = (open_map(), twin_world())
+  tab.set_gpu_drawing(false)
+  tab.click("Pause")
+  tab.type("Vans", "1")
+  tab_to_map(tab)
+  tab.press("{Int(tool) + 1}")
+  (corner, bridge) = (cell(17, 1).place(), vec2(-140, 128))
+  steer_to(tab, match tool {
+    :points | :crowd => corner
+    :streets => bridge
+    :follow => world.place_of(2)
+  })
 
-    tab.press("enter")
-    tab.press("p")
-    tab.focus("Vans")  // This takes the preview away.
-    skip(tab, 2500ms)
-    match tool {
-      :points => expect has_hue(color_on(tab, corner), signs.mint)
-      :streets => {
-        tab.click("Fast")
-        skip(tab, 25s)  // Until then, ropes hide the paint.
-        expect color_on(tab, bridge).r > 110 and color_on(tab, bridge).g < 70
-      }
-      :follow => expect tab.is_visible("Van 3")
-      :crowd => {
-        doors = world.city.corners.filter(door => (door - corner).length() < 200)
-        expect are_mostly(doors.map(door => has_hue(color_on(tab, door), signs.warning_red)))
-      }
+  tab.press("enter")
+  tab.press("p")
+  tab.focus("Vans")  // This takes the preview away.
+  skip(tab, 2500ms)
+  match tool {
+    :points => expect has_hue(color_on(tab, corner), signs.mint)
+    :streets => {
+      tab.click("Fast")
+      skip(tab, 25s)  // Until then, ropes hide the paint.
+      expect color_on(tab, bridge).r > 110 and color_on(tab, bridge).g < 70
     }
-
-    tab.close()
+    :follow => expect tab.is_visible("Van 3")
+    :crowd => {
+      doors = world.city.corners.filter(door => (door - corner).length() < 200)
+      expect are_mostly(doors.map(door => has_hue(color_on(tab, door), signs.warning_red)))
+    }
   }
 }
 
