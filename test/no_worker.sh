@@ -4,17 +4,17 @@
 # without that script, and reads the panel in Chromium.
 set -eu
 site=$(mktemp -d)
-trap 'kill "$server"; rm -rf "$site"' EXIT
 cp -R "$SITE/." "$site"
 rm "$site"/assets/worker-*.js
-timeout 120 python3 -u -m http.server "$PORT" --bind 127.0.0.1 --directory "$site" >"$site/log" 2>&1 &
+timeout 120 python3 -u -m http.server 0 --bind 127.0.0.1 --directory "$site" >"$site/log" 2>&1 &
 server=$!
-until grep -q Serving "$site/log"; do kill -0 "$server"; sleep 0.1; done
+trap 'kill "$server"; rm -rf "$site" || true' EXIT
+until port=$(grep -so 'port [0-9]*' "$site/log"); do kill -0 "$server"; sleep 0.1; done
 
 answers=$(
   timeout 100 "${CHROME_PATH:-chromium}" --headless --no-sandbox --disable-gpu \
     --user-data-dir="$site/profile" --virtual-time-budget=20000 \
-    --dump-dom "http://127.0.0.1:$PORT/" 2>/dev/null |
+    --dump-dom "http://127.0.0.1:${port#port }/" 2>/dev/null |
     sed 's/<!--[^>]*>//g' | grep -o '<strong>[^<]*' | sed 's/<strong>//' | paste -sd ' '
 )
 
