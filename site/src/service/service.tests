@@ -1,4 +1,6 @@
 import shading
+import tasks
+import ../page/draft { Draft }
 import ./inspector { Inspector }
 import ./meddling { Meddling, Meddlings }
 
@@ -268,4 +270,53 @@ test "vans that were off duty when a bridge was closed don't use it when they co
   bridge = City().nearest_street(shading.vec2(-140, 120))
   inspector = inspect([:resize(40), :resize(1), :toggle_street(bridge), :resize(40), :demand(900)])
   expect inspector.is_everyone_home() and inspector.delivered > 100
+}
+
+// ## Closing many streets
+
+const restored: List<Size> = [
+  0, 4, 8, 12, 16, 20, 24, 26, 28, 37, 41, 45, 46, 49, 53, 57, 61, 65, 74, 78, 82, 86, 90, 94, 98,
+]
+
+// A test's CPU time is a count of steps, so it's the same on any machine. Finding every route in
+// the city counts as 17 ms.
+const no_freeze = tasks.Limits { cpu: :total(250ms) }
+
+fn close_briskly(edit service: Service, streets: [Size]) {
+  var scenario = copy service.scenario
+  for street in streets { _ = scenario.toggle_street(street) }
+  service = tasks.isolated(limits: no_freeze, () => {
+    var changed = copy service
+    changed.set_scenario(scenario)
+    changed
+  })
+}
+
+// Checks on a full table of routes that the van would be late without any one of them.
+fn barriers_kept(van: Van, current: Routes) -> Int {
+  own = van.routes.value.links
+  kept = own.filter(link => not current.links.has(link))
+  for barrier in kept {
+    without =
+      Routes.find(current.corner_count, own.filter(link => link != barrier)) else panic("cut off")
+    var other = copy van
+    expect not other.try_routes(Frozen.of(without))
+  }
+
+  kept.size
+}
+
+test "twenty-five closures come back without a freeze, and everyone is still on time" {
+  set_time_limit(120s)
+  city = City()
+  var service = Service(city, Draft.opening(city).laid_over(Scenario(city)), 30)
+  var inspector = Inspector(city)
+  run_watched(edit service, edit inspector, 25 * 60)
+  close_briskly(edit service, restored)
+  expect service.scenario.closed == restored
+  expect service.vans.count(van => barriers_kept(van, service.scenario.routes.value) > 0) == 23
+
+  service.scenario.requests_per_hour = 0
+  run_watched(edit service, edit inspector, 1800)
+  expect inspector.is_everyone_home()
 }
