@@ -2,7 +2,8 @@ import shading
 import tasks
 import ../page/draft { Draft }
 import ./inspector { Inspector }
-import ./meddling { Meddling, Meddlings }
+import ./meddling { Meddling, Meddlings, RequestsPerHour }
+import ./scenario { Percent }
 
 fn run(edit service: Service, seconds: Int) -> List<Event> {
   var events = List<Event>()
@@ -319,4 +320,32 @@ test "twenty-five closures come back without a freeze, and everyone is still on 
   service.scenario.requests_per_hour = 0
   run_watched(edit service, edit inspector, 1800)
   expect inspector.is_everyone_home()
+}
+
+type Stride = Int where 1 <= it <= 4
+type BatchSize = Int where 1 <= it <= 110
+
+// The avenues have the lowest numbers, and closing those makes the most vans late.
+data Batch { first: u8, stride: Stride, size: BatchSize }
+
+test "no closure holds up the evening, when it's made or as vans pass its barriers" (
+  batches: [Batch; 2],
+  fleet_size: FleetSize,
+  detour: Percent,
+  rate: RequestsPerHour,
+) {
+  set_time_limit(120s)
+  city = City()
+  var scenario = Scenario(city)
+  (scenario.detour_percent, scenario.requests_per_hour) = (detour, rate)
+  var service = Service(city, scenario, fleet_size)
+  _ = run(edit service, 900)
+  for batch in batches {
+    close_briskly(edit service, List.filled_by(batch.size, n => batch.first + n * batch.stride))
+  }
+
+  tasks.isolated(limits: no_freeze, () => {
+    var later = copy service
+    _ = run(edit later, 15)
+  })
 }
