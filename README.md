@@ -29,7 +29,7 @@ These hold for any street map, any plan and any request. The first three are cla
 - **Everyone who's accepted gets there,** as long as the clock runs. A stop only leaves a plan by being made, and the clock never reaches its promised time while it's still there.
 - **Each request gets the cheapest valid insertion among the vans considered,** and is only turned away if none of them has a valid one. An insertion keeps the other stops in order, and its cost is how much later the van will finish. The vans that lose are unchanged.
 - **The vans considered are the ten that could be there soonest,** of those that are on duty and have the current map, or all of those if there are fewer. A van whose seats are all spoken for counts as finishing its plan first.
-- **A van drives along a street of its map, in that street's time,** and by a quickest way to its next stop. It gets nowhere by any other means. No way along the streets is quicker than the tables of travel times say.
+- **A van drives along a street of its map, in that street's time,** and by a quickest way to its next stop. It gets nowhere by any other means. No way along the streets is quicker than the tables of travel times say. The city's tables have every corner, and a van with a map of its own has each of its stops.
 - **The current map has every open street and no closed one,** and reaches every corner. Every van has it, on duty or off, unless that would make one of its riders late.
 - **A van only passes a barrier to keep a promise.** If its map has a closed street, then someone would be late without that street, even with all the rest of its map and every open one. A van that's already in a street when it's closed drives on to its end.
 - **A rider walks to the nearest meeting point that's within the limit,** and is met at the door if there's none.
@@ -48,6 +48,7 @@ These hold for any street map, any plan and any request. The first three are cla
 
 - The whole service at work. A generated planner uses every slider, adds, moves and removes meeting points, closes and opens streets, and sends crowds. An inspector keeps their own account from the events, and checks each promise, pickup, drop-off, seat, street and barrier.
 - The island's streets, the made-up requests, and which idle van goes to a refusal.
+- That closing streets doesn't hold up the evening. The tests limit the steps that it takes.
 - The figures, and what's on a followed van's card.
 - The mouse, fingers and keyboard, saving the plan, and Undo.
 - That the panel still answers if the browser can't load its worker. That's test/no_worker.sh, which `stet test --scripts` runs.

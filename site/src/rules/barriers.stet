@@ -1,7 +1,7 @@
 // A van may pass a barrier to keep a promise that it made before the street was closed. This file
 // holds it to the barriers that it can't do without.
-import ./plan { halt_seconds, is_on_time }
-import ./routes { Link, Routes, is_street }
+import ./plan { Stop, halt_seconds, is_on_time }
+import ./routes { Corner, Link, Routes, is_street }
 import ./van { Van }
 
 // Each street on the van's map is open, or else someone would be late without it.
@@ -14,34 +14,47 @@ spec fn needs(van: Van, barrier: Link, open: [Link]) -> Bool {
   own = van.routes.value
   any without: Routes {
     without.corner_count == own.corner_count
+      and knows_the_way(without, van.stops)
       and (every link in open { without.links.has(link) })
       and (every link in own.links { link == barrier or without.links.has(link) })
       and not is_on_time(without, van.spot, van.time, van.stops)
   }
 }
 
-// Takes closed streets off the van's map until it needs all that are left. Routes are slow to find,
-// so any of the `known` maps that fits is used again.
-pub fn shed(edit van: Van, open: [Link], known: [Frozen<Routes>]) {
+// The map has a quickest way to each of these stops that's on it.
+pub spec fn knows_the_way(map: Routes, stops: [Stop]) -> Bool {
+  every stop in stops { map.has_goal(stop.corner) or stop.corner >= map.corner_count }
+}
+
+// Takes closed streets off the van's map until it needs all that are left. The van takes nobody new
+// meanwhile, so the maps that it tries only lead to its own stops, and are quick to find.
+pub fn shed(edit van: Van, open: [Link]) {
   claim needs_each_barrier(van, open) and has_only_changed_maps(old van, van, open)
+  claim if knows_the_way(old van.routes.value, van.stops) {
+    knows_the_way(van.routes.value, van.stops)
+  }
+
   claim terminates
 
-  // Those that aren't on its way can all go at once.
-  corner_count = van.routes.value.corner_count
+  (corner_count, goals) = (van.routes.value.corner_count, van.stops.map(stop => stop.corner))
   var barriers = van.routes.value.links.filter(link => not open.has(link))
-  ahead = barriers.filter(barrier => is_on_the_way(van, barrier))
-  if van.try_routes(map_of(corner_count, open + ahead, known)) { barriers = ahead }
 
+  // Those that aren't on its way can all go at once.
+  ahead = on_the_way(van, barriers)
+  if van.try_routes(map_of(goals, corner_count, open + ahead)) { barriers = ahead }
+
+  // A barrier that's needed is still needed once another has gone, so each is tried just once.
   var needed = 0
   while needed < barriers.size {
-    decreases (barriers.size, barriers.size - needed)
+    decreases barriers.size - needed
     invariant 0 <= needed <= barriers.size and van.routes.value.corner_count == corner_count
     invariant every link in van.routes.value.links { open.has(link) or barriers.has(link) }
+    invariant every link in barriers { van.routes.value.links.has(link) }
     invariant every at in 0..needed { needs(van, barriers[at], open) }
 
     others = barriers[..needed] + barriers[needed + 1..]
-    if van.try_routes(map_of(corner_count, open + others, known)) {
-      (barriers, needed) = (others, 0)
+    if van.try_routes(map_of(goals, corner_count, open + others)) {
+      barriers = others
     } else {
       needed += 1
     }
@@ -58,27 +71,33 @@ pub spec fn has_only_changed_maps(before: Van, after: Van, open: [Link]) -> Bool
     }
 }
 
-// Whether the street is on a quickest way to one of the van's stops from the one before.
-fn is_on_the_way(van: Van, street: Link) -> Bool {
-  var from = van.spot.corner
-  for stop in van.stops {
-    (map, to) = (van.routes.value, stop.corner)
+// The streets that are on a quickest way to one of the van's stops from the one before. A way takes
+// as long in either direction, so both parts are timed from the street outward.
+fn on_the_way(van: Van, streets: [Link]) -> List<Link> {
+  claim every street in result { streets.has(street) }
+
+  corners = [van.spot.corner] + van.stops.map(stop => stop.corner)
+  map = map_of(corners, van.routes.value.corner_count, van.routes.value.links)
+  streets.filter(street => is_between(corners, street, map.value))
+}
+
+fn is_between(corners: [Corner], street: Link, map: Routes) -> Bool {
+  for leg in 1..corners.size {
+    (from, to) = (corners[leg - 1], corners[leg])
     for (near, far) in [(street.a, street.b), (street.b, street.a)] {
-      by_street = Int(map.seconds(from, near)) + street.seconds + map.seconds(far, to)
+      by_street = Int(map.seconds(near, from)) + street.seconds + map.seconds(far, to)
       if by_street == map.seconds(from, to) { return true }
     }
-
-    from = to
   }
 
   false
 }
 
-fn map_of(corner_count: Size, links: [Link], known: [Frozen<Routes>]) -> Frozen<Routes> {
+fn map_of(goals: [Corner], corner_count: Size, take links: List<Link>) -> Frozen<Routes> {
   claim result.value.corner_count == corner_count and result.value.links == links
+  claim every goal in goals { result.value.has_goal(goal) }
 
-  known.first_where(map => map.value.corner_count == corner_count and map.value.links == links)
-    else Frozen.of(Routes.find(corner_count, links) else panic("open streets reach every corner"))
+  Frozen.of(Routes.toward(goals, corner_count, links) else panic("open streets reach every corner"))
 }
 
 // ## Between barriers
@@ -90,6 +109,7 @@ pub proof fn still_needs_each(before: Van, after: Van, open: [Link]) {
 
   prove every map: Routes {
     if map.corner_count == before.routes.value.corner_count
+        and knows_the_way(map, before.stops)
         and (every link in open { map.links.has(link) })
         and is_on_time(map, after.spot, after.time, after.stops) {
       is_on_time(map, before.spot, before.time, before.stops)
@@ -101,7 +121,7 @@ pub proof fn still_needs_each(before: Van, after: Van, open: [Link]) {
 
 proof fn was_on_time(map: Routes, before: Van, after: Van, open: [Link]) {
   require is_one_act(before, after, open) and is_on_time(map, after.spot, after.time, after.stops)
-  require map.corner_count == before.routes.value.corner_count
+  require map.corner_count == before.routes.value.corner_count and knows_the_way(map, before.stops)
   require every link in open { map.links.has(link) }
   claim is_on_time(map, before.spot, before.time, before.stops)
 

@@ -1,7 +1,6 @@
-// The quickest way between every two corners of a street map.
+// The quickest ways between the corners of a street map.
 part search
 
-// The table has a row and a column for each possible corner, so that no lookup can miss.
 pub const max_corners = 384
 
 const a_day = 86_400
@@ -22,27 +21,27 @@ pub spec fn is_street(links: [Link], from: Int, to: Int, seconds: Int) -> Bool {
   }
 }
 
-// Only the first `corner_count` corners are on the map, and `links` are its streets.
+// For one goal, how far it is from each corner, and which corner to head for next.
+data Row { times: List<Seconds>, next: List<Corner> }
+
+// Only the first `corner_count` corners are on the map, and `links` are its streets. Each row takes
+// a search of the whole map, so a corner only has one if it was asked for as a goal.
 pub type Routes {
   pub readonly corner_count: Size,
   pub readonly links: List<Link>,
-  times: List<Seconds>,
-  next_corners: List<Corner>,
-} where times.size == max_corners * max_corners and next_corners.size == times.size
+  rows: List<Row?>,
+} where rows.size == max_corners
   claim @corner_count <= max_corners
-  claim every goal in 0..@corner_count {
-    leads_to(
-      goal,
-      @links,
-      row(@times, goal, @corner_count),
-      row(@next_corners, goal, @corner_count),
-    )
+  claim every goal, found in @rows {
+    if found is some(row) {
+      row.times.size == @corner_count and leads_to(goal, @links, row.times, row.next)
+    }
   }
 
-spec fn row<T>(cells: [T], goal: Int, size: Int) -> [T] {
-  require 0 <= goal < size <= max_corners and cells.size == max_corners * max_corners
+pub fn Routes.has_goal(self, corner: Corner) -> Bool { @rows[corner] is not none }
 
-  cells[goal * max_corners..goal * max_corners + size]
+pub spec fn Routes.is_complete(self) -> Bool {
+  every corner: Corner { @has_goal(corner) == (corner < @corner_count) }
 }
 
 // From each corner, the next is one real street away, and that much nearer to the goal. No street
@@ -65,32 +64,47 @@ spec fn leads_to(goal: Int, links: [Link], times: [Seconds], next: [Corner]) -> 
     }
 }
 
-// Returns none if the links leave any of the first `corner_count` corners cut off from another.
-pub fn Routes.find(corner_count: Size, links: [Link]) -> Routes? {
-  require corner_count <= max_corners
-  claim if result is some(found) { found.corner_count == corner_count and found.links == links }
-
-  exits = exits_of(corner_count, links)
-  var times: List<Seconds> = List.filled(max_corners * max_corners, a_day)
-  var next_corners: List<Corner> = List.filled(max_corners * max_corners, 0)
-  for goal in 0..corner_count {
-    invariant every done in 0..goal {
-      leads_to(done, links, row(times, done, corner_count), row(next_corners, done, corner_count))
-    }
-
-    (start, end) = (cell(0, goal), cell(0, goal) + corner_count)
-    spread_from(goal, exits, edit times[start..end], edit next_corners[start..end])
-    if times[start..end].has(a_day) { return none }
-    proof settled_row_leads(goal, links, exits, times[start..end], next_corners[start..end])
+// Returns none if the links leave any of the first `corner_count` corners cut off from a goal.
+pub fn Routes.toward(goals: [Corner], corner_count: Size, take links: List<Link>) -> Routes? {
+  require corner_count <= max_corners and goals.all(goal => goal < corner_count)
+  claim if result is some(found) {
+    found.corner_count == corner_count
+      and found.links == links
+      and every corner: Corner { found.has_goal(corner) == goals.has(corner) }
   }
 
-  Routes { corner_count, links, times, next_corners }
+  exits = exits_of(corner_count, links)
+  var rows: List<Row?> = List.filled(max_corners, none)
+  for goal in goals {
+    if rows[goal] is not none { continue }
+    var times: List<Seconds> = List.filled(corner_count, a_day)
+    var next: List<Corner> = List.filled(corner_count, 0)
+    spread_from(goal, exits, edit times, edit next)
+    if times.has(a_day) { return none }
+    proof settled_row_leads(goal, links, exits, times, next)
+    rows[goal] = Row { times, next }
+  }
+
+  Routes { corner_count, links, rows }
+}
+
+// Finds the routes between every two corners.
+pub fn Routes.find(corner_count: Size, links: [Link]) -> Routes? {
+  require corner_count <= max_corners
+  claim if result is some(found) {
+    found.corner_count == corner_count and found.links == links and found.is_complete()
+  }
+
+  every_corner: List<Corner> = List.filled_by(corner_count, corner => corner)
+  Routes.toward(every_corner, corner_count, links)
 }
 
 // Finds the routes that keep off the closed streets, which are known by their positions.
 pub fn Routes.avoiding(closed: [Size], corner_count: Size, streets: [Link]) -> Routes? {
   claim if result is some(found) {
-    found.corner_count == corner_count and are_the_open(found.links, streets, closed)
+    found.corner_count == corner_count
+      and are_the_open(found.links, streets, closed)
+      and found.is_complete()
   }
 
   var links = List<Link>()
@@ -114,10 +128,10 @@ pub spec fn is_open(link: Link, streets: [Link], closed: [Size]) -> Bool {
   any number, street in streets { street == link and not closed.has(number) }
 }
 
-fn cell(from: Corner, to: Corner) -> Int { to * max_corners + from }
-
+// A way that the map doesn't know counts as taking a day.
 pub fn Routes.seconds(self, from: Corner, to: Corner) -> Seconds {
-  if from == to { 0 } else { @times[cell(from, to)] }
+  if from == to { return 0 }
+  if @rows[to] is some(row) and from < row.times.size { row.times[from] } else { a_day }
 }
 
 pub fn Routes.has_street(self, from: Corner, to: Corner, seconds: Int) -> Bool {
@@ -127,17 +141,18 @@ pub fn Routes.has_street(self, from: Corner, to: Corner, seconds: Int) -> Bool {
 }
 
 pub fn Routes.first_leg(self, from: Corner, to: Corner) -> Leg {
-  require from != to and from < @corner_count and to < @corner_count
+  require from != to and from < @corner_count and @has_goal(to)
   claim result.seconds + @seconds(result.to, to) == @seconds(from, to)
   claim is_street(@links, from, result.to, result.seconds)
 
-  next = @next_corners[cell(from, to)]
+  row = @rows[to] else panic("each goal has a row")
+  next = row.next[from]
   Leg { to: next, seconds: @seconds(from, to) - @seconds(next, to) }
 }
 
 // No way along the streets is quicker than the table says. Each leg starts where the last ended.
 pub proof fn no_way_is_quicker(routes: Routes, from: Corner, to: Corner, legs: [Leg]) {
-  require to < routes.corner_count and is_way(routes.links, from, to, legs)
+  require routes.has_goal(to) and is_way(routes.links, from, to, legs)
   claim routes.seconds(from, to) <= legs.sum(leg => leg.seconds)
 
   if legs.first() is some(leg) { no_way_is_quicker(routes, leg.to, to, legs[1..]) }
@@ -151,7 +166,7 @@ pub proof fn no_street_is_quicker(
   seconds: Int,
   goal: Corner,
 ) {
-  require goal < routes.corner_count and is_street(routes.links, from, to, seconds)
+  require routes.has_goal(goal) and is_street(routes.links, from, to, seconds)
   claim routes.seconds(from, goal) <= seconds + routes.seconds(to, goal)
 }
 

@@ -60,3 +60,20 @@ test "a map is refused just when some corner can't be reached" (
   links = streets.map(((a, b, seconds)) => link(a, b, seconds))
   expect (Routes.find(town_size, links) is none) == slow_times(links)[0].has(a_day)
 }
+
+test "routes toward a few goals take the same ways as those between every two corners" (
+  extra: List<(TownCorner, TownCorner, ShortTime)>,
+  goals: List<TownCorner>,
+) {
+  var links = List.filled_by(town_size - 1, a => link(a, a + 1, 40))
+  for (a, b, seconds) in extra { links.push(link(a, b, seconds)) }
+  corners: List<Corner> = goals.map(goal => goal)
+  few = Routes.toward(corners, town_size, links) else panic("cut off")
+  all = Routes.find(town_size, links) else panic("cut off")
+  for from in 0..town_size {
+    for to in goals {
+      expect few.seconds(from, to) == all.seconds(from, to)
+      expect few.path(from, to) == all.path(from, to)
+    }
+  }
+}

@@ -26,6 +26,8 @@ pub type Scenario {
 }
   // The vans' map has every open street, and no closed one.
   claim are_the_open(@routes.value.links, @streets.value, @closed)
+  // Vans and walkers alike have a way to every corner.
+  claim @routes.value.is_complete() and @walks.value.is_complete()
 
 pub fn Scenario.new(city: City) -> Scenario {
   claim result.streets.value == city.driving_links() and result.closed.is_empty()

@@ -1,6 +1,6 @@
 // A fleet at work: requests come in, the nearest vans bid for them, and the vans drive.
 import ../city/city { City }
-import ../rules/barriers { has_only_changed_maps, needs_each_barrier }
+import ../rules/barriers { has_only_changed_maps, knows_the_way, needs_each_barrier }
 import ../rules/dispatch
 import ../rules/plan { Stop }
 import ../rules/routes { Corner, Routes }
@@ -43,7 +43,7 @@ pub type Service {
 }
   claim @drivers.size == @vans.size
   // Every van, on duty or off, has the current map unless that would make one of its riders late.
-  // Even then, its map has no closed street that it could do without.
+  // Even then, its map has no closed street that it could do without, and leads to all its stops.
   claim every number, van in @vans { has_right_map(van, @drivers[number], @scenario.routes) }
   // No van falls behind the city's clock, and they all have the same seats.
   claim every van in @vans { van.time > @clock and van.seats == @seats }
@@ -61,6 +61,7 @@ spec fn has_right_map(van: Van, driver: Driver, current: Frozen<Routes>) -> Bool
   driver.has_own_map == would_be_late(van, current)
     and (driver.has_own_map or identical(van.routes, current))
     and (not driver.has_own_map or needs_each_barrier(van, current.value.links))
+    and (not driver.has_own_map or knows_the_way(van.routes.value, van.stops))
 }
 
 pub fn Service.new(
@@ -114,14 +115,10 @@ pub fn Service.set_scenario(edit self, take scenario: Scenario) {
 
   open = scenario.routes.value.links
   has_new_streets = open != @scenario.routes.value.links
-  var known: List<Frozen<Routes>> = [scenario.routes]
   for number, edit van in @vans {
     is_late = not van.try_routes(scenario.routes)
     @drivers[number].has_own_map = is_late
-    if is_late and has_new_streets {
-      barriers.shed(edit van, open, known)
-      known.push(van.routes)
-    }
+    if is_late and has_new_streets { barriers.shed(edit van, open) }
   }
 
   @scenario = scenario
@@ -240,7 +237,7 @@ fn Driver.drive(
     if van.try_routes(current) {
       @has_own_map = false
     } else if act is :drive(from, to) and not current.value.has_street(from, to, van.time - clock) {
-      barriers.shed(edit van, current.value.links, [current, van.routes])
+      barriers.shed(edit van, current.value.links)
     } else {
       proof barriers.still_needs_each(before, van, current.value.links)
     }
