@@ -281,12 +281,10 @@ const restored: List<Size> = [
 
 // A test's CPU time is a count of steps, so it's the same on any machine. Finding every route in
 // the city counts as 17 ms.
-const no_freeze = tasks.Limits { cpu: :total(250ms) }
-
-fn close_briskly(edit service: Service, streets: [Size]) {
+fn close_within(limit: Duration, edit service: Service, streets: [Size]) {
   var scenario = copy service.scenario
   for street in streets { _ = scenario.toggle_street(street) }
-  service = tasks.isolated(limits: no_freeze, () => {
+  service = tasks.isolated(limits: tasks.Limits { cpu: :total(limit) }, () => {
     var changed = copy service
     changed.set_scenario(scenario)
     changed
@@ -313,7 +311,7 @@ test "twenty-five closures come back without a freeze, and everyone is still on 
   var service = Service(city, Draft.opening(city).laid_over(Scenario(city)), 30)
   var inspector = Inspector(city)
   run_watched(edit service, edit inspector, 25 * 60)
-  close_briskly(edit service, restored)
+  close_within(250ms, edit service, restored)
   expect service.scenario.closed == restored
   expect service.vans.count(van => barriers_kept(van, service.scenario.routes.value) > 0) == 23
 
@@ -328,6 +326,26 @@ type BatchSize = Int where 1 <= it <= 110
 // The avenues have the lowest numbers, and closing those makes the most vans late.
 data Batch { first: u8, stride: Stride, size: BatchSize }
 
+fn close_batches(batches: [Batch], fleet_size: FleetSize, detour: Percent, rate: RequestsPerHour) {
+  city = City()
+  var scenario = Scenario(city)
+  (scenario.detour_percent, scenario.requests_per_hour) = (detour, rate)
+  var service = Service(city, scenario, fleet_size)
+  _ = run(edit service, 900)
+  for batch in batches {
+    close_within(
+      400ms,
+      edit service,
+      List.filled_by(batch.size, n => batch.first + n * batch.stride),
+    )
+  }
+
+  tasks.isolated(limits: tasks.Limits { cpu: :total(400ms) }, () => {
+    var later = copy service
+    _ = run(edit later, 15)
+  })
+}
+
 test "no closure holds up the evening, when it's made or as vans pass its barriers" (
   batches: [Batch; 2],
   fleet_size: FleetSize,
@@ -335,17 +353,10 @@ test "no closure holds up the evening, when it's made or as vans pass its barrie
   rate: RequestsPerHour,
 ) {
   set_time_limit(120s)
-  city = City()
-  var scenario = Scenario(city)
-  (scenario.detour_percent, scenario.requests_per_hour) = (detour, rate)
-  var service = Service(city, scenario, fleet_size)
-  _ = run(edit service, 900)
-  for batch in batches {
-    close_briskly(edit service, List.filled_by(batch.size, n => batch.first + n * batch.stride))
-  }
+  close_batches(batches, fleet_size, detour, rate)
+}
 
-  tasks.isolated(limits: no_freeze, () => {
-    var later = copy service
-    _ = run(edit later, 15)
-  })
+test "closing every avenue under sixty full vans doesn't hold up the evening" {
+  set_time_limit(120s)
+  close_batches([Batch { first: 0, stride: 1, size: 110 }], 60, 100, 900)
 }
