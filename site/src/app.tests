@@ -441,6 +441,86 @@ test "a crowd that one van can't carry is turned away, and each refusal shows as
   expect are_mostly(doors.map(door => has_hue(color_on(tab, door), signs.warning_red)))
 }
 
+fn open_paused_map() -> BrowserTab {
+  tab = open_map()
+  tab.click("Pause")
+  wait(frame)
+  tab
+}
+
+fn colors_on(tab: BrowserTab, places: [Vec2]) -> List<TestColor> {
+  places.map(at => color_on(tab, at))
+}
+
+// Whether each place now looks plainly different.
+fn differences(tab: BrowserTab, places: [Vec2], before: [TestColor]) -> List<Bool> {
+  List.filled_by(places.size, n => {
+    (was, now) = (before[n], color_on(tab, places[n]))
+    (now.r - was.r).abs() + (now.g - was.g).abs() + (now.b - was.b).abs() > 60
+  })
+}
+
+fn hood_of(world: World, van: Size) -> Vec2 {
+  pose = world.bodies[van].pose_at(world.part)
+  pose.at + pose.forward * 30
+}
+
+test "while paused, new vans appear and can be followed, and go when they're taken off" {
+  set_time_limit(720s)
+  tab = open_paused_map()
+  var world = twin_world()
+  world.obey(world.service.scenario, 120)
+  starts = world.service.vans[100..].map(van => world.city.corners[van.spot.corner])
+  hoods = starts.map(corner => corner + vec2(30, 0))
+  before = colors_on(tab, hoods)
+  tab.type("Vans", "120")
+  skip(tab, 1s)
+  expect are_mostly(differences(tab, hoods, before))
+  expect tab.texts(css("time")) == ["20:25"]
+
+  tab.click("Follow a van")
+  click_on(tab, starts[19])
+  wait(frame)
+  expect tab.is_visible("Van 120")
+    and tab.is_visible("It has no stops, and is waiting for an offer.")
+
+  tab.type("Vans", "30")
+  skip(tab, 1s)
+  expect not differences(tab, hoods, before).has(true)
+  expect tab.count(css(".van-card")) == 0
+}
+
+test "while paused, vans that are taken off duty go, unless they have a stop to make" {
+  set_time_limit(720s)
+  (tab, world) = (open_paused_map(), twin_world())
+  hoods = List.filled_by(30, van => hood_of(world, van))
+  before = colors_on(tab, hoods)
+  tab.type("Vans", "1")
+  skip(tab, 1s)
+  should_go = List.filled_by(30, van => van > 0 and world.service.vans[van].stops.is_empty())
+  expect should_go.has(true) and differences(tab, hoods, before) == should_go
+}
+
+test "crowds that are sent while paused are marked, until play lets them ask" {
+  set_time_limit(720s)
+  tab = open_paused_map()
+  venues = [cell(17, 1).place(), cell(6, 15).place()]
+  (before, figures) = (colors_on(tab, venues), tab.texts(css(".figures dd, time")))
+  tab.click("Send a crowd")
+  for sent, venue in venues {
+    click_on(tab, venue)
+    tab.hover("Pause")
+    skip(tab, 1s)
+    expect differences(tab, venues, before) == [true, sent == 1]
+    expect tab.texts(css(".figures dd, time")) == figures
+  }
+
+  marked = colors_on(tab, venues)
+  tab.click("Normal")
+  skip(tab, 4s)  // By now the sparks have burned out.
+  expect differences(tab, venues, marked) == [true, true]
+}
+
 test "the keys choose a tool, pause, and open the help" {
   tab = open_tab("/")
   tab.press("2")
