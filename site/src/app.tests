@@ -521,6 +521,30 @@ test "crowds that are sent while paused are marked, until play lets them ask" {
   expect differences(tab, venues, marked) == [true, true]
 }
 
+// The pointer is moved away, so that its preview can't be what's seen.
+test "every tool's click shows on a paused map, and leaves the clock and the figures alone" {
+  set_time_limit(720s)
+  (tab, world) = (open_paused_map(), twin_world())
+  figures = tab.texts(css(".figures dd, time"))
+  for tool in Tool.all {
+    at = match tool {
+      :points => cell(12, 2).place()
+      :streets => cell(17, 15).place().mix(cell(18, 15).place(), 0.5)
+      :follow => world.place_of(10)
+      :crowd => District.docks.center.place()
+    }
+
+    nearby = List.filled_by(16, step => at + vec2(F32(step) * 4, 0))
+    before = colors_on(tab, nearby)
+    tab.click(tool.title)
+    click_on(tab, at)
+    tab.hover("Pause")
+    skip(tab, 1s)
+    expect (tool, differences(tab, nearby, before).has(true)) == (tool, true)
+    expect tab.texts(css(".figures dd, time")) == figures
+  }
+}
+
 test "the keys choose a tool, pause, and open the help" {
   tab = open_tab("/")
   tab.press("2")

@@ -85,6 +85,23 @@ pub fn World.let_out_crowd(edit self, venue: Corner) {
 }
 
 pub fn World.advance(edit self, seconds: F32) {
+  // While paused, the clock stands still, no van moves and nobody asks for a ride.
+  claim if seconds == 0 {
+    identical(self, World { ..old self, bodies: @bodies })
+      and @bodies.size == old @bodies.size
+      and every number, was in old @bodies {
+        identical((@bodies[number].before, @bodies[number].pose), (was.before, was.pose))
+      }
+  }
+
+  // Yet the map has just the vans that are on duty or have a stop to make.
+  claim if seconds == 0 {
+    every number, body in @bodies {
+      is_done = number >= @service.fleet_size and @service.vans.get(number)?.stops.size == 0
+      body.presence == if is_done { 0 } else { 1 }
+    }
+  }
+
   @part += seconds
   while @part >= 1 {
     @part -= 1
