@@ -34,6 +34,7 @@ These hold for any street map, any plan and any request. The first three are cla
 - **A van only passes a barrier to keep a promise.** If its map has a closed street, then someone would be late without that street, even with all the rest of its map and every open one. A van that's already in a street when it's closed drives on to its end.
 - **A rider walks to the nearest meeting point that's within the limit,** and is met at the door if there's none.
 - **A promise follows from the sliders,** as described below. A van that makes the pickup at the last moment can still keep it by driving straight there.
+- **While paused, the clock stands still, no van moves and nobody asks for a ride.** The map then has just the vans that are on duty or have a stop to make.
 - **The fleet search's answer passed its trial, and every smaller fleet failed.** If it says that no fleet will do, then they all failed.
 
 ### Where the proofs stop
@@ -42,6 +43,7 @@ These hold for any street map, any plan and any request. The first three are cla
 - They take each street's time as given. Working that out from its length and speed is only tested.
 - A closure that's refused changes nothing. That it's only refused if it would cut part of the city off is only tested.
 - `World.obey` is proved to give the service the planner's settings, and the terms that restart the fleet search are proved to have every one of them but the fleet's size. That the page's controls set them, and that the page then calls `obey` and searches again, is only tested.
+- A paused frame is one that advances the world by no time. That Pause makes it so, and that the picture shows the world's vans, is only tested.
 - A trial in the fleet search is taken as it's written. That it replays the evening with the right seats, counts to 90%, and only stops early when it can no longer get there, is only tested.
 
 ### Only tested
@@ -61,7 +63,7 @@ It has only been drawn on a software GPU, so its frame rate on a real one hasn't
 - A van has six seats, and a halt takes 30 seconds however many riders use it.
 - A rider is promised a pickup within five minutes of reaching the curb. The promised arrival is those five minutes, plus the direct ride with its one halt, and the allowed detour as a share of that. It's a time at the far curb, so the walk from there comes on top.
 - Closing a street never makes anyone late. A van that can't keep its promises on the new map passes the barriers that it needs to and goes round the rest, and takes nobody new until it can change over. A closure that would cut part of the city off is refused.
-- When the fleet shrinks, the vans that go off duty first deliver their riders.
+- When the fleet shrinks, the vans that go off duty first deliver their riders. While paused, added vans appear at once where they'll start, and those that go off duty with no stops disappear.
 - When someone is turned away, the nearest idle van drives there.
 - "Fewest vans" is the smallest fleet that passes on one made-up evening. A larger one may still fail, above all with no detour and bridges closed, where extra vans barely help. The map runs on other requests, so its figures differ.
 - The browser keeps your meeting points, closures and sliders, and all its tabs share them. Start over brings back the opening plan. That, Clear and Line avenues each offer Undo for ten seconds. The evening isn't kept, so it starts again with your changes after a reload, or if the browser takes the GPU away.

@@ -102,6 +102,7 @@ pub fn World.advance(edit self, seconds: F32) {
     }
   }
 
+  if seconds == 0 { return @stand_still() }
   @part += seconds
   while @part >= 1 {
     @part -= 1
@@ -109,12 +110,16 @@ pub fn World.advance(edit self, seconds: F32) {
   }
 }
 
+// Vans fade in and out by the city's clock, so while that's stopped they come and go at once.
+fn World.stand_still(edit self) {
+  for number, edit body in @bodies { body.finish_fading(@service.is_working(number)) }
+}
+
 fn World.tick(edit self) {
   @take_in(@service.tick())
   if @crowd.pop_front() is some(door) { @take_in([@service.hail(door)]) }
   for number, edit body in @bodies {
-    is_working = number < @service.fleet_size or not @service.vans[number].stops.is_empty()
-    body.follow(@service.clock, is_working)
+    body.follow(@service.clock, @service.is_working(number))
     @ropes.pay_out(number, body.pose, Skein.of(body.riders), F32(@service.clock))
     if body.riders.is_empty() { @smoke.puff(body.pose.at, body.speed(), F32(@service.clock)) }
   }

@@ -85,6 +85,11 @@ pub fn Service.new(
   service
 }
 
+// Whether a van is on duty, or still has a stop to make.
+pub fn Service.is_working(self, van: Size) -> Bool {
+  van < @fleet_size or not @vans[van].stops.is_empty()
+}
+
 // ## What the planner changes
 
 pub fn Service.set_fleet_size(edit self, size: FleetSize) {
