@@ -54,7 +54,7 @@ These hold for any street map, any plan and any request. The first three are cla
 - The figures, and what's on a followed van's card.
 - The mouse, fingers and keyboard, saving the plan, and Undo.
 - That the panel still answers if the browser can't load its worker. That's test/no_worker.sh, which `stet test --scripts` runs.
-- All of the drawing. The page's tests look in the picture for the map, vans, threads, ropes, smoke, riders, sparks, refusals, meeting points and closed streets, and read the panel and the van's card.
+- All of the drawing. The page's tests look in the picture for the map, vans, threads, ropes, smoke, riders, sparks, refusals, crowds, meeting points and closed streets, and read the panel and the van's card.
 
 It has only been drawn on a software GPU, so its frame rate on a real one hasn't been measured.
 
@@ -64,6 +64,7 @@ It has only been drawn on a software GPU, so its frame rate on a real one hasn't
 - A rider is promised a pickup within five minutes of reaching the curb. The promised arrival is those five minutes, plus the direct ride with its one halt, and the allowed detour as a share of that. It's a time at the far curb, so the walk from there comes on top.
 - Closing a street never makes anyone late. A van that can't keep its promises on the new map passes the barriers that it needs to and goes round the rest, and takes nobody new until it can change over. A closure that would cut part of the city off is refused.
 - When the fleet shrinks, the vans that go off duty first deliver their riders. While paused, added vans appear at once where they'll start, and those that go off duty with no stops disappear.
+- A crowd's people ask one at a time, one in each of the city's seconds, and so not while paused. Until the last has asked, a ring at their corner has a dot for each who's left.
 - When someone is turned away, the nearest idle van drives there.
 - "Fewest vans" is the smallest fleet that passes on one made-up evening. A larger one may still fail, above all with no detour and bridges closed, where extra vans barely help. The map runs on other requests, so its figures differ.
 - The browser keeps your meeting points, closures and sliders, and all its tabs share them. Start over brings back the opening plan. That, Clear and Line avenues each offer Undo for ten seconds. The evening isn't kept, so it starts again with your changes after a reload, or if the browser takes the GPU away.

@@ -20,9 +20,11 @@ const head_start_seconds = 25 * 60
 const crowd_size = 18
 const crowd_meters: F32 = 200
 
+// Someone in a crowd, who will ask for a ride from `door`.
+data Guest { venue: Corner, door: Corner }
+
 // There's a body for each van, and `riders` are found by their numbers. `part` is how much of the
-// latest second has been shown, and `crowd` has the doors of people who are about to ask for a
-// ride.
+// latest second has been shown, and `crowd` has the people who are about to ask for a ride.
 pub type World {
   pub readonly city: City,
   pub readonly service: Service,
@@ -33,7 +35,7 @@ pub type World {
   pub readonly ropes: Ropes = Ropes(),
   pub readonly smoke: Smoke = Smoke(),
   pub readonly part: F32 = 0,
-  crowd: Deque<Corner> = Deque(),
+  crowd: Deque<Guest> = Deque(),
 }
 
 pub fn World.new(city: City, scenario: Scenario, fleet_size: FleetSize) -> World {
@@ -81,7 +83,14 @@ pub fn World.obey(edit self, scenario: Scenario, fleet_size: FleetSize) {
 // A show lets out, and everyone wants a ride from the corners nearby.
 pub fn World.let_out_crowd(edit self, venue: Corner) {
   doors = @city.corners_within(crowd_meters, @city.corners[venue])
-  for person in 0..crowd_size { @crowd.push_back(doors[person % doors.size]) }
+  for person in 0..crowd_size { @crowd.push_back(Guest { venue, door: doors[person % doors.size] }) }
+}
+
+// How many people have yet to ask, at each corner where a crowd was sent.
+pub fn World.crowds(self) -> Map<Corner, Int> {
+  var sizes = Map<Corner, Int>()
+  for guest in @crowd { sizes.get_or_insert(guest.venue, 0) += 1 }
+  sizes
 }
 
 pub fn World.advance(edit self, seconds: F32) {
@@ -117,7 +126,7 @@ fn World.stand_still(edit self) {
 
 fn World.tick(edit self) {
   @take_in(@service.tick())
-  if @crowd.pop_front() is some(door) { @take_in([@service.hail(door)]) }
+  if @crowd.pop_front() is some(guest) { @take_in([@service.hail(guest.door)]) }
   for number, edit body in @bodies {
     body.follow(@service.clock, @service.is_working(number))
     @ropes.pay_out(number, body.pose, Skein.of(body.riders), F32(@service.clock))

@@ -66,6 +66,27 @@ test "a crowd is eighteen requests from near the venue, and the map is empty onc
   expect world.riders.size == 0
 }
 
+test "crowds wait for the clock, and each is marked until its last person has asked" {
+  var world = a_world(), quiet = copy world.service.scenario
+  quiet.requests_per_hour = 0
+  world.obey(quiet, 25)
+  before = world.logbook.total().asked
+  for venue in [200, 40] { world.let_out_crowd(venue) }
+  for second in 0..=40 {
+    world.advance(0)
+    expect world.logbook.total().asked - before == min(second, 36)
+    expect world.crowds().get(200) == if second < 18 { 18 - second } else { none }
+    expect world.crowds().get(40) == if second < 36 { min(36 - second, 18) } else { none }
+    world.advance(1)
+  }
+}
+
+test "a second crowd at the same corner makes its mark larger" {
+  var world = a_world()
+  for _ in 0..2 { world.let_out_crowd(200) }
+  expect world.crowds().size == 1 and world.crowds().get(200) == 36
+}
+
 test "a crowd counts in the figures" {
   city = City()
   var scenario = Scenario(city)

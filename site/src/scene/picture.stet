@@ -6,6 +6,7 @@ import ../world { World }
 import ./ground
 import ./lens { Lens }
 import ./marks { Mark }
+import ./riders { add_crowd }
 import ./scenery { Scenery }
 import ./sight { Sight }
 import ./signs { Signs }
@@ -44,7 +45,7 @@ pub fn draw(
     world.ropes.draw(edit pass, sight)
     marks.draw(edit pass, world.signs.standing, sight)
     vans.draw(edit pass, world.bodies, world.part, sight)
-    marks.draw(edit pass, people(world) + hints.standing, sight)
+    marks.draw(edit pass, people(world, sight) + hints.standing, sight)
   })
 
   glow = glow_of(scene, edit frame)
@@ -54,10 +55,11 @@ pub fn draw(
   }))
 }
 
-fn people(world: World) -> List<Mark> {
+fn people(world: World, sight: Sight) -> List<Mark> {
   van_places = world.bodies.map(body => body.pose_at(world.part).at)
   var all = List<Mark>()
   for _, rider in world.riders { rider.add_marks(edit all, van_places, world.now()) }
+  for venue, size in world.crowds() { add_crowd(edit all, world.city.corners[venue], size, sight) }
   all
 }
 

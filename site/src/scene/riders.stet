@@ -5,7 +5,8 @@ import ../rules/routes { Routes }
 import ../service/scenario { Journey }
 import ./dyes { Dye, dye_count }
 import ./marks { Mark }
-import ./signs { warning_red }
+import ./sight { Sight }
+import ./signs { marquee, warning_red }
 
 const spark_seconds: F32 = 20
 const offer_seconds: F32 = 14
@@ -67,6 +68,15 @@ fn Rider.color(self) -> Rgb { dyes.color_of(@dye) }
 fn Rider.elbow_room(self) -> Vec2 { direction(F32(@journey.trip.rider % 89) * 2.4) * 30 }
 
 // ## Drawing
+
+// People who have yet to ask stand inside a ring, in a spiral that empties from the outside.
+pub fn add_crowd(edit all: List<Mark>, venue: Vec2, size: Int, sight: Sight) {
+  all.push(marks.round(:ring, venue, 16 + F32(size).sqrt() * 12, marquee.opaque()))
+  for person in 0..size {
+    at = venue + direction(F32(person) * 2.4) * (F32(person).sqrt() * 12 * sight.emphasis)
+    all.push(marks.round(:dot, at, 7, marquee.opaque()))
+  }
+}
 
 // `van_places` says where each van is.
 pub fn Rider.add_marks(self, edit all: List<Mark>, van_places: [Vec2], now: F32) {

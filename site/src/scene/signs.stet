@@ -7,7 +7,7 @@ import ./marks { Mark }
 
 pub const mint = srgb(0x5ff0d2)
 pub const warning_red = srgb(0xff4d4d)
-const marquee = srgb(0xffd9a0)
+pub const marquee = srgb(0xffd9a0)
 
 // What a click would act on.
 pub type Aim = meeting_point(Corner) | street(Size) | van_near(Vec2) | venue(Corner)
