@@ -2,7 +2,7 @@
 
 Shared taxis work an island city at night. Requests spark on the map, and each is offered to ten nearby vans, which try fitting it among the stops they already have. Every rider is a colored thread, riders who share a van twist into a rope, and a van that drives empty leaves smoke.
 
-You're the planner, and the question is how few vans the city needs. After each change, the panel replays the same two hours of requests with fleets of different sizes. It shows how many vans it takes to serve 90% of them: as solo taxis, shared from door to door, and shared with a walk to your meeting points. The page opens at 46, 36 and 29. See how low you can get the last one.
+You're the planner, and the question is how few vans the city needs. After each change, the panel replays the same five made-up evenings with fleets of different sizes. It shows how many vans it takes to serve 90% of the requests over the five evenings together: as solo taxis, shared from door to door, and shared with a walk to your meeting points. A single evening may fall short. The page opens at 47, 36 and 29. See how low you can get the last one.
 
 - **Add, drag and remove meeting points.** Their green roots show who'll walk to them.
 - **Close streets,** or two of the three bridges.
@@ -66,7 +66,7 @@ It has only been drawn on a software GPU, so its frame rate on a real one hasn't
 - When the fleet shrinks, the vans that go off duty first deliver their riders. While paused, added vans appear at once where they'll start, and those that go off duty with no stops disappear.
 - A crowd's people ask one at a time, one in each of the city's seconds, and so not while paused. Until the last has asked, a ring at their corner has a dot for each who's left.
 - When someone is turned away, the nearest idle van drives there.
-- "Fewest vans" is the smallest fleet that passes on one made-up evening. A larger one may still fail, above all with no detour and bridges closed, where extra vans barely help. The map runs on other requests, so its figures differ.
+- "Fewest vans" is the smallest fleet that accepts at least 90% of the counted requests of five made-up evenings, taken together. Their seeds are 7 to 11, and each starts afresh, with an uncounted quarter of an hour and then two counted hours. A good evening can make up for a bad one, whichever comes first. A larger fleet may still fail, above all with no detour and bridges closed, where extra vans barely help. The map runs on other requests, so its figures differ.
 - The browser keeps your meeting points, closures and sliders, and all its tabs share them. Start over brings back the opening plan. That, Clear and Line avenues each offer Undo for ten seconds. The evening isn't kept, so it starts again with your changes after a reload, or if the browser takes the GPU away.
 
 ## The code
