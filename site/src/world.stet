@@ -83,7 +83,9 @@ pub fn World.obey(edit self, scenario: Scenario, fleet_size: FleetSize) {
 // A show lets out, and everyone wants a ride from the corners nearby.
 pub fn World.let_out_crowd(edit self, venue: Corner) {
   doors = @city.corners_within(crowd_meters, @city.corners[venue])
-  for person in 0..crowd_size { @crowd.push_back(Guest { venue, door: doors[person % doors.size] }) }
+  for person in 0..crowd_size {
+    @crowd.push_back(Guest { venue, door: doors[person % doors.size] })
+  }
 }
 
 // How many people have yet to ask, at each corner where a crowd was sent.

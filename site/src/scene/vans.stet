@@ -52,7 +52,9 @@ pub fn Body.follow(edit self, now: Int, is_working: Bool) {
   @presence = saturate(@presence + (if is_working { 0.1 } else { -0.1 }))
 }
 
-pub fn Body.finish_fading(edit self, is_working: Bool) { @presence = if is_working { 1 } else { 0 } }
+pub fn Body.finish_fading(edit self, is_working: Bool) {
+  @presence = if is_working { 1 } else { 0 }
+}
 
 pub fn Body.speed(self) -> F32 { (@pose.at - @before.at).length() }
 
