@@ -35,7 +35,7 @@ These hold for any street map, any plan and any request. The first three are cla
 - **A rider walks to the nearest meeting point that's within the limit,** and is met at the door if there's none.
 - **A promise follows from the sliders,** as described below. A van that makes the pickup at the last moment can still keep it by driving straight there.
 - **While paused, the clock stands still, no van moves and nobody asks for a ride.** The map then has just the vans that are on duty or have a stop to make.
-- **The fleet search's answer passed its trial, and every smaller fleet failed.** If it says that no fleet will do, then they all failed.
+- **The fleet search's answer serves at least 90% of the five evenings' requests together, and no smaller fleet does.** If it says that no fleet will do, then none up to 120 does. Stopping a lost trial early never changes that.
 
 ### Where the proofs stop
 
@@ -44,7 +44,7 @@ These hold for any street map, any plan and any request. The first three are cla
 - A closure that's refused changes nothing. That it's only refused if it would cut part of the city off is only tested.
 - `World.obey` is proved to give the service the planner's settings, and the terms that restart the fleet search are proved to have every one of them but the fleet's size. That the page's controls set them, and that the page then calls `obey` and searches again, is only tested.
 - A paused frame is one that advances the world by no time. That Pause makes it so, and that the picture shows the world's vans, is only tested.
-- A trial in the fleet search is taken as it's written. That it replays the evening with the right seats, counts to 90%, and only stops early when it can no longer get there, is only tested.
+- The fleet search's replay of an evening is taken as it's written. That it has the right fleet, seats, seed and length, and counts just the requests and refusals that follow the first quarter of an hour, is only tested.
 
 ### Only tested
 
@@ -53,7 +53,7 @@ These hold for any street map, any plan and any request. The first three are cla
 - That closing streets doesn't hold up the evening. The tests limit the steps that it takes.
 - The figures, and what's on a followed van's card.
 - The mouse, fingers and keyboard, saving the plan, and Undo.
-- That the panel still answers if the browser can't load its worker. That's test/no_worker.sh, which `stet test --scripts` runs.
+- That the panel still answers if the browser can't load its worker. That's test/no_worker.sh, which `stet test --scripts` runs. The page then replays a fifth of an evening at a time, and draws in between.
 - All of the drawing. The page's tests look in the picture for the map, vans, threads, ropes, smoke, riders, sparks, refusals, crowds, meeting points and closed streets, and read the panel and the van's card.
 
 It has only been drawn on a software GPU, so its frame rate on a real one hasn't been measured.

@@ -19,4 +19,4 @@ answers=$(
 )
 
 echo "The panel says: $answers"
-[ "$answers" = "46 36 29" ]
+[ "$answers" = "47 36 29" ]

@@ -373,15 +373,15 @@ test "the panel says how few vans would do, and says again when the meeting poin
   set_time_limit(720s)
   tab = open_tab("/")
   wait(2s)
-  expect tab.texts(css(".estimate strong")) == ["46", "36", "29"]
+  expect tab.texts(css(".estimate strong")) == ["47", "36", "29"]
   expect tab.is_visible("Your meeting points save 7 vans.")
   tab.click("Try 29")
   expect tab.value("Vans") == "29"
 
   tab.click("Clear")
-  expect tab.texts(css(".estimate strong")) == ["46", "36", "…"]
+  expect tab.texts(css(".estimate strong")) == ["47", "36", "…"]
   wait(2s)
-  expect tab.texts(css(".estimate strong")) == ["46", "36", "36"]
+  expect tab.texts(css(".estimate strong")) == ["47", "36", "36"]
   expect tab.is_visible("So far, walking saves no vans.")
 }
 
@@ -391,21 +391,21 @@ test "the detour, the longest walk and the demand each change how few vans would
   tab = open_tab("/")
   wait(2s)
   tab.type("Longest walk", "2")
-  expect tab.texts(css(".estimate strong")) == ["46", "36", "…"]
+  expect tab.texts(css(".estimate strong")) == ["47", "36", "…"]
   wait(2s)
-  expect tab.texts(css(".estimate strong")) == ["46", "36", "33"]
+  expect tab.texts(css(".estimate strong")) == ["47", "36", "34"]
 
   tab.type("Longest walk", "4")
   wait(2s)
   tab.type("Allowed detour", "0")
   wait(2s)
-  expect tab.texts(css(".estimate strong")) == ["46", "41", "34"]
+  expect tab.texts(css(".estimate strong")) == ["47", "42", "34"]
 
   tab.type("Allowed detour", "50")
   wait(2s)
   tab.type("Requests", "100")
   wait(2s)
-  expect tab.texts(css(".estimate strong")) == ["15", "12", "11"]
+  expect tab.texts(css(".estimate strong")) == ["15", "11", "10"]
 }
 
 test "a followed van's card lists its stops and their promises, and the map marks them" {

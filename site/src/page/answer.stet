@@ -73,8 +73,8 @@ view Estimate(scheme: Scheme) {
 // Without a network, there may be no worker. The map then stutters, but the answer comes.
 fn search_here(scheme: Scheme, take study: Study) {
   while not @brackets[Int(scheme)].is_settled() {
-    @brackets[Int(scheme)] = study.narrow()
-    await sleep(20ms)
+    @brackets[Int(scheme)] = study.step()
+    await sleep(4ms)
   }
 }
 
