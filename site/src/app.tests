@@ -1,3 +1,4 @@
+import json
 import shading { Rgb, Vec2, vec2, vec3 }
 import test_tabs { BrowserTab, TestColor, css, open_blank_tab, open_tab, wait }
 import ./city/city { City }
@@ -383,6 +384,44 @@ test "the panel says how few vans would do, and says again when the meeting poin
   wait(2s)
   expect tab.texts(css(".estimate strong")) == ["47", "36", "36"]
   expect tab.is_visible("So far, walking saves no vans.")
+}
+
+test "the panel and the help say that the answer is for five evenings together" {
+  tab = open_tab("/")
+  expect tab.is_visible("Fewest vans that serve 90% of requests over five evenings together")
+  tab.click("How it works")
+  help = tab.texts(css("dialog p")).join(" ")
+  expect help.contains(
+    "90% of requests over the five evenings together. A single evening may fall short."
+  )
+}
+
+test "with two bridges closed and no detour, the panel has the fleets that last five evenings" {
+  set_time_limit(720s)
+  tab = open_tab("/")
+  plan = Draft { ..Draft.opening(City()), closed: [26, 46], detour_percent: 0 }
+  tab.store(:local, "draft", json.encode(plan))
+  tab.reload()
+  wait(2s)
+  expect tab.texts(css(".estimate strong")) == ["54", "52", "40"]
+  expect tab.is_visible("Your meeting points save 12 vans.") and tab.is_visible("Try 40")
+}
+
+test "the panel settles on the latest demand's answer, and stays there" {
+  set_time_limit(720s)
+  tab = open_tab("/")
+  tab.type("Requests", "900")
+  wait(300ms)
+  expect tab.texts(css(".estimate strong")) == ["…", "…", "…"]
+  tab.type("Requests", "50")
+  for _ in 0..10 {
+    wait(2s)
+    expect tab.texts(css(".estimate strong")) == ["10", "7", "6"]
+  }
+
+  tab.type("Requests", "900")
+  wait(2s)
+  expect tab.texts(css(".estimate strong")) == ["87", "65", "53"]
 }
 
 // One slider moves at a time, so that a change to another can't be what restarts the search.

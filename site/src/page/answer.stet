@@ -16,11 +16,11 @@ fn fewest(scheme: Scheme) -> Int? {
 
 pub view Answer() {
   <section class="answer">
-    <h2>"Fewest vans that serve {target_percent}% of requests"</h2>
+    <h2>"Fewest vans that serve {target_percent}% of requests over five evenings together"</h2>
     for scheme in Scheme.all { <Estimate scheme={scheme}/> }
     <div class="verdict">
       if @brackets.any(bracket => not bracket.is_settled()) {
-        <p>"Replaying the evening with other fleets…"</p>
+        <p>"Replaying the evenings with other fleets…"</p>
       } else if fewest(:meeting) is some(with_walk) {
         if fewest(:shared) is some(without) {
           <p role="status">{wording.saving(without - with_walk)}</p>

@@ -68,5 +68,9 @@ view Explanation() {
     "Avenues are more than twice as fast as side streets, and every halt takes half a minute. "
     "So a good meeting point keeps vans on the avenues, and gathers several riders at once."
   </p>
+  <p>
+    "The panel tries each size of fleet on five made-up evenings, and gives the smallest that serves "
+    "90% of requests over the five evenings together. A single evening may fall short."
+  </p>
   <p>"Without a mouse, tab to the map. The arrow keys then move a crosshair, and Enter clicks."</p>
 }
