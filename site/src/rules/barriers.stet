@@ -128,6 +128,7 @@ proof fn was_on_time(map: Routes, before: Van, after: Van, open: [Link]) {
   if after.stops == before.stops and before.stops.first() is some(stop) {
     (from, to) = (before.spot.corner, after.spot.corner)
     if from != to {
+      // The street that it drove is on this map too, so it was no short cut.
       routes.no_street_is_quicker(map, from, to, after.time - before.time, stop.corner)
     }
 

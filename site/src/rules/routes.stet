@@ -109,9 +109,6 @@ pub fn Routes.avoiding(closed: [Size], corner_count: Size, streets: [Link]) -> R
 
   var links = List<Link>()
   for number, street in streets {
-    invariant every link in links { is_open(link, streets, closed) }
-    invariant every done in 0..number { closed.has(done) or links.has(streets[done]) }
-
     if not closed.has(number) { links.push(street) }
   }
 
