@@ -35,8 +35,11 @@ test "a third rider is turned away from two seats" {
   expect winners == [some(0), some(0), none]
 }
 
+// Any number of trips from a corner to itself fit in one plan, and hundreds would take minutes.
+type Moves = List<Move> where it.size <= 64
+
 // This keeps its own account of who's where, from what the vans say that they did.
-test "whoever is accepted is picked up once, and then dropped off on time" (moves: List<Move>) {
+test "whoever is accepted is picked up once, and then dropped off on time" (moves: Moves) {
   var vans = parked_at([0, 5])
   var waiting = Map<Int, Trip>()
   var riding = Map<Int, (Int, Trip)>()
