@@ -17,6 +17,15 @@ It's written in Stet, and needs a browser with WebGPU.
     stet prove    # proves the claims
     stet test     # takes a few minutes, since its GPU is drawn in software
 
+## Who pays for the saving
+
+- **There are seven areas.** A district has every corner within a five-minute walk of its middle, which is where the opening plan has its meeting point. Outskirts has the rest. No change to the plan moves an area, and a request belongs to the area of the door where it starts, wherever its rider walks.
+- **"Every area gets" sets a floor.** A fleet then has to serve 90% overall and at least the floor in each area, over the five evenings together. Exactly the floor passes. It opens at 0%, and changes nothing about how vans are dispatched, or the map's own evening.
+- **Each answer has figures,** from its own fleet on the same five evenings, or from 120 vans if it's "over 120". The panel has the door-to-door time and the worst-served area, and "Riders' report" has them all. A change that restarts an answer's search blanks its figures at once.
+- **The door-to-door time** is the mean for the accepted, counted riders. Its parts are walking at both ends, waiting from reaching the curb until the pickup, and riding. Each is rounded by itself to the nearest tenth of a minute, so they may not add up. Riders who are under way when the counted hours end are followed to their doors, while uncounted requests keep coming.
+- **A share** is rounded down to a whole percent. The worst-served area has the lowest exact share, and a tie goes to the first of Downtown, Station, University, Old Town, Market, Docks and Outskirts.
+- **"Who's turned away"** outlines the districts on the map, and marks each door where the third answer's fleet refused a counted request, larger for more refusals. The marks go while that answer is being searched. The switch is off whenever the page opens.
+
 ## The rules
 
 ### Proved
@@ -66,8 +75,8 @@ It has only been drawn on a software GPU, so its frame rate on a real one hasn't
 - When the fleet shrinks, the vans that go off duty first deliver their riders. While paused, added vans appear at once where they'll start, and those that go off duty with no stops disappear.
 - A crowd's people ask one at a time, one in each of the city's seconds, and so not while paused. Until the last has asked, a ring at their corner has a dot for each who's left.
 - When someone is turned away, the nearest idle van drives there.
-- "Fewest vans" is the smallest fleet that accepts at least 90% of the counted requests of five made-up evenings, taken together. Their seeds are 7 to 11, and each starts afresh, with an uncounted quarter of an hour and then two counted hours. A good evening can make up for a bad one, whichever comes first. A larger fleet may still fail, above all with no detour and bridges closed, where extra vans barely help. The map runs on other requests, so its figures differ.
-- The browser keeps your meeting points, closures and sliders, and all its tabs share them. Start over brings back the opening plan. That, Clear and Line avenues each offer Undo for ten seconds. The evening isn't kept, so it starts again with your changes after a reload, or if the browser takes the GPU away.
+- "Fewest vans" is the smallest fleet that accepts at least 90% of the counted requests of five made-up evenings, taken together, and the floor in each area. Their seeds are 7 to 11, and each starts afresh, with an uncounted quarter of an hour and then two counted hours. A good evening can make up for a bad one, whichever comes first. A larger fleet may still fail, above all with no detour and bridges closed, where extra vans barely help. The map runs on other requests, so its figures differ.
+- The browser keeps your meeting points, closures and sliders, and all its tabs share them. A plan that was saved before there was a floor opens at 0%. Start over brings back the opening plan. That, Clear and Line avenues each offer Undo for ten seconds. The evening isn't kept, so it starts again with your changes after a reload, or if the browser takes the GPU away.
 
 ## The code
 
