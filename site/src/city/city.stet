@@ -2,7 +2,7 @@
 import shading { Vec2 }
 import ../rules/routes { Corner, Link, Routes }
 import ./island { Cell, cell }
-import ./layout
+import ./layout { District }
 
 const walking_speed: F32 = 1.4
 
@@ -75,6 +75,10 @@ pub fn City.street_between(self, a: Corner, b: Corner) -> Size? {
 
 pub fn City.nearest_corner(self, at: Vec2) -> Corner {
   @nearest(@corners.size, corner => (@corners[corner] - at).length())
+}
+
+pub fn City.middle_of(self, district: District) -> Corner {
+  @nearest_corner(district.center.place())
 }
 
 pub fn City.corners_within(self, meters: F32, at: Vec2) -> List<Corner> {

@@ -23,7 +23,7 @@ Draft is Json
 // The page opens with a meeting point in each district, which leaves plenty to improve on.
 pub fn Draft.opening(city: City) -> Draft {
   Draft {
-    points: District.all.map(district => city.nearest_corner(district.center.place())),
+    points: District.all.map(district => city.middle_of(district)),
     closed: [],
     fleet_size: 30,
     walk_minutes: 4,
