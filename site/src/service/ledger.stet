@@ -16,6 +16,12 @@ pub fn Counts.total(self) -> Int { @by_area.sum() }
 
 pub fn Counts.add(edit self, area: Area) { @by_area[Int(area)] += 1 }
 
+pub fn Counts.sum(each_one: [Counts]) -> Counts {
+  var sum = Counts()
+  for area in Area.all { sum.by_area[Int(area)] = each_one.sum(counts => counts.of(area)) }
+  sum
+}
+
 // The seconds that some riders spent on each part of their trips, all added up.
 pub data Times { riders: Int = 0, walking: Int = 0, waiting: Int = 0, riding: Int = 0 }
 

@@ -1,13 +1,15 @@
 // How few vans does the city need? A study finds out by replaying five evenings' requests with
 // fleets of different sizes.
+import ../city/areas { Area, Areas }
 import ../city/city { City }
 import ./demand { Demand }
-import ./scenario { Scenario }
+import ./ledger { Counts, Ledger }
+import ./scenario { Percent, Scenario }
 import ./service { FleetSize, Service, max_fleet, van_seats }
 
 part verdict
 
-// A fleet is enough if it accepts this share of all the evenings' requests, taken together.
+// A fleet has to accept this share of all the evenings' requests, taken together.
 pub const target_percent = 90
 
 // There's one for each evening.
@@ -15,11 +17,12 @@ const seeds = [7, 8, 9, 10, 11]
 
 // The vans start out empty, which flatters them, so the first requests aren't counted.
 const warm_up_seconds = 15 * 60
-const counted_seconds = 2 * 3600
+const last_counted_second = warm_up_seconds + 2 * 3600
 
-// An evening is replayed in parts, so that a page that has no worker can draw in between.
-const parts = 5
-const part_seconds = (warm_up_seconds + counted_seconds) / parts
+// An evening is replayed in parts, so that a page that has no worker can draw in between. Each van
+// adds to a second's work, so a large fleet's parts are shorter.
+const part_seconds = 1500
+const part_van_seconds = 60_000
 
 pub table Scheme | title: Str             | seats: Size | has_walks: Bool {
   solo           | "Solo taxis"           | 1           | false
@@ -45,16 +48,16 @@ pub data Bracket { too_few: Int = 0, enough: Int = max_fleet + 1 }
 
 pub fn Bracket.is_settled(self) -> Bool { @enough - @too_few <= 1 }
 
-// What every trial in a study has in common.
-data Setting { city: City, seats: Size, scenario: Scenario }
+// What every trial in a study has in common. `floor` is the share that each area has to get.
+data Setting { city: City, areas: Areas, seats: Size, scenario: Scenario, floor: Percent }
 
-// `requests` has a count for each evening. The fleet on trial is the smallest that hasn't failed,
-// `refusals` has a count for each evening that it has finished, and `replay` is the one under way.
+// `requests` has the counts of each evening. The fleet on trial is the smallest that hasn't failed,
+// `ledgers` has one for each evening that it has finished, and `replay` is the one under way.
 pub type Study {
   setting: Setting,
   bracket: Bracket = Bracket {},
-  requests: List<Int> = [],
-  refusals: List<Int> = [],
+  requests: List<Counts> = [],
+  ledgers: List<Ledger> = [],
   replay: Replay? = none,
 }
   claim 0 <= @bracket.too_few < @bracket.enough <= max_fleet + 1
@@ -63,14 +66,23 @@ pub type Study {
   claim @bracket.enough > max_fleet or is_enough(@bracket.enough, @setting)
   // Nothing is lost or counted twice between one step and the next.
   claim @requests.size <= seeds.size
-    and every evening, count in @requests { count == count_requests(@setting, seeds[evening]) }
-  claim @bracket.is_settled() or is_trial_of(@bracket.too_few + 1, @setting, @refusals, @replay)
+    and every evening, counts in @requests { counts == count_requests(@setting, seeds[evening]) }
+  claim @bracket.is_settled() or is_trial_of(@bracket.too_few + 1, @setting, @ledgers, @replay)
 
-pub fn Study.new(city: City, scheme: Scheme, scenario: Scenario) -> Study {
-  claim result.setting.seats == scheme.seats
+pub fn Study.new(city: City, scheme: Scheme, scenario: Scenario, floor: Percent = 0) -> Study {
+  claim (result.setting.seats, result.setting.floor) == (scheme.seats, floor)
   claim identical(result.setting.scenario, scheme.view_of(scenario))
 
-  Study { setting: Setting { city, seats: scheme.seats, scenario: scheme.view_of(scenario) } }
+  areas = Areas(city, scenario.walks.value)
+  Study {
+    setting: Setting {
+      city,
+      areas,
+      seats: scheme.seats,
+      scenario: scheme.view_of(scenario),
+      floor,
+    },
+  }
 }
 
 // Tries the next size of fleet, and returns what's known so far. No size can be skipped, since an
@@ -107,37 +119,40 @@ pub fn Study.step(edit self) -> Bracket {
 fn Study.continue_trial(edit self) {
   proved require @requests.size == seeds.size and not @bracket.is_settled()
 
-  prove @requests.sum() == seeds.sum(seed => count_requests(@setting, seed))
   size: FleetSize = @bracket.too_few + 1
-  replay = (@replay.take() else Replay(size, @setting, seeds[@refusals.size])).continued()
-  if (@refusals.sum() + replay.refusals) * 100 > @requests.sum() * (100 - target_percent) {
-    proof cannot_recover(size, @setting, @refusals, replay)
-    (@bracket.too_few, @refusals) = (size, [])
-  } else if replay.parts_done < parts {
+  under_way = @replay.take() else Replay(size, @setting, seeds[@ledgers.size])
+  replay = under_way.continued(@setting.areas)
+  refusals = @ledgers.map(ledger => ledger.refused) + [replay.ledger.refused]
+  if are_too_many(refusals, @requests, @setting.floor) {
+    (@bracket.too_few, @ledgers) = (size, [])
+  } else if not replay.is_over() {
     @replay = replay
   } else {
-    @refusals.push(replay.refusals)
-    if @refusals.size == seeds.size {
-      proof has_passed(size, @setting, @refusals)
-      @bracket.enough = size
-    }
+    @ledgers.push(replay.ledger)
+    if @ledgers.size == seeds.size { @bracket.enough = size }
   }
 }
 
+fn are_too_many(refusals: [Counts], requests: [Counts], floor: Percent) -> Bool {
+  (refused, asked) = (Counts.sum(refusals), Counts.sum(requests))
+  refused.total() * 100 > asked.total() * (100 - target_percent)
+    or Area.all.any(area => refused.of(area) * 100 > asked.of(area) * (100 - floor))
+}
+
 // How many requests will come after the warm-up, which is the same for any fleet.
-fn count_requests(setting: Setting, seed: Int) -> Int {
-  var demand = Demand(setting.city, seed), count = 0
-  for second in 0..warm_up_seconds + counted_seconds {
-    is_asked = demand.next(setting.scenario.requests_per_hour) is not none
-    if is_asked and second >= warm_up_seconds { count += 1 }
+fn count_requests(setting: Setting, seed: Int) -> Counts {
+  var demand = Demand(setting.city, seed), counts = Counts()
+  for second in 1..=last_counted_second {
+    request = demand.next(setting.scenario.requests_per_hour) else continue
+    if second > warm_up_seconds { counts.add(setting.areas.at(request.from)) }
   }
 
-  count
+  counts
 }
 
 // ## One evening
 
-data Replay { service: Service, parts_done: Size = 0, refusals: Size = 0 }
+data Replay { service: Service, ledger: Ledger = Ledger() }
 
 fn Replay.new(size: FleetSize, setting: Setting, seed: Int) -> Replay {
   Replay {
@@ -145,14 +160,33 @@ fn Replay.new(size: FleetSize, setting: Setting, seed: Int) -> Replay {
   }
 }
 
-fn Replay.continued(take self) -> Replay {
-  claim result.parts_done == old @parts_done + 1 and result.refusals >= old @refusals
+// An evening goes on, with requests that aren't counted, until its last counted rider is home.
+fn Replay.is_over(self) -> Bool {
+  @service.clock >= last_counted_second and @ledger.is_everyone_home()
+}
 
-  for _ in 0..part_seconds {
-    refused = @service.tick().count(event => event is :offered(_, _, none))
-    if @service.clock > warm_up_seconds { @refusals += refused }
+fn Replay.continued(take self, areas: Areas) -> Replay {
+  var replay = self
+  for _ in 0..min(part_seconds, part_van_seconds / replay.service.fleet_size) {
+    replay = replay.ticked(areas)
+    if replay.is_over() { break }
   }
 
-  @parts_done += 1
+  replay
+}
+
+fn Replay.ticked(take self, areas: Areas) -> Replay {
+  events = @service.tick()
+  is_counted = warm_up_seconds < @service.clock <= last_counted_second
+  for event in events {
+    match event {
+      :offered(journey, _, winner) => if is_counted {
+        @ledger.enter_request(journey, winner is not none, areas)
+      }
+      :served(_, stop) => @ledger.enter_stop(stop, @service.clock)
+      :drove(_, _, _, _, _) => {}
+    }
+  }
+
   self
 }

@@ -4,68 +4,42 @@ part of study
 // This has README.md's numbers, so that it would catch a slip in a constant.
 spec fn is_enough(size: FleetSize, setting: Setting) -> Bool {
   evenings = [7, 8, 9, 10, 11]
-  asked = evenings.sum(seed => count_requests(setting, seed))
-  refused = evenings.sum(seed => Int(replayed(size, setting, seed, parts)?.refusals else 0))
+  asked = evenings.sum(seed => count_requests(setting, seed).total())
+  refused = evenings.sum(seed => replayed(size, setting, seed, 8100)?.ledger.refused.total() else 0)
   (asked - refused) * 100 >= asked * 90
-    and every seed in evenings { replayed(size, setting, seed, parts) is not none }
+    and (every area: Area {
+      asked_there = evenings.sum(seed => count_requests(setting, seed).of(area))
+      refused_there =
+        evenings.sum(seed => replayed(size, setting, seed, 8100)?.ledger.refused.of(area) else 0)
+      (asked_there - refused_there) * 100 >= asked_there * setting.floor
+    })
+    and every seed in evenings { replayed(size, setting, seed, 8100) is not none }
 }
 
 // To a proof, a call that would panic gives none. That's why these three are optional.
-spec fn replayed(size: FleetSize, setting: Setting, seed: Int, parts_done: Int) -> Replay? {
-  if parts_done <= 0 { return begun(size, setting, seed) }
-  one_part_later(try replayed(size, setting, seed, parts_done - 1))
+spec fn replayed(size: FleetSize, setting: Setting, seed: Int, seconds: Int) -> Replay? {
+  if seconds <= 0 { return begun(size, setting, seed) }
+  one_second_later(try replayed(size, setting, seed, seconds - 1), setting.areas)
 }
 
 fn begun(size: FleetSize, setting: Setting, seed: Int) -> Replay? { Replay(size, setting, seed) }
 
-fn one_part_later(replay: Replay) -> Replay? { replay.continued() }
+fn one_second_later(replay: Replay, areas: Areas) -> Replay? { replay.ticked(areas) }
 
 // ## The proof
 
-// How many steps have gone into counting the requests, and into the trial that's under way.
-spec fn Study.progress(self) -> Int {
-  @requests.size + @refusals.size * parts + (@replay?.parts_done else 0)
+// How far the counting of the requests has got, and then the trial that's under way.
+spec fn Study.progress(self) -> (Int, Int, Int) {
+  (@requests.size, @ledgers.size, @replay?.service.clock else 0)
 }
 
-// These are the fleet's refusals on its first few evenings, and the start of its next.
-spec fn is_trial_of(size: FleetSize, setting: Setting, refusals: [Int], replay: Replay?) -> Bool {
-  refusals.size < seeds.size
-    and (every evening, count in refusals {
-      replayed(size, setting, seeds[evening], parts)?.refusals == count
+// These are the ledgers of the fleet's first few evenings, and the start of its next.
+spec fn is_trial_of(size: FleetSize, setting: Setting, ledgers: [Ledger], replay: Replay?) -> Bool {
+  ledgers.size < seeds.size
+    and (every evening, ledger in ledgers {
+      replayed(size, setting, seeds[evening], 8100)?.ledger.refused == ledger.refused
     })
     and if replay is some(so_far) {
-      so_far.parts_done < parts
-        and identical(replay, replayed(size, setting, seeds[refusals.size], so_far.parts_done))
+      identical(replay, replayed(size, setting, seeds[ledgers.size], so_far.service.clock))
     }
-}
-
-proof fn has_passed(size: FleetSize, setting: Setting, refusals: [Int]) {
-  require refusals.size == seeds.size and every evening, count in refusals {
-    replayed(size, setting, seeds[evening], parts)?.refusals == count
-  }
-
-  require refusals.sum() * 10 <= seeds.sum(seed => count_requests(setting, seed))
-  claim is_enough(size, setting)
-
-  prove refusals == [refusals[0], refusals[1], refusals[2], refusals[3], refusals[4]]
-}
-
-// However well the rest of its evenings go, a fleet that has refused this many will fail.
-proof fn cannot_recover(size: FleetSize, setting: Setting, refusals: [Int], replay: Replay) {
-  require is_trial_of(size, setting, refusals, none) and replay.parts_done <= parts
-  require replayed(size, setting, seeds[refusals.size], replay.parts_done)?.refusals
-    == replay.refusals
-  require (refusals.sum() + replay.refusals) * 10 > seeds.sum(seed => count_requests(setting, seed))
-  claim not is_enough(size, setting)
-
-  refusals_only_grow(size, setting, seeds[refusals.size], replay.parts_done, parts)
-}
-
-proof fn refusals_only_grow(size: FleetSize, setting: Setting, seed: Int, sooner: Int, later: Int) {
-  require 0 <= sooner <= later
-  claim if replayed(size, setting, seed, later) is some(last) {
-    replayed(size, setting, seed, sooner) is some(first) and first.refusals <= last.refusals
-  }
-
-  if sooner < later { refusals_only_grow(size, setting, seed, sooner, later - 1) }
 }
