@@ -221,12 +221,15 @@ test "with a tiny fleet, most requests are turned away" {
 
 test "each slider says where it stands" {
   tab = open_tab("/")
-  expect tab.texts(css("output")) == ["30", "50%", "4 min", "450 an hour"]
+  expect tab.texts(css("output")) == ["30", "50%", "4 min", "450 an hour", "0%"]
   tab.type("Vans", "12")
   tab.type("Allowed detour", "80")
   tab.type("Longest walk", "2")
   tab.type("Requests", "700")
-  expect tab.texts(css("output")) == ["12", "80%", "2 min", "700 an hour"]
+  tab.type("Every area gets", "85")
+  expect tab.texts(css("output")) == ["12", "80%", "2 min", "700 an hour", "85%"]
+  expect ["min", "max", "step"].map(name => tab.attribute("Every area gets", name) else "")
+    == ["0", "100", "5"]
 }
 
 test "a meeting point can be added, dragged and removed" {
@@ -730,6 +733,7 @@ type Change =
   | detour(Notch)
   | longest_walk(Notch)
   | requests(Notch)
+  | floor(Notch)
   | toggle_point(Notch)
   | toggle_street(Notch)
   | line_avenues
@@ -750,6 +754,7 @@ fn make(tab: BrowserTab, change: Change) {
     :detour(notch) => tab.type("Allowed detour", "{notch * 20}")
     :longest_walk(notch) => tab.type("Longest walk", "{notch}")
     :requests(notch) => tab.type("Requests", "{50 + notch * 150}")
+    :floor(notch) => tab.type("Every area gets", "{notch * 20}")
     :toggle_point(steps) => use_tool(tab, "1", steps)
     :toggle_street(steps) => use_tool(tab, "2", steps)
     :line_avenues => tab.click("Line avenues")
@@ -825,7 +830,7 @@ test "Undo is withdrawn once another tab has changed the plan" {
 test "starting over brings back the opening plan" {
   tab = open_tab("/")
   opening = settings_of(tab)
-  for change in [Change.vans(2), :detour(0), :toggle_point(3), :toggle_street(3)] {
+  for change in [Change.vans(2), :detour(0), :floor(4), :toggle_point(3), :toggle_street(3)] {
     make(tab, change)
   }
 
@@ -839,9 +844,10 @@ test "two tabs work on one plan, and neither undoes the other's changes" {
   make(first, :toggle_point(3))
   make(second, :toggle_street(3))
   make(first, :vans(2))
+  make(second, :floor(4))
   for tab in [first, second] {
     expect settings_of(tab)
-      == ["41", "50%", "4 min", "450 an hour", "7 meeting points", "1 closed street"]
+      == ["41", "50%", "4 min", "450 an hour", "80%", "7 meeting points", "1 closed street"]
   }
 }
 
@@ -850,7 +856,7 @@ test "the plan can still be changed when it can't be saved" {
   tab.set_storage_full(true)
   make(tab, :toggle_point(3))
   make(tab, :toggle_street(3))
-  expect settings_of(tab)[4..] == ["7 meeting points", "1 closed street"]
+  expect settings_of(tab)[5..] == ["7 meeting points", "1 closed street"]
 }
 
 // The three bridges can't all be closed, and there's no corner 380 or street 9000.
@@ -861,7 +867,7 @@ test "a saved plan that doesn't fit the city keeps its sliders and its other poi
   tab.store(:local, "draft", "\{\"points\": [12, 380], \"closed\": {closed}, {sliders}}")
   tab.reload()
   expect settings_of(tab)
-    == ["9", "0%", "2 min", "50 an hour", "1 meeting point", "0 closed streets"]
+    == ["9", "0%", "2 min", "50 an hour", "0%", "1 meeting point", "0 closed streets"]
 }
 
 test "on a phone, the map and the panel both fit" {
@@ -870,4 +876,63 @@ test "on a phone, the map and the panel both fit" {
   expect not tab.overflows_horizontally(css("html"))
   expect tab.bounding_box(css("canvas")).height > 400.0
   expect tab.bounding_box(css(".panel")).width == 390.0
+}
+
+// ## The floor
+
+fn fleets(tab: BrowserTab) -> List<Text> { tab.texts(css(".estimate strong")) }
+
+fn set_floor(tab: BrowserTab, percent: Int) {
+  tab.type("Every area gets", "{percent}")
+  wait(2s)
+}
+
+test "the floor is kept after a reload, Start over resets it, and Undo restores it" {
+  set_time_limit(720s)
+  tab = open_tab("/")
+  tab.type("Every area gets", "90")
+  tab.reload()
+  expect tab.value("Every area gets") == "90"
+  tab.click("Start over")
+  wait(2s)
+  expect tab.value("Every area gets") == "0" and fleets(tab) == ["47", "36", "29"]
+
+  tab.click("Undo")
+  expect fleets(tab) == ["…", "…", "…"]
+  wait(2s)
+  expect tab.value("Every area gets") == "90" and fleets(tab) == ["52", "45", "35"]
+  expect tab.is_visible("Your meeting points save 10 vans.") and tab.is_visible("Try 35")
+  expect tab.is_visible(
+    "Fewest vans that serve 90% of requests, and 90% in every area, over five evenings together"
+  )
+}
+
+test "a plan that was saved before there was a floor opens whole, at 0%" {
+  set_time_limit(720s)
+  tab = open_tab("/")
+  streets = `"points": [164, 199, 60, 48, 291, 257], "closed": [26, 46]`
+  sliders = `"fleet_size": 30, "walk_minutes": 4, "detour_percent": 0, "requests_per_hour": 450`
+  tab.store(:local, "draft", "\{{streets}, {sliders}}")
+  tab.reload()
+  wait(2s)
+  expect settings_of(tab)
+    == ["30", "0%", "4 min", "450 an hour", "0%", "6 meeting points", "2 closed streets"]
+  expect fleets(tab) == ["54", "52", "40"]
+  set_floor(tab, 95)
+  expect fleets(tab) == ["118", "120", "98"]
+}
+
+test "the floor changes nothing in the map's own evening" {
+  set_time_limit(720s)
+  figures = [0, 80].map(floor => {
+    tab = open_map()
+    tab.type("Every area gets", "{floor}")
+    tab.click("Fast")
+    skip(tab, 5s)
+    seen = tab.texts(css(".figures dd, time"))
+    tab.close()
+    seen
+  })
+
+  expect figures[0] == figures[1] and figures[0].has("20:30")
 }

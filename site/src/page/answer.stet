@@ -1,7 +1,7 @@
 // The planner's question, and its answer: how few vans would do?
 import worker
 import ../service/service { max_fleet }
-import ../service/study { Bracket, Scheme, Study, target_percent }
+import ../service/study { Bracket, Scheme, Study }
 import ./planner
 import ./wording
 
@@ -16,7 +16,7 @@ fn fewest(scheme: Scheme) -> Int? {
 
 pub view Answer() {
   <section class="answer">
-    <h2>"Fewest vans that serve {target_percent}% of requests over five evenings together"</h2>
+    <h2>{wording.heading(planner.floor)}</h2>
     for scheme in Scheme.all { <Estimate scheme={scheme}/> }
     <div class="verdict">
       if @brackets.any(bracket => not bracket.is_settled()) {
@@ -38,12 +38,12 @@ view Estimate(scheme: Scheme) {
   live bracket = @brackets[Int(scheme)]
 
   task search {
-    restart on @terms
+    restart on @terms, planner.floor
 
     // The pause saves starting a worker at each step of a drag.
     @brackets[Int(scheme)] = Bracket {}
     await sleep(300ms)
-    fresh = Study(planner.city, scheme, planner.scenario)
+    fresh = Study(planner.city, scheme, planner.scenario, floor: planner.floor)
     var kept = await worker.keep(() => fresh) else return await search_here(scheme, fresh)
     while not @bracket.is_settled() {
       narrower = await kept.run((edit search) => search.narrow())

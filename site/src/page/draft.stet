@@ -16,6 +16,7 @@ pub data Draft {
   walk_minutes: WalkMinutes,
   detour_percent: Percent,
   requests_per_hour: RequestsPerHour,
+  floor_percent: Percent = 0,
 }
 
 Draft is Json
@@ -29,6 +30,7 @@ pub fn Draft.opening(city: City) -> Draft {
     walk_minutes: 4,
     detour_percent: 50,
     requests_per_hour: 450,
+    floor_percent: 0,
   }
 }
 

@@ -53,6 +53,14 @@ view Sliders() {
       step={50}
       on.slide={planner.set_demand(value)}
     />
+    <Slider
+      label="Every area gets"
+      shown="{planner.floor}%"
+      setting={planner.floor}
+      most={100}
+      step={5}
+      on.slide={planner.set_floor(value)}
+    />
     <div class="presets">
       <span>{planner.scenario.points.size.with_noun("meeting point", "meeting points")}</span>
       <button class="small" on.click={planner.line_avenues()}>"Line avenues"</button>

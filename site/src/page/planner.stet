@@ -19,6 +19,9 @@ live streets = with_closures(@all_open, @closed)
 pub live scenario = @saved.value.laid_over(@streets)
 pub live fleet_size = @saved.value.fleet_size
 
+// The floor only judges a fleet, so it's kept out of the scenario that the vans work to.
+pub live floor = @saved.value.floor_percent
+
 pub fn set_fleet_size(size: FleetSize) { @saved.change(it => it.fleet_size = size) }
 
 pub fn set_detour(percent: Percent) { @saved.change(it => it.detour_percent = percent) }
@@ -26,6 +29,8 @@ pub fn set_detour(percent: Percent) { @saved.change(it => it.detour_percent = pe
 pub fn set_longest_walk(minutes: WalkMinutes) { @saved.change(it => it.walk_minutes = minutes) }
 
 pub fn set_demand(rate: RequestsPerHour) { @saved.change(it => it.requests_per_hour = rate) }
+
+pub fn set_floor(percent: Percent) { @saved.change(it => it.floor_percent = percent) }
 
 // ## Meeting points
 

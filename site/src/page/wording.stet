@@ -1,4 +1,5 @@
 // How times and figures are written.
+import ../service/study { target_percent }
 
 const opening_hour = 20
 
@@ -14,6 +15,11 @@ test time_of_day {
 
 pub fn figure(value: F64?, decimals: Size, unit: Str = "") -> Text {
   if value is some(number) { "{number.to_fixed(decimals)}{unit}" } else { "–" }
+}
+
+pub fn heading(floor: Int) -> Text {
+  in_each = if floor > 0 { ", and {floor}% in every area," } else { "" }
+  "Fewest vans that serve {target_percent}% of requests{in_each} over five evenings together"
 }
 
 pub fn saving(vans: Int) -> Text {

@@ -18,7 +18,10 @@ pub fn Counts.add(edit self, area: Area) { @by_area[Int(area)] += 1 }
 
 pub fn Counts.sum(each_one: [Counts]) -> Counts {
   var sum = Counts()
-  for area in Area.all { sum.by_area[Int(area)] = each_one.sum(counts => counts.of(area)) }
+  for area in Area.all {
+    sum.by_area[Int(area)] = each_one.sum(counts => counts.of(area))
+  }
+
   sum
 }
 
