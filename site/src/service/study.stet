@@ -4,6 +4,7 @@ import ../city/areas { Area, Areas }
 import ../city/city { City }
 import ./demand { Demand }
 import ./ledger { Counts, Ledger }
+import ./report { Report }
 import ./scenario { Percent, Scenario }
 import ./service { FleetSize, Service, max_fleet, van_seats }
 
@@ -115,7 +116,13 @@ pub fn Study.step(edit self) -> Bracket {
   @bracket
 }
 
-// Most trials are of fleets that are far too small, so each stops as soon as it's lost.
+// The figures of the answer's own trial, or of the largest fleet's if none is enough.
+pub fn Study.report(self) -> Report? {
+  if @bracket.is_settled() { Report(min(@bracket.enough, max_fleet), @ledgers) } else { none }
+}
+
+// Most trials are of fleets that are far too small, so each stops as soon as it's lost. The largest
+// fleet's always runs to the end, since its figures are wanted even if it fails.
 fn Study.continue_trial(edit self) {
   proved require @requests.size == seeds.size and not @bracket.is_settled()
 
@@ -123,13 +130,15 @@ fn Study.continue_trial(edit self) {
   under_way = @replay.take() else Replay(size, @setting, seeds[@ledgers.size])
   replay = under_way.continued(@setting.areas)
   refusals = @ledgers.map(ledger => ledger.refused) + [replay.ledger.refused]
-  if are_too_many(refusals, @requests, @setting.floor) {
+  is_lost = are_too_many(refusals, @requests, @setting.floor)
+  if is_lost and size < max_fleet {
     (@bracket.too_few, @ledgers) = (size, [])
   } else if not replay.is_over() {
     @replay = replay
   } else {
     @ledgers.push(replay.ledger)
-    if @ledgers.size == seeds.size { @bracket.enough = size }
+    if @ledgers.size < seeds.size { return }
+    if is_lost { @bracket.too_few = size } else { @bracket.enough = size }
   }
 }
 

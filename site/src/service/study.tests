@@ -2,8 +2,10 @@ import shading { vec2 }
 import tasks
 import ../city/layout { District }
 import ../rules/plan { Errand }
-import ../rules/routes { Routes }
-import ./scenario { Journey }
+import ../rules/routes { Corner, Routes }
+import ./ledger { Times }
+import ./meddling { AnyCorner, AnyStreet }
+import ./scenario { Journey, WalkMinutes }
 
 fn with_district_points(city: City) -> Scenario {
   var scenario = Scenario(city)
@@ -14,11 +16,15 @@ fn with_district_points(city: City) -> Scenario {
   scenario
 }
 
-fn answer_for(city: City, scheme: Scheme, scenario: Scenario, floor: Percent = 0) -> Int {
+fn settled(city: City, scheme: Scheme, scenario: Scenario, floor: Percent) -> Study {
   var study = Study(city, scheme, scenario, floor: floor)
   for _ in 0..max_fleet { _ = study.narrow() }
   expect study.bracket.is_settled()
-  study.bracket.enough
+  study
+}
+
+fn answer_for(city: City, scheme: Scheme, scenario: Scenario, floor: Percent = 0) -> Int {
+  settled(city, scheme, scenario, floor).bracket.enough
 }
 
 // Whether each counted request of a whole evening is accepted, worked out without a Study.
@@ -114,20 +120,22 @@ test "exactly 90% is enough" {
   expect answer_for(city, :shared, scenario) == 5
 }
 
-// A test's CPU time is a count of steps. A whole evening with the last fleet counts as 55 ms.
+// A test's CPU time is a count of steps. A whole evening with 29 vans counts as 55 ms.
 test "no step of a search holds the page up for even half an evening's replay" {
   set_time_limit(120s)
   city = City()
-  var study = Study(city, :meeting, with_district_points(city))
+  (floor, answer) = each((0, 29), (100, 108))
+  var study = Study(city, :meeting, with_district_points(city), floor: floor)
   while not study.bracket.is_settled() {
     study = tasks.isolated(limits: tasks.Limits { cpu: :total(27ms) }, () => {
       var next = copy study
       _ = next.step()
+      _ = next.report()
       next
     })
   }
 
-  expect study.bracket.enough == 29
+  expect study.bracket.enough == answer
 }
 
 // With so few requests, one refusal more or less often decides a trial.
@@ -170,7 +178,14 @@ test "only the scheme with a walk depends on the meeting points, and all depend 
 // ## The floor
 
 // A counted request, and its rider's times if they were accepted.
-data Outcome { door: Int, is_accepted: Bool, walking: Int = 0, waiting: Int = 0, riding: Int = 0 }
+data Outcome {
+  door: Corner,
+  is_accepted: Bool,
+  walking: Int = 0,
+  waiting: Int = 0,
+  riding: Int = 0,
+  is_followed_home: Bool = false,
+}
 
 // The five evenings, worked out without a Study or a Ledger. Each runs on for a whole hour.
 fn outcomes_of(city: City, scenario: Scenario, size: FleetSize, seats: Size) -> List<Outcome> {
@@ -192,8 +207,15 @@ fn outcomes_of(city: City, scenario: Scenario, size: FleetSize, seats: Size) -> 
       (some(boarded), some(left)) = (stops.get((rider, :pick_up)), stops.get((rider, :drop_off)))
         else panic("rider {rider} is still under way")
       (first, last) = (Int(journey.first_walk.seconds), Int(journey.last_walk.seconds))
-      waiting = boarded - (journey.asked_at + first)
-      Outcome { door, is_accepted, walking: first + last, waiting, riding: left - boarded }
+      (waiting, riding) = (boarded - (journey.asked_at + first), left - boarded)
+      Outcome {
+        door,
+        is_accepted,
+        walking: first + last,
+        waiting,
+        riding,
+        is_followed_home: left > 8100,
+      }
     })
   })
 }
@@ -254,4 +276,93 @@ test "at every floor, the answer is the smallest fleet that a plain count passes
       else panic("twenty vans would do")
     expect (floor, answer_for(city, :meeting, scenario, floor: floor)) == (floor, fewer + 1)
   }
+}
+
+// ## The riders' report
+
+fn report_for(city: City, scheme: Scheme, scenario: Scenario, floor: Percent) -> Report {
+  settled(city, scheme, scenario, floor).report() else panic("the search is over")
+}
+
+fn expect_plain_figures(report: Report, outcomes: [Outcome], walks: Routes) {
+  expect Area.all.map(area => (report.share(area).accepted, report.share(area).asked))
+    == shares_of(outcomes, walks)
+  expect report.refused_doors == outcomes.filter(it => not it.is_accepted).map(it => it.door)
+  expect report.times == Times {
+    riders: outcomes.count(it => it.is_accepted),
+    walking: outcomes.sum(it => it.walking),
+    waiting: outcomes.sum(it => it.waiting),
+    riding: outcomes.sum(it => it.riding),
+  }
+}
+
+test "with a walk, the opening plan's 4,026 riders are timed, with the 376 who get home late" {
+  set_time_limit(120s)
+  city = City()
+  scenario = with_district_points(city)
+  (report, outcomes) = (report_for(city, :meeting, scenario, 0), outcomes_of(city, scenario, 29, 6))
+  expect report.times
+    == Times { riders: 4026, walking: 582_168, waiting: 498_684, riding: 1_806_275 }
+  expect outcomes.count(outcome => outcome.is_followed_home) == 376
+  expect_plain_figures(report, outcomes, scenario.walks.value)
+}
+
+test "the doors where the opening plan's fleet refuses people, with and without a floor" {
+  set_time_limit(120s)
+  city = City()
+  (floor, doors, refusals, worst, most) =
+    each((0, 190, 440, [139, 164], 9), (90, 127, 236, [139], 7))
+  counts = report_for(city, :meeting, with_district_points(city), floor).refusals_by_door()
+  expect (counts.size, counts.values().sum(), counts.values().max())
+    == (doors, refusals, some(most))
+  expect counts.keys().filter(door => counts.get(door) == most).sorted() == worst
+  if floor == 0 { expect not counts.has(199) }
+}
+
+test "if no fleet is enough, the report has all five evenings of 120 vans, and none comes sooner" {
+  set_time_limit(120s)
+  city = City()
+  var scenario = Scenario(city)
+  scenario.requests_per_hour = 900
+  var study = Study(city, :solo, scenario, floor: 100)
+  while not study.bracket.is_settled() {
+    expect study.report() is none
+    _ = study.step()
+  }
+
+  report = study.report() else panic("the search is over")
+  expect (study.bracket.too_few, report.fleet_size) == (120, 120)
+  expect_plain_figures(report, outcomes_of(city, scenario, 120, 1), scenario.walks.value)
+}
+
+type FewPoints = List<AnyCorner> where it.size <= 8
+type FewRequests = Int where 0 <= it <= 50
+
+data SmallPlan {
+  points: FewPoints,
+  closed: AnyStreet?,
+  walk_minutes: WalkMinutes,
+  detour_percent: Percent,
+  requests_per_hour: FewRequests,
+}
+
+test "any plan's report has the figures of a plain count, for a fleet that passes" (
+  plan: SmallPlan,
+  scheme: Scheme,
+  floor: Percent,
+) {
+  set_time_limit(120s)
+  city = City()
+  var scenario = Scenario(city)
+  if plan.closed is some(street) { _ = scenario.toggle_street(street) }
+  scenario.points = plan.points.map(point => Corner(point))
+  scenario.walk_minutes = plan.walk_minutes
+  scenario.detour_percent = plan.detour_percent
+  scenario.requests_per_hour = plan.requests_per_hour
+  study = settled(city, scheme, scenario, floor)
+  report = study.report() else panic("the search is over")
+  outcomes = outcomes_of(city, scheme.view_of(scenario), report.fleet_size, scheme.seats)
+  expect_plain_figures(report, outcomes, scenario.walks.value)
+  expect passes(outcomes, scenario.walks.value, floor)
+    == (study.bracket.enough == report.fleet_size)
 }
