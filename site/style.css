@@ -33,6 +33,7 @@ main { display: grid; grid-template-columns: 21rem 1fr; height: 100dvh; }
 
 .estimate strong { font-size: 1.15rem; font-variant-numeric: tabular-nums; }
 .estimate.meeting strong { color: var(--mint); }
+.panel .cost { grid-column: 1 / -1; min-height: 1lh; margin: 0.1rem 0 0; font-size: 0.75rem; }
 .bar { position: relative; grid-column: 1 / -1; height: 0.55rem; }
 
 .bar div {

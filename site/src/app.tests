@@ -936,3 +936,62 @@ test "the floor changes nothing in the map's own evening" {
 
   expect figures[0] == figures[1] and figures[0].has("20:30")
 }
+
+// ## Each answer's figures
+
+fn costs(tab: BrowserTab) -> List<Text> { tab.texts(css(".cost")) }
+
+const opening_costs: List<Text> = [
+  "8.4 min door to door · worst: Docks 84%",
+  "10.3 min door to door · worst: Downtown 84%",
+  "12.0 min door to door · worst: Outskirts 77%",
+]
+
+test "each answer has its door-to-door time and its worst-served area, whatever Vans says" {
+  set_time_limit(720s)
+  tab = open_tab("/")
+  expect costs(tab) == ["", "", ""]
+  wait(2s)
+  expect costs(tab) == opening_costs
+  tab.type("Vans", "12")
+  expect fleets(tab) == ["47", "36", "29"] and costs(tab) == opening_costs
+  tab.type("Every area gets", "5")
+  expect costs(tab) == ["", "", ""]
+}
+
+test "on a quiet evening, meeting points can cost a van, and a tie for worst goes to Downtown" {
+  set_time_limit(720s)
+  tab = open_tab("/")
+  tab.type("Requests", "50")
+  set_floor(tab, 95)
+  expect fleets(tab) == ["27", "12", "13"] and tab.is_visible("Your meeting points cost 1 van.")
+  set_floor(tab, 100)
+  expect fleets(tab) == ["35", "20", "20"]
+  expect costs(tab).map(cost => cost.ends_with("worst: Downtown 100%")) == [true, true, true]
+}
+
+test "an answer that's over 120 has the figures of 120 vans, and says so" {
+  set_time_limit(720s)
+  tab = open_tab("/")
+  set_floor(tab, 100)
+  expect fleets(tab) == ["over 120", "over 120", "108"]
+  expect costs(tab)[..2] == [
+    "With 120 vans: 6.5 min door to door · worst: Docks 99%",
+    "With 120 vans: 8.9 min door to door · worst: Downtown 99%",
+  ]
+
+  expect not costs(tab)[2].contains("vans")
+}
+
+test "the panel settles on the latest floor's answer, and stays there" {
+  set_time_limit(720s)
+  tab = open_tab("/")
+  tab.type("Every area gets", "95")
+  wait(300ms)
+  expect fleets(tab) == ["…", "…", "…"]
+  tab.type("Every area gets", "80")
+  for _ in 0..10 {
+    wait(2s)
+    expect fleets(tab) == ["47", "36", "30"] and costs(tab)[2].ends_with("worst: Outskirts 80%")
+  }
+}

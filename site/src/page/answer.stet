@@ -1,16 +1,22 @@
 // The planner's question, and its answer: how few vans would do?
 import worker
 import ../service/service { max_fleet }
-import ../service/study { Bracket, Scheme, Study }
+import ../service/study { Finding, Progress, Scheme, Study }
 import ./planner
 import ./wording
 
 // There's one for each scheme.
-var brackets = Scheme.all.map(_ => Bracket {})
+var findings = List.filled<Finding?>(Scheme.all.size, none)
+live questions = Scheme.all.map(scheme => scheme.question(planner.scenario, planner.floor))
+
+// How far the search has got with the plan as it is now.
+pub fn progress(scheme: Scheme) -> Progress {
+  @findings[Int(scheme)]?.progress_on(@questions[Int(scheme)]) else Progress {}
+}
 
 // The answer is none until the study is over, and also if no fleet is large enough.
-fn fewest(scheme: Scheme) -> Int? {
-  bracket = @brackets[Int(scheme)]
+pub fn fewest(scheme: Scheme) -> Int? {
+  bracket = progress(scheme).bracket
   if bracket.is_settled() and bracket.enough <= max_fleet { bracket.enough } else { none }
 }
 
@@ -19,7 +25,7 @@ pub view Answer() {
     <h2>{wording.heading(planner.floor)}</h2>
     for scheme in Scheme.all { <Estimate scheme={scheme}/> }
     <div class="verdict">
-      if @brackets.any(bracket => not bracket.is_settled()) {
+      if Scheme.all.any(scheme => not progress(scheme).bracket.is_settled()) {
         <p>"Replaying the evenings with other fleets…"</p>
       } else if fewest(:meeting) is some(with_walk) {
         if fewest(:shared) is some(without) {
@@ -34,20 +40,24 @@ pub view Answer() {
 }
 
 view Estimate(scheme: Scheme) {
-  live terms = scheme.view_of(planner.scenario).terms()
-  live bracket = @brackets[Int(scheme)]
+  live question = @questions[Int(scheme)]
+  live bracket = progress(scheme).bracket
 
   task search {
-    restart on @terms, planner.floor
+    restart on @question
 
     // The pause saves starting a worker at each step of a drag.
-    @brackets[Int(scheme)] = Bracket {}
+    @findings[Int(scheme)] = none
     await sleep(300ms)
     fresh = Study(planner.city, scheme, planner.scenario, floor: planner.floor)
     var kept = await worker.keep(() => fresh) else return await search_here(scheme, fresh)
     while not @bracket.is_settled() {
-      narrower = await kept.run((edit search) => search.narrow())
-      @brackets[Int(scheme)] = narrower
+      finding = await kept.run((edit search) => {
+        _ = search.narrow()
+        search.finding()
+      })
+
+      @findings[Int(scheme)] = finding
     }
   }
 
@@ -67,13 +77,21 @@ view Estimate(scheme: Scheme) {
       <div class="maybe" style.width="{bar_percent(@bracket.enough)}%"></div>
       <div style.width="{bar_percent(@bracket.too_few + 1)}%"></div>
     </div>
+    <p class="cost">
+      if progress(scheme).report is some(report) {
+        if fewest(scheme) is none { "With {report.fleet_size} vans: " }
+        "{wording.minutes(report.mean_tenths(report.times.door_to_door()))} min door to door"
+        " · worst: {wording.worst_served(report)}"
+      }
+    </p>
   </div>
 }
 
 // Without a network, there may be no worker. The map then stutters, but the answer comes.
 fn search_here(scheme: Scheme, take study: Study) {
-  while not @brackets[Int(scheme)].is_settled() {
-    @brackets[Int(scheme)] = study.step()
+  while not progress(scheme).bracket.is_settled() {
+    _ = study.step()
+    @findings[Int(scheme)] = study.finding()
     await sleep(4ms)
   }
 }

@@ -1,4 +1,5 @@
 // How times and figures are written.
+import ../service/report { Report }
 import ../service/study { target_percent }
 
 const opening_hour = 20
@@ -15,6 +16,22 @@ test time_of_day {
 
 pub fn figure(value: F64?, decimals: Size, unit: Str = "") -> Text {
   if value is some(number) { "{number.to_fixed(decimals)}{unit}" } else { "–" }
+}
+
+pub fn minutes(tenths: Int?) -> Text {
+  if tenths is some(count) { "{count / 10}.{count % 10}" } else { "–" }
+}
+
+test minutes {
+  0    => "0.0"
+  120  => "12.0"
+  84   => "8.4"
+  none => "–"
+}
+
+pub fn worst_served(report: Report) -> Text {
+  area = report.worst_served()
+  "{area.title()} {report.share(area).percent()}%"
 }
 
 pub fn heading(floor: Int) -> Text {

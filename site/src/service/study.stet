@@ -5,9 +5,10 @@ import ../city/city { City }
 import ./demand { Demand }
 import ./ledger { Counts, Ledger }
 import ./report { Report }
-import ./scenario { Percent, Scenario }
+import ./scenario { Percent, Scenario, Terms }
 import ./service { FleetSize, Service, max_fleet, van_seats }
 
+part finding
 part verdict
 
 // A fleet has to accept this share of all the evenings' requests, taken together.
@@ -117,7 +118,7 @@ pub fn Study.step(edit self) -> Bracket {
 }
 
 // The figures of the answer's own trial, or of the largest fleet's if none is enough.
-pub fn Study.report(self) -> Report? {
+fn Study.report(self) -> Report? {
   if @bracket.is_settled() { Report(min(@bracket.enough, max_fleet), @ledgers) } else { none }
 }
 

@@ -366,3 +366,21 @@ test "any plan's report has the figures of a plain count, for a fleet that passe
   expect passes(outcomes, scenario.walks.value, floor)
     == (study.bracket.enough == report.fleet_size)
 }
+
+test "a finding only answers its own question" {
+  city = City()
+  var scenario = with_district_points(city)
+  scenario.requests_per_hour = 10
+  finding = settled(city, :meeting, scenario, 50).finding()
+  expect finding.progress_on(Scheme.meeting.question(scenario, 50)).report is not none
+
+  var moved = copy scenario
+  moved.points[0] = 139
+  for other in [
+    Scheme.meeting.question(scenario, 55),
+    Scheme.meeting.question(moved, 50),
+    Scheme.shared.question(scenario, 50),
+  ] {
+    expect finding.progress_on(other) == Progress {}
+  }
+}
