@@ -97,9 +97,16 @@ main { display: grid; grid-template-columns: 21rem 1fr; height: 100dvh; }
 .legend .red svg { color: #ff4d4d; }
 
 .help { width: min(36rem, 92vw); background: #12172b; }
-.panel .help h2 { font-size: 1.2rem; outline: none; }
+.panel dialog h2 { font-size: 1.2rem; outline: none; }
 .panel .help p { margin: 0 0 0.7rem; color: inherit; }
-.help button { margin-top: 1rem; }
+.panel dialog button { margin-top: 1rem; }
+
+.report { width: min(46rem, 92vw); max-width: none; background: #12172b; }
+.panel .report p { margin: 0.6rem 0; }
+.panel .report .caveat { color: inherit; }
+.report tr { --row-background: #12172b; height: auto; }
+.report th, .report td { height: auto; padding-block: 0.35rem; white-space: normal; background: none; }
+.report tbody tr:first-child, .report tr:has(.total) { font-weight: 600; color: var(--mint); }
 
 /* The map */
 
@@ -242,5 +249,7 @@ main { display: grid; grid-template-columns: 21rem 1fr; height: 100dvh; }
   .toolbar .glass { margin-left: 0.75rem; }
   .toolbar p { text-align: left; margin: 0 0.75rem; font-size: 0.72rem; }
   .van-card { top: 3.8rem; max-height: 30%; }
+  .report { padding-inline: 0.8rem; }
+  .report th, .report td { padding-inline: 0.2rem; font-size: 0.72rem; }
   .panel { order: 1; border-right: 0; border-top: 1px solid var(--line); }
 }

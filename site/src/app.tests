@@ -968,6 +968,8 @@ test "on a quiet evening, meeting points can cost a van, and a tie for worst goe
   set_floor(tab, 100)
   expect fleets(tab) == ["35", "20", "20"]
   expect costs(tab).map(cost => cost.ends_with("worst: Downtown 100%")) == [true, true, true]
+  tab.click("Riders' report")
+  expect report_lines(tab)[8] == "Whole city|476|476 (100%)|476 (100%)|476 (100%)"
 }
 
 test "an answer that's over 120 has the figures of 120 vans, and says so" {
@@ -981,6 +983,13 @@ test "an answer that's over 120 has the figures of 120 vans, and says so" {
   ]
 
   expect not costs(tab)[2].contains("vans")
+  tab.click("Riders' report")
+  expect report_lines(tab)[0] == "Fewest vans||over 120|over 120|108"
+  expect (report_column(tab, 2)[6], report_column(tab, 3)[1]) == ("291 (99%)", "873 (99%)")
+  expect tab.texts(css(".caveat")) == [
+    "Solo taxis: no fleet passes, so these are the figures of 120 vans.",
+    "Shared, door to door: no fleet passes, so these are the figures of 120 vans.",
+  ]
 }
 
 test "the panel settles on the latest floor's answer, and stays there" {
@@ -994,4 +1003,74 @@ test "the panel settles on the latest floor's answer, and stays there" {
     wait(2s)
     expect fleets(tab) == ["47", "36", "30"] and costs(tab)[2].ends_with("worst: Outskirts 80%")
   }
+
+  tab.click("Riders' report")
+  expect report_column(tab, 4)[7] == "881 (80%)"
+}
+
+// ## The riders' report
+
+// Each of the open report's lines, with a bar between its cells.
+fn report_lines(tab: BrowserTab) -> List<Text> {
+  tab.texts(css("dialog tbody td")).chunks(5).map(cells => cells.join("|"))
+}
+
+fn report_column(tab: BrowserTab, column: Size) -> List<Text> {
+  tab.texts(css("dialog tbody td")).chunks(5).map(cells => cells[column])
+}
+
+const opening_report: List<Text> = [
+  "Fewest vans||47|36|29",
+  "Downtown|879|830 (94%)|739 (84%)|808 (91%)",
+  "Station|588|563 (95%)|576 (97%)|576 (97%)",
+  "University|625|557 (89%)|563 (90%)|583 (93%)",
+  "Old Town|518|492 (94%)|516 (99%)|511 (98%)",
+  "Market|472|433 (91%)|434 (91%)|440 (93%)",
+  "Docks|292|248 (84%)|258 (88%)|264 (90%)",
+  "Outskirts|1,092|953 (87%)|939 (85%)|844 (77%)",
+  "Whole city|4,466|4,076 (91%)|4,025 (90%)|4,026 (90%)",
+  "Walking||0.0|0.0|2.4",
+  "Waiting||3.6|2.6|2.1",
+  "Riding||4.7|7.7|7.5",
+  "Door to door||8.4|10.3|12.0",
+]
+
+test "the report has the three answers side by side, and Vans changes none of them" {
+  set_time_limit(720s)
+  tab = open_tab("/")
+  wait(2s)
+  tab.type("Vans", "12")
+  tab.click("Riders' report")
+  expect tab.texts(css("dialog thead th"))[1..]
+    == ["Requests", "Solo taxis", "Shared, door to door", "Shared, with a walk"]
+  expect report_lines(tab) == opening_report and tab.count(css(".caveat")) == 0
+  tab.click("Back to the city")
+  expect tab.count(css("dialog")) == 0
+}
+
+// An open report covers the controls, so the changes come from another tab.
+test "an open report blanks just the answers that a change restarts" {
+  set_time_limit(720s)
+  (tab, other) = (open_tab("/"), open_tab("/"))
+  set_floor(tab, 90)
+  expect costs(tab).map(cost => cost.cut(' ').0) == ["8.1", "10.0", "11.8"]
+  tab.click("Riders' report")
+  kept = [1, 2, 3].map(column => report_column(tab, column))
+  expect kept[2][..2] == ["45", "798 (90%)"]
+
+  other.click("Line avenues")
+  expect fleets(tab) == ["52", "45", "…"] and costs(tab)[2] == ""
+  expect report_column(tab, 4) == List.filled(13, "…")
+  expect [1, 2, 3].map(column => report_column(tab, column)) == kept
+  wait(2s)
+  expect fleets(tab)[2] == "27" and costs(tab)[2] == "12.1 min door to door · worst: University 90%"
+  expect (report_column(tab, 4)[3], report_column(tab, 4)[7]) == ("564 (90%)", "994 (91%)")
+  expect [1, 2, 3].map(column => report_column(tab, column)) == kept
+
+  other.click("Clear")
+  wait(2s)
+  expect report_column(tab, 4) == kept[2] and costs(tab)[2] == costs(tab)[1]
+
+  other.type("Requests", "50")
+  expect report_lines(tab)[1] == "Downtown|…|…|…|…"
 }

@@ -20,7 +20,12 @@ pub fn fewest(scheme: Scheme) -> Int? {
   if bracket.is_settled() and bracket.enough <= max_fleet { bracket.enough } else { none }
 }
 
-pub view Answer() {
+pub fn fleet(scheme: Scheme) -> Text {
+  if not progress(scheme).bracket.is_settled() { return "…" }
+  if fewest(scheme) is some(count) { "{count}" } else { "over {max_fleet}" }
+}
+
+pub view Answer(children: view()) {
   <section class="answer">
     <h2>{wording.heading(planner.floor)}</h2>
     for scheme in Scheme.all { <Estimate scheme={scheme}/> }
@@ -36,6 +41,7 @@ pub view Answer() {
         </button>
       }
     </div>
+    children()
   </section>
 }
 
@@ -64,15 +70,7 @@ view Estimate(scheme: Scheme) {
   // The solid bar is known to be too short, and the faint one to be long enough.
   <div class="estimate {scheme.name}">
     <span>{scheme.title}</span>
-    <strong>
-      if not @bracket.is_settled() {
-        "…"
-      } else if fewest(scheme) is some(count) {
-        "{count}"
-      } else {
-        "over {max_fleet}"
-      }
-    </strong>
+    <strong>{fleet(scheme)}</strong>
     <div class="bar">
       <div class="maybe" style.width="{bar_percent(@bracket.enough)}%"></div>
       <div style.width="{bar_percent(@bracket.too_few + 1)}%"></div>

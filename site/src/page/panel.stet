@@ -3,6 +3,7 @@ import ../service/service { max_fleet }
 import ./answer { Answer }
 import ./help { Help }
 import ./planner
+import ./riders_report { RidersReport }
 import ./stage
 import ./wording { figure }
 
@@ -12,7 +13,7 @@ pub view Panel() {
       <h1>"Room for One More"</h1>
       <p>"Each thread is a rider, and a rope is a shared van. Smoke is a van driving empty."</p>
     </header>
-    <Answer/>
+    <Answer><RidersReport/></Answer>
     <Sliders/>
     <Figures/>
     <Help/>

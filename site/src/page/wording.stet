@@ -1,5 +1,5 @@
 // How times and figures are written.
-import ../service/report { Report }
+import ../service/report { Report, Share }
 import ../service/study { target_percent }
 
 const opening_hour = 20
@@ -28,6 +28,8 @@ test minutes {
   84   => "8.4"
   none => "–"
 }
+
+pub fn share(served: Share) -> Text { "{served.accepted.with_commas()} ({served.percent()}%)" }
 
 pub fn worst_served(report: Report) -> Text {
   area = report.worst_served()
