@@ -189,11 +189,43 @@ main { display: grid; grid-template-columns: 21rem 1fr; height: 100dvh; }
 
 .toasts { --toasts-inset: 4.2rem 0.75rem auto auto; }
 
+/* The cards at the top left. Only the switch and the van's card keep a click from the map. */
+
+.cards {
+  position: absolute;
+  inset: 0.75rem 12.5rem 0.75rem 0.75rem;
+  display: flex;
+  flex-direction: column;
+  align-items: start;
+  gap: 0.4rem;
+  pointer-events: none;
+}
+
+.cards .glass { position: static; }
+.cards label, .van-card { pointer-events: auto; }
+
+/* Who's turned away. The key's colors are those of scene/survey.stet. */
+
+.turned-away { display: flex; flex-wrap: wrap; align-items: start; gap: 0.4rem; }
+
+.turned-away label {
+  display: flex;
+  align-items: center;
+  gap: 0.5rem;
+  padding: 0.5rem 0.6rem;
+  font-size: 0.8rem;
+  white-space: nowrap;
+}
+
+.cards .key { flex: 1 1 16rem; margin: 0; padding: 0.15rem 0.7rem; font-size: 0.72rem; line-height: 1.4; }
+.key li { display: flex; align-items: center; gap: 0.55rem; margin: 0; }
+.key li::before { content: ""; flex: none; width: 0.6rem; height: 0.6rem; }
+.key .diamond::before { rotate: 45deg; border: 1.5px solid #ffb52e; background: #ffb52e70; }
+.key .outline::before { height: 2px; background: #b9c8ff; }
+
 /* The van's card. Its dyes are those of scene/dyes.stet. */
 
 .van-card {
-  top: 0.75rem;
-  left: 0.75rem;
   width: 15.5rem;
   max-height: 55%;
   overflow-y: auto;
@@ -248,7 +280,9 @@ main { display: grid; grid-template-columns: 21rem 1fr; height: 100dvh; }
   .toolbar { justify-items: start; }
   .toolbar .glass { margin-left: 0.75rem; }
   .toolbar p { text-align: left; margin: 0 0.75rem; font-size: 0.72rem; }
-  .van-card { top: 3.8rem; max-height: 30%; }
+  .cards { right: 0.75rem; }
+  .cards .key { flex-basis: 100%; }
+  .van-card { max-height: 30%; }
   .report { padding-inline: 0.8rem; }
   .report th, .report td { padding-inline: 0.2rem; font-size: 0.72rem; }
   .panel { order: 1; border-right: 0; border-top: 1px solid var(--line); }

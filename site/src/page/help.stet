@@ -4,8 +4,9 @@ import widgets/dialog
 import widgets/shortcuts { Command }
 import ./stage { Pace }
 import ./tools { Tool }
+import ./turned_away
 
-type Action = choose(Tool) | pause | stop_following | explain
+type Action = choose(Tool) | pause | show_refusals | stop_following | explain
 
 var listener = shortcuts.Listener()
 var is_open = false
@@ -17,6 +18,7 @@ live commands = Tool.all.map(tool => Command {
 })
   + [
     Command { id: Action.pause, label: "Pause or play", keys: "p" },
+    Command { id: Action.show_refusals, label: turned_away.title, keys: "t" },
     Command { id: Action.stop_following, label: "Stop following", keys: "escape" },
     Command { id: Action.explain, label: "How it works", keys: "?" },
   ]
@@ -25,6 +27,7 @@ pub fn press(event: KeyEvent) {
   match @listener.press(event, @commands) else return {
     :choose(tool) => tools.choose(tool)
     :pause => stage.set_pace(if stage.pace == :paused { Pace.normal } else { :paused })
+    :show_refusals => turned_away.toggle()
     :stop_following => stage.stop_following()
     :explain => @is_open = true
   }

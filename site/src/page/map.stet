@@ -9,6 +9,7 @@ import ../scene/lens { max_zoom }
 import ./crosshair { Crosshair }
 import ./stage { Pace }
 import ./tools { Toolbar }
+import ./turned_away { TurnedAway }
 import ./van_card { VanCard }
 import ./wording
 
@@ -60,7 +61,10 @@ pub view CityMap() {
       <Crosshair/>
     }
     <Playback/>
-    if stage.itinerary is some(itinerary) { <VanCard itinerary={itinerary}/> }
+    <div class="cards">
+      <TurnedAway/>
+      if stage.itinerary is some(itinerary) { <VanCard itinerary={itinerary}/> }
+    </div>
     <Toolbar/>
     <buttons.Buttons
       can_zoom_in={stage.lens.zoom < max_zoom}

@@ -14,6 +14,7 @@ import ../service/tally { Tally }
 import ../world { World }
 import ./planner
 import ./tools
+import ./turned_away
 
 // `rate` is how many of the city's seconds pass in each real one.
 pub table Pace | title: Str | rate: F64 {
@@ -110,7 +111,10 @@ fn follow_van(world: World, seconds: F32) {
 }
 
 fn hints() -> Signs {
-  var signs = Signs.of_aim(planner.city, planner.scenario, tools.aim)
+  var signs = turned_away.signs()
+  aimed = Signs.of_aim(planner.city, planner.scenario, tools.aim)
+  signs.painted += aimed.painted
+  signs.standing += aimed.standing
   if @itinerary is some(followed) { followed.add_signs(edit signs) }
   signs
 }

@@ -6,8 +6,8 @@ import shading { Quad, Rgb, Rgba, Vec2, abs, exp, fract, saturate, smoothstep }
 import ../city/city { distance_to_line }
 import ./sight { Sight }
 
-// The first six are round, and the rest are strokes.
-pub type Shape = dot | pin | ring | halo | spark | cross | line | footsteps | barrier
+// The first seven are round, and the rest are strokes.
+pub type Shape = dot | pin | ring | halo | spark | cross | diamond | line | footsteps | barrier
 
 // `radius` grows with the sight's emphasis. `part` is how much of a ring is drawn, or how far a
 // spark has burned.
@@ -64,6 +64,11 @@ fn Mark.color_at(self, at: Vec2, full_sight: Sight) -> Rgba {
     :cross => {
       off_diagonal = abs(abs(offset.x) - abs(offset.y)) * 0.7
       with_shadow(ink, max(off_diagonal - 2.4, distance - @radius), sight)
+    }
+    :diamond => {
+      // Only its edge is solid, so that a meeting point shows through it.
+      outside = (abs(offset.x) + abs(offset.y) - @radius) * 0.7
+      with_shadow(ink, outside, sight) * (1 - sight.cover(outside + 3) * 0.84)
     }
     :line => ink.opaque() * sight.cover(distance - @radius)
     :footsteps => {
