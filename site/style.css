@@ -10,8 +10,8 @@ main { display: grid; grid-template-columns: 21rem 1fr; height: 100dvh; }
 .panel {
   display: flex;
   flex-direction: column;
-  gap: 1rem;
-  padding: 1.25rem 1.4rem;
+  gap: 0.55rem;
+  padding: 0.8rem 1.4rem 0;
   overflow-y: auto;
   font-size: 0.85rem;
   color: #e8ebf7;
@@ -19,16 +19,18 @@ main { display: grid; grid-template-columns: 21rem 1fr; height: 100dvh; }
   border-right: 1px solid var(--line);
 }
 
-.panel section { padding-top: 0.9rem; border-top: 1px solid var(--line); }
+.panel section { padding-top: 0.55rem; border-top: 1px solid var(--line); }
 .panel p { margin: 0.3rem 0 0; color: var(--faint); }
 .panel h1 { margin: 0; font: 600 1.55rem/1.2 Georgia, serif; }
-.panel h2 { margin: 0 0 0.6rem; font-size: 0.85rem; font-weight: 600; }
+.panel h2 { margin: 0 0 0.3rem; font-size: 0.85rem; font-weight: 600; }
+
+.answer > h2 { font-size: 0.79rem; text-wrap: wrap; }
 
 .estimate {
   display: grid;
   grid-template-columns: 1fr auto;
   align-items: baseline;
-  margin-bottom: 0.4rem;
+  margin-bottom: 0.15rem;
 }
 
 .estimate strong { font-size: 1.15rem; font-variant-numeric: tabular-nums; }
@@ -59,7 +61,7 @@ main { display: grid; grid-template-columns: 21rem 1fr; height: 100dvh; }
 .verdict p { margin: 0; }
 .verdict [role="status"] { color: inherit; }
 
-.sliders { display: grid; gap: 0.45rem; }
+.sliders { display: grid; gap: 0.1rem; }
 
 .sliders label {
   display: grid;
@@ -72,32 +74,51 @@ main { display: grid; grid-template-columns: 21rem 1fr; height: 100dvh; }
 .sliders label span { grid-column: 1; }
 .sliders output { grid-column: 2; color: var(--mint); font-variant-numeric: tabular-nums; }
 .sliders input { grid-column: 1 / -1; width: 100%; height: 1.4rem; min-height: 0; margin: 0; }
-.presets { display: flex; align-items: center; gap: 0.35rem; }
+.presets { display: flex; align-items: center; gap: 0.35rem; margin-top: 0.15rem; }
 .presets span { margin-right: auto; }
 
-.figures { display: grid; grid-template-columns: 1fr 1fr; gap: 0.6rem; margin: 0; }
+.figures { display: grid; grid-template-columns: 1fr 1fr; gap: 0.2rem 0.6rem; margin: 0; }
 .figures div { display: flex; flex-direction: column-reverse; }
 .figures dt { font-size: 0.78rem; font-weight: 400; color: var(--faint); }
-.figures dd { margin: 0; font-size: 1.3rem; line-height: 1.2; font-variant-numeric: tabular-nums; }
+.figures dd { margin: 0; font-size: 1.1rem; line-height: 1.2; font-variant-numeric: tabular-nums; }
 
-.panel footer { margin-top: auto; padding-top: 0.9rem; border-top: 1px solid var(--line); }
+.panel footer {
+  display: flex;
+  flex-wrap: wrap;
+  align-items: end;
+  justify-content: space-between;
+  margin-top: auto;
+  padding-block: 0.55rem;
+  font-size: 0.75rem;
+  background: inherit;
+  border-top: 1px solid var(--line);
+}
+
+.panel footer > button { font-size: inherit; }
+
+/* Long answers or a larger font push the map's figures out of sight, and not "How it works". */
+@media (min-height: 50rem) and (orientation: landscape) {
+  .panel { scroll-padding-bottom: 4rem; }
+  .panel footer { position: sticky; bottom: 0; }
+}
 
 .legend {
   display: grid;
-  grid-template-columns: 1fr 1fr;
-  gap: 0.2rem 0.6rem;
-  margin: 0 0 0.5rem;
+  grid-template-columns: auto auto;
+  gap: 0.1rem 0.6rem;
+  margin: 0;
   padding: 0;
   color: var(--faint);
 }
 
-.legend li { display: flex; align-items: center; gap: 0.4rem; margin: 0; }
+.legend li { display: flex; align-items: center; gap: 0.25rem; margin: 0; }
 .legend svg { color: #ffd23f; }
 .legend .mint svg { color: var(--mint); }
 .legend .red svg { color: #ff4d4d; }
 
-.help { width: min(36rem, 92vw); background: #12172b; }
-.panel dialog h2 { font-size: 1.2rem; outline: none; }
+.help { width: min(46rem, 92vw); max-width: none; background: #12172b; }
+.help .shortcuts { display: block; columns: 15rem; column-gap: 2rem; }
+.panel dialog h2 { margin-bottom: 0.6rem; font-size: 1.2rem; outline: none; }
 .panel .help p { margin: 0 0 0.7rem; color: inherit; }
 .panel dialog button { margin-top: 1rem; }
 

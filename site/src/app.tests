@@ -1204,3 +1204,31 @@ test "with the switch on, every tool's click shows, paused or not" {
   click_on(tab, cell(12, 2).place())
   expect tab.is_visible("7 meeting points") and tab.is_checked(switch)
 }
+
+test "the help explains the areas, the floor, the figures and the marks" {
+  tab = open_tab("/")
+  tab.click("How it works")
+  help = tab.texts(css("dialog p")).join(" ")
+  for words in ["five-minute walk", "Every area gets", "Riders' report", "Who's turned away"] {
+    expect (words, help.contains(words)) == (words, true)
+  }
+}
+
+// At 100% the heading and the answers are at their longest.
+test "at 1400 by 850, the answers, every slider and How it works show without scrolling" {
+  set_time_limit(720s)
+  tab = open_tab("/")
+  tab.resize(1400, 850)
+  for floor in [0, 100] {
+    set_floor(tab, floor)
+    footer = tab.bounding_box(css(".panel footer"))
+    for target in [css(".answer"), css(".sliders")] {
+      box = tab.bounding_box(target)
+      expect 0.0 <= box.y and box.y + box.height <= footer.y
+    }
+
+    expect tab.bounding_box(css(".panel header")).y >= 0.0
+    link = tab.bounding_box("How it works")
+    expect link.y + link.height <= 850.0
+  }
+}

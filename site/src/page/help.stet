@@ -75,5 +75,19 @@ view Explanation() {
     "The panel tries each size of fleet on five made-up evenings, and gives the smallest that serves "
     "90% of requests over the five evenings together. A single evening may fall short."
   </p>
+  <p>
+    "There are seven areas. A district has every corner within a five-minute walk of its middle, and Outskirts has the rest. "
+    "A request belongs to the area of the door where it starts. “Every area gets” sets a floor: "
+    "a fleet then also has to serve at least that share in each area. It doesn't change how vans are dispatched."
+  </p>
+  <p>
+    "Under each answer are its riders' mean time from door to door, which is walking, waiting and riding, and its worst-served area. "
+    "They come from that fleet on the same five evenings, or from 120 vans if none passes, and every accepted rider is followed to their door. "
+    "“Riders' report” has all the figures."
+  </p>
+  <p>
+    "“Who's turned away” outlines the districts, and puts an amber diamond at each door where the fleet with a walk "
+    "refused a request on those evenings, larger for more refusals. Red crosses are the map's own evening."
+  </p>
   <p>"Without a mouse, tab to the map. The arrow keys then move a crosshair, and Enter clicks."</p>
 }
