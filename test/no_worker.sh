@@ -6,17 +6,41 @@ set -eu
 site=$(mktemp -d)
 cp -R "$SITE/." "$site"
 rm "$site"/assets/worker-*.js
-timeout 120 python3 -u -m http.server 0 --bind 127.0.0.1 --directory "$site" >"$site/log" 2>&1 &
+timeout 220 python3 -u -m http.server 0 --bind 127.0.0.1 --directory "$site" >"$site/log" 2>&1 &
 server=$!
 trap 'kill "$server"; rm -rf "$site" || true' EXIT
 until port=$(grep -so 'port [0-9]*' "$site/log"); do kill -0 "$server"; sleep 0.1; done
 
-answers=$(
-  timeout 100 "${CHROME_PATH:-chromium}" --headless --no-sandbox --disable-gpu \
-    --user-data-dir="$site/profile" --virtual-time-budget=20000 \
-    --dump-dom "http://127.0.0.1:${port#port }/" 2>/dev/null |
-    sed 's/<!--[^>]*>//g' | grep -o '<strong>[^<]*' | sed 's/<strong>//' | paste -sd ' '
-)
+# The second visit opens a saved plan with a floor. The page's own policy lets it load this script.
+cat >"$site/floor.js" <<'END'
+localStorage.setItem("draft", JSON.stringify({
+  points: [164, 199, 60, 48, 291, 257], closed: [], fleet_size: 30, walk_minutes: 4,
+  detour_percent: 50, requests_per_hour: 450, floor_percent: 80,
+}));
+END
+sed 's|<head>|&<script src="/floor.js"></script>|' "$site/index.html" >"$site/floor.html"
 
-echo "The panel says: $answers"
-[ "$answers" = "47 36 29" ]
+expect_panel() {
+  says=$(
+    timeout 100 "${CHROME_PATH:-chromium}" --headless --no-sandbox --disable-gpu \
+      --user-data-dir="$site/profile" --virtual-time-budget=20000 \
+      --dump-dom "http://127.0.0.1:${port#port }/$1" 2>/dev/null |
+      sed 's/<!--[^>]*>//g' | grep -oE '(<strong>|class="cost">)[^<]*' | sed 's/^[^>]*>//'
+  )
+  echo "The panel says:" $says
+  [ "$says" = "$2" ]
+}
+
+expect_panel "" "47
+8.4 min door to door · worst: Docks 84%
+36
+10.3 min door to door · worst: Downtown 84%
+29
+12.0 min door to door · worst: Outskirts 77%"
+
+expect_panel floor.html "47
+8.4 min door to door · worst: Docks 84%
+36
+10.3 min door to door · worst: Downtown 84%
+30
+11.9 min door to door · worst: Outskirts 80%"
