@@ -78,7 +78,7 @@ pub fn City.nearest_corner(self, at: Vec2) -> Corner {
 }
 
 pub fn City.middle_of(self, district: District) -> Corner {
-  @nearest_corner(district.center.place())
+  @corner_at(district.center) else panic("a district's middle is on dry land")
 }
 
 pub fn City.corners_within(self, meters: F32, at: Vec2) -> List<Corner> {

@@ -8,8 +8,9 @@ import ./planner
 pub const title = "Who's turned away"
 
 var is_on = false
-var outlines = survey.outlines(planner.city, Areas(planner.city, planner.scenario.walks.value))
+var areas = Areas(planner.city, planner.scenario.walks.value)
 
+live outlines = if @is_on { survey.outlines(planner.city, @areas) } else { [] }
 live report = answer.progress(:meeting).report
 
 live diamonds = if @report is some(report) {
