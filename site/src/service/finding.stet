@@ -6,6 +6,9 @@ part of study
 pub data Question { seats: Size, terms: Terms, floor: Percent }
 
 pub fn Scheme.question(self, scenario: Scenario, floor: Percent) -> Question {
+  claim (result.seats, result.floor) == (@seats, floor)
+    and result.terms == @view_of(scenario).terms()
+
   Question { seats: @seats, terms: @view_of(scenario).terms(), floor }
 }
 
@@ -15,6 +18,10 @@ pub data Progress { bracket: Bracket = Bracket {}, report: Report? = none }
 pub type Finding { question: Question, progress: Progress }
 
 pub fn Study.finding(self) -> Finding {
+  claim (result.question.seats, result.question.floor) == (@setting.seats, @setting.floor)
+  claim result.question.terms == @setting.scenario.terms()
+  claim result.progress.bracket == @bracket and identical(result.progress.report, @report())
+
   Finding {
     question: Question {
       seats: @setting.seats,
@@ -27,5 +34,11 @@ pub fn Study.finding(self) -> Finding {
 
 // This is the only way to read a finding. For any other question, nothing has been found yet.
 pub fn Finding.progress_on(self, question: Question) -> Progress {
+  claim if question == @question {
+    identical(result, @progress)
+  } else {
+    result.report is none and not result.bracket.is_settled()
+  }
+
   if question == @question { @progress } else { Progress {} }
 }

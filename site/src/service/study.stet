@@ -4,7 +4,7 @@ import ../city/areas { Area, Areas }
 import ../city/city { City }
 import ./demand { Demand }
 import ./ledger { Counts, Ledger }
-import ./report { Report }
+import ./report { Report, is_sum_of }
 import ./scenario { Percent, Scenario, Terms }
 import ./service { FleetSize, Service, max_fleet, van_seats }
 
@@ -54,12 +54,12 @@ pub fn Bracket.is_settled(self) -> Bool { @enough - @too_few <= 1 }
 data Setting { city: City, areas: Areas, seats: Size, scenario: Scenario, floor: Percent }
 
 // `requests` has the counts of each evening. The fleet on trial is the smallest that hasn't failed,
-// `ledgers` has one for each evening that it has finished, and `replay` is the one under way.
+// `finished` has the evenings that it has played out, and `replay` is the one under way.
 pub type Study {
   setting: Setting,
   bracket: Bracket = Bracket {},
   requests: List<Counts> = [],
-  ledgers: List<Ledger> = [],
+  finished: List<Replay> = [],
   replay: Replay? = none,
 }
   claim 0 <= @bracket.too_few < @bracket.enough <= max_fleet + 1
@@ -69,11 +69,14 @@ pub type Study {
   // Nothing is lost or counted twice between one step and the next.
   claim @requests.size <= seeds.size
     and every evening, counts in @requests { counts == count_requests(@setting, seeds[evening]) }
-  claim @bracket.is_settled() or is_trial_of(@bracket.too_few + 1, @setting, @ledgers, @replay)
+  claim is_trial_of(min(@bracket.too_few + 1, max_fleet), @setting, @finished, @replay)
+  claim @bracket.is_settled() or @bracket.enough > max_fleet
+  claim @bracket.is_settled() == (@finished.size == seeds.size)
 
 pub fn Study.new(city: City, scheme: Scheme, scenario: Scenario, floor: Percent = 0) -> Study {
   claim (result.setting.seats, result.setting.floor) == (scheme.seats, floor)
   claim identical(result.setting.scenario, scheme.view_of(scenario))
+  claim identical(result.setting.areas, Areas(city, scenario.walks.value))
 
   areas = Areas(city, scenario.walks.value)
   Study {
@@ -119,7 +122,27 @@ pub fn Study.step(edit self) -> Bracket {
 
 // The figures of the answer's own trial, or of the largest fleet's if none is enough.
 fn Study.report(self) -> Report? {
-  if @bracket.is_settled() { Report(min(@bracket.enough, max_fleet), @ledgers) } else { none }
+  claim (result is not none) == @bracket.is_settled()
+  claim if result is some(report) {
+    report.fleet_size == min(@bracket.enough, 120)
+      and is_trial_of(report.fleet_size, @setting, @finished, none)
+      and @finished.size == 5
+      and is_sum_of(report, @finished.map(evening => evening.ledger))
+  }
+
+  // The planner is never offered a fleet whose own figures show an area that's left out.
+  claim if result is some(report) and @bracket.enough <= max_fleet {
+    report.whole_city().percent() >= 90
+      and every area: Area { report.share(area).percent() >= @setting.floor }
+  }
+
+  if not @bracket.is_settled() { return none }
+  pooled = Report(min(@bracket.enough, max_fleet), @finished.map(evening => evening.ledger))
+  proof has_same_counts(pooled, @setting, @finished)
+  prove pooled.asked.in_all() == Area.all.sum(area => asked_in(area, @setting))
+  prove pooled.refused.in_all()
+    == Area.all.sum(area => refused_in(area, pooled.fleet_size, @setting))
+  pooled
 }
 
 // Most trials are of fleets that are far too small, so each stops as soon as it's lost. The largest
@@ -128,22 +151,34 @@ fn Study.continue_trial(edit self) {
   proved require @requests.size == seeds.size and not @bracket.is_settled()
 
   size: FleetSize = @bracket.too_few + 1
-  under_way = @replay.take() else Replay(size, @setting, seeds[@ledgers.size])
-  replay = under_way.continued(@setting.areas)
-  refusals = @ledgers.map(ledger => ledger.refused) + [replay.ledger.refused]
+  evening = @finished.size
+  replay = (@replay.take() else Replay(size, @setting, seeds[evening])).continued(@setting.areas)
+  refusals = @finished.map(earlier => earlier.ledger.refused) + [replay.ledger.refused]
   is_lost = are_too_many(refusals, @requests, @setting.floor)
+  if is_lost {
+    proof cannot_recover(size, @setting, @finished, replay, @requests)
+  }
+
   if is_lost and size < max_fleet {
-    (@bracket.too_few, @ledgers) = (size, [])
+    (@bracket.too_few, @finished) = (size, [])
   } else if not replay.is_over() {
     @replay = replay
   } else {
-    @ledgers.push(replay.ledger)
-    if @ledgers.size < seeds.size { return }
-    if is_lost { @bracket.too_few = size } else { @bracket.enough = size }
+    if replay.ledger.asked != @requests[evening] { panic("every fleet gets the same requests") }
+    @finished.push(replay)
+    if @finished.size < seeds.size { return }
+    if is_lost {
+      @bracket.too_few = size
+    } else {
+      proof has_passed(size, @setting, @finished, @requests)
+      @bracket.enough = size
+    }
   }
 }
 
 fn are_too_many(refusals: [Counts], requests: [Counts], floor: Percent) -> Bool {
+  claim result == is_beyond_saving(refusals, requests, floor)
+
   (refused, asked) = (Counts.sum(refusals), Counts.sum(requests))
   refused.total() * 100 > asked.total() * (100 - target_percent)
     or Area.all.any(area => refused.of(area) * 100 > asked.of(area) * (100 - floor))
@@ -176,8 +211,23 @@ fn Replay.is_over(self) -> Bool {
 }
 
 fn Replay.continued(take self, areas: Areas) -> Replay {
+  claim result.service.clock > old @service.clock
+  claim every size: FleetSize, setting: Setting, seed: Int {
+    if identical(setting.areas, areas) and is_replay_of(size, setting, seed, old self) {
+      is_replay_of(size, setting, seed, result)
+    }
+  }
+
+  spec start = self
   var replay = self
-  for _ in 0..min(part_seconds, part_van_seconds / replay.service.fleet_size) {
+  for done in 0..min(part_seconds, part_van_seconds / replay.service.fleet_size) {
+    invariant replay.service.clock == start.service.clock + done
+    invariant every size: FleetSize, setting: Setting, seed: Int {
+      if identical(setting.areas, areas) and is_replay_of(size, setting, seed, start) {
+        is_replay_of(size, setting, seed, replay)
+      }
+    }
+
     replay = replay.ticked(areas)
     if replay.is_over() { break }
   }
@@ -186,6 +236,16 @@ fn Replay.continued(take self, areas: Areas) -> Replay {
 }
 
 fn Replay.ticked(take self, areas: Areas) -> Replay {
+  claim result.service.clock == old @service.clock + 1
+  claim every area: Area {
+    result.ledger.refused.of(area) >= old @ledger.refused.of(area)
+  }
+
+  // Only the two hours that follow the first quarter of an hour are counted.
+  claim if not 900 < result.service.clock <= 8100 {
+    (result.ledger.asked, result.ledger.refused) == old (@ledger.asked, @ledger.refused)
+  }
+
   events = @service.tick()
   is_counted = warm_up_seconds < @service.clock <= last_counted_second
   for event in events {

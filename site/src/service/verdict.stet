@@ -3,21 +3,37 @@ part of study
 
 // This has README.md's numbers, so that it would catch a slip in a constant.
 spec fn is_enough(size: FleetSize, setting: Setting) -> Bool {
-  evenings = [7, 8, 9, 10, 11]
-  asked = evenings.sum(seed => count_requests(setting, seed).total())
-  refused = evenings.sum(seed => replayed(size, setting, seed, 8100)?.ledger.refused.total() else 0)
+  asked = Area.all.sum(area => asked_in(area, setting))
+  refused = Area.all.sum(area => refused_in(area, size, setting))
   (asked - refused) * 100 >= asked * 90
     and (every area: Area {
-      asked_there = evenings.sum(seed => count_requests(setting, seed).of(area))
-      refused_there =
-        evenings.sum(seed => replayed(size, setting, seed, 8100)?.ledger.refused.of(area) else 0)
-      (asked_there - refused_there) * 100 >= asked_there * setting.floor
+      accepted = asked_in(area, setting) - refused_in(area, size, setting)
+      accepted * 100 >= asked_in(area, setting) * setting.floor
     })
-    and every seed in evenings { replayed(size, setting, seed, 8100) is not none }
+    and every seed in [7, 8, 9, 10, 11] { counted(size, setting, seed) is not none }
+}
+
+spec fn asked_in(area: Area, setting: Setting) -> Int {
+  opaque
+
+  [7, 8, 9, 10, 11].sum(seed => count_requests(setting, seed).of(area))
+}
+
+spec fn refused_in(area: Area, size: FleetSize, setting: Setting) -> Int {
+  opaque
+
+  [7, 8, 9, 10, 11].sum(seed => counted(size, setting, seed)?.of(area) else 0)
+}
+
+// An evening's refusals, when its counted hours end.
+spec fn counted(size: FleetSize, setting: Setting, seed: Int) -> Counts? {
+  replayed(size, setting, seed, 8100)?.ledger.refused
 }
 
 // To a proof, a call that would panic gives none. That's why these three are optional.
 spec fn replayed(size: FleetSize, setting: Setting, seed: Int, seconds: Int) -> Replay? {
+  claim if result is some(replay) { replay.service.clock == max(seconds, 0) }
+
   if seconds <= 0 { return begun(size, setting, seed) }
   one_second_later(try replayed(size, setting, seed, seconds - 1), setting.areas)
 }
@@ -26,20 +42,190 @@ fn begun(size: FleetSize, setting: Setting, seed: Int) -> Replay? { Replay(size,
 
 fn one_second_later(replay: Replay, areas: Areas) -> Replay? { replay.ticked(areas) }
 
+spec fn is_replay_of(size: FleetSize, setting: Setting, seed: Int, replay: Replay) -> Bool {
+  replay.service.clock >= 0
+    and identical(some(replay), replayed(size, setting, seed, replay.service.clock))
+}
+
+// These are the fleet's first few evenings, each played to its end, and the start of its next.
+spec fn is_trial_of(
+  size: FleetSize,
+  setting: Setting,
+  finished: [Replay],
+  replay: Replay?,
+) -> Bool {
+  finished.size <= seeds.size
+    and (every evening, played in finished {
+      is_replay_of(size, setting, seeds[evening], played)
+        and played.is_over()
+        and played.ledger.asked == count_requests(setting, seeds[evening])
+    })
+    and if replay is some(so_far) {
+      finished.size < seeds.size and is_replay_of(size, setting, seeds[finished.size], so_far)
+    }
+}
+
 // ## The proof
 
 // How far the counting of the requests has got, and then the trial that's under way.
 spec fn Study.progress(self) -> (Int, Int, Int) {
-  (@requests.size, @ledgers.size, @replay?.service.clock else 0)
+  (@requests.size, @finished.size, @replay?.service.clock else 0)
 }
 
-// These are the ledgers of the fleet's first few evenings, and the start of its next.
-spec fn is_trial_of(size: FleetSize, setting: Setting, ledgers: [Ledger], replay: Replay?) -> Bool {
-  ledgers.size < seeds.size
-    and (every evening, ledger in ledgers {
-      replayed(size, setting, seeds[evening], 8100)?.ledger.refused == ledger.refused
-    })
-    and if replay is some(so_far) {
-      identical(replay, replayed(size, setting, seeds[ledgers.size], so_far.service.clock))
+spec fn are_counts_of(setting: Setting, requests: [Counts]) -> Bool {
+  requests.size == seeds.size
+    and every evening, counts in requests { counts == count_requests(setting, seeds[evening]) }
+}
+
+proof fn has_passed(size: FleetSize, setting: Setting, finished: [Replay], requests: [Counts]) {
+  require are_counts_of(setting, requests)
+  require finished.size == seeds.size and is_trial_of(size, setting, finished, none)
+  require not is_beyond_saving(finished.map(it => it.ledger.refused), requests, setting.floor)
+  claim is_enough(size, setting)
+
+  prove every evening, played in finished {
+    counted(size, setting, seeds[evening]) == played.ledger.refused
+  } by {
+    is_on_the_way(size, setting, seeds[evening], played)
+  }
+
+  refusals = finished.map(it => it.ledger.refused)
+  prove every area: Area { asked_in(area, setting) == sum_in(area, requests) } by {
+    are_all_asked(area, setting, requests)
+  }
+
+  prove every area: Area { refused_in(area, size, setting) == sum_in(area, refusals) } by {
+    are_all_refused(area, size, setting, refusals)
+  }
+}
+
+// However well the rest of its evenings go, a fleet that has refused this many will fail.
+proof fn cannot_recover(
+  size: FleetSize,
+  setting: Setting,
+  finished: [Replay],
+  replay: Replay,
+  requests: [Counts],
+) {
+  require are_counts_of(setting, requests) and is_trial_of(size, setting, finished, replay)
+  require is_beyond_saving(
+    finished.map(it => it.ledger.refused) + [replay.ledger.refused],
+    requests,
+    setting.floor,
+  )
+  claim not is_enough(size, setting)
+
+  if any seed in seeds { counted(size, setting, seed) is none } { return }
+  prove every evening, played in finished {
+    counted(size, setting, seeds[evening]) == played.ledger.refused
+  } by {
+    is_on_the_way(size, setting, seeds[evening], played)
+  }
+
+  is_on_the_way(size, setting, seeds[finished.size], replay)
+  refusals = finished.map(it => it.ledger.refused) + [replay.ledger.refused]
+  prove every area: Area { asked_in(area, setting) == sum_in(area, requests) } by {
+    are_all_asked(area, setting, requests)
+  }
+
+  prove every area: Area { refused_in(area, size, setting) >= sum_in(area, refusals) } by {
+    are_some_refused(area, size, setting, refusals)
+  }
+
+  prove Area.all.sum(area => asked_in(area, setting))
+    == Area.all.sum(area => sum_in(area, requests))
+  prove Area.all.sum(area => refused_in(area, size, setting))
+    >= Area.all.sum(area => sum_in(area, refusals))
+  prove every area: Area {
+    if sum_in(area, refusals) * 100 > sum_in(area, requests) * (100 - setting.floor) {
+      (asked_in(area, setting) - refused_in(area, size, setting)) * 100
+        < asked_in(area, setting) * setting.floor
     }
+  }
+}
+
+// A report has the very counts that its fleet was judged by.
+proof fn has_same_counts(report: Report, setting: Setting, finished: [Replay]) {
+  require finished.size == seeds.size and is_trial_of(report.fleet_size, setting, finished, none)
+  require is_sum_of(report, finished.map(evening => evening.ledger))
+  claim every area: Area {
+    report.asked.of(area) == asked_in(area, setting)
+      and report.refused.of(area) == refused_in(area, report.fleet_size, setting)
+  }
+
+  size = report.fleet_size
+  prove every evening, played in finished {
+    counted(size, setting, seeds[evening]) == played.ledger.refused
+  } by {
+    is_on_the_way(size, setting, seeds[evening], played)
+  }
+
+  ledgers = finished.map(evening => evening.ledger)
+  (requests, refusals) =
+    (ledgers.map(ledger => ledger.asked), ledgers.map(ledger => ledger.refused))
+  prove every area: Area { report.asked.of(area) == asked_in(area, setting) } by {
+    are_all_asked(area, setting, requests)
+  }
+
+  prove every area: Area { report.refused.of(area) == refused_in(area, size, setting) } by {
+    are_all_refused(area, size, setting, refusals)
+  }
+}
+
+spec fn sum_in(area: Area, evenings: [Counts]) -> Int { evenings.sum(counts => counts.of(area)) }
+
+spec fn is_beyond_saving(refusals: [Counts], requests: [Counts], floor: Int) -> Bool {
+  Area.all.sum(area => sum_in(area, refusals)) * 10 > Area.all.sum(area => sum_in(area, requests))
+    or any area: Area {
+      sum_in(area, refusals) * 100 > sum_in(area, requests) * (100 - floor)
+    }
+}
+
+proof fn are_all_asked(area: Area, setting: Setting, requests: [Counts]) {
+  require are_counts_of(setting, requests)
+  claim asked_in(area, setting) == sum_in(area, requests)
+
+  prove requests == [requests[0], requests[1], requests[2], requests[3], requests[4]]
+}
+
+proof fn are_all_refused(area: Area, size: FleetSize, setting: Setting, refusals: [Counts]) {
+  require refusals.size == seeds.size
+  require every evening, counts in refusals { counted(size, setting, seeds[evening]) == counts }
+  claim refused_in(area, size, setting) == sum_in(area, refusals)
+
+  prove refusals == [refusals[0], refusals[1], refusals[2], refusals[3], refusals[4]]
+}
+
+proof fn are_some_refused(area: Area, size: FleetSize, setting: Setting, refusals: [Counts]) {
+  require refusals.size <= seeds.size
+  require every evening, counts in refusals {
+    counted(size, setting, seeds[evening]) is some(all) and counts.of(area) <= all.of(area)
+  }
+
+  claim refused_in(area, size, setting) >= sum_in(area, refusals)
+}
+
+// A replay has no more refusals than its evening will count, and has them all once that's over.
+proof fn is_on_the_way(size: FleetSize, setting: Setting, seed: Int, replay: Replay) {
+  require is_replay_of(size, setting, seed, replay)
+  claim if replay.service.clock >= 8100 { counted(size, setting, seed) == replay.ledger.refused }
+  claim if counted(size, setting, seed) is some(all) {
+    every area: Area { replay.ledger.refused.of(area) <= all.of(area) }
+  }
+
+  clock = replay.service.clock
+  refusals_only_grow(size, setting, seed, min(clock, 8100), max(clock, 8100))
+}
+
+proof fn refusals_only_grow(size: FleetSize, setting: Setting, seed: Int, sooner: Int, later: Int) {
+  require 0 <= sooner <= later
+  claim if replayed(size, setting, seed, later) is some(last) {
+    replayed(size, setting, seed, sooner) is some(first)
+      and (every area: Area {
+        first.ledger.refused.of(area) <= last.ledger.refused.of(area)
+      })
+      and (sooner < 8100 or first.ledger.refused == last.ledger.refused)
+  }
+
+  if sooner < later { refusals_only_grow(size, setting, seed, sooner, later - 1) }
 }
