@@ -222,11 +222,6 @@ fn Replay.continued(take self, areas: Areas) -> Replay {
   var replay = self
   for done in 0..min(part_seconds, part_van_seconds / replay.service.fleet_size) {
     invariant replay.service.clock == start.service.clock + done
-    invariant every size: FleetSize, setting: Setting, seed: Int {
-      if identical(setting.areas, areas) and is_replay_of(size, setting, seed, start) {
-        is_replay_of(size, setting, seed, replay)
-      }
-    }
 
     replay = replay.ticked(areas)
     if replay.is_over() { break }

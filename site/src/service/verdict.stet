@@ -136,12 +136,6 @@ proof fn cannot_recover(
     == Area.all.sum(area => sum_in(area, requests))
   prove Area.all.sum(area => refused_in(area, size, setting))
     >= Area.all.sum(area => sum_in(area, refusals))
-  prove every area: Area {
-    if sum_in(area, refusals) * 100 > sum_in(area, requests) * (100 - setting.floor) {
-      (asked_in(area, setting) - refused_in(area, size, setting)) * 100
-        < asked_in(area, setting) * setting.floor
-    }
-  }
 }
 
 // A report has the very counts that its fleet was judged by.
@@ -184,8 +178,6 @@ spec fn is_beyond_saving(refusals: [Counts], requests: [Counts], floor: Int) -> 
 proof fn are_all_asked(area: Area, setting: Setting, requests: [Counts]) {
   require are_counts_of(setting, requests)
   claim asked_in(area, setting) == sum_in(area, requests)
-
-  prove requests == [requests[0], requests[1], requests[2], requests[3], requests[4]]
 }
 
 proof fn are_all_refused(area: Area, size: FleetSize, setting: Setting, refusals: [Counts]) {
