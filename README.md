@@ -6,7 +6,8 @@ You're the planner, and the question is how few vans the city needs. After each 
 
 - **Add, drag and remove meeting points.** Their green roots show who'll walk to them.
 - **Close streets,** or two of the three bridges.
-- **Change** the fleet, the allowed detour, the longest walk and the demand.
+- **Change** the fleet, the allowed detour, the longest walk, the demand and the share that every area gets.
+- **See who pays,** in the riders' report and on the map.
 - **Follow a van,** and watch new riders being fitted in between its promises.
 - **Send a crowd,** zoom in, pause or hurry. `?` explains the rest.
 - **Without a mouse,** tab to the map. The arrow keys move a crosshair, and Enter clicks.
@@ -24,7 +25,7 @@ It's written in Stet, and needs a browser with WebGPU.
 - **Each answer has figures,** from its own fleet on the same five evenings, or from 120 vans if it's "over 120". The panel has the door-to-door time and the worst-served area, and "Riders' report" has them all. A change that restarts an answer's search blanks its figures at once.
 - **The door-to-door time** is the mean for the accepted, counted riders. Its parts are walking at both ends, waiting from reaching the curb until the pickup, and riding. Each is rounded by itself to the nearest tenth of a minute, so they may not add up. Riders who are under way when the counted hours end are followed to their doors, while uncounted requests keep coming.
 - **A share** is rounded down to a whole percent. The worst-served area has the lowest exact share, and a tie goes to the first of Downtown, Station, University, Old Town, Market, Docks and Outskirts.
-- **"Who's turned away"** outlines the districts on the map, and marks each door where the third answer's fleet refused a counted request, larger for more refusals. The marks go while that answer is being searched. The switch is off whenever the page opens.
+- **"Who's turned away"** outlines the districts on the map, and marks each door where the third answer's fleet refused a counted request, larger for more refusals. The marks go while that answer is being searched. The switch is off whenever the page opens, and `T` works it too.
 
 ## The rules
 
@@ -44,7 +45,11 @@ These hold for any street map, any plan and any request. The first three are cla
 - **A rider walks to the nearest meeting point that's within the limit,** and is met at the door if there's none.
 - **A promise follows from the sliders,** as described below. A van that makes the pickup at the last moment can still keep it by driving straight there.
 - **While paused, the clock stands still, no van moves and nobody asks for a ride.** The map then has just the vans that are on duty or have a stop to make.
-- **The fleet search's answer serves at least 90% of the five evenings' requests together, and no smaller fleet does.** If it says that no fleet will do, then none up to 120 does. Stopping a lost trial early never changes that.
+- **The fleet search's answer serves at least 90% of the five evenings' requests together, and the floor in every area, and no smaller fleet does.** If it says that no fleet will do, then none up to 120 does. Stopping a lost trial early never changes that.
+- **An answer's figures are the sums of its own fleet's five evenings,** or of 120 vans' if no fleet will do, each played until its counted riders are home. A fleet that passes never has a share in its figures that's below 90% for the city, or below the floor for an area.
+- **A request that's counted is in exactly one area, which is that of its door, and if it's accepted its rider is timed exactly once.** Their walking, waiting and riding add up to the time from setting off to reaching the far door. Each refusal is put down to its door.
+- **Shares are rounded down, and mean times to the nearest tenth of a minute.** No area has a lower exact share than the worst-served, and none before it has the same.
+- **What a search has found can only be read for the seats, plan and floor that it was given.** For any others, there's no answer and there are no figures.
 
 ### Where the proofs stop
 
@@ -53,17 +58,20 @@ These hold for any street map, any plan and any request. The first three are cla
 - A closure that's refused changes nothing. That it's only refused if it would cut part of the city off is only tested.
 - `World.obey` is proved to give the service the planner's settings, and the terms that restart the fleet search are proved to have every one of them but the fleet's size. That the page's controls set them, and that the page then calls `obey` and searches again, is only tested.
 - A paused frame is one that advances the world by no time. That Pause makes it so, and that the picture shows the world's vans, is only tested.
-- The fleet search's replay of an evening is taken as it's written. That it has the right fleet, seats, seed and length, and counts just the requests and refusals that follow the first quarter of an hour, is only tested.
+- The fleet search's replay of an evening is taken as it's written, though it's proved to count nothing outside its two hours. That it has the right fleet, seats and seed, passes each counted request and each stop to the ledger, and ends, is only tested. So is how a rider's time is split into its three parts. The tests compare all of that with a plain count, for generated plans.
+- That an evening's ledger has just the requests that the search counted beforehand, and that no rider is entered in it while already under way, are checked on every call.
+- Which corners are in which area is only tested, though for every corner of the city.
+- That the panel, the report and the map ask for the current plan's findings, and draw them, is only tested.
 
 ### Only tested
 
 - The whole service at work. A generated planner uses every slider, adds, moves and removes meeting points, closes and opens streets, and sends crowds. An inspector keeps their own account from the events, and checks each promise, pickup, drop-off, seat, street and barrier.
 - The island's streets, the made-up requests, and which idle van goes to a refusal.
 - That closing streets doesn't hold up the evening. The tests limit the steps that it takes.
-- The figures, and what's on a followed van's card.
+- The map's own figures, and what's on a followed van's card.
 - The mouse, fingers and keyboard, saving the plan, and Undo.
-- That the panel still answers if the browser can't load its worker. That's test/no_worker.sh, which `stet test --scripts` runs. The page then replays a fifth of an evening at a time, and draws in between.
-- All of the drawing. The page's tests look in the picture for the map, vans, threads, ropes, smoke, riders, sparks, refusals, crowds, meeting points and closed streets, and read the panel and the van's card.
+- That the panel has the same answers and figures if the browser can't load its worker. That's test/no_worker.sh, which `stet test --scripts` runs. The page then replays at most 25 minutes of an evening at a time, or less for a large fleet, and draws in between.
+- All of the drawing. The page's tests look in the picture for the map, vans, threads, ropes, smoke, riders, sparks, refusals, crowds, meeting points, closed streets, outlines and diamonds, and read the panel, the report and the van's card.
 
 It has only been drawn on a software GPU, so its frame rate on a real one hasn't been measured.
 
@@ -76,6 +84,7 @@ It has only been drawn on a software GPU, so its frame rate on a real one hasn't
 - A crowd's people ask one at a time, one in each of the city's seconds, and so not while paused. Until the last has asked, a ring at their corner has a dot for each who's left.
 - When someone is turned away, the nearest idle van drives there.
 - "Fewest vans" is the smallest fleet that accepts at least 90% of the counted requests of five made-up evenings, taken together, and the floor in each area. Their seeds are 7 to 11, and each starts afresh, with an uncounted quarter of an hour and then two counted hours. A good evening can make up for a bad one, whichever comes first. A larger fleet may still fail, above all with no detour and bridges closed, where extra vans barely help. The map runs on other requests, so its figures differ.
+- An area where nobody asks for a ride counts as served in full.
 - The browser keeps your meeting points, closures and sliders, and all its tabs share them. A plan that was saved before there was a floor opens at 0%. Start over brings back the opening plan. That, Clear and Line avenues each offer Undo for ten seconds. The evening isn't kept, so it starts again with your changes after a reload, or if the browser takes the GPU away.
 
 ## The code
@@ -83,10 +92,10 @@ It has only been drawn on a software GPU, so its frame rate on a real one hasn't
 | In site/src | |
 |-|-|
 | rules/ | Routes, plans, insertion, vans, dispatch and barriers, all in whole numbers. Start with plan.stet. |
-| city/ | The island and its streets |
-| service/ | Requests, promises, the fleet at work, and the search for the fewest vans |
+| city/ | The island, its streets and its areas |
+| service/ | Requests, promises, the fleet at work, the search for the fewest vans, and the riders' report |
 | world.stet | Turns the service's events into things to draw |
 | scene/ | The shaders, which picture.stet puts together |
 | page/ | The controls, the saved plan, and the loop that runs each frame |
 
-The page uses Stet's look, icons, dialog, toasts, tooltips, shortcuts, gestures and zoom buttons. It leaves out `Zoomable`, which scales markup, because the map is drawn afresh at each zoom and its drags also move meeting points. It leaves out extra/data_table because a van's stops are a short list whose order is its meaning, with nothing to sort or filter.
+The page uses Stet's look, icons, dialog, toasts, tooltips, shortcuts, gestures and zoom buttons, and extra/data_table for the riders' report. It leaves out `Zoomable`, which scales markup, because the map is drawn afresh at each zoom and its drags also move meeting points. A van's card doesn't use extra/data_table, because its stops are a short list whose order is its meaning, with nothing to sort or filter.
