@@ -6,7 +6,7 @@ You're the planner, and the question is how few vans the city needs. After each 
 
 - **Add, drag and remove meeting points.** Their green roots show who'll walk to them.
 - **Close streets,** or two of the three bridges.
-- **Change** the fleet, the allowed detour, the longest walk, the demand and the share that every area gets.
+- **Change** the fleet, its seats, the allowed detour, the longest walk, the demand and the share that every area gets.
 - **See who pays,** in the riders' report and on the map.
 - **Follow a van,** and watch new riders being fitted in between its promises.
 - **Send a crowd,** zoom in, pause or hurry. `?` explains the rest.
@@ -17,6 +17,12 @@ It's written in Stet, and needs a browser with WebGPU.
     stet run      # serves it at http://127.0.0.1:8080
     stet prove    # proves the claims
     stet test     # takes a few minutes, since its GPU is drawn in software
+
+## The size of the vans
+
+- **"Seats" goes from 1 to 6,** and opens at 6. Both shared answers, their figures and the marks of "Who's turned away" are for vans of that size, which the riders' report names. A change restarts those two searches, and blanks their figures and the marks at once. Solo taxis keep their one seat, and their answer.
+- **The map's vans change size where they are,** and the evening carries on. Vans that are added later have that size too. A van's roof and its card show the seats that it has.
+- **Nobody loses a seat that they were promised.** A van whose plan won't fit the smaller size keeps just as many seats as that plan needs, and gives them up as its riders get out. It takes nobody new until it's down to the slider's size.
 
 ## Who pays for the saving
 
@@ -77,7 +83,7 @@ It has only been drawn on a software GPU, so its frame rate on a real one hasn't
 
 ## Where the brief is silent
 
-- A van has six seats, and a halt takes 30 seconds however many riders use it.
+- A halt takes 30 seconds however many riders use it.
 - A rider is promised a pickup within five minutes of reaching the curb. The promised arrival is those five minutes, plus the direct ride with its one halt, and the allowed detour as a share of that. It's a time at the far curb, so the walk from there comes on top.
 - Closing a street never makes anyone late. A van that can't keep its promises on the new map passes the barriers that it needs to and goes round the rest, and takes nobody new until it can change over. A closure that would cut part of the city off is refused.
 - When the fleet shrinks, the vans that go off duty first deliver their riders. While paused, added vans appear at once where they'll start, and those that go off duty with no stops disappear.
@@ -85,7 +91,7 @@ It has only been drawn on a software GPU, so its frame rate on a real one hasn't
 - When someone is turned away, the nearest idle van drives there.
 - "Fewest vans" is the smallest fleet that accepts at least 90% of the counted requests of five made-up evenings, taken together, and the floor in each area. Their seeds are 7 to 11, and each starts afresh, with an uncounted quarter of an hour and then two counted hours. A good evening can make up for a bad one, whichever comes first. A larger fleet may still fail, above all with no detour and bridges closed, where extra vans barely help. The map runs on other requests, so its figures differ.
 - An area where nobody asks for a ride counts as served in full.
-- The browser keeps your meeting points, closures and sliders, and all its tabs share them. A plan that was saved before there was a floor opens at 0%. Start over brings back the opening plan. That, Clear and Line avenues each offer Undo for ten seconds. The evening isn't kept, so it starts again with your changes after a reload, or if the browser takes the GPU away.
+- The browser keeps your meeting points, closures and sliders, and all its tabs share them. A plan that was saved before there was a floor opens at 0%, and one from before "Seats" opens with 6. Start over brings back the opening plan. That, Clear and Line avenues each offer Undo for ten seconds. The evening isn't kept, so it starts again with your changes after a reload, or if the browser takes the GPU away.
 
 ## The code
 
