@@ -83,6 +83,15 @@ pub spec fn has_room(free_seats: Int, stops: [Stop]) -> Bool {
   free_seats >= 0 and has_room(free_seats - stop.seats_taken(), stops[1..])
 }
 
+// The fewest free seats with which a van could make these stops.
+pub fn room_needed(stops: [Stop]) -> Int {
+  claim every free_seats: Int { has_room(free_seats, stops) == (free_seats >= result) }
+
+  var needed = 0
+  for stop in reverse stops { needed = max(needed + stop.seats_taken(), 0) }
+  needed
+}
+
 // ## Checking a plan
 
 // Where a van is, or soon will be, when it's next free to change its mind.

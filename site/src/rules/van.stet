@@ -69,6 +69,23 @@ pub fn Van.try_routes(edit self, routes: Frozen<Routes>) -> Bool {
   true
 }
 
+// Changes to this many seats, or as near to that as its riders allow.
+pub fn Van.resize(edit self, wanted: Size) {
+  claim has_right_size(self, wanted) and has_only_changed_size(old self, self)
+
+  @seats = max(wanted, @aboard.size + plan.room_needed(@stops))
+}
+
+// The van has the seats that are wanted, or else more, and its plan wouldn't fit in one fewer.
+pub spec fn has_right_size(van: Van, wanted: Size) -> Bool {
+  van.seats == wanted
+    or (van.seats > wanted and not has_room(van.seats - 1 - van.aboard.size, van.stops))
+}
+
+pub spec fn has_only_changed_size(before: Van, after: Van) -> Bool {
+  identical(after, Van { ..before, seats: after.seats })
+}
+
 // ## Driving
 
 pub type Act = drive(from: Corner, to: Corner) | pull_in | wait | serve(Stop)

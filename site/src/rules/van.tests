@@ -50,3 +50,23 @@ test "a van keeps to its old map if going round would break a promise" {
   expect not van.try_routes(Frozen.of(ring_road(closed: 2)))
   expect diary(edit van).last() == "430: drop_off 1 at 4"
 }
+
+test "a van that's made smaller keeps just the seats that its plan still needs" {
+  var van = van_with([trip(1, 0, 4), trip(2, 1, 3)]), sizes = List<Int>()
+  while not van.stops.is_empty() {
+    if van.act(none) is not :serve(_) { continue }
+    van.resize(1)
+    sizes.push(van.seats)
+  }
+
+  // The second seat is kept for a rider who has yet to get in.
+  expect sizes == [2, 2, 1, 1]
+  van.resize(6)
+  expect van.seats == 6
+}
+
+test "riders who take turns need only one seat" {
+  var van = van_with([trip(1, 0, 1), trip(2, 2, 3)])
+  van.resize(1)
+  expect (van.seats, van.stops.size) == (1, 4)
+}

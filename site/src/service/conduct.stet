@@ -65,10 +65,11 @@ pub spec fn has_moved_openly(number: Size, before: Van, after: Van, events: [Eve
 
 // ## Offers
 
-// A van that's on duty, and has no need of a closed street.
+// A van that's on duty, and has no need of a closed street or of an extra seat.
 pub spec fn is_available(service: Service, number: Int) -> Bool {
   0 <= number < min(service.fleet_size, service.vans.size)
     and not would_be_late(service.vans[number], service.scenario.routes)
+    and service.vans[number].seats == service.seats
 }
 
 // When a van could be at a corner. If its seats are all spoken for, it finishes its plan first.

@@ -7,7 +7,8 @@ import ../rules/routes { Corner }
 import ./scenario { Journey, Scenario }
 import ./service { Event, Service }
 
-data Fare { van: Size, trip: Trip, is_aboard: Bool = false }
+// `seats` is the size that the planner wanted when the rider was accepted.
+data Fare { van: Size, trip: Trip, seats: Int, is_aboard: Bool = false }
 
 // Where a van's latest street ends, and when it gets there.
 data Arrival { corner: Corner, time: Int }
@@ -15,7 +16,7 @@ data Arrival { corner: Corner, time: Int }
 // `closures` has the latest rider who had asked when each street was closed.
 pub type Inspector {
   city: City,
-  seats: Int,
+  pub seats: Int,
   fares: Map<Int, Fare> = Map(),
   arrivals: Map<Size, Arrival> = Map(),
   closures: Map<Size, Int> = Map(),
@@ -44,7 +45,7 @@ pub fn Inspector.watch(edit self, service: Service, events: [Event]) {
         @latest_rider = journey.trip.rider
         van = winner else continue
         expect considered.has(van)
-        @fares[journey.trip.rider] = Fare { van, trip: journey.trip }
+        @fares[journey.trip.rider] = Fare { van, trip: journey.trip, seats: @seats }
       }
       :drove(van, from, to, seconds, riders) => {
         @check_street(van, from, to, seconds)
@@ -111,6 +112,9 @@ fn Inspector.check_stop(edit self, van: Size, stop: Stop, now: Int) {
     expect stop.corner == fare.trip.from and fare.trip.ready_at <= now <= fare.trip.board_by
     @fares[stop.rider] = Fare { ..fare, is_aboard: true }
     @fullest_van = max(@fullest_van, @count_aboard(van))
-    expect @fullest_van <= @seats
+
+    // A van is never fuller than the size that was wanted when it last took someone on.
+    latest = @fares.filter((_, other) => other.van == van).keys().max() else panic("they're aboard")
+    expect @fares.get(latest) is some(newest) and @count_aboard(van) <= newest.seats
   }
 }

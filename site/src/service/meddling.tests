@@ -2,7 +2,7 @@
 import ../city/city { City }
 import ../rules/routes { Corner }
 import ./scenario { Percent, Scenario, WalkMinutes }
-import ./service { FleetSize, Service }
+import ./service { FleetSize, Seats, Service }
 
 pub type AnyCorner = Int where 0 <= it < 339
 pub type AnyStreet = Int where 0 <= it < 625
@@ -18,6 +18,7 @@ pub type Meddling =
   | block_van(u8)
   | reopen_street(u8)
   | resize(FleetSize)
+  | seats(Seats)
   | detour(Percent)
   | longest_walk(WalkMinutes)
   | demand(RequestsPerHour)
@@ -26,10 +27,11 @@ pub type Meddling =
 pub type Meddlings = List<Meddling> where it.size <= 12
 
 // What the planner has decided. The service hasn't been told yet.
-pub data Decision { scenario: Scenario, fleet_size: FleetSize, crowd: Corner? = none }
+pub data Decision { scenario: Scenario, fleet_size: FleetSize, seats: Seats, crowd: Corner? = none }
 
 pub fn Meddling.decide(self, service: Service, city: City) -> Decision {
   var scenario = copy service.scenario, fleet_size = service.fleet_size, crowd: Corner? = none
+  var seats: Seats = service.seats
   (points, closed) = (scenario.points.size, scenario.closed.size)
   match self {
     :add_point(corner) => scenario.points.push(corner)
@@ -44,13 +46,14 @@ pub fn Meddling.decide(self, service: Service, city: City) -> Decision {
       expect scenario.toggle_street(service.scenario.closed[Int(pick) % closed])
     }
     :resize(size) => fleet_size = size
+    :seats(count) => seats = count
     :detour(percent) => scenario.detour_percent = percent
     :longest_walk(minutes) => scenario.walk_minutes = minutes
     :demand(requests) => scenario.requests_per_hour = requests
     :crowd(venue) => crowd = venue
   }
 
-  Decision { scenario, fleet_size, crowd }
+  Decision { scenario, fleet_size, seats, crowd }
 }
 
 fn next_street(service: Service, city: City, number: Size) -> Size? {

@@ -4,7 +4,7 @@ import ../rules/barriers { has_only_changed_maps, knows_the_way, needs_each_barr
 import ../rules/dispatch
 import ../rules/plan { Stop }
 import ../rules/routes { Corner, Routes }
-import ../rules/van { Van }
+import ../rules/van { Van, has_only_changed_size, has_right_size }
 import ./conduct {
   are_best_placed, could_reach, has_moved_openly, is_accounted_for, is_available, is_fair,
   is_lawful, may_do, would_be_late,
@@ -19,6 +19,7 @@ pub const van_seats = 6
 const vans_considered = 10
 
 pub type FleetSize = Int where 1 <= it <= max_fleet
+pub type Seats = Int where 1 <= it <= van_seats
 
 // What happened, for whoever is counting or drawing. A van is known by its position in the fleet.
 pub type Event =
@@ -34,10 +35,10 @@ pub type Service {
   pub readonly scenario: Scenario,
   pub readonly vans: List<Van> = [],
   pub readonly fleet_size: FleetSize = 1,
+  pub readonly seats: Size,
   pub readonly clock: Int = 0,
   drivers: List<Driver> = [],
   demand: Demand,
-  seats: Size,
   corner_count: Size,
   riders_so_far: Int = 0,
 }
@@ -45,8 +46,10 @@ pub type Service {
   // Every van, on duty or off, has the current map unless that would make one of its riders late.
   // Even then, its map has no closed street that it could do without, and leads to all its stops.
   claim every number, van in @vans { has_right_map(van, @drivers[number], @scenario.routes) }
-  // No van falls behind the city's clock, and they all have the same seats.
-  claim every van in @vans { van.time > @clock and van.seats == @seats }
+  // No van falls behind the city's clock.
+  claim every van in @vans { van.time > @clock }
+  // Every van has the fleet's seats, and only has more while its riders need each of them.
+  claim every van in @vans { has_right_size(van, @seats) }
   // Each request's rider is a new one, and no rider is in the plans of two vans.
   claim every van in @vans {
     every stop in van.stops { stop.rider <= @riders_so_far }
@@ -72,6 +75,7 @@ pub fn Service.new(
   seed: Int = 1,
 ) -> Service {
   claim identical(result.scenario, scenario) and result.vans.size == result.fleet_size == fleet_size
+  claim result.seats == seats
   claim every van in result.vans { van.seats == seats and van.stops.is_empty() }
 
   var service = Service {
@@ -94,11 +98,11 @@ pub fn Service.is_working(self, van: Size) -> Bool {
 
 pub fn Service.set_fleet_size(edit self, size: FleetSize) {
   claim @fleet_size == size and @vans.size == max(old @vans.size, size)
-  claim identical(@scenario, old @scenario) and @clock == old @clock
+  claim identical(@scenario, old @scenario) and (@seats, @clock) == old (@seats, @clock)
 
   // A van that goes off duty keeps its riders.
   claim every number, van in old @vans { identical(@vans[number], van) }
-  claim @seats == old @seats and every van in @vans[old @vans.size..] { van.stops.is_empty() }
+  claim every van in @vans[old @vans.size..] { van.seats == @seats and van.stops.is_empty() }
 
   @fleet_size = size
   while @vans.size < size {
@@ -111,8 +115,20 @@ pub fn Service.set_fleet_size(edit self, size: FleetSize) {
   for edit driver in @drivers[size..] { driver.haunt = none }
 }
 
+pub fn Service.set_seats(edit self, seats: Size) {
+  claim identical(self, Service { ..old self, seats, vans: @vans })
+
+  // Each van carries on from where it is, with the same riders and the same promises.
+  claim @vans.size == old @vans.size
+    and every number, van in old @vans { has_only_changed_size(van, @vans[number]) }
+
+  @seats = seats
+  for edit van in @vans { van.resize(seats) }
+}
+
 pub fn Service.set_scenario(edit self, take scenario: Scenario) {
   claim identical(@scenario, scenario) and (@fleet_size, @clock) == old (@fleet_size, @clock)
+  claim @seats == old @seats
 
   claim @vans.size == old @vans.size and every number, van in old @vans {
     has_only_changed_maps(van, @vans[number], scenario.routes.value.links)
@@ -133,6 +149,7 @@ pub fn Service.set_scenario(edit self, take scenario: Scenario) {
 pub fn Service.hail(edit self, from: Corner) -> Event {
   claim is_fair(result, old self, @vans)
   claim identical(@scenario, old @scenario) and (@fleet_size, @clock) == old (@fleet_size, @clock)
+  claim @seats == old @seats
 
   @offer(@demand.leaving(from))
 }
@@ -141,7 +158,7 @@ pub fn Service.hail(edit self, from: Corner) -> Event {
 
 pub fn Service.tick(edit self) -> List<Event> {
   claim @clock == old @clock + 1 and @vans.size == old @vans.size
-  claim identical(@scenario, old @scenario) and @fleet_size == old @fleet_size
+  claim identical(@scenario, old @scenario) and (@fleet_size, @seats) == old (@fleet_size, @seats)
   claim every event in result {
     event is :offered(_, _, _) or is_lawful(event, old @vans, @scenario.routes, @clock)
   }
@@ -151,7 +168,7 @@ pub fn Service.tick(edit self) -> List<Event> {
     if event is :offered(_, _, _) {
       any driven: Service {
         identical(driven.scenario, @scenario)
-          and (driven.fleet_size, driven.clock) == (@fleet_size, @clock)
+          and (driven.fleet_size, driven.seats, driven.clock) == (@fleet_size, @seats, @clock)
           and is_fair(event, driven, @vans)
       }
     }
@@ -193,6 +210,7 @@ fn Service.drive_vans(edit self) -> List<Event> {
   var events = List<Event>()
   for number, edit van in @vans {
     @drivers[number].drive(edit van, number, @scenario.routes, @clock, edit events)
+    if van.seats > @seats { van.resize(@seats) }
   }
 
   events
@@ -253,6 +271,7 @@ fn Service.offer(edit self, request: Request) -> Event {
   claim is_fair(result, old self, @vans)
   claim result is :offered(journey, _, _) and journey.request == request
   claim identical(@scenario, old @scenario) and (@fleet_size, @clock) == old (@fleet_size, @clock)
+  claim @seats == old @seats
 
   @riders_so_far += 1
   journey = @scenario.journey(@riders_so_far, request, @clock)
@@ -276,7 +295,8 @@ fn Service.best_placed(self, corner: Corner) -> List<Size> {
 }
 
 // The vans that may take a new rider, with those that could reach this corner soonest first. A van
-// that still needs a closed street takes nobody new, so that it soon stops needing it.
+// that still needs a closed street or an extra seat takes nobody new, so that it soon stops needing
+// it.
 fn Service.available_from(self, corner: Corner) -> List<Size> {
   claim every i, number in result { is_available(self, number) and not result[..i].has(number) }
   claim every number in 0..@vans.size { result.has(number) or not is_available(self, number) }
@@ -288,7 +308,7 @@ fn Service.available_from(self, corner: Corner) -> List<Size> {
 
   var numbers = List<Size>()
   for number in 0..@fleet_size {
-    if not @drivers[number].has_own_map { numbers.push(number) }
+    if not @drivers[number].has_own_map and @vans[number].seats == @seats { numbers.push(number) }
   }
 
   numbers

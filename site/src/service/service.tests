@@ -49,6 +49,42 @@ test "vans that go off duty deliver their riders, and take no more" {
   expect service.vans[5..].all(van => van.stops.is_empty() and van.aboard.size == 0)
 }
 
+test "vans that are made larger change at once, on duty or off, and so do new ones" {
+  city = City()
+  var service = Service(city, Scenario(city), 20, seats: 2)
+  _ = run(edit service, 900)
+  plans = service.vans.map(van => (van.spot, van.time, van.stops))
+  service.set_fleet_size(5)
+  service.set_seats(4)
+  expect service.vans.map(van => (van.spot, van.time, van.stops)) == plans
+  service.set_fleet_size(25)
+  expect service.vans.map(van => van.seats) == List.filled(25, 4)
+}
+
+test "a van that's too full for a smaller size is offered nobody until the second that it fits" {
+  var service = busy_service(City())
+  plans = service.vans.map(van => van.stops)
+  service.set_seats(2)
+  expect service.vans.map(van => van.stops) == plans
+  expect 0 < service.vans.count(van => van.seats > 2) < 20
+  for _ in 0..1800 {
+    for number, van in service.vans {
+      var load = van.aboard.size, fullest = load
+      for stop in van.stops {
+        load += if stop.errand == :pick_up { 1 } else { -1 }
+        fullest = max(fullest, load)
+      }
+
+      expect van.seats == max(fullest, 2)
+      expect service.available_from(0).has(number) == (fullest <= 2)
+    }
+
+    _ = service.tick()
+  }
+
+  expect service.vans.all(van => van.seats == 2)
+}
+
 test "a closed bridge is soon unused, and is used again once it's opened" {
   city = City()
   var service = busy_service(city), scenario = copy service.scenario
@@ -225,6 +261,8 @@ fn inspect(meddlings: [Meddling], seed: Int = 1) -> Inspector {
     decision = meddling.decide(service, city)
     service.set_scenario(decision.scenario)
     service.set_fleet_size(decision.fleet_size)
+    service.set_seats(decision.seats)
+    inspector.seats = decision.seats
     if decision.crowd is some(venue) {
       for _ in 0..18 {
         event = service.hail(venue)
@@ -238,6 +276,7 @@ fn inspect(meddlings: [Meddling], seed: Int = 1) -> Inspector {
   run_watched(edit service, edit inspector, 600)
   service.scenario.requests_per_hour = 0
   run_watched(edit service, edit inspector, 1800)
+  expect service.vans.all(van => van.seats == inspector.seats)
   inspector
 }
 
@@ -259,6 +298,12 @@ test "whatever the planner does, the inspector finds no fault, and everyone gets
 
 test "a crowd at a meeting point fills a van to its six seats, and no further" {
   inspector = inspect([:resize(60), :add_point(164), :detour(100), :crowd(164)])
+  expect inspector.is_everyone_home() and inspector.fullest_van == 6
+}
+
+test "vans that are made smaller under a crowd still get everyone home" {
+  crowd = [Meddling.resize(60), :add_point(164), :detour(100), :crowd(164)]
+  inspector = inspect(crowd + [:seats(1), :crowd(164), :seats(3), :block_van(2), :crowd(164)])
   expect inspector.is_everyone_home() and inspector.fullest_van == 6
 }
 
