@@ -1090,7 +1090,7 @@ fn refused_doors(city: City, floor: Percent) -> List<Corner> {
   scenario = Draft.opening(city).laid_over(Scenario(city))
   var study = Study(city, :meeting, scenario, floor: floor)
   while not study.narrow().is_settled() {}
-  progress = study.finding().progress_on(Scheme.meeting.question(scenario, floor))
+  progress = study.finding().progress_on(Scheme.meeting.question(scenario, floor, 6))
   progress.report?.refused_doors else panic("the search is over")
 }
 

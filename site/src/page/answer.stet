@@ -1,13 +1,13 @@
 // The planner's question, and its answer: how few vans would do?
 import worker
-import ../service/service { max_fleet }
+import ../service/service { max_fleet, van_seats }
 import ../service/study { Finding, Progress, Scheme, Study }
 import ./planner
 import ./wording
 
 // There's one for each scheme.
 var findings = List.filled<Finding?>(Scheme.all.size, none)
-live questions = Scheme.all.map(scheme => scheme.question(planner.scenario, planner.floor))
+live questions = Scheme.all.map(scheme => scheme.question(planner.scenario, planner.floor, van_seats))
 
 // How far the search has got with the plan as it is now.
 pub fn progress(scheme: Scheme) -> Progress {

@@ -5,11 +5,11 @@ part of study
 // All that an answer depends on. The size of the map's own fleet is no part of it.
 pub data Question { seats: Size, terms: Terms, floor: Percent }
 
-pub fn Scheme.question(self, scenario: Scenario, floor: Percent) -> Question {
-  claim (result.seats, result.floor) == (@seats, floor)
+pub fn Scheme.question(self, scenario: Scenario, floor: Percent, seats: Seats) -> Question {
+  claim (result.seats, result.floor) == (@seats(seats), floor)
     and result.terms == @view_of(scenario).terms()
 
-  Question { seats: @seats, terms: @view_of(scenario).terms(), floor }
+  Question { seats: @seats(seats), terms: @view_of(scenario).terms(), floor }
 }
 
 // There's no report until the search is over.

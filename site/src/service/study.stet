@@ -6,7 +6,7 @@ import ./demand { Demand }
 import ./ledger { Counts, Ledger }
 import ./report { Report, is_sum_of }
 import ./scenario { Percent, Scenario, Terms }
-import ./service { FleetSize, Service, max_fleet, van_seats }
+import ./service { FleetSize, Seats, Service, max_fleet, van_seats }
 
 part finding
 part verdict
@@ -26,10 +26,17 @@ const last_counted_second = warm_up_seconds + 2 * 3600
 const part_seconds = 1500
 const part_van_seconds = 60_000
 
-pub table Scheme | title: Str             | seats: Size | has_walks: Bool {
-  solo           | "Solo taxis"           | 1           | false
-  shared         | "Shared, door to door" | van_seats   | false
-  meeting        | "Shared, with a walk"  | van_seats   | true
+pub table Scheme | title: Str             | is_shared: Bool | has_walks: Bool {
+  solo           | "Solo taxis"           | false           | false
+  shared         | "Shared, door to door" | true            | false
+  meeting        | "Shared, with a walk"  | true            | true
+}
+
+// The size of this scheme's vans, given the size that the planner has chosen.
+pub fn Scheme.seats(self, chosen: Seats) -> Seats {
+  claim result == if self == :solo { 1 } else { chosen }
+
+  if @is_shared { chosen } else { 1 }
 }
 
 // The part of a scenario that matters to this scheme.
@@ -73,8 +80,14 @@ pub type Study {
   claim @bracket.is_settled() or @bracket.enough > max_fleet
   claim @bracket.is_settled() == (@finished.size == seeds.size)
 
-pub fn Study.new(city: City, scheme: Scheme, scenario: Scenario, floor: Percent = 0) -> Study {
-  claim (result.setting.seats, result.setting.floor) == (scheme.seats, floor)
+pub fn Study.new(
+  city: City,
+  scheme: Scheme,
+  scenario: Scenario,
+  floor: Percent = 0,
+  seats: Seats = van_seats,
+) -> Study {
+  claim (result.setting.seats, result.setting.floor) == (scheme.seats(seats), floor)
   claim identical(result.setting.scenario, scheme.view_of(scenario))
   claim identical(result.setting.areas, Areas(city, scenario.walks.value))
 
@@ -83,7 +96,7 @@ pub fn Study.new(city: City, scheme: Scheme, scenario: Scenario, floor: Percent 
     setting: Setting {
       city,
       areas,
-      seats: scheme.seats,
+      seats: scheme.seats(seats),
       scenario: scheme.view_of(scenario),
       floor,
     },
@@ -200,6 +213,8 @@ fn count_requests(setting: Setting, seed: Int) -> Counts {
 data Replay { service: Service, ledger: Ledger = Ledger() }
 
 fn Replay.new(size: FleetSize, setting: Setting, seed: Int) -> Replay {
+  claim (result.service.fleet_size, result.service.seats) == (size, setting.seats)
+
   Replay {
     service: Service(setting.city, setting.scenario, size, seats: setting.seats, seed: seed),
   }

@@ -16,8 +16,14 @@ fn with_district_points(city: City) -> Scenario {
   scenario
 }
 
-fn settled(city: City, scheme: Scheme, scenario: Scenario, floor: Percent) -> Study {
-  var study = Study(city, scheme, scenario, floor: floor)
+fn settled(
+  city: City,
+  scheme: Scheme,
+  scenario: Scenario,
+  floor: Percent,
+  seats: Seats = 6,
+) -> Study {
+  var study = Study(city, scheme, scenario, floor: floor, seats: seats)
   for _ in 0..max_fleet { _ = study.narrow() }
   expect study.bracket.is_settled()
   study
@@ -350,6 +356,7 @@ test "any plan's report has the figures of a plain count, for a fleet that passe
   plan: SmallPlan,
   scheme: Scheme,
   floor: Percent,
+  seats: Seats,
 ) {
   set_time_limit(120s)
   city = City()
@@ -359,9 +366,10 @@ test "any plan's report has the figures of a plain count, for a fleet that passe
   scenario.walk_minutes = plan.walk_minutes
   scenario.detour_percent = plan.detour_percent
   scenario.requests_per_hour = plan.requests_per_hour
-  study = settled(city, scheme, scenario, floor)
+  study = settled(city, scheme, scenario, floor, seats: seats)
   report = study.report() else panic("the search is over")
-  outcomes = outcomes_of(city, scheme.view_of(scenario), report.fleet_size, scheme.seats)
+  size = if scheme == :solo { 1 } else { seats }
+  outcomes = outcomes_of(city, scheme.view_of(scenario), report.fleet_size, size)
   expect_plain_figures(report, outcomes, scenario.walks.value)
   expect passes(outcomes, scenario.walks.value, floor)
     == (study.bracket.enough == report.fleet_size)
@@ -372,15 +380,52 @@ test "a finding only answers its own question" {
   var scenario = with_district_points(city)
   scenario.requests_per_hour = 10
   finding = settled(city, :meeting, scenario, 50).finding()
-  expect finding.progress_on(Scheme.meeting.question(scenario, 50)).report is not none
+  expect finding.progress_on(Scheme.meeting.question(scenario, 50, 6)).report is not none
 
   var moved = copy scenario
   moved.points[0] = 139
   for other in [
-    Scheme.meeting.question(scenario, 55),
-    Scheme.meeting.question(moved, 50),
-    Scheme.shared.question(scenario, 50),
+    Scheme.meeting.question(scenario, 55, 6),
+    Scheme.meeting.question(scenario, 50, 5),
+    Scheme.meeting.question(moved, 50, 6),
+    Scheme.shared.question(scenario, 50, 6),
   ] {
     expect finding.progress_on(other) == Progress {}
+  }
+}
+
+// ## The size of the vans
+
+test "smaller vans take more of them, and solo taxis keep their one seat" {
+  set_time_limit(120s)
+  city = City()
+  (seats, floor, fleets) = each(
+    (5, 0, [47, 36, 29]),
+    (4, 0, [47, 36, 30]),
+    (4, 90, [52, 50, 36]),
+    (3, 0, [47, 37, 33]),
+    (2, 0, [47, 40, 36]),
+    (1, 0, [47, 47, 43]),
+  )
+
+  scenario = with_district_points(city)
+  studies = Scheme.all.map(scheme => settled(city, scheme, scenario, floor, seats: seats))
+  expect studies.map(study => study.bracket.enough) == fleets
+}
+
+test "with a walk, 30 four-seat vans accept 4,028 requests, where 29 would accept 3,934" {
+  set_time_limit(120s)
+  city = City()
+  scenario = with_district_points(city)
+  expect [30, 29].map(size => accepted(city, scenario, size, 4).sum()) == [4028, 3934]
+  report = settled(city, :meeting, scenario, 0, seats: 4).report() else panic("the search is over")
+  expect_plain_figures(report, outcomes_of(city, scenario, 30, 4), scenario.walks.value)
+}
+
+test "the seats are no part of the solo taxis' question" {
+  scenario = Scenario(City())
+  for scheme in Scheme.all {
+    is_same = scheme.question(scenario, 0, 2) == scheme.question(scenario, 0, 6)
+    expect is_same == (scheme == :solo)
   }
 }
