@@ -63,6 +63,9 @@ main { display: grid; grid-template-columns: 21rem 1fr; height: 100dvh; }
 
 .sliders { display: grid; gap: 0.1rem; }
 
+/* Vans and Seats share a row, since a window of 1400 by 850 has no room for another. */
+.fleet { display: grid; grid-template-columns: 1fr 5.5rem; gap: 1.1rem; }
+
 .sliders label {
   display: grid;
   grid-template-columns: 1fr auto;

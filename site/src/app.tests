@@ -15,6 +15,7 @@ import ./scene/marks { Mark, Shape }
 import ./scene/signs
 import ./scene/survey
 import ./service/scenario { Percent, Scenario }
+import ./service/service { Seats }
 import ./service/study { Scheme, Study }
 import ./world { World }
 import ./rules/routes { Corner }
@@ -225,15 +226,17 @@ test "with a tiny fleet, most requests are turned away" {
 
 test "each slider says where it stands" {
   tab = open_tab("/")
-  expect tab.texts(css("output")) == ["30", "50%", "4 min", "450 an hour", "0%"]
+  expect tab.texts(css("output")) == ["30", "6", "50%", "4 min", "450 an hour", "0%"]
   tab.type("Vans", "12")
+  tab.type("Seats", "3")
   tab.type("Allowed detour", "80")
   tab.type("Longest walk", "2")
   tab.type("Requests", "700")
   tab.type("Every area gets", "85")
-  expect tab.texts(css("output")) == ["12", "80%", "2 min", "700 an hour", "85%"]
+  expect tab.texts(css("output")) == ["12", "3", "80%", "2 min", "700 an hour", "85%"]
   expect ["min", "max", "step"].map(name => tab.attribute("Every area gets", name) else "")
     == ["0", "100", "5"]
+  expect ["min", "max", "step"].map(name => tab.attribute("Seats", name) else "") == ["1", "6", "1"]
 }
 
 test "a meeting point can be added, dragged and removed" {
@@ -734,6 +737,7 @@ type Notch = Int where 0 <= it <= 5
 
 type Change =
   | vans(Notch)
+  | seats(Notch)
   | detour(Notch)
   | longest_walk(Notch)
   | requests(Notch)
@@ -755,6 +759,7 @@ fn use_tool(tab: BrowserTab, key: Str, steps: Int) {
 fn make(tab: BrowserTab, change: Change) {
   match change {
     :vans(notch) => tab.type("Vans", "{1 + notch * 20}")
+    :seats(notch) => tab.type("Seats", "{1 + notch}")
     :detour(notch) => tab.type("Allowed detour", "{notch * 20}")
     :longest_walk(notch) => tab.type("Longest walk", "{notch}")
     :requests(notch) => tab.type("Requests", "{50 + notch * 150}")
@@ -834,7 +839,9 @@ test "Undo is withdrawn once another tab has changed the plan" {
 test "starting over brings back the opening plan" {
   tab = open_tab("/")
   opening = settings_of(tab)
-  for change in [Change.vans(2), :detour(0), :floor(4), :toggle_point(3), :toggle_street(3)] {
+  for change in [
+    Change.vans(2), :seats(1), :detour(0), :floor(4), :toggle_point(3), :toggle_street(3),
+  ] {
     make(tab, change)
   }
 
@@ -849,9 +856,10 @@ test "two tabs work on one plan, and neither undoes the other's changes" {
   make(second, :toggle_street(3))
   make(first, :vans(2))
   make(second, :floor(4))
+  make(first, :seats(2))
   for tab in [first, second] {
     expect settings_of(tab)
-      == ["41", "50%", "4 min", "450 an hour", "80%", "7 meeting points", "1 closed street"]
+      == ["41", "3", "50%", "4 min", "450 an hour", "80%", "7 meeting points", "1 closed street"]
   }
 }
 
@@ -860,7 +868,7 @@ test "the plan can still be changed when it can't be saved" {
   tab.set_storage_full(true)
   make(tab, :toggle_point(3))
   make(tab, :toggle_street(3))
-  expect settings_of(tab)[5..] == ["7 meeting points", "1 closed street"]
+  expect settings_of(tab)[6..] == ["7 meeting points", "1 closed street"]
 }
 
 // The three bridges can't all be closed, and there's no corner 380 or street 9000.
@@ -871,7 +879,7 @@ test "a saved plan that doesn't fit the city keeps its sliders and its other poi
   tab.store(:local, "draft", "\{\"points\": [12, 380], \"closed\": {closed}, {sliders}}")
   tab.reload()
   expect settings_of(tab)
-    == ["9", "0%", "2 min", "50 an hour", "0%", "1 meeting point", "0 closed streets"]
+    == ["9", "6", "0%", "2 min", "50 an hour", "0%", "1 meeting point", "0 closed streets"]
 }
 
 test "on a phone, the map and the panel both fit" {
@@ -920,7 +928,7 @@ test "a plan that was saved before there was a floor opens whole, at 0%" {
   tab.reload()
   wait(2s)
   expect settings_of(tab)
-    == ["30", "0%", "4 min", "450 an hour", "0%", "6 meeting points", "2 closed streets"]
+    == ["30", "6", "0%", "4 min", "450 an hour", "0%", "6 meeting points", "2 closed streets"]
   expect fleets(tab) == ["54", "52", "40"]
   set_floor(tab, 95)
   expect fleets(tab) == ["118", "120", "98"]
@@ -1048,6 +1056,7 @@ test "the report has the three answers side by side, and Vans changes none of th
   expect tab.texts(css("dialog thead th"))[1..]
     == ["Requests", "Solo taxis", "Shared, door to door", "Shared, with a walk"]
   expect report_lines(tab) == opening_report and tab.count(css(".caveat")) == 0
+  expect tab.is_visible("A shared van has 6 seats, and a solo taxi has 1.")
   tab.click("Back to the city")
   expect tab.count(css("dialog")) == 0
 }
@@ -1214,6 +1223,17 @@ test "the help explains the areas, the floor, the figures and the marks" {
   }
 }
 
+test "at 1400 by 850, the opening panel shows whole, down to the map's figures" {
+  set_time_limit(720s)
+  tab = open_tab("/")
+  tab.resize(1400, 850)
+  wait(2s)
+  (figures, footer) = (tab.bounding_box(css(".figures")), tab.bounding_box(css(".panel footer")))
+  expect tab.bounding_box(css(".panel header")).y >= 0.0
+  expect figures.y + figures.height <= footer.y and footer.y + footer.height <= 850.0
+  expect not tab.overflows_horizontally(css(".panel"))
+}
+
 // At 100% the heading and the answers are at their longest.
 test "at 1400 by 850, the answers, every slider and How it works show without scrolling" {
   set_time_limit(720s)
@@ -1231,4 +1251,117 @@ test "at 1400 by 850, the answers, every slider and How it works show without sc
     link = tab.bounding_box("How it works")
     expect link.y + link.height <= 850.0
   }
+}
+
+// ## The size of the vans
+
+fn save_seats(tab: BrowserTab, seats: Seats) {
+  tab.store(:local, "draft", json.encode(Draft { ..Draft.opening(City()), seats }))
+  tab.reload()
+}
+
+fn open_with_seats(seats: Seats) -> BrowserTab {
+  tab = open_tab("/")
+  save_seats(tab, seats)
+  wait(2s)
+  tab
+}
+
+const four_seat_costs: List<Text> = [
+  "8.4 min door to door · worst: Docks 84%",
+  "10.2 min door to door · worst: Downtown 84%",
+  "12.0 min door to door · worst: Outskirts 76%",
+]
+
+const four_seat_key = "438 refusals at 188 doors in five evenings, by 30 vans"
+
+test "with 4 seats, the answers, their figures, the report and the marks are for that size" {
+  set_time_limit(720s)
+  tab = open_with_seats(4)
+  expect fleets(tab) == ["47", "36", "30"] and costs(tab) == four_seat_costs
+  expect tab.is_visible("Your meeting points save 6 vans.")
+  tab.click(switch)
+  expect key_to_marks(tab).starts_with(four_seat_key)
+
+  tab.click("Riders' report")
+  expect tab.is_visible("A shared van has 4 seats, and a solo taxi has 1.")
+  expect report_column(tab, 3)[1] == "747 (84%)"
+  expect report_column(tab, 4)[7..=8] == ["837 (76%)", "4,028 (90%)"]
+  tab.click("Back to the city")
+  set_floor(tab, 90)
+  expect fleets(tab) == ["52", "50", "36"]
+}
+
+test "with 1 seat, sharing from door to door is the same as solo taxis" {
+  set_time_limit(720s)
+  tab = open_with_seats(1)
+  expect fleets(tab) == ["47", "47", "43"]
+  expect costs(tab)
+    == [opening_costs[0], opening_costs[0], "9.9 min door to door · worst: Outskirts 79%"]
+  tab.click("Riders' report")
+  expect tab.is_visible("A shared van has 1 seat, and a solo taxi has 1.")
+  expect report_column(tab, 3) == report_column(tab, 2) and report_column(tab, 4)[7] == "865 (79%)"
+}
+
+test "moving Seats blanks the shared answers at once, and they settle on the latest size" {
+  set_time_limit(720s)
+  tab = open_with_seats(2)
+  expect fleets(tab) == ["47", "40", "36"]
+  expect costs(tab).map(cost => cost.cut(' ').0) == ["8.4", "10.0", "11.5"]
+  tab.click(switch)
+  expect key_to_marks(tab).contains("by 36 vans")
+
+  // The first look is at once, and the second is just as the searches begin.
+  tab.type("Seats", "3")
+  for pause in [0ms, 300ms] {
+    wait(pause)
+    expect fleets(tab) == ["47", "…", "…"] and costs(tab) == [opening_costs[0], "", ""]
+    expect key_to_marks(tab).starts_with("Refusals will be")
+  }
+
+  tab.type("Seats", "4")
+  for _ in 0..10 {
+    wait(2s)
+    expect fleets(tab) == ["47", "36", "30"] and costs(tab) == four_seat_costs
+    expect key_to_marks(tab).starts_with(four_seat_key)
+  }
+}
+
+// Each move comes before a restarted search would have begun.
+test "the solo taxis' answer comes even while Seats keeps moving" {
+  set_time_limit(720s)
+  tab = open_tab("/")
+  for move in 0..10 {
+    make(tab, :seats(move % 5))
+    wait(200ms)
+  }
+
+  expect fleets(tab) == ["47", "…", "…"]
+}
+
+test "an open report follows Seats in another tab, and keeps the solo taxis' column" {
+  set_time_limit(720s)
+  (tab, other) = (open_tab("/"), open_tab("/"))
+  wait(2s)
+  tab.click("Riders' report")
+  solo = report_column(tab, 2)
+  other.type("Seats", "3")
+  expect tab.is_visible("A shared van has 3 seats, and a solo taxi has 1.")
+  expect [2, 3, 4].map(column => report_column(tab, column))
+    == [solo, List.filled(13, "…"), List.filled(13, "…")]
+  wait(2s)
+  expect report_lines(tab)[0] == "Fewest vans||47|37|33"
+}
+
+test "a plan that was saved before there was Seats opens whole, with 6" {
+  set_time_limit(720s)
+  tab = open_tab("/")
+  streets = `"points": [164, 199, 60, 48, 291, 257], "closed": [26, 46]`
+  sliders = `"fleet_size": 30, "walk_minutes": 4, "detour_percent": 0, "requests_per_hour": 450`
+  tab.store(:local, "draft", "\{{streets}, {sliders}, \"floor_percent\": 85}")
+  tab.reload()
+  wait(2s)
+  expect settings_of(tab)
+    == ["30", "6", "0%", "4 min", "450 an hour", "85%", "6 meeting points", "2 closed streets"]
+  expect fleets(tab) == ["57", "61", "43"]
 }

@@ -1,13 +1,15 @@
 // The planner's question, and its answer: how few vans would do?
 import worker
-import ../service/service { max_fleet, van_seats }
+import ../service/service { max_fleet }
 import ../service/study { Finding, Progress, Scheme, Study }
 import ./planner
 import ./wording
 
 // There's one for each scheme.
 var findings = List.filled<Finding?>(Scheme.all.size, none)
-live questions = Scheme.all.map(scheme => scheme.question(planner.scenario, planner.floor, van_seats))
+
+live questions =
+  Scheme.all.map(scheme => scheme.question(planner.scenario, planner.floor, planner.seats))
 
 // How far the search has got with the plan as it is now.
 pub fn progress(scheme: Scheme) -> Progress {
@@ -55,7 +57,8 @@ view Estimate(scheme: Scheme) {
     // The pause saves starting a worker at each step of a drag.
     @findings[Int(scheme)] = none
     await sleep(300ms)
-    fresh = Study(planner.city, scheme, planner.scenario, floor: planner.floor)
+    fresh =
+      Study(planner.city, scheme, planner.scenario, floor: planner.floor, seats: planner.seats)
     var kept = await worker.keep(() => fresh) else return await search_here(scheme, fresh)
     while not @bracket.is_settled() {
       finding = await kept.run((edit search) => {

@@ -5,7 +5,7 @@ import ../city/city { City }
 import ../city/layout { District }
 import ../rules/routes { Corner }
 import ../service/scenario { Percent, Scenario, WalkMinutes }
-import ../service/service { FleetSize }
+import ../service/service { FleetSize, Seats }
 
 pub type RequestsPerHour = Int where 50 <= it <= 900
 
@@ -17,6 +17,7 @@ pub data Draft {
   detour_percent: Percent,
   requests_per_hour: RequestsPerHour,
   floor_percent: Percent = 0,
+  seats: Seats = 6,
 }
 
 Draft is Json
@@ -31,6 +32,7 @@ pub fn Draft.opening(city: City) -> Draft {
     detour_percent: 50,
     requests_per_hour: 450,
     floor_percent: 0,
+    seats: 6,
   }
 }
 

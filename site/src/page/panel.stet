@@ -1,5 +1,5 @@
 // The planner's desk: the sliders, and the figures that they move.
-import ../service/service { max_fleet }
+import ../service/service { max_fleet, max_seats }
 import ./answer { Answer }
 import ./help { Help }
 import ./planner
@@ -22,14 +22,24 @@ pub view Panel() {
 
 view Sliders() {
   <section class="sliders">
-    <Slider
-      label="Vans"
-      shown="{planner.fleet_size}"
-      setting={planner.fleet_size}
-      least={1}
-      most={max_fleet}
-      on.slide={planner.set_fleet_size(value)}
-    />
+    <div class="fleet">
+      <Slider
+        label="Vans"
+        shown="{planner.fleet_size}"
+        setting={planner.fleet_size}
+        least={1}
+        most={max_fleet}
+        on.slide={planner.set_fleet_size(value)}
+      />
+      <Slider
+        label="Seats"
+        shown="{planner.seats}"
+        setting={planner.seats}
+        least={1}
+        most={max_seats}
+        on.slide={planner.set_seats(value)}
+      />
+    </div>
     <Slider
       label="Allowed detour"
       shown="{planner.scenario.detour_percent}%"

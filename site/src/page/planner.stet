@@ -4,7 +4,7 @@ import widgets/toasts
 import ../city/city { City }
 import ../rules/routes { Corner }
 import ../service/scenario { Percent, Scenario, WalkMinutes }
-import ../service/service { FleetSize }
+import ../service/service { FleetSize, Seats }
 import ./draft { Draft, RequestsPerHour, with_closures }
 
 pub var city = City()
@@ -18,11 +18,14 @@ live streets = with_closures(@all_open, @closed)
 
 pub live scenario = @saved.value.laid_over(@streets)
 pub live fleet_size = @saved.value.fleet_size
+pub live seats = @saved.value.seats
 
 // The floor only judges a fleet, so it's kept out of the scenario that the vans work to.
 pub live floor = @saved.value.floor_percent
 
 pub fn set_fleet_size(size: FleetSize) { @saved.change(it => it.fleet_size = size) }
+
+pub fn set_seats(count: Seats) { @saved.change(it => it.seats = count) }
 
 pub fn set_detour(percent: Percent) { @saved.change(it => it.detour_percent = percent) }
 

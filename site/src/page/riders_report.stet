@@ -59,6 +59,7 @@ pub view RidersReport() {
     <dialog.Dialog aria-label="Riders' report" class="report" on.close={@is_open = false}>
       <h2 tabindex="-1" autofocus>"Riders' report"</h2>
       <p>"{wording.heading(planner.floor)}."</p>
+      <p>"A shared van has {wording.seats(planner.seats)}, and a solo taxi has 1."</p>
       <Figures/>
       for scheme in Scheme.all {
         if answer.fewest(scheme) is none and answer.progress(scheme).report is some(report) {

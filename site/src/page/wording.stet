@@ -41,6 +41,8 @@ pub fn heading(floor: Int) -> Text {
   "Fewest vans that serve {target_percent}% of requests{in_each} over five evenings together"
 }
 
+pub fn seats(count: Int) -> Text { count.with_noun("seat", "seats") }
+
 pub fn saving(vans: Int) -> Text {
   count = vans.abs().with_noun("van", "vans")
   if vans > 0 { return "Your meeting points save {count}." }

@@ -1,5 +1,5 @@
-// Everything that the planner decides, apart from the size of the fleet, and what it means for a
-// rider.
+// Everything that the planner decides, apart from the size of the fleet and of its vans, and what
+// it means for a rider.
 import ../city/city { City }
 import ../rules/insertion { Trip }
 import ../rules/plan

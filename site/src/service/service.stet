@@ -13,13 +13,13 @@ import ./demand { Demand, Request }
 import ./scenario { Journey, Scenario }
 
 pub const max_fleet = 120
-pub const van_seats = 6
+pub const max_seats = 6
 
 // Each request is offered to this many of the vans that could be there soonest.
 const vans_considered = 10
 
 pub type FleetSize = Int where 1 <= it <= max_fleet
-pub type Seats = Int where 1 <= it <= van_seats
+pub type Seats = Int where 1 <= it <= max_seats
 
 // What happened, for whoever is counting or drawing. A van is known by its position in the fleet.
 pub type Event =
@@ -71,7 +71,7 @@ pub fn Service.new(
   city: City,
   take scenario: Scenario,
   fleet_size: FleetSize,
-  seats: Size = van_seats,
+  seats: Size = max_seats,
   seed: Int = 1,
 ) -> Service {
   claim identical(result.scenario, scenario) and result.vans.size == result.fleet_size == fleet_size

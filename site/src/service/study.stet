@@ -6,7 +6,7 @@ import ./demand { Demand }
 import ./ledger { Counts, Ledger }
 import ./report { Report, is_sum_of }
 import ./scenario { Percent, Scenario, Terms }
-import ./service { FleetSize, Seats, Service, max_fleet, van_seats }
+import ./service { FleetSize, Seats, Service, max_fleet, max_seats }
 
 part finding
 part verdict
@@ -85,7 +85,7 @@ pub fn Study.new(
   scheme: Scheme,
   scenario: Scenario,
   floor: Percent = 0,
-  seats: Seats = van_seats,
+  seats: Seats = max_seats,
 ) -> Study {
   claim (result.setting.seats, result.setting.floor) == (scheme.seats(seats), floor)
   claim identical(result.setting.scenario, scheme.view_of(scenario))
