@@ -1,5 +1,5 @@
 import json
-import shading { Rgb, Vec2, vec2, vec3 }
+import shading { Rgb, Vec2, clamp, sqrt, vec2, vec3 }
 import test_tabs { BrowserTab, TestColor, css, open_blank_tab, open_tab, wait }
 import ./city/areas { Areas }
 import ./city/city { City }
@@ -10,10 +10,11 @@ import ./page/draft { Draft }
 import ./page/tools { Tool }
 import ./page/wording { time_of_day }
 import ./scene/dyes
-import ./scene/lens { Lens }
+import ./scene/lens { Lens, max_zoom }
 import ./scene/marks { Mark, Shape }
 import ./scene/signs
 import ./scene/survey
+import ./scene/vans { Pose }
 import ./service/scenario { Percent, Scenario }
 import ./service/service { Seats }
 import ./service/study { Scheme, Study }
@@ -26,8 +27,9 @@ with test_tabs
 const frame = 250ms
 const seconds_a_frame: F32 = 3.75
 
-fn open_map() -> BrowserTab {
+fn open_map(saved_seats: Seats? = none) -> BrowserTab {
   tab = open_blank_tab()
+  if saved_seats is some(seats) { save_seats(tab, seats) }
   tab.add_gpu()
   tab.resize(1140, 600)
   tab.set_frame_rate(4)
@@ -37,9 +39,9 @@ fn open_map() -> BrowserTab {
 }
 
 // A world like the one that `open_map` shows, which says where to look for things.
-fn twin_world(frames: Int = 2) -> World {
+fn twin_world(frames: Int = 2, seats: Seats = 6) -> World {
   city = City()
-  var world = World(city, Draft.opening(city).laid_over(Scenario(city)), 30)
+  var world = World(city, Draft.opening(city).laid_over(Scenario(city)), 30, seats)
   world.advance(F32(frames) * seconds_a_frame)
   world
 }
@@ -518,7 +520,7 @@ test "while paused, new vans appear and can be followed, and go when they're tak
   set_time_limit(720s)
   tab = open_paused_map()
   var world = twin_world()
-  world.obey(world.service.scenario, 120)
+  world.obey(world.service.scenario, 120, 6)
   starts = world.service.vans[100..].map(van => world.city.corners[van.spot.corner])
   hoods = starts.map(corner => corner + vec2(30, 0))
   before = colors_on(tab, hoods)
@@ -1257,12 +1259,12 @@ test "at 1400 by 850, the answers, every slider and How it works show without sc
 
 fn save_seats(tab: BrowserTab, seats: Seats) {
   tab.store(:local, "draft", json.encode(Draft { ..Draft.opening(City()), seats }))
-  tab.reload()
 }
 
 fn open_with_seats(seats: Seats) -> BrowserTab {
-  tab = open_tab("/")
+  tab = open_blank_tab()
   save_seats(tab, seats)
+  tab.visit("/")
   wait(2s)
   tab
 }
@@ -1364,4 +1366,118 @@ test "a plan that was saved before there was Seats opens whole, with 6" {
   expect settings_of(tab)
     == ["30", "6", "0%", "4 min", "450 an hour", "85%", "6 meeting points", "2 closed streets"]
   expect fleets(tab) == ["57", "61", "43"]
+}
+
+fn follow(tab: BrowserTab, at: Vec2) {
+  tab.click("Follow a van")
+  click_on(tab, at)
+  wait(frame)
+}
+
+fn card_heading(tab: BrowserTab) -> List<Text> {
+  tab.texts(css(".van-card h2, .van-card header > span"))
+}
+
+// The lens takes a while to catch up with the van that it follows.
+fn zoom_right_in(tab: BrowserTab) {
+  for _ in 0..3 { tab.click("Zoom in") }
+  skip(tab, 5s)
+}
+
+// How many seats are lighter than the glass, once the lens is right in on this van.
+fn seats_on_roof(tab: BrowserTab, van: Pose) -> Int {
+  var lens = lens_of(tab)
+  lens.drag(lens.window / 2, lens.window / 2, max_zoom)
+  lens.look_at(van.at)
+  emphasis = clamp(sqrt(lens.meters_per_pixel() / 2.6), 0.6, 1.9)
+
+  // The last look is at the glass, between the back four.
+  lightness = List.filled_by(7, seat => {
+    (ahead, aside) = (5.5 - F32(seat / 2) * 10.5, F32(seat % 2) * 9.6 - 4.8)
+    offset = if seat < 6 { vec2(ahead, aside) } else { vec2(-10.25, 0) }
+    pixel = lens.to_pixel(
+      van.at + (van.forward * offset.x + van.forward.perpendicular() * offset.y) * emphasis
+    )
+    color = tab.color_at(css("canvas"), F64(pixel.x), F64(pixel.y))
+    Int(color.r) + color.g + color.b
+  })
+
+  lightness[..6].count(seat => seat > lightness[6] + 60)
+}
+
+test "a followed van grows where it stands, and the evening carries on with larger vans" {
+  set_time_limit(720s)
+  tab = open_map(saved_seats: 2)
+  var world = twin_world(seats: 2)
+  van = world.bodies[13].pose_at(world.part)
+  tab.click("Pause")
+  follow(tab, van.at)
+  expect card_heading(tab) == ["Van 14", "2 of 2 seats taken"]
+  (stops, figures) = (tab.texts(css(".van-card li")), tab.texts(css(".figures dd, time")))
+  zoom_right_in(tab)
+  expect seats_on_roof(tab, van) == 2
+
+  tab.type("Seats", "6")
+  wait(frame)
+  expect card_heading(tab) == ["Van 14", "2 of 6 seats taken"] and seats_on_roof(tab, van) == 6
+  expect tab.texts(css(".van-card li")) == stops
+  expect tab.texts(css(".figures dd, time")) == figures and figures.has("20:25")
+
+  // The twin says which van will be the first to have three riders, and when.
+  world.obey(world.service.scenario, 30, 6)
+  tab.set_gpu_drawing(false)
+  tab.click("Stop following")
+  tab.click("Show all")
+  tab.click("Normal")
+  while world.service.vans.all(it => it.aboard.size < 3) {
+    wait(frame)
+    world.advance(seconds_a_frame)
+  }
+
+  tab.click("Pause")
+  fullest = world.service.vans.find_where(it => it.aboard.size == 3) else panic("one has three")
+  follow(tab, world.place_of(fullest))
+  expect card_heading(tab) == ["Van {fullest + 1}", "3 of 6 seats taken"]
+  expect tab.texts(css("time"))[0] < "20:30"
+}
+
+test "a van that's too full for the new size keeps its riders' seats, until they've got out" {
+  set_time_limit(720s)
+  (tab, world) = (open_paused_map(), twin_world())
+  tab.set_gpu_drawing(false)
+  number = world.service.vans.find_where(van => van.aboard.size == 3 == van.stops.size)
+    else panic("none has just three drop-offs")
+  follow(tab, world.place_of(number))
+  stops = tab.texts(css(".van-card li"))
+  tab.type("Seats", "1")
+  wait(frame)
+  expect card_heading(tab)[1] == "3 of 3 seats taken" and tab.texts(css(".van-card li")) == stops
+
+  tab.click("Normal")
+  while tab.count(css(".van-card li")) > 1 { wait(frame) }
+  expect card_heading(tab)[1] == "1 of 1 seat taken"
+}
+
+test "a new van has the chosen seats, which Start over resets and Undo restores" {
+  set_time_limit(720s)
+  tab = open_map(saved_seats: 4)
+  var world = twin_world(seats: 4)
+  world.obey(world.service.scenario, 31, 4)
+  van = world.bodies[30].pose
+  tab.click("Pause")
+  tab.type("Vans", "31")
+  wait(frame)
+  follow(tab, van.at)
+  zoom_right_in(tab)
+  expect card_heading(tab) == ["Van 31", "0 of 4 seats taken"] and seats_on_roof(tab, van) == 4
+
+  tab.set_gpu_drawing(false)
+  tab.click("Start over")
+  wait(2s)
+  expect tab.value("Seats") == "6" and fleets(tab) == ["47", "36", "29"]
+  tab.click("Undo")
+  wait(2s)
+  expect tab.value("Seats") == "4" and fleets(tab) == ["47", "36", "30"]
+  tab.reload()
+  expect tab.value("Seats") == "4"
 }

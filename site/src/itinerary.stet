@@ -9,12 +9,13 @@ import ./world { World }
 pub data Call { rider: Int, errand: Errand, dye: Dye, at: Vec2, expected: Int, promised: Int }
 
 // `route` runs from the van through each of its calls.
-pub data Itinerary { van: Size, aboard: Int, calls: List<Call> = [], route: List<Vec2> }
+pub data Itinerary { van: Size, aboard: Int, seats: Int, calls: List<Call> = [], route: List<Vec2> }
 
 pub fn Itinerary.of(world: World, number: Size) -> Itinerary {
   van = world.service.vans[number]
   route: List<Vec2> = [world.place_of(number), world.city.corners[van.spot.corner]]
-  var itinerary = Itinerary { van: number, aboard: van.aboard.size, route }, outset = van.outset()
+  var itinerary = Itinerary { van: number, aboard: van.aboard.size, seats: van.seats, route }
+  var outset = van.outset()
   for stop in van.stops {
     way = van.routes.value.path(outset.spot.corner, stop.corner)
     itinerary.route.append(way[1..].map(corner => world.city.corners[corner]))

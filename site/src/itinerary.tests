@@ -3,9 +3,9 @@ import ./service/scenario { Scenario }
 
 test "with no new riders, each call is made just when the itinerary expects" {
   city = City()
-  var scenario = Scenario(city), world = World(city, scenario, 20)
+  var scenario = Scenario(city), world = World(city, scenario, 20, 6)
   scenario.requests_per_hour = 0
-  world.obey(scenario, 20)
+  world.obey(scenario, 20, 6)
   van = world.service.vans.find_where(van => van.stops.size >= 5) else panic("no van is busy")
   calls = Itinerary.of(world, van).calls
   for call in calls {
@@ -21,12 +21,12 @@ test "with no new riders, each call is made just when the itinerary expects" {
 
 test "a van that has to pass a barrier is shown with its own route, times and promises" {
   city = City()
-  var scenario = Scenario(city), world = World(city, scenario, 20)
+  var scenario = Scenario(city), world = World(city, scenario, 20, 6)
   for number, street in city.streets {
     if street.road == :avenue { _ = scenario.toggle_street(number) }
   }
 
-  world.obey(scenario, 20)
+  world.obey(scenario, 20, 6)
   var on_old_map = 0
   for number, van in world.service.vans {
     shown = Itinerary.of(world, number)

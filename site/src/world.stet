@@ -11,7 +11,7 @@ import ./scene/signs { Signs }
 import ./scene/smoke { Smoke }
 import ./scene/vans { Body }
 import ./service/scenario { Journey, Scenario }
-import ./service/service { Event, FleetSize, Service }
+import ./service/service { Event, FleetSize, Seats, Service }
 import ./service/tally { Logbook }
 
 // The city has been running for this long when the page opens.
@@ -38,14 +38,14 @@ pub type World {
   crowd: Deque<Guest> = Deque(),
 }
 
-pub fn World.new(city: City, scenario: Scenario, fleet_size: FleetSize) -> World {
+pub fn World.new(city: City, scenario: Scenario, fleet_size: FleetSize, seats: Seats) -> World {
   var world = World {
     city,
-    service: Service(city, scenario, fleet_size),
+    service: Service(city, scenario, fleet_size, seats: seats),
     signs: Signs.of(city, scenario),
   }
 
-  world.obey(scenario, fleet_size)
+  world.obey(scenario, fleet_size, seats)
   world.advance(F32(head_start_seconds))
   world
 }
@@ -66,14 +66,24 @@ pub fn World.van_near(self, at: Vec2) -> Size? {
 }
 
 // Brings the service into line with what the planner has decided.
-pub fn World.obey(edit self, scenario: Scenario, fleet_size: FleetSize) {
+pub fn World.obey(edit self, scenario: Scenario, fleet_size: FleetSize, seats: Seats) {
   claim @service.scenario.terms() == scenario.terms() and @service.fleet_size == fleet_size
+  claim @service.seats == seats
+
+  // The evening carries on from where it is.
+  claim (@service.clock, @part) == old (@service.clock, @part)
+  claim every number, was in old @service.vans {
+    @service.vans.get(number) is some(van)
+      and (van.spot, van.time, van.stops) == (was.spot, was.time, was.stops)
+      and identical(van.aboard, was.aboard)
+  }
 
   if scenario.terms() != @service.scenario.terms() {
     @service.set_scenario(scenario)
     @signs = Signs.of(@city, scenario)
   }
 
+  if seats != @service.seats { @service.set_seats(seats) }
   if fleet_size != @service.fleet_size { @service.set_fleet_size(fleet_size) }
   for number in @bodies.size..@service.vans.size {
     @bodies.push(Body(@city.corners[@service.vans[number].spot.corner], number))

@@ -2,7 +2,7 @@ import ./service/meddling { Meddlings }
 
 fn a_world() -> World {
   city = City()
-  World(city, Scenario(city), 25)
+  World(city, Scenario(city), 25, 6)
 }
 
 test "each van is drawn by the street that it's on, with as many riders as it has" {
@@ -30,7 +30,7 @@ test "moving the detour alone changes what the next riders are promised" {
   var world = a_world(), scenario = copy world.service.scenario
   for (percent, times_direct) in [(0, 1), (100, 2)] {
     scenario.detour_percent = percent
-    world.obey(scenario, 25)
+    world.obey(scenario, 25, 6)
     trips = next_journeys(edit world).map(journey => journey.trip)
     expect trips.size > 10
     for trip in trips {
@@ -45,7 +45,7 @@ test "moving the longest walk alone changes how far the next riders walk" {
   scenario.points = [48, 60, 164, 199, 257, 291]
   for minutes in [2, 5, 0] {
     scenario.walk_minutes = minutes
-    world.obey(scenario, 25)
+    world.obey(scenario, 25, 6)
     longest = next_journeys(edit world).map(journey => journey.first_walk.seconds).max()
     expect longest is some(seconds) and (minutes - 1) * 60 < seconds <= minutes * 60
   }
@@ -54,7 +54,7 @@ test "moving the longest walk alone changes how far the next riders walk" {
 test "a crowd is eighteen requests from near the venue, and the map is empty once they're home" {
   var world = a_world(), quiet = copy world.service.scenario
   quiet.requests_per_hour = 0
-  world.obey(quiet, 25)
+  world.obey(quiet, 25, 6)
   world.advance(2400)
   expect world.riders.size == 0
 
@@ -69,7 +69,7 @@ test "a crowd is eighteen requests from near the venue, and the map is empty onc
 test "crowds wait for the clock, and each is marked until its last person has asked" {
   var world = a_world(), quiet = copy world.service.scenario
   quiet.requests_per_hour = 0
-  world.obey(quiet, 25)
+  world.obey(quiet, 25, 6)
   before = world.logbook.total().asked
   for venue in [200, 40] { world.let_out_crowd(venue) }
   for second in 0..=40 {
@@ -91,7 +91,7 @@ test "a crowd counts in the figures" {
   city = City()
   var scenario = Scenario(city)
   scenario.requests_per_hour = 0
-  var world = World(city, scenario, 25)
+  var world = World(city, scenario, 25, 6)
   world.let_out_crowd(200)
   world.advance(20)
   expect world.logbook.total().asked == 18
@@ -99,7 +99,7 @@ test "a crowd counts in the figures" {
 
 test "a van that goes off duty stays on the map until it has delivered its riders" {
   var world = a_world(), seen_working = 0
-  world.obey(world.service.scenario, 1)
+  world.obey(world.service.scenario, 1, 6)
   for _ in 0..180 {
     world.advance(10)
     for number, van in world.service.vans {
@@ -134,7 +134,7 @@ test "whatever the planner does, the map has each van's riders, and is empty onc
   var world = a_world()
   for meddling in meddlings {
     decision = meddling.decide(world.service, world.city)
-    world.obey(decision.scenario, decision.fleet_size)
+    world.obey(decision.scenario, decision.fleet_size, decision.seats)
     if decision.crowd is some(venue) { world.let_out_crowd(venue) }
     world.advance(45)
     expect world.bodies.size == world.service.vans.size
@@ -147,7 +147,7 @@ test "whatever the planner does, the map has each van's riders, and is empty onc
 
   var quiet = copy world.service.scenario
   quiet.requests_per_hour = 0
-  world.obey(quiet, world.service.fleet_size)
+  world.obey(quiet, world.service.fleet_size, world.service.seats)
   while world.service.vans.any(van => not van.stops.is_empty()) { world.advance(60) }
   world.advance(600)
   expect world.riders.size == 0

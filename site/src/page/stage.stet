@@ -73,7 +73,7 @@ task play {
   run while @has_gpu == true and @screen is some(canvas)
 
   var scenery = Scenery(planner.city)
-  var world = World(planner.city, planner.scenario, planner.fleet_size)
+  var world = World(planner.city, planner.scenario, planner.fleet_size, planner.seats)
   stop_following()
   var last_frame = await Window.next_frame()
   loop {
@@ -82,7 +82,7 @@ task play {
     // A hidden tab gets no frames, so the gap is limited.
     seconds = min(now - last_frame, 250.0) / 1000.0
     last_frame = now
-    world.obey(planner.scenario, planner.fleet_size)
+    world.obey(planner.scenario, planner.fleet_size, planner.seats)
     for wanted in replace(edit @orders, []) { carry_out(wanted, edit world) }
     world.advance(F32(seconds * @pace.rate))
     take_readings(world)

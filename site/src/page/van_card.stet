@@ -1,7 +1,6 @@
 // The card that lists a followed van's stops, each beside the time that was promised for it.
 import icons { Icon }
 import ../itinerary { Itinerary }
-import ../service/service { max_seats }
 import ./stage
 import ./wording { time_of_day }
 
@@ -9,7 +8,7 @@ pub view VanCard(itinerary: Itinerary) {
   <section class="van-card glass" aria-label="The van that you're following">
     <header>
       <h2>"Van {itinerary.van + 1}"</h2>
-      <span>"{itinerary.aboard} of {max_seats} seats taken"</span>
+      <span>"{itinerary.aboard} of {wording.seats(itinerary.seats)} taken"</span>
       <button
         class="ghost icon small"
         aria-label="Stop following"

@@ -44,7 +44,7 @@ pub fn draw(
     smoke.draw(edit pass, haze, sight)
     world.ropes.draw(edit pass, sight)
     marks.draw(edit pass, world.signs.standing, sight)
-    vans.draw(edit pass, world.bodies, world.part, sight)
+    vans.draw(edit pass, world.bodies, world.service.vans, world.part, sight)
     marks.draw(edit pass, people(world, sight) + hints.standing, sight)
   })
 

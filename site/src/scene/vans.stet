@@ -3,6 +3,7 @@
 import gpu
 import graphics { RenderPass }
 import shading { Quad, Rgb, Rgba, Vec2, abs, exp, mix, random, saturate, smoothstep, srgb, vec2 }
+import ../rules/van { Van }
 import ./dyes { Dye, Skein }
 import ./sight { Sight, facing, outside_box }
 
@@ -66,15 +67,20 @@ pub fn Body.pose_at(self, part: F32) -> Pose {
 
 // ## Drawing
 
-data Sprite { pose: Pose, skein: Skein, presence: F32, beam: F32 }
+data Sprite { pose: Pose, skein: Skein, seats: u32, presence: F32, beam: F32 }
 
-pub fn draw(edit pass: RenderPass, bodies: [Body], part: F32, sight: Sight) {
-  sprites = bodies.filter(body => body.presence > 0).map(body => Sprite {
-    pose: body.pose_at(part),
-    skein: Skein.of(body.riders),
-    presence: body.presence,
-    beam: saturate(body.speed() / 3),
-  })
+pub fn draw(edit pass: RenderPass, bodies: [Body], fleet: [Van], part: F32, sight: Sight) {
+  var sprites = List<Sprite>()
+  for number, body in bodies {
+    if body.presence == 0 { continue }
+    sprites.push(Sprite {
+      pose: body.pose_at(part),
+      skein: Skein.of(body.riders),
+      seats: u32(fleet[number].seats),
+      presence: body.presence,
+      beam: saturate(body.speed() / 3),
+    })
+  }
 
   pass.draw_quads(
     gpu.Buffer.of(sprites),
@@ -100,15 +106,15 @@ fn Sprite.color_at(self, at: Vec2, sight: Sight) -> Rgba {
   ground.mix(@paint_at(local, scaled).opaque(), scaled.cover(outside))
 }
 
-// The roof is glass, so each rider shows in a seat.
+// The roof is glass, so each seat shows, and the rider who's in it.
 fn Sprite.paint_at(self, local: Vec2, sight: Sight) -> Rgb {
   shell = if @skein.count > 0 { ivory * 0.7 } else { idle_gray }
   roof = outside_box(local - vec2(-5, 0), vec2(16.5, 9.8), 3)
   windshield = outside_box(local - vec2(16.5, 0), vec2(2, 8.5), 2)
   var color = shell.mix(cabin, sight.cover(min(roof, windshield)))
-  for seat in u32(0)..6 {
+  for seat in u32(0)..@seats {
     middle = vec2(5.5 - F32(seat / 2) * 10.5, F32(seat % 2) * 9.6 - 4.8)
-    fill = if seat < @skein.count { @skein.color(seat) * 1.2 } else { idle_gray * 0.12 }
+    fill = if seat < @skein.count { @skein.color(seat) * 1.2 } else { idle_gray * 0.4 }
     color = color.mix(fill, sight.cover((local - middle).length() - 4.3))
   }
 
