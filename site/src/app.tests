@@ -1216,11 +1216,13 @@ test "with the switch on, every tool's click shows, paused or not" {
   expect tab.is_visible("7 meeting points") and tab.is_checked(switch)
 }
 
-test "the help explains the areas, the floor, the figures and the marks" {
+test "the help explains the seats, the areas, the floor, the figures and the marks" {
   tab = open_tab("/")
   tab.click("How it works")
   help = tab.texts(css("dialog p")).join(" ")
-  for words in ["five-minute walk", "Every area gets", "Riders' report", "Who's turned away"] {
+  for words in [
+    "“Seats”", "five-minute walk", "Every area gets", "Riders' report", "Who's turned away",
+  ] {
     expect (words, help.contains(words)) == (words, true)
   }
 }

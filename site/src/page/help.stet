@@ -61,7 +61,7 @@ view Explanation() {
   <p>
     "The request is offered to the ten vans that are best placed. Each tries every way of fitting it among its stops, "
     "and the one that adds the least to its working time wins. If none can do it without breaking a promise "
-    "or running out of its six seats, the rider is turned away."
+    "or running out of seats, the rider is turned away."
   </p>
   <p>
     "Each rider is promised a pickup within five minutes, which the ring around them counts down. "
@@ -74,6 +74,10 @@ view Explanation() {
   <p>
     "The panel tries each size of fleet on five made-up evenings, and gives the smallest that serves "
     "90% of requests over the five evenings together. A single evening may fall short."
+  </p>
+  <p>
+    "“Seats” sets the size of the shared vans, in the answers and on the map. Solo taxis keep their one seat. "
+    "A van that's too full for a smaller size keeps the seats that its riders need, and takes nobody new until it fits."
   </p>
   <p>
     "There are seven areas. A district has every corner within a five-minute walk of its middle, and Outskirts has the rest. "
