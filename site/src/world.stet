@@ -71,7 +71,7 @@ pub fn World.obey(edit self, scenario: Scenario, fleet_size: FleetSize, seats: S
   claim @service.seats == seats
 
   // The evening carries on from where it is.
-  claim (@service.clock, @part) == old (@service.clock, @part)
+  claim @service.clock == old @service.clock and identical(@part, old @part)
   claim every number, was in old @service.vans {
     @service.vans.get(number) is some(van)
       and (van.spot, van.time, van.stops) == (was.spot, was.time, was.stops)

@@ -85,11 +85,22 @@ pub spec fn has_room(free_seats: Int, stops: [Stop]) -> Bool {
 
 // The fewest free seats with which a van could make these stops.
 pub fn room_needed(stops: [Stop]) -> Int {
-  claim every free_seats: Int { has_room(free_seats, stops) == (free_seats >= result) }
+  claim has_room(result, stops) and not has_room(result - 1, stops)
 
-  var needed = 0
-  for stop in reverse stops { needed = max(needed + stop.seats_taken(), 0) }
+  stop = stops.first() else return 0
+  later = room_needed(stops[1..])
+  needed = max(stop.seats_taken() + later, 0)
+  proof more_room_is_no_worse(stops[1..], later, needed - stop.seats_taken())
   needed
+}
+
+pub proof fn more_room_is_no_worse(stops: [Stop], fewer: Int, more: Int) {
+  require fewer <= more and has_room(fewer, stops)
+  claim has_room(more, stops)
+
+  if stops.first() is some(stop) {
+    more_room_is_no_worse(stops[1..], fewer - stop.seats_taken(), more - stop.seats_taken())
+  }
 }
 
 // ## Checking a plan

@@ -73,7 +73,9 @@ pub fn Van.try_routes(edit self, routes: Frozen<Routes>) -> Bool {
 pub fn Van.resize(edit self, wanted: Size) {
   claim has_right_size(self, wanted) and has_only_changed_size(old self, self)
 
-  @seats = max(wanted, @aboard.size + plan.room_needed(@stops))
+  needed = plan.room_needed(@stops)
+  @seats = max(wanted, @aboard.size + needed)
+  proof plan.more_room_is_no_worse(@stops, needed, @seats - @aboard.size)
 }
 
 // The van has the seats that are wanted, or else more, and its plan wouldn't fit in one fewer.
