@@ -9,6 +9,10 @@ import ../rules/routes { Corner }
 // Nobody calls a van to go less far than this.
 const shortest_meters: F32 = 900
 
+// No run of luck may keep a search from ending. From any door, at least two draws in five are far
+// enough, so in practice this many are never needed.
+const most_draws = 1000
+
 pub data Request { from: Corner, to: Corner }
 
 pub type Demand { rng: random.Rng, corners: List<Vec2>, weights: List<F64> }
@@ -25,10 +29,25 @@ pub fn Demand.next(edit self, requests_per_hour: Int) -> Request? {
 }
 
 pub fn Demand.leaving(edit self, from: Corner) -> Request {
-  loop {
+  claim terminates
+
+  for _ in 0..most_draws {
     to = @any_corner()
-    if (@corners[to] - @corners[from]).length() >= shortest_meters { return Request { from, to } }
+    if @meters(from, to) >= shortest_meters { return Request { from, to } }
   }
+
+  Request { from, to: @farthest_from(from) }
+}
+
+fn Demand.meters(self, from: Corner, to: Corner) -> F32 { (@corners[to] - @corners[from]).length() }
+
+fn Demand.farthest_from(self, from: Corner) -> Corner {
+  var farthest = from
+  for to in 0..@corners.size {
+    if @meters(from, to) > @meters(from, farthest) { farthest = to }
+  }
+
+  farthest
 }
 
 fn Demand.any_corner(edit self) -> Corner {
