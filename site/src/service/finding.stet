@@ -21,6 +21,7 @@ pub fn Study.finding(self) -> Finding {
   claim (result.question.seats, result.question.floor) == (@setting.seats, @setting.floor)
   claim result.question.terms == @setting.scenario.terms()
   claim result.progress.bracket == @bracket and identical(result.progress.report, @report())
+  claim terminates
 
   Finding {
     question: Question {

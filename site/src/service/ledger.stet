@@ -74,7 +74,13 @@ pub type Ledger {
 
 pub fn Ledger.new() -> Ledger { Ledger {} }
 
-pub fn Ledger.is_everyone_home(self) -> Bool { @under_way.size == 0 }
+pub spec fn Ledger.is_under_way(self, rider: Int) -> Bool { @under_way.has(rider) }
+
+pub fn Ledger.is_everyone_home(self) -> Bool {
+  claim result == not any rider: Int { @is_under_way(rider) }
+
+  @under_way.size == 0
+}
 
 pub fn Ledger.enter_request(edit self, journey: Journey, is_accepted: Bool, areas: Areas) {
   require not @under_way.has(journey.trip.rider)

@@ -2,12 +2,14 @@
 // fleets of different sizes.
 import ../city/areas { Area, Areas }
 import ../city/city { City }
+import ../rules/plan { Stop }
 import ./demand { Demand }
 import ./ledger { Counts, Ledger }
 import ./report { Report, is_sum_of }
 import ./scenario { Percent, Scenario, Terms }
-import ./service { FleetSize, Seats, Service, max_fleet, max_seats }
+import ./service { Event, FleetSize, Seats, Service, max_fleet, max_seats }
 
+part ending
 part finding
 part verdict
 
@@ -79,6 +81,7 @@ pub type Study {
   claim is_trial_of(min(@bracket.too_few + 1, max_fleet), @setting, @finished, @replay)
   claim @bracket.is_settled() or @bracket.enough > max_fleet
   claim @bracket.is_settled() == (@finished.size == seeds.size)
+  claim if @replay is some(under_way) { under_way.service.clock < latest_second }
 
 pub fn Study.new(
   city: City,
@@ -90,6 +93,7 @@ pub fn Study.new(
   claim (result.setting.seats, result.setting.floor) == (scheme.seats(seats), floor)
   claim identical(result.setting.scenario, scheme.view_of(scenario))
   claim identical(result.setting.areas, Areas(city, scenario.walks.value))
+  claim terminates
 
   areas = Areas(city, scenario.walks.value)
   Study {
@@ -108,11 +112,17 @@ pub fn Study.new(
 pub fn Study.narrow(edit self) -> Bracket {
   claim identical(@setting, old @setting) and result == @bracket
 
-  // The search ends.
+  // The search ends, since each call does, and there are only so many fleets to rule out.
   claim result.is_settled() or result.too_few > old @bracket.too_few
+  claim terminates
 
   too_few = @bracket.too_few
-  while not @bracket.is_settled() and @bracket.too_few == too_few { _ = @step() }
+  while not @bracket.is_settled() and @bracket.too_few == too_few {
+    decreases @work_left()
+
+    _ = @step()
+  }
+
   @bracket
 }
 
@@ -120,9 +130,10 @@ pub fn Study.narrow(edit self) -> Bracket {
 pub fn Study.step(edit self) -> Bracket {
   claim identical(@setting, old @setting) and result == @bracket
   claim result.too_few >= old @bracket.too_few
-  claim result.is_settled()
-    or result.too_few > old @bracket.too_few
-    or @progress() > old @progress()
+
+  // A search that goes a step at a time ends too.
+  claim result.is_settled() or 0 <= @work_left() < old @work_left()
+  claim terminates
 
   if @requests.size < seeds.size {
     @requests.push(count_requests(@setting, seeds[@requests.size]))
@@ -199,6 +210,8 @@ fn are_too_many(refusals: [Counts], requests: [Counts], floor: Percent) -> Bool 
 
 // How many requests will come after the warm-up, which is the same for any fleet.
 fn count_requests(setting: Setting, seed: Int) -> Counts {
+  claim terminates
+
   var demand = Demand(setting.city, seed), counts = Counts()
   for second in 1..=last_counted_second {
     request = demand.next(setting.scenario.requests_per_hour) else continue
@@ -210,7 +223,11 @@ fn count_requests(setting: Setting, seed: Int) -> Counts {
 
 // ## One evening
 
-data Replay { service: Service, ledger: Ledger = Ledger() }
+type Replay { service: Service, ledger: Ledger = Ledger() }
+  // The evening never waits for a rider whom no van is going to drop off.
+  claim every rider: Int {
+    if @ledger.is_under_way(rider) { will_drop_off(@service, rider) }
+  }
 
 fn Replay.new(size: FleetSize, setting: Setting, seed: Int) -> Replay {
   claim (result.service.fleet_size, result.service.seats) == (size, setting.seats)
@@ -222,6 +239,9 @@ fn Replay.new(size: FleetSize, setting: Setting, seed: Int) -> Replay {
 
 // An evening goes on, with requests that aren't counted, until its last counted rider is home.
 fn Replay.is_over(self) -> Bool {
+  claim result or @service.clock < latest_second
+
+  proof nobody_is_out_late(self)
   @service.clock >= last_counted_second and @ledger.is_everyone_home()
 }
 
@@ -247,6 +267,7 @@ fn Replay.continued(take self, areas: Areas) -> Replay {
 
 fn Replay.ticked(take self, areas: Areas) -> Replay {
   claim result.service.clock == old @service.clock + 1
+  claim terminates
   claim every area: Area {
     result.ledger.refused.of(area) >= old @ledger.refused.of(area)
   }
@@ -258,7 +279,13 @@ fn Replay.ticked(take self, areas: Areas) -> Replay {
 
   events = @service.tick()
   is_counted = warm_up_seconds < @service.clock <= last_counted_second
-  for event in events {
+  for at, event in events {
+    invariant every rider: Int {
+      if @ledger.is_under_way(rider) {
+        will_drop_off(@service, rider) or drops_off(events[at..], rider)
+      }
+    }
+
     match event {
       :offered(journey, _, winner) => if is_counted {
         @ledger.enter_request(journey, winner is not none, areas)

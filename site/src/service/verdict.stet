@@ -67,11 +67,6 @@ spec fn is_trial_of(
 
 // ## The proof
 
-// How far the counting of the requests has got, and then the trial that's under way.
-spec fn Study.progress(self) -> (Int, Int, Int) {
-  (@requests.size, @finished.size, @replay?.service.clock else 0)
-}
-
 spec fn are_counts_of(setting: Setting, requests: [Counts]) -> Bool {
   requests.size == seeds.size
     and every evening, counts in requests { counts == count_requests(setting, seeds[evening]) }
