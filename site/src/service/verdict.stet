@@ -127,8 +127,6 @@ proof fn cannot_recover(
     are_some_refused(area, size, setting, refusals)
   }
 
-  prove Area.all.sum(area => asked_in(area, setting))
-    == Area.all.sum(area => sum_in(area, requests))
   prove Area.all.sum(area => refused_in(area, size, setting))
     >= Area.all.sum(area => sum_in(area, refusals))
 }
@@ -179,8 +177,6 @@ proof fn are_all_refused(area: Area, size: FleetSize, setting: Setting, refusals
   require refusals.size == seeds.size
   require every evening, counts in refusals { counted(size, setting, seeds[evening]) == counts }
   claim refused_in(area, size, setting) == sum_in(area, refusals)
-
-  prove refusals == [refusals[0], refusals[1], refusals[2], refusals[3], refusals[4]]
 }
 
 proof fn are_some_refused(area: Area, size: FleetSize, setting: Setting, refusals: [Counts]) {
