@@ -39,12 +39,13 @@ It's written in Stet, and needs a browser with WebGPU.
 
 These hold for any street map, any plan and any request. The first three are claims on the `Van` type, so no other code can break them. The fleet's rules are on the `Service` type and on each of its public methods, in the words of service/conduct.stet.
 
-- **No promise is broken.** A van's plan always reaches each stop by the time that was promised, and a stop is only ever made at its corner and on time by the city's clock. Adding a rider never drops anyone's stop or changes their promise, and neither does a new map or a smaller fleet.
+- **No promise is broken.** A van's plan always reaches each stop by the time that was promised, and a stop is only ever made at its corner and on time by the city's clock. Adding a rider never drops anyone's stop or changes their promise, and neither does a new map, a smaller fleet or a smaller van.
 - **The seats are never exceeded,** now or later in a van's plan.
+- **Every van has the fleet's size,** on duty or off, unless its plan needs more seats, and then it has no more than that plan needs. A change of size leaves the clock, and each van's place, riders and stops, as they were.
 - **Every rider is picked up before being dropped off.** Everyone aboard has exactly one drop-off in the plan. Anyone else in it has one pickup, and then one drop-off. Nobody is in the plans of two vans.
 - **Everyone who's accepted gets there,** as long as the clock runs. A stop only leaves a plan by being made, and the clock never reaches its promised time while it's still there.
 - **Each request gets the cheapest valid insertion among the vans considered,** and is only turned away if none of them has a valid one. An insertion keeps the other stops in order, and its cost is how much later the van will finish. The vans that lose are unchanged.
-- **The vans considered are the ten that could be there soonest,** of those that are on duty and have the current map, or all of those if there are fewer. A van whose seats are all spoken for counts as finishing its plan first.
+- **The vans considered are the ten that could be there soonest,** of those that are on duty and have the current map and size, or all of those if there are fewer. A van whose seats are all spoken for counts as finishing its plan first.
 - **A van drives along a street of its map, in that street's time,** and by a quickest way to its next stop. It gets nowhere by any other means. No way along the streets is quicker than the tables of travel times say. The city's tables have every corner, and a van with a map of its own has each of its stops.
 - **The current map has every open street and no closed one,** and reaches every corner. Every van has it, on duty or off, unless that would make one of its riders late.
 - **A van only passes a barrier to keep a promise.** If its map has a closed street, then someone would be late without that street, even with all the rest of its map and every open one. A van that's already in a street when it's closed drives on to its end.
@@ -52,19 +53,20 @@ These hold for any street map, any plan and any request. The first three are cla
 - **A promise follows from the sliders,** as described below. A van that makes the pickup at the last moment can still keep it by driving straight there.
 - **While paused, the clock stands still, no van moves and nobody asks for a ride.** The map then has just the vans that are on duty or have a stop to make.
 - **The fleet search's answer serves at least 90% of the five evenings' requests together, and the floor in every area, and no smaller fleet does.** If it says that no fleet will do, then none up to 120 does. Stopping a lost trial early never changes that.
+- **Every search ends,** whether it tries a fleet at a time, as in the worker, or a step at a time, as without one. No evening is cut short for that. A counted rider who's under way always has a drop-off in a van's plan, and the clock can't pass its promised time.
 - **An answer's figures are the sums of its own fleet's five evenings,** or of 120 vans' if no fleet will do, each played until its counted riders are home. A fleet that passes never has a share in its figures that's below 90% for the city, or below the floor for an area.
 - **A request that's counted is in exactly one area, which is that of its door, and if it's accepted its rider is timed exactly once.** Their walking, waiting and riding add up to the time from setting off to reaching the far door. Each refusal is put down to its door.
 - **Shares are rounded down, and mean times to the nearest tenth of a minute.** No area has a lower exact share than the worst-served, and none before it has the same.
-- **What a search has found can only be read for the seats, plan and floor that it was given.** For any others, there's no answer and there are no figures.
+- **What a search has found can only be read for the seats, plan and floor that it was given.** For any others, there's no answer and there are no figures. A shared search is given the chosen seats, and the solo taxis' is given one whatever is chosen.
 
 ### Where the proofs stop
 
-- They're about calls that return, and don't rule out a panic. That a corner is on the map is checked each time a van or a walker asks the way.
+- They're about calls that return, and don't rule out a panic, which would also count as the end of a search. That a corner is on the map is checked each time a van or a walker asks the way.
 - They take each street's time as given. Working that out from its length and speed is only tested.
 - A closure that's refused changes nothing. That it's only refused if it would cut part of the city off is only tested.
-- `World.obey` is proved to give the service the planner's settings, and the terms that restart the fleet search are proved to have every one of them but the fleet's size. That the page's controls set them, and that the page then calls `obey` and searches again, is only tested.
+- `World.obey` is proved to give the service the planner's settings, and the question that restarts a fleet search is proved to have every one of them but the fleet's size, and for solo taxis the seats. That the page's controls set them, that the page then calls `obey` and searches again, and that it keeps a search going until it ends, is only tested.
 - A paused frame is one that advances the world by no time. That Pause makes it so, and that the picture shows the world's vans, is only tested.
-- The fleet search's replay of an evening is taken as it's written, though it's proved to count nothing outside its two hours. That it has the right fleet, seats and seed, passes each counted request and each stop to the ledger, and ends, is only tested. So is how a rider's time is split into its three parts. The tests compare all of that with a plain count, for generated plans.
+- The fleet search's replay of an evening is taken as it's written, though it's proved to start with the right fleet and seats, and to count nothing outside its two hours. That it has the right seed, and passes each counted request and each pickup to the ledger, is only tested. So is how a rider's time is split into its three parts. The tests compare all of that with a plain count, for generated plans.
 - That an evening's ledger has just the requests that the search counted beforehand, and that no rider is entered in it while already under way, are checked on every call.
 - Which corners are in which area is only tested, though for every corner of the city.
 - That the panel, the report and the map ask for the current plan's findings, and draw them, is only tested.
@@ -77,7 +79,7 @@ These hold for any street map, any plan and any request. The first three are cla
 - The map's own figures, and what's on a followed van's card.
 - The mouse, fingers and keyboard, saving the plan, and Undo.
 - That the panel has the same answers and figures if the browser can't load its worker. That's test/no_worker.sh, which `stet test --scripts` runs. The page then replays at most 25 minutes of an evening at a time, or less for a large fleet, and draws in between.
-- All of the drawing. The page's tests look in the picture for the map, vans, threads, ropes, smoke, riders, sparks, refusals, crowds, meeting points, closed streets, outlines and diamonds, and read the panel, the report and the van's card.
+- All of the drawing. The page's tests look in the picture for the map, vans, seats, threads, ropes, smoke, riders, sparks, refusals, crowds, meeting points, closed streets, outlines and diamonds, and read the panel, the report and the van's card.
 
 It has only been drawn on a software GPU, so its frame rate on a real one hasn't been measured.
 
@@ -88,6 +90,7 @@ It has only been drawn on a software GPU, so its frame rate on a real one hasn't
 - Closing a street never makes anyone late. A van that can't keep its promises on the new map passes the barriers that it needs to and goes round the rest, and takes nobody new until it can change over. A closure that would cut part of the city off is refused.
 - When the fleet shrinks, the vans that go off duty first deliver their riders. While paused, added vans appear at once where they'll start, and those that go off duty with no stops disappear.
 - A crowd's people ask one at a time, one in each of the city's seconds, and so not while paused. Until the last has asked, a ring at their corner has a dot for each who's left.
+- A request's far end is drawn at random until it's at least 900 meters away. So that this always ends, after 1,000 misses it would be the farthest corner. The odds of that are under one in 10^200.
 - When someone is turned away, the nearest idle van drives there.
 - "Fewest vans" is the smallest fleet that accepts at least 90% of the counted requests of five made-up evenings, taken together, and the floor in each area. Their seeds are 7 to 11, and each starts afresh, with an uncounted quarter of an hour and then two counted hours. A good evening can make up for a bad one, whichever comes first. A larger fleet may still fail, above all with no detour and bridges closed, where extra vans barely help. The map runs on other requests, so its figures differ.
 - An area where nobody asks for a ride counts as served in full.
