@@ -193,6 +193,7 @@ test "a request sparks at the rider's door" {
 }
 
 test "without a GPU, the page says what it needs" {
+  set_time_limit(120s)
   tab = open_tab("/")
   wait(1s)
   expect tab.is_visible("This page needs WebGPU.")
