@@ -177,6 +177,9 @@ fn Study.continue_trial(edit self) {
   size: FleetSize = @bracket.too_few + 1
   evening = @finished.size
   replay = (@replay.take() else Replay(size, @setting, seeds[evening])).continued(@setting.areas)
+
+  // Without this step, the proofs below take a long search.
+  prove is_replay_of(size, @setting, seeds[evening], replay)
   refusals = @finished.map(earlier => earlier.ledger.refused) + [replay.ledger.refused]
   is_lost = are_too_many(refusals, @requests, @setting.floor)
   if is_lost {
