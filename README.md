@@ -37,46 +37,54 @@ It's written in Stet, and needs a browser with WebGPU.
 
 ### Proved
 
-These hold for any street map, any plan and any request. The first three are claims on the `Van` type, so no other code can break them. The fleet's rules are on the `Service` type and on each of its public methods, in the words of service/conduct.stet.
+These hold for any street map, any plan and any request. "Where the proofs stop", below, says what they leave out.
 
-- **No promise is broken.** A van's plan always reaches each stop by the time that was promised, and a stop is only ever made at its corner and on time by the city's clock. Adding a rider never drops anyone's stop or changes their promise, and neither does a new map, a smaller fleet or a smaller van.
-- **The seats are never exceeded,** now or later in a van's plan.
-- **Every van has the fleet's size,** on duty or off, unless its plan needs more seats, and then it has no more than that plan needs. A change of size leaves the clock, and each van's place, riders and stops, as they were.
-- **Every rider is picked up before being dropped off.** Everyone aboard has exactly one drop-off in the plan. Anyone else in it has one pickup, and then one drop-off. Nobody is in the plans of two vans.
-- **Everyone who's accepted gets there,** as long as the clock runs. A stop only leaves a plan by being made, and the clock never reaches its promised time while it's still there.
-- **Each request gets the cheapest valid insertion among the vans considered,** and is only turned away if none of them has a valid one. An insertion keeps the other stops in order, and its cost is how much later the van will finish. The vans that lose are unchanged.
-- **The vans considered are the ten that could be there soonest,** of those that are on duty and have the current map and size, or all of those if there are fewer. A van whose seats are all spoken for counts as finishing its plan first.
-- **A van drives along a street of its map, in that street's time,** and by a quickest way to its next stop. It gets nowhere by any other means. No way along the streets is quicker than the tables of travel times say. The city's tables have every corner, and a van with a map of its own has each of its stops.
-- **The current map has every open street and no closed one,** and reaches every corner. Every van has it, on duty or off, unless that would make one of its riders late.
-- **A van only passes a barrier to keep a promise.** If its map has a closed street, then someone would be late without that street, even with all the rest of its map and every open one. A van that's already in a street when it's closed drives on to its end.
-- **A rider walks to the nearest meeting point that's within the limit,** and is met at the door if there's none.
-- **A promise follows from the sliders,** as described below. A van that makes the pickup at the last moment can still keep it by driving straight there.
+Riders and vans:
+
+- **No promise is broken.** Each pickup and drop-off is made at its corner, by the time that was promised. A new rider, a closed street, a smaller fleet or a smaller van never drops anyone's stop or changes their promise.
+- **Everyone who's accepted is dropped off,** as long as the clock runs.
+- **Every rider is picked up before being dropped off,** once, and by one van.
+- **A van never has more riders than seats,** now or later in its plan.
+- **Every van has the seats that were chosen,** unless the riders that it has already accepted need more. Then it has just as many as they need, and takes nobody new. A change of size leaves the clock, and each van's place, riders and stops, as they were.
+- **Each request gets the cheapest valid insertion among the vans considered,** and is only turned away if none of them has one. An insertion adds a pickup and a drop-off to a van's plan, and keeps its other stops in order. It's valid if it keeps every promise and fits the seats, and its cost is how much later the van will finish. The other vans' plans don't change.
+- **The vans considered are the ten that could be there soonest,** or all of them if there are fewer. That leaves out any that's off duty, or still needs a closed street or an extra seat. A van is timed as if it drove straight there, unless its plan has at least as many riders as it has seats. Then it's timed from its last stop.
+- **A rider walks to the nearest meeting point that's within the longest walk,** and is met at the door if there's none.
+- **A promise follows from the sliders,** as "Where the brief is silent" describes. A van that makes the pickup at the last moment can still keep it by driving straight there.
+
+Streets and the clock:
+
+- **A van only moves along streets, each in that street's time,** and takes a quickest way to its next stop by the streets that it may use.
+- **A van may use every open street and no closed one,** unless that would make one of its riders late. The open streets always reach every corner, and a closure that's refused changes nothing.
+- **A van only passes a barrier to keep a promise.** Someone would be late without that street, even with every open street and the other closed ones that the van still uses. A van that's already in a street when it's closed drives on to its end.
 - **While paused, the clock stands still, no van moves and nobody asks for a ride.** The map then has just the vans that are on duty or have a stop to make.
-- **The fleet search's answer serves at least 90% of the five evenings' requests together, and the floor in every area, and no smaller fleet does.** If it says that no fleet will do, then none up to 120 does. Stopping a lost trial early never changes that.
-- **Every search ends,** whether it tries a fleet at a time, as in the worker, or a step at a time, as without one. No evening is cut short for that. A counted rider who's under way always has a drop-off in a van's plan, and the clock can't pass its promised time.
-- **An answer's figures are the sums of its own fleet's five evenings,** or of 120 vans' if no fleet will do, each played until its counted riders are home. A fleet that passes never has a share in its figures that's below 90% for the city, or below the floor for an area.
-- **A request that's counted is in exactly one area, which is that of its door, and if it's accepted its rider is timed exactly once.** Their walking, waiting and riding add up to the time from setting off to reaching the far door. Each refusal is put down to its door.
-- **Shares are rounded down, and mean times to the nearest tenth of a minute.** No area has a lower exact share than the worst-served, and none before it has the same.
-- **What a search has found can only be read for the seats, plan and floor that it was given.** For any others, there's no answer and there are no figures. A shared search is given the chosen seats, and the solo taxis' is given one whatever is chosen.
+
+The answers:
+
+- **An answer's fleet serves at least 90% of the five evenings' requests together, and the floor in every area, and no smaller fleet does.** "Over 120" means that none up to 120 does.
+- **Every search ends,** with a worker or without one, and no evening is cut short for that. How long it takes isn't proved.
+- **An answer's figures are the sums of its own fleet's five evenings,** each played until its counted riders are home. For "over 120" they're those of 120 vans. A fleet that passes never has a share that's below 90% for the city, or below the floor for an area.
+- **Each counted request is in just one area, which is that of its door.** If it's refused, it's put down to that door. If it's accepted, its rider is timed once, and their walking, waiting and riding add up to their time from door to door.
+- **An answer's shares are rounded down, and its mean times to the nearest tenth of a minute.** The worst-served area has the lowest exact share, and a tie goes to the first.
+- **An answer and its figures can only be read for the seats, plan and floor that their search was given.** A shared search is given the chosen seats, and the solo taxis' is always given one.
 
 ### Where the proofs stop
 
-- They're about calls that return, and don't rule out a panic, which would also count as the end of a search. That a corner is on the map is checked each time a van or a walker asks the way.
-- They take each street's time as given. Working that out from its length and speed is only tested.
-- A closure that's refused changes nothing. That it's only refused if it would cut part of the city off is only tested.
-- `World.obey` is proved to give the service the planner's settings, and the question that restarts a fleet search is proved to have every one of them but the fleet's size, and for solo taxis the seats. That the page's controls set them, that the page then calls `obey` and searches again, and that it keeps a search going until it ends, is only tested.
-- A paused frame is one that advances the world by no time. That Pause makes it so, and that the picture shows the world's vans, is only tested.
-- The fleet search's replay of an evening is taken as it's written, though it's proved to start with the right fleet and seats, and to count nothing outside its two hours. That it has the right seed, and passes each counted request and each pickup to the ledger, is only tested. So is how a rider's time is split into its three parts. The tests compare all of that with a plain count, for generated plans.
-- That an evening's ledger has just the requests that the search counted beforehand, and that no rider is entered in it while already under way, are checked on every call.
-- Which corners are in which area is only tested, though for every corner of the city.
-- That the panel, the report and the map ask for the current plan's findings, and draw them, is only tested.
+- **The page is only tested.** The proofs are about the fleet and the search behind it. They don't show that the controls and Pause reach those, that a change starts a new search and keeps it going, or that the panel, the report and the map show the current plan's results.
+- **A panic isn't ruled out,** and would count as the end of a search. Three rules are checked on every call, and panic if they're broken: a van or a walker only asks the way between corners on the map, every fleet gets the same number of requests in each area, and no rider is counted again while under way.
+- **The answers are proved to follow from the replayed evenings, and the replay is only partly proved.** It has the right fleet and seats, and counts nothing outside its two hours. It's only tested that it has the right seed and plan, with meeting points for the third answer alone, and that it records each request, pickup and drop-off as it happened. So is how a rider's time is split into its three parts. The tests compare the figures with a plain count, for generated plans.
+- **Ties are left open,** between equally near meeting points, and between equally near or equally cheap vans. As it stands, the order in which the same meeting points were placed can change an answer (see REVIEWS.md).
+- **These are only tested too:**
+  - that every request on the map is offered to the vans
+  - each street's time, from its length and speed
+  - that a closure is only refused if it would cut part of the city off
+  - which corners are in which area, and that an area's share is read from its own counts
 
 ### Only tested
 
 - The whole service at work. A generated planner uses every slider, adds, moves and removes meeting points, closes and opens streets, and sends crowds. An inspector keeps their own account from the events, and checks each promise, pickup, drop-off, seat, street and barrier.
 - The island's streets, the made-up requests, and which idle van goes to a refusal.
 - That closing streets doesn't hold up the evening. The tests limit the steps that it takes.
-- The map's own figures, and what's on a followed van's card.
+- The map's own figures, which are rounded to the nearest and not down, and what's on a followed van's card.
 - The mouse, fingers and keyboard, saving the plan, and Undo.
 - That the panel has the same answers and figures if the browser can't load its worker. That's test/no_worker.sh, which `stet test --scripts` runs. The page then replays at most 25 minutes of an evening at a time, or less for a large fleet, and draws in between.
 - All of the drawing. The page's tests look in the picture for the map, vans, seats, threads, ropes, smoke, riders, sparks, refusals, crowds, meeting points, closed streets, outlines and diamonds, and read the panel, the report and the van's card.
@@ -102,7 +110,7 @@ It has only been drawn on a software GPU, so its frame rate on a real one hasn't
 |-|-|
 | rules/ | Routes, plans, insertion, vans, dispatch and barriers, all in whole numbers. Start with plan.stet. |
 | city/ | The island, its streets and its areas |
-| service/ | Requests, promises, the fleet at work, the search for the fewest vans, and the riders' report |
+| service/ | Requests, promises, the fleet at work, the search for the fewest vans, and the riders' report. conduct.stet has the terms that the fleet's claims use. |
 | world.stet | Turns the service's events into things to draw |
 | scene/ | The shaders, which picture.stet puts together |
 | page/ | The controls, the saved plan, and the loop that runs each frame |
