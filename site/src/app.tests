@@ -1484,3 +1484,92 @@ test "a new van has the chosen seats, which Start over resets and Undo restores"
   tab.reload()
   expect tab.value("Seats") == "4"
 }
+
+// ## Equally near meeting points
+
+// The third answer, the line under it, one area's line of its report, and its refusals.
+fn third_answer(tab: BrowserTab, area: Str) -> List<Text> {
+  wait(2s)
+  if not tab.is_checked(switch) { tab.click(switch) }
+  tab.click("Riders' report")
+  line = report_column(tab, 0).find(Text(area)) else panic("the report has every area")
+  served = "{report_column(tab, 4)[line]} of {report_column(tab, 1)[line]}"
+  tab.click("Back to the city")
+  [fleets(tab)[2], costs(tab)[2], served, key_to_marks(tab).cut_text(" in five").0]
+}
+
+fn remove_and_put_back(tab: BrowserTab, corner: Corner) {
+  for count in [32, 33] {
+    click_on(tab, City().corners[corner])
+    expect tab.is_visible("{count} meeting points")
+  }
+}
+
+const avenues_at_90: List<Text> = [
+  "27",
+  "12.1 min door to door · worst: University 90%",
+  "564 (90%) of 625",
+  "278 refusals at 113 doors",
+]
+
+test "taking a point off the avenues and putting it back changes no answer or figure" {
+  set_time_limit(720s)
+  tab = open_paused_map()
+  tab.set_gpu_drawing(false)
+  tab.click("Line avenues")
+  at_first = third_answer(tab, "Outskirts")
+  expect at_first == [
+    "25",
+    "12.2 min door to door · worst: Outskirts 84%",
+    "919 (84%) of 1,092",
+    "420 refusals at 153 doors",
+  ]
+
+  remove_and_put_back(tab, 69)
+  expect third_answer(tab, "Outskirts") == at_first
+
+  set_floor(tab, 90)
+  expect third_answer(tab, "University") == avenues_at_90 and fleets(tab) == ["52", "45", "27"]
+  expect tab.is_visible("Your meeting points save 18 vans.")
+  remove_and_put_back(tab, 28)
+  expect third_answer(tab, "University") == avenues_at_90
+  tab.reload()
+  expect third_answer(tab, "University") == avenues_at_90
+}
+
+fn saved_plan(tab: BrowserTab) -> Draft {
+  json.decode<Draft>(tab.stored(:local, "draft") else return Draft.opening(City()))
+}
+
+test "a plan that was saved with its points in another order has the same answer" {
+  set_time_limit(720s)
+  tab = open_tab("/")
+  tab.click("Line avenues")
+  plan = saved_plan(tab)
+  points = each(plan.points.reversed(), plan.points.sorted())
+  tab.store(:local, "draft", json.encode(Draft { ..plan, points, floor_percent: 90 }))
+  tab.reload()
+  expect third_answer(tab, "University") == avenues_at_90
+}
+
+fn with_point_at(corner: Corner) -> BrowserTab {
+  (tab, plan) = (open_tab("/"), Draft.opening(City()))
+  tab.store(:local, "draft", json.encode(Draft { ..plan, points: plan.points + [corner] }))
+  tab
+}
+
+test "a new point gets the doors that it's equally near, if its corner has the higher number" {
+  set_time_limit(720s)
+  expect third_answer(with_point_at(67), "Outskirts") == [
+    "29",
+    "11.9 min door to door · worst: Outskirts 80%",
+    "876 (80%) of 1,092",
+    "431 refusals at 185 doors",
+  ]
+  expect third_answer(with_point_at(89), "Outskirts") == [
+    "30",
+    "12.0 min door to door · worst: Outskirts 79%",
+    "870 (79%) of 1,092",
+    "410 refusals at 187 doors",
+  ]
+}
