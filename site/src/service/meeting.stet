@@ -4,7 +4,8 @@ import ../rules/routes { Corner, Routes, Seconds }
 // A walk between a rider's door and the curb. It's no walk at all if the van comes to the door.
 pub data Walk { curb: Corner, seconds: Seconds }
 
-// A rider walks to the nearest meeting point, unless that takes longer than the limit.
+// A rider walks to the nearest meeting point, unless that takes longer than the limit. Of those that
+// are equally near, it's the one at the highest-numbered corner.
 pub spec fn is_right(
   walk: Walk,
   door: Corner,
@@ -14,7 +15,9 @@ pub spec fn is_right(
 ) -> Bool {
   if walk.seconds > limit or walk.seconds != walks.seconds(door, walk.curb) { return false }
   if points.any(point => walks.seconds(door, point) <= limit) {
-    points.has(walk.curb) and points.all(point => walk.seconds <= walks.seconds(door, point))
+    points.has(walk.curb)
+      and points.all(point => walk.seconds <= walks.seconds(door, point))
+      and points.all(point => point <= walk.curb or walks.seconds(door, point) != walk.seconds)
   } else {
     walk.curb == door
   }

@@ -136,3 +136,16 @@ pub fn Scenario.journey(self, rider: Int, request: Request, now: Int) -> Journey
   trip = Trip { rider, from, to, ready_at, board_by, arrive_by }
   Journey { request, asked_at: now, first_walk, last_walk, trip }
 }
+
+// How the planner arrived at their meeting points makes no difference to any rider.
+pub proof fn order_changes_no_journey(
+  scenario: Scenario,
+  other: Scenario,
+  rider: Int,
+  request: Request,
+  now: Int,
+) {
+  require identical(other, Scenario { ..scenario, points: other.points })
+  require every point: Corner { scenario.points.has(point) == other.points.has(point) }
+  claim scenario.journey(rider, request, now) == other.journey(rider, request, now)
+}

@@ -1,3 +1,4 @@
+import random
 import shading { vec2 }
 import tasks
 import ../city/layout { District }
@@ -373,6 +374,26 @@ test "any plan's report has the figures of a plain count, for a fleet that passe
   expect_plain_figures(report, outcomes, scenario.walks.value)
   expect passes(outcomes, scenario.walks.value, floor)
     == (study.bracket.enough == report.fleet_size)
+}
+
+// With a point at every fifth corner or so, many doors are equally near two.
+test "the same points and closures give the same answer and figures, in any order" (seed: u32) {
+  set_time_limit(120s)
+  city = City()
+  var draws = random.new(seed)
+  var points: List<Corner> = List.filled_by(70, _ => draws.below(city.corners.size))
+  var streets: List<Size> = List.filled_by(4, _ => draws.below(city.streets.size))
+  var found = List<Progress>()
+  for _ in 0..2 {
+    draws.shuffle(edit points)
+    draws.shuffle(edit streets)
+    var scenario = Scenario(city)
+    _ = scenario.close_only(streets)
+    (scenario.points, scenario.requests_per_hour) = (points, 50)
+    found.push(settled(city, :meeting, scenario, 0).finding().progress)
+  }
+
+  expect found[0].report is not none and found[0] == found[1]
 }
 
 test "a finding only answers its own question" {
