@@ -48,7 +48,7 @@ Riders and vans:
 - **Every van has the seats that were chosen,** unless the riders that it has already accepted need more. Then it has just as many as they need, and takes nobody new. A change of size leaves the clock, and each van's place, riders and stops, as they were.
 - **Each request gets the cheapest valid insertion among the vans considered,** and is only turned away if none of them has one. An insertion adds a pickup and a drop-off to a van's plan, and keeps its other stops in order. It's valid if it keeps every promise and fits the seats, and its cost is how much later the van will finish. The other vans' plans don't change.
 - **The vans considered are the ten that could be there soonest,** or all of them if there are fewer. That leaves out any that's off duty, or still needs a closed street or an extra seat. A van is timed as if it drove straight there, unless its plan has at least as many riders as it has seats. Then it's timed from its last stop.
-- **A rider walks to the nearest meeting point that's within the longest walk,** and is met at the door if there's none.
+- **A rider walks to the nearest meeting point that's within the longest walk,** and is met at the door if there's none. Where two are equally near, it's the one at the higher-numbered corner. That goes for both ends of a trip, so the order in which the points were placed changes nobody's walks or promise.
 - **A promise follows from the sliders,** as "Where the brief is silent" describes. A van that makes the pickup at the last moment can still keep it by driving straight there.
 
 Streets and the clock:
@@ -72,8 +72,10 @@ The answers:
 - **The page is only tested.** The proofs are about the fleet and the search behind it. They don't show that the controls and Pause reach those, that a change starts a new search and keeps it going, or that the panel, the report and the map show the current plan's results.
 - **A panic isn't ruled out,** and would count as the end of a search. Three rules are checked on every call, and panic if they're broken: a van or a walker only asks the way between corners on the map, every fleet gets the same number of requests in each area, and no rider is counted again while under way.
 - **The answers are proved to follow from the replayed evenings, and the replay is only partly proved.** It has the right fleet and seats, and counts nothing outside its two hours. It's only tested that it has the right seed and plan, with meeting points for the third answer alone, and that it records each request, pickup and drop-off as it happened. So is how a rider's time is split into its three parts. The tests compare the figures with a plain count, for generated plans.
-- **Ties are left open,** between equally near meeting points, and between equally near or equally cheap vans. As it stands, the order in which the same meeting points were placed can change an answer (see REVIEWS.md).
+- **Ties are left open** between equally near or equally cheap vans.
 - **These are only tested too:**
+  - that a whole search has the same answer and figures for the same points and closures, in any order
+  - that the green roots follow the riders' walks
   - that every request on the map is offered to the vans
   - each street's time, from its length and speed
   - that a closure is only refused if it would cut part of the city off

@@ -26,7 +26,7 @@ pub spec fn is_right(
 pub fn walk_from(door: Corner, points: [Corner], walks: Routes, limit: Seconds) -> Walk {
   claim is_right(result, door, points, walks, limit)
 
-  if points.min_by(point => walks.seconds(door, point)) is some(curb)
+  if points.min_by(point => (walks.seconds(door, point), -point)) is some(curb)
       and walks.seconds(door, curb) <= limit {
     return Walk { curb, seconds: walks.seconds(door, curb) }
   }
