@@ -1573,3 +1573,47 @@ test "a new point gets the doors that it's equally near, if its corner has the h
     "410 refusals at 187 doors",
   ]
 }
+
+// ## Fingers on the panel
+
+fn open_on_phone() -> BrowserTab {
+  tab = open_blank_tab()
+  tab.add_touch_screen()
+  tab.resize(390, 664)
+  tab.visit("/")
+  tab
+}
+
+fn scroll_to_middle(tab: BrowserTab, slider: Str) {
+  (panel, box) = (tab.bounding_box(css(".panel")), tab.bounding_box(slider))
+  tab.scroll_by(css(".panel"), 0.0, box.y + box.height / 2.0 - panel.y - panel.height / 2.0)
+}
+
+// Where the panel's top has been scrolled to.
+fn top_of_panel(tab: BrowserTab) -> F64 { tab.bounding_box(css(".panel header")).y }
+
+test "a swipe up from the track of Requests only scrolls, but a tap or a sideways drag sets it" {
+  set_time_limit(720s)
+  tab = open_on_phone()
+  wait(2s)
+  scroll_to_middle(tab, "Requests")
+  (x, top) = (300.0 - tab.bounding_box("Requests").x, top_of_panel(tab))
+  tab.finger_down("Requests", x, 11.0)
+  expect tab.value("Requests") == "450" and fleets(tab) == ["47", "36", "29"]
+  tab.finger_move("Requests", x, -89.0)
+  tab.finger_up()
+  expect top_of_panel(tab) < top - 50.0
+  expect tab.value("Requests") == "450" and fleets(tab) == ["47", "36", "29"]
+  expect tab.stored(:local, "draft") is none
+
+  scroll_to_middle(tab, "Requests")
+  tab.finger_down("Requests", x, 11.0)
+  tab.finger_up()
+  expect tab.value("Requests") == "750" and saved_plan(tab).requests_per_hour == 750
+
+  tab.finger_down("Requests", x, 11.0)
+  tab.finger_move("Requests", tab.bounding_box("Requests").width, 11.0)
+  expect tab.value("Requests") == "900" and saved_plan(tab).requests_per_hour == 900
+  tab.finger_up()
+  expect tab.value("Requests") == "900" and saved_plan(tab).requests_per_hour == 900
+}
