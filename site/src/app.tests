@@ -1617,3 +1617,58 @@ test "a swipe up from the track of Requests only scrolls, but a tap or a sideway
   tab.finger_up()
   expect tab.value("Requests") == "900" and saved_plan(tab).requests_per_hour == 900
 }
+
+// Each slider's knob, what the panel says of the plan, and what's saved.
+fn all_settings(tab: BrowserTab) -> List<Text> {
+  knobs = tab.texts(css(".sliders label span")).map(slider => tab.value(slider))
+  knobs + settings_of(tab) + [tab.stored(:local, "draft") else ""]
+}
+
+// A finger may drift a little before it sets off, and then lean by up to 45 degrees.
+type Drift = Int where -10 <= it <= 10
+type Lean = Int where -59 <= it <= 59
+
+// The places are whatever controls the panel has, so this covers any that are added.
+test "no swipe that scrolls the panel changes anything, even for a moment" (
+  along: Percent,
+  drift: Drift,
+  lean: Lean,
+  is_upward: Bool,
+) {
+  set_time_limit(720s)
+  tab = open_on_phone()
+  (before, panel) = (all_settings(tab), css(".panel"))
+  (controls, window) = (css(".sliders :is(input, button, output)"), tab.bounding_box(panel))
+  y = window.height / 2.0
+  for number in 0..tab.count(controls) {
+    was = tab.bounding_boxes(controls)[number]
+    tab.scroll_by(panel, 0.0, was.y + was.height / 2.0 - window.y - y)
+    (x, top) = (was.x + 1.0 + (was.width - 2.0) * F64(along) / 100.0, top_of_panel(tab))
+    rise = if is_upward { 60.0 } else { -60.0 }
+    always(
+      () => all_settings(tab) == before,
+      () => {
+        tab.finger_down(panel, x, y)
+        tab.finger_move(panel, x + F64(drift), y)
+        tab.finger_move(panel, x + F64(lean), y - rise)
+        tab.finger_move(panel, x + F64(lean) * 3.0, y - rise)
+        tab.finger_up()
+      },
+    )
+
+    expect top_of_panel(tab) != top and all_settings(tab) == before
+  }
+}
+
+test "a second finger that lands on a slider while the panel scrolls changes nothing" {
+  tab = open_on_phone()
+  scroll_to_middle(tab, "Requests")
+  before = all_settings(tab)
+  tab.finger_down(css(".panel"), 8.0, 140.0)
+  tab.finger_move(css(".panel"), 8.0, 100.0)
+  tab.finger_down("Requests", 280.0, 11.0, finger: 2)
+  expect all_settings(tab) == before
+  tab.finger_up(finger: 2)
+  tab.finger_up()
+  expect all_settings(tab) == before
+}
