@@ -33,6 +33,10 @@ It's written in Stet, and needs a browser with WebGPU.
 - **A share** is rounded down to a whole percent. The worst-served area has the lowest exact share, and a tie goes to the first of Downtown, Station, University, Old Town, Market, Docks and Outskirts.
 - **"Who's turned away"** outlines the districts on the map, and marks each door where the third answer's fleet refused a counted request, larger for more refusals. The marks go while that answer is being searched. The switch is off whenever the page opens, and `T` works it too.
 
+## On a phone
+
+- **Scrolling the panel never changes the plan,** wherever the swipe starts. A slider is set by a tap, when the finger lifts, or by a sideways drag. A second finger doesn't set one, and nor does a touch that stops the panel from coasting.
+
 ## The rules
 
 ### Proved
@@ -87,7 +91,7 @@ The answers:
 - The island's streets, the made-up requests, and which idle van goes to a refusal.
 - That closing streets doesn't hold up the evening. The tests limit the steps that it takes.
 - The map's own figures, which are rounded to the nearest and not down, and what's on a followed van's card.
-- The mouse, fingers and keyboard, saving the plan, and Undo.
+- The mouse, fingers and keyboard, saving the plan, and Undo. Generated swipes start on each of the panel's sliders and buttons. Fingers have only been tried on Chromium's emulated touch screen, and the touch that stops a coasting panel only by hand.
 - That the panel has the same answers and figures if the browser can't load its worker. That's test/no_worker.sh, which `stet test --scripts` runs. The page then replays at most 25 minutes of an evening at a time, or less for a large fleet, and draws in between.
 - All of the drawing. The page's tests look in the picture for the map, vans, seats, threads, ropes, smoke, riders, sparks, refusals, crowds, meeting points, closed streets, outlines and diamonds, and read the panel, the report and the van's card.
 

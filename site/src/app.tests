@@ -1,6 +1,6 @@
 import json
 import shading { Rgb, Vec2, clamp, sqrt, vec2, vec3 }
-import test_tabs { BrowserTab, TestColor, css, open_blank_tab, open_tab, wait }
+import test_tabs { BoundingBox, BrowserTab, TestColor, css, open_blank_tab, open_tab, wait }
 import ./city/areas { Areas }
 import ./city/city { City }
 import ./city/island { cell }
@@ -1624,39 +1624,55 @@ fn all_settings(tab: BrowserTab) -> List<Text> {
   knobs + settings_of(tab) + [tab.stored(:local, "draft") else ""]
 }
 
-// A finger may drift a little before it sets off, and then lean by up to 45 degrees.
 type Drift = Int where -10 <= it <= 10
-type Lean = Int where -59 <= it <= 59
+type Lean = Int where 0 <= it <= 59
 
-// The places are whatever controls the panel has, so this covers any that are added.
+// The finger lands part of the way `along` a control, and drifts aside and back. It then goes 60
+// pixels up or down, leaning toward the middle of the screen by up to 45 degrees, and turns aside.
+data Swipe { along: Percent, drift: Drift = 0, lean: Lean = 0, is_upward: Bool = true }
+
+fn expect_only_to_scroll(tab: BrowserTab, control: BoundingBox, swipe: Swipe) {
+  (before, panel) = (all_settings(tab), css(".panel"))
+  window = tab.bounding_box(panel)
+  (x, y) = (control.x + control.width * F64(swipe.along) / 100.0, window.height / 2.0)
+  tab.scroll_by(panel, 0.0, control.y + control.height / 2.0 - window.y - y)
+  top = top_of_panel(tab)
+  lean = F64(if x < window.width / 2.0 { swipe.lean } else { -swipe.lean })
+  end = if swipe.is_upward { y - 60.0 } else { y + 60.0 }
+  always(
+    () => all_settings(tab) == before,
+    () => {
+      tab.finger_down(panel, x, y)
+      tab.finger_move(panel, x + F64(swipe.drift), y)
+      tab.finger_move(panel, x, y)
+      tab.finger_move(panel, x + lean, end)
+      tab.finger_move(panel, x + lean * 3.0, end)
+      tab.finger_up()
+    },
+  )
+
+  expect top_of_panel(tab) != top and all_settings(tab) == before
+}
+
+// It picks from whatever controls the panel has, so this covers any that are added.
 test "no swipe that scrolls the panel changes anything, even for a moment" (
-  along: Percent,
-  drift: Drift,
-  lean: Lean,
-  is_upward: Bool,
+  pick: u8,
+  swipe: Swipe,
 ) {
   set_time_limit(720s)
   tab = open_on_phone()
-  (before, panel) = (all_settings(tab), css(".panel"))
-  (controls, window) = (css(".sliders :is(input, button, output)"), tab.bounding_box(panel))
-  y = window.height / 2.0
-  for number in 0..tab.count(controls) {
-    was = tab.bounding_boxes(controls)[number]
-    tab.scroll_by(panel, 0.0, was.y + was.height / 2.0 - window.y - y)
-    (x, top) = (was.x + 1.0 + (was.width - 2.0) * F64(along) / 100.0, top_of_panel(tab))
-    rise = if is_upward { 60.0 } else { -60.0 }
-    always(
-      () => all_settings(tab) == before,
-      () => {
-        tab.finger_down(panel, x, y)
-        tab.finger_move(panel, x + F64(drift), y)
-        tab.finger_move(panel, x + F64(lean), y - rise)
-        tab.finger_move(panel, x + F64(lean) * 3.0, y - rise)
-        tab.finger_up()
-      },
-    )
+  controls = tab.bounding_boxes(css(".sliders :is(input, button, output)"))
+  expect_only_to_scroll(tab, controls[Int(pick) % controls.size], swipe)
+}
 
-    expect top_of_panel(tab) != top and all_settings(tab) == before
+test "every slider can be scrolled past, from its track or from the edge of its knob" {
+  set_time_limit(720s)
+  tab = open_on_phone()
+  knobs = [29, 98, 52, 80, 49, 4]
+  for number, knob in knobs {
+    for along in [knob, 65] {
+      expect_only_to_scroll(tab, tab.bounding_boxes(css(".sliders input"))[number], Swipe { along })
+    }
   }
 }
 
@@ -1671,4 +1687,42 @@ test "a second finger that lands on a slider while the panel scrolls changes not
   tab.finger_up(finger: 2)
   tab.finger_up()
   expect all_settings(tab) == before
+}
+
+test "a finger sets each slider as a mouse does, by a tap or a sideways drag" {
+  set_time_limit(720s)
+  tab = open_on_phone()
+  for slider in tab.texts(css(".sliders label span")) {
+    scroll_to_middle(tab, slider)
+    width = tab.bounding_box(slider).width
+    tab.point_at(slider, width * 0.3, 11.0)
+    tab.pointer_down()
+    pressed = all_settings(tab)
+    tab.point_at(slider, width * 0.9, 20.0)
+    tab.pointer_up()
+    dragged = all_settings(tab)
+    expect dragged != pressed
+
+    tab.finger_down(slider, width * 0.3, 11.0)
+    tab.finger_up()
+    expect all_settings(tab) == pressed
+    tab.finger_down(slider, width * 0.3, 11.0)
+    tab.finger_move(slider, width * 0.9, 20.0)
+    tab.finger_up()
+    expect all_settings(tab) == dragged
+  }
+}
+
+test "the keys and the mouse still work a slider once a finger has scrolled from it" {
+  tab = open_on_phone()
+  scroll_to_middle(tab, "Requests")
+  tab.finger_down("Requests", 280.0, 11.0)
+  tab.finger_move("Requests", 280.0, -30.0)
+  if each(true, false) { tab.finger_up() } else { tab.cancel_touch() }
+  tab.press_in("Requests", "right")
+  expect saved_plan(tab).requests_per_hour == 500
+  tab.point_at("Requests", 280.0, 11.0)
+  tab.pointer_down()
+  tab.pointer_up()
+  expect saved_plan(tab).requests_per_hour == 750
 }

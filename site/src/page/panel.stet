@@ -4,6 +4,7 @@ import ./answer { Answer }
 import ./help { Help }
 import ./planner
 import ./riders_report { RidersReport }
+import ./slider { Slider }
 import ./stage
 import ./wording { figure }
 
@@ -82,31 +83,6 @@ view Sliders() {
       <button class="small" on.click={planner.start_over()}>"Start over"</button>
     </div>
   </section>
-}
-
-view Slider(
-  label: Str,
-  shown: Str,
-  setting: Int,
-  least: Int = 0,
-  most: Int,
-  step: Int = 1,
-  on.slide: Int,
-) {
-  <label>
-    <span>{label}</span>
-    <output aria-hidden="true">{shown}</output>
-    <input
-      type="range"
-      aria-label={label}
-      aria-valuetext={shown}
-      min={least}
-      max={most}
-      step={step}
-      value={setting}
-      on.input={on.slide(value)}
-    />
-  </label>
 }
 
 view Figures() {

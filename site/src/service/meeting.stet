@@ -4,8 +4,8 @@ import ../rules/routes { Corner, Routes, Seconds }
 // A walk between a rider's door and the curb. It's no walk at all if the van comes to the door.
 pub data Walk { curb: Corner, seconds: Seconds }
 
-// A rider walks to the nearest meeting point, unless that takes longer than the limit. Of those that
-// are equally near, it's the one at the highest-numbered corner.
+// A rider walks to the nearest meeting point, unless that takes longer than the limit. Of those
+// that are equally near, it's the one at the highest-numbered corner.
 pub spec fn is_right(
   walk: Walk,
   door: Corner,
