@@ -1726,3 +1726,65 @@ test "the keys and the mouse still work a slider once a finger has scrolled from
   tab.pointer_up()
   expect saved_plan(tab).requests_per_hour == 750
 }
+
+// ## The map's controls in a small window
+
+fn open_paused_on(has_touch: Bool) -> BrowserTab {
+  tab = open_blank_tab()
+  if has_touch { tab.add_touch_screen() }
+  tab.add_gpu()
+  tab.set_frame_rate(4)
+  tab.set_gpu_drawing(false)
+  tab.visit("/")
+  wait(frame * 2 + 50ms)
+  tab.click("Pause")
+  tab
+}
+
+fn press_on(tab: BrowserTab, control: Str, has_touch: Bool) {
+  if has_touch { tab.tap(control) } else { tab.click(control) }
+}
+
+// In Chromium, a press fails the test if it would land on something else.
+fn expect_own_presses(tab: BrowserTab, has_touch: Bool) {
+  clock = tab.bounding_box(css("time"))
+  expect tab.texts(css("time")) == ["20:25"]
+  for x in [1.0, clock.width - 1.0] { tab.point_at(css("time"), x, clock.height / 2.0) }
+
+  was_on = tab.is_checked(switch)
+  for button in ["Slow", "Normal", "Fast", "Pause"] + Tool.all.map(tool => tool.title) {
+    press_on(tab, button, has_touch)
+    expect tab.attribute(button, "aria-pressed") == "true"
+    expect tab.is_checked(switch) == was_on and tab.is_disabled("Show all")
+  }
+
+  for button in ["Zoom in", "Zoom out", "Zoom in", "Show all"] {
+    press_on(tab, button, has_touch)
+    expect tab.is_disabled("Show all") == (button != "Zoom in")
+  }
+
+  for is_on in [not was_on, was_on] {
+    press_on(tab, switch, has_touch)
+    expect tab.is_checked(switch) == is_on
+  }
+}
+
+test "on a phone, each of the map's controls takes its own press, with a van's card open or not" {
+  set_time_limit(720s)
+  has_touch = each(true, false)
+  (tab, van) = (open_paused_on(has_touch), twin_world().place_of(17))
+  for (width, height) in [
+    (320, 568), (360, 640), (375, 667), (390, 664), (568, 320), (640, 360), (667, 375),
+  ] {
+    tab.resize(width, height)
+    wait(frame)
+    expect_own_presses(tab, has_touch)
+    press_on(tab, switch, has_touch)
+    follow(tab, van)
+    expect tab.is_visible("Van 18") and tab.is_visible(css(".key"))
+    expect_own_presses(tab, has_touch)
+    press_on(tab, "Stop following", has_touch)
+    expect not tab.is_visible("Van 18")
+    press_on(tab, switch, has_touch)
+  }
+}
