@@ -1,4 +1,5 @@
 import json
+import random
 import shading { Rgb, Vec2, clamp, sqrt, vec2, vec3 }
 import test_tabs { BoundingBox, BrowserTab, TestColor, css, open_blank_tab, open_tab, wait }
 import ./city/areas { Areas }
@@ -1786,5 +1787,59 @@ test "on a phone, each of the map's controls takes its own press, with a van's c
     press_on(tab, "Stop following", has_touch)
     expect not tab.is_visible("Van 18")
     press_on(tab, switch, has_touch)
+  }
+}
+
+fn is_inside(box: BoundingBox, outer: BoundingBox) -> Bool {
+  outer.x <= box.x
+    and box.x + box.width <= outer.x + outer.width
+    and outer.y <= box.y
+    and box.y + box.height <= outer.y + outer.height
+}
+
+// These are each side of where the layout changes, and then sizes at random.
+fn window_sizes() -> List<(Int, Int)> {
+  var draws = random.new(1)
+  widths = [320, 400, 401, 568, 656, 736, 737, 848, 849, 960, 961, 1136, 1137, 1400]
+  edges =
+    widths.flat_map(width => [320, 480, 481, 568, width, width - 1].map(height => (width, height)))
+  drawn = List.filled_by(40, _ => (320 + draws.below(900), 320 + draws.below(600)))
+  (edges + drawn).filter(((width, height)) => max(width, height) >= 568)
+}
+
+// It finds whatever controls the map has, so it covers any that are added.
+fn expect_nothing_covered(tab: BrowserTab, size: (Int, Int)) {
+  map = tab.bounding_box(css(".map"))
+  controls = tab.bounding_boxes(css(".map :is(time, button, label):not(.van-card *)"))
+  boxes = controls + tab.bounding_boxes(css(".key, .van-card, .toolbar p"))
+  for number, box in boxes {
+    expect (size, box, boxes[..number].filter(other => other.overlaps(box))) == (size, box, [])
+  }
+
+  notices = tab.bounding_box(css(".toasts"))
+  pressed = tab.bounding_boxes(css(".map :is(time, button, label)"))
+  expect (size, pressed.filter(box => box.overlaps(notices) or not is_inside(box, map)))
+    == (size, [])
+  expect (size, tab.overflows_horizontally(css("html, .panel, .playback"))) == (size, false)
+  if tab.is_visible("Stop following") {
+    card = tab.bounding_box(css(".van-card"))
+    expect (size, is_inside(tab.bounding_box("Stop following"), card)) == (size, true)
+  }
+}
+
+// The longest hint, the keyboard's hint and two Undos all show too.
+test "in a window of any size, nothing that lies over the map covers anything else" {
+  set_time_limit(720s)
+  (tab, (has_key, has_card)) =
+    (open_paused_on(each(true, false)), each((true, true), (true, false), (false, true)))
+  for sweep in ["Clear", "Start over"] { tab.click(sweep) }
+  if has_card { follow(tab, twin_world().place_of(17)) }
+  if has_key { tab.click(switch) }
+  tab.click("Close streets")
+  tab_to_map(tab)
+  expect tab.count(css(".toast")) == 2 and tab.is_visible("Van 18") == has_card
+  for size in window_sizes() {
+    tab.resize(size.0, size.1)
+    expect_nothing_covered(tab, size)
   }
 }
