@@ -36,6 +36,7 @@ It's written in Stet, and needs a browser with WebGPU.
 ## On a phone
 
 - **Scrolling the panel never changes the plan,** wherever the swipe starts. A slider is set by a tap, when the finger lifts, or by a sideways drag. A second finger doesn't set one, and nor does a touch that stops the panel from coasting.
+- **The map's controls never cover each other,** in any window from 320 by 568 upright, or 568 by 320 sideways. The clock, speeds, switch, tools and zoom buttons each show whole, with the key and a van's card open too. To make room, the panel is narrower on the smallest sideways phones, notices go over the panel in a small window, and a low map leaves out its hints while both the key and a card are open.
 
 ## The rules
 
@@ -92,6 +93,7 @@ The answers:
 - That closing streets doesn't hold up the evening. The tests limit the steps that it takes.
 - The map's own figures, which are rounded to the nearest and not down, and what's on a followed van's card.
 - The mouse, fingers and keyboard, saving the plan, and Undo. Generated swipes start on each of the panel's sliders and buttons. Fingers have only been tried on Chromium's emulated touch screen, and the touch that stops a coasting panel only by hand.
+- That the map's controls keep apart, in about a hundred sizes of window, with a finger and a mouse.
 - That the panel has the same answers and figures if the browser can't load its worker. That's test/no_worker.sh, which `stet test --scripts` runs. The page then replays at most 25 minutes of an evening at a time, or less for a large fleet, and draws in between.
 - All of the drawing. The page's tests look in the picture for the map, vans, seats, threads, ropes, smoke, riders, sparks, refusals, crowds, meeting points, closed streets, outlines and diamonds, and read the panel, the report and the van's card.
 

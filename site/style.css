@@ -2,8 +2,11 @@
 @palette { color: #4fe0c8; gray: cool }
 
 html, body { height: 100%; overflow: hidden; background: #08142b; }
-main { display: grid; grid-template-columns: 21rem 1fr; height: 100dvh; }
+main { display: grid; grid-template-columns: var(--panel-width) 1fr; height: 100dvh; }
 :root { --mint: #5ff0d2; --faint: #98a1c0; --line: #ffffff16; }
+
+/* The map's controls need 20rem, which the panel gives up on a small phone that's held sideways. */
+:root { --panel-width: min(21rem, 100vw - 20rem); }
 
 /* The panel */
 
@@ -134,7 +137,7 @@ main { display: grid; grid-template-columns: 21rem 1fr; height: 100dvh; }
 
 /* The map */
 
-.map { container-type: inline-size; position: relative; overflow: hidden; min-height: 0; }
+.map { container-type: size; position: relative; overflow: hidden; min-height: 0; }
 
 .map canvas {
   position: absolute;
@@ -177,8 +180,23 @@ main { display: grid; grid-template-columns: 21rem 1fr; height: 100dvh; }
   user-select: none;
 }
 
-.glass {
+/* What lies over the map shares one grid, so that nothing can cover anything else. */
+
+.controls {
   position: absolute;
+  inset: 0;
+  display: grid;
+  grid-template: "cards playback" minmax(0, 1fr) "toolbar toolbar" auto / minmax(0, 1fr) auto;
+  align-items: start;
+  gap: 0.4rem;
+  padding: 0.75rem;
+  pointer-events: none;
+}
+
+/* Only these keep a click from the map. */
+.playback, .turned-away label, .van-card, .toolbar .glass, .zoomable-buttons { pointer-events: auto; }
+
+.glass {
   padding: 0.3rem;
   color: #e8ebf7;
   background: #0c1020e0;
@@ -187,22 +205,14 @@ main { display: grid; grid-template-columns: 21rem 1fr; height: 100dvh; }
 }
 
 .glass button[aria-pressed="true"] { color: #06231d; background: var(--mint); }
-.playback { top: 0.75rem; right: 0.75rem; display: flex; align-items: center; gap: 0.1rem; }
+.playback { grid-area: playback; display: flex; align-items: center; gap: 0.1rem; }
 .playback time { padding: 0 0.6rem; font-variant-numeric: tabular-nums; }
 
-.toolbar {
-  position: absolute;
-  inset: auto 0 0.75rem;
-  display: grid;
-  justify-items: center;
-  gap: 0.3rem;
-  pointer-events: none;
-}
-
-.toolbar .glass { position: static; display: flex; gap: 0.1rem; pointer-events: auto; }
+.toolbar { grid-area: toolbar; display: grid; justify-items: center; gap: 0.3rem; }
+.toolbar .glass { display: flex; gap: 0.1rem; }
 
 .toolbar p {
-  margin: 0 1rem;
+  margin: 0;
   font-size: 0.8rem;
   text-align: center;
   color: #d9dff5;
@@ -213,20 +223,16 @@ main { display: grid; grid-template-columns: 21rem 1fr; height: 100dvh; }
 
 .toasts { --toasts-inset: 4.2rem 0.75rem auto auto; }
 
-/* The cards at the top left. Only the switch and the van's card keep a click from the map. */
+/* The cards at the top left */
 
 .cards {
-  position: absolute;
-  inset: 0.75rem 12.5rem 0.75rem 0.75rem;
+  grid-area: cards;
+  align-self: stretch;
   display: flex;
   flex-direction: column;
   align-items: start;
   gap: 0.4rem;
-  pointer-events: none;
 }
-
-.cards .glass { position: static; }
-.cards label, .van-card { pointer-events: auto; }
 
 /* Who's turned away. The key's colors are those of scene/survey.stet. */
 
@@ -251,7 +257,7 @@ main { display: grid; grid-template-columns: 21rem 1fr; height: 100dvh; }
 
 .van-card {
   width: 15.5rem;
-  max-height: 55%;
+  max-height: calc(0.55 * (100cqh - 1.5rem));
   overflow-y: auto;
   padding: 0.3rem 0.3rem 0.6rem 0.8rem;
   font-size: 0.8rem;
@@ -297,16 +303,59 @@ main { display: grid; grid-template-columns: 21rem 1fr; height: 100dvh; }
   .district { font-size: 0.55rem; letter-spacing: 0.14em; }
 }
 
-/* On a phone, the panel goes under the map. */
+/* Narrower still, the switch wraps beside the speeds, and the key and the card go under both. */
+
+@container (max-width: 32rem) {
+  .controls {
+    grid-template:
+      "switch playback" auto
+      "key key" auto
+      "card card" minmax(0, 1fr)
+      "toolbar toolbar" auto / 1fr auto;
+    gap: 0 0.3rem;
+    padding: 0.5rem;
+  }
+
+  .cards, .turned-away { display: contents; }
+
+  .turned-away label {
+    grid-area: switch;
+    place-self: stretch start;
+    gap: 0.35rem;
+    padding: 0.2rem 0.4rem;
+    font-size: 0.72rem;
+    line-height: 1.1;
+    white-space: normal;
+  }
+
+  .playback time { padding-inline: 0.2rem; }
+  .cards .key { grid-area: key; margin-top: 0.3rem; }
+  .van-card { grid-area: card; max-height: min(100% - 0.6rem, 30cqh); margin-top: 0.3rem; }
+  .toolbar { justify-items: start; }
+  .toolbar p { text-align: left; font-size: 0.72rem; }
+}
+
+/* A low map has no room for the hints as well as the key and a van's card. */
+
+@container (max-height: 24rem) {
+  .controls:has(.key):has(.van-card) .toolbar p { display: none; }
+}
+
+/* In a small window, notices would cover the map's controls, so they go over the panel. */
+
+@media (max-width: 60rem), (max-height: 30rem) {
+  .toasts { --toasts-inset: auto auto 0.5rem 0.5rem; width: calc(var(--panel-width) - 1rem); }
+}
+
+@media (max-width: 41rem) and (orientation: landscape) {
+  .panel { padding-inline: 0.6rem; }
+}
+
+/* On an upright phone, the panel goes under the map. */
 
 @media (max-width: 46rem) and (orientation: portrait) {
+  :root { --panel-width: 100vw; }
   main { grid-template: 58% 42% / 1fr; }
-  .toolbar { justify-items: start; }
-  .toolbar .glass { margin-left: 0.75rem; }
-  .toolbar p { text-align: left; margin: 0 0.75rem; font-size: 0.72rem; }
-  .cards { right: 0.75rem; }
-  .cards .key { flex-basis: 100%; }
-  .van-card { max-height: 30%; }
   .report { padding-inline: 0.8rem; }
   .report th, .report td { padding-inline: 0.2rem; font-size: 0.72rem; }
   .panel { order: 1; border-right: 0; border-top: 1px solid var(--line); }

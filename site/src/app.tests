@@ -1820,7 +1820,8 @@ fn expect_nothing_covered(tab: BrowserTab, size: (Int, Int)) {
   pressed = tab.bounding_boxes(css(".map :is(time, button, label)"))
   expect (size, pressed.filter(box => box.overlaps(notices) or not is_inside(box, map)))
     == (size, [])
-  expect (size, tab.overflows_horizontally(css("html, .panel, .playback"))) == (size, false)
+  expect (size, tab.overflows_horizontally(css("html, .panel, .sliders, .playback, .map label")))
+    == (size, false)
   if tab.is_visible("Stop following") {
     card = tab.bounding_box(css(".van-card"))
     expect (size, is_inside(tab.bounding_box("Stop following"), card)) == (size, true)
@@ -1830,16 +1831,27 @@ fn expect_nothing_covered(tab: BrowserTab, size: (Int, Int)) {
 // The longest hint, the keyboard's hint and two Undos all show too.
 test "in a window of any size, nothing that lies over the map covers anything else" {
   set_time_limit(720s)
-  (tab, (has_key, has_card)) =
-    (open_paused_on(each(true, false)), each((true, true), (true, false), (false, true)))
+  (tab, has_card) = (open_paused_on(each(true, false)), each(true, false))
   for sweep in ["Clear", "Start over"] { tab.click(sweep) }
   if has_card { follow(tab, twin_world().place_of(17)) }
-  if has_key { tab.click(switch) }
   tab.click("Close streets")
   tab_to_map(tab)
   expect tab.count(css(".toast")) == 2 and tab.is_visible("Van 18") == has_card
   for size in window_sizes() {
     tab.resize(size.0, size.1)
     expect_nothing_covered(tab, size)
+    tab.press("t")
+    expect_nothing_covered(tab, size)
   }
+}
+
+test "at 1400 by 850, the map's controls are in their corners, and the tools in the middle" {
+  tab = open_tab("/")
+  tab.resize(1400, 850)
+  [speeds, label, tools, zoom] = tab.bounding_boxes(
+    css(".playback, .turned-away label, .toolbar .glass, .zoomable-buttons")
+  ) else panic("there are four groups")
+  expect (label.x, label.y, speeds.x + speeds.width, speeds.y) == (348.0, 12.0, 1388.0, 12.0)
+  expect ((tools.x + tools.width / 2.0).round(), tools.y + tools.height) == (868.0, 838.0)
+  expect (zoom.x, zoom.y) == (1288.0, 810.0)
 }

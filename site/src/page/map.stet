@@ -60,17 +60,19 @@ pub view CityMap() {
       <Labels/>
       <Crosshair/>
     }
-    <Playback/>
-    <div class="cards">
-      <TurnedAway/>
-      if stage.itinerary is some(itinerary) { <VanCard itinerary={itinerary}/> }
+    <div class="controls">
+      <Playback/>
+      <div class="cards">
+        <TurnedAway/>
+        if stage.itinerary is some(itinerary) { <VanCard itinerary={itinerary}/> }
+      </div>
+      <Toolbar/>
+      <buttons.Buttons
+        can_zoom_in={stage.lens.zoom < max_zoom}
+        can_zoom_out={stage.lens.zoom > 1}
+        on.zoom={stage.move_lens(stage.lens.window / 2, stage.lens.window / 2, F32(value))}
+      />
     </div>
-    <Toolbar/>
-    <buttons.Buttons
-      can_zoom_in={stage.lens.zoom < max_zoom}
-      can_zoom_out={stage.lens.zoom > 1}
-      on.zoom={stage.move_lens(stage.lens.window / 2, stage.lens.window / 2, F32(value))}
-    />
   </section>
 }
 
