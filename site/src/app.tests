@@ -1855,3 +1855,81 @@ test "at 1400 by 850, the map's controls are in their corners, and the tools in 
   expect ((tools.x + tools.width / 2.0).round(), tools.y + tools.height) == (868.0, 838.0)
   expect (zoom.x, zoom.y) == (1288.0, 810.0)
 }
+
+// ## Redo
+
+const discarded = "Undo also discarded your later changes."
+
+// The seats, and how many meeting points and closed streets there are.
+fn summary(tab: BrowserTab) -> Text {
+  tab.texts(css(".fleet > :last-child output, .presets span")).join(", ")
+}
+
+fn add_point(tab: BrowserTab, corner: Corner) { click_on(tab, City().corners[corner]) }
+
+test "an Undo of Start over that discards later changes says so, and Redo brings them back" {
+  set_time_limit(720s)
+  (tab, city) = (open_paused_on(false), City())
+  tab.type("Seats", "4")
+  tab.click("Close streets")
+  click_on(tab, city.corners[city.streets[26].a].mix(city.corners[city.streets[26].b], 0.5))
+  expect saved_plan(tab).closed == [26]
+  tab.click("Start over")
+  tab.type("Seats", "2")
+  tab.click("Meeting points")
+  add_point(tab, 134)
+  tab.click("Undo")
+  expect summary(tab) == "4, 6 meeting points, 1 closed street" and tab.is_visible(discarded)
+
+  tab.click("Redo")
+  expect summary(tab) == "2, 7 meeting points, 0 closed streets" and tab.count(css(".toast")) == 0
+  tab.reload()
+  expect summary(tab) == "2, 7 meeting points, 0 closed streets" and saved_plan(tab).points.has(134)
+}
+
+test "an Undo of Clear offers new points back, but offers nothing for a slider that it leaves" {
+  set_time_limit(720s)
+  (tab, six) = (open_paused_on(false), Draft.opening(City()).points)
+  tab.click("Clear")
+  for corner in [134, 311] { add_point(tab, corner) }
+  tab.click("Undo")
+  expect saved_plan(tab).points == six
+  tab.click("Redo")
+  expect saved_plan(tab).points == [134, 311]
+
+  tab.click("Start over")
+  tab.reload()
+  tab.click("Clear")
+  tab.type("Seats", "2")
+  tab.click("Undo")
+  expect summary(tab) == "2, 6 meeting points, 0 closed streets" and not tab.is_visible("Redo")
+}
+
+fn open_with_redo() -> BrowserTab {
+  tab = open_tab("/")
+  tab.type("Seats", "4")
+  tab.click("Start over")
+  tab.type("Seats", "2")
+  tab.press("f8")  // A pointer that rests on a notice would keep it there.
+  tab.press("enter")
+  expect tab.is_visible("Redo")
+  tab
+}
+
+test "Redo is offered for ten seconds" {
+  set_time_limit(720s)
+  tab = open_with_redo()
+  wait(9900ms)
+  expect tab.is_visible("Redo")
+  wait(200ms)
+  expect not tab.is_visible("Redo") and tab.value("Seats") == "4"
+}
+
+test "any further change, in this tab or another, withdraws Redo for good" {
+  tab = open_with_redo()
+  changer = if each(true, false) { tab } else { open_tab("/") }
+  make(changer, each(Change.vans(2), :floor(1), :toggle_point(3), :toggle_street(3), :clear))
+  expect not tab.is_visible("Redo")
+  changer.type("Vans", "30")
+  expect not tab.is_visible("Redo")
+}
