@@ -1,7 +1,7 @@
 import json
 import random
 import shading { Rgb, Vec2, clamp, sqrt, vec2, vec3 }
-import test_tabs { BoundingBox, BrowserTab, TestColor, css, open_blank_tab, open_tab, wait }
+import test_tabs { BoundingBox, BrowserTab, TestColor, css, open_blank_tab, open_tab, role, wait }
 import ./city/areas { Areas }
 import ./city/city { City }
 import ./city/island { cell }
@@ -1932,4 +1932,74 @@ test "any further change, in this tab or another, withdraws Redo for good" {
   expect not tab.is_visible("Redo")
   changer.type("Vans", "30")
   expect not tab.is_visible("Redo")
+}
+
+// `undo` picks one of the Undos that are on offer.
+type Move = change(Change) | start_over | undo(u8) | redo
+type Moves = List<Move> where it.size <= 8
+
+// The plan before and after a button that offered Undo.
+data Offer { before: Draft, after: Draft, is_whole_plan: Bool }
+
+// Each slider is one part of a plan. So are its points, and so are its closures.
+fn parts_of(plan: Draft) -> List<Text> {
+  sorted = Draft { ..plan, points: plan.points.sorted(), closed: plan.closed.sorted() }
+  json.encode(sorted).split_text(`,"`).list().map(part => Text(part))
+}
+
+fn press_undo(tab: BrowserTab, number: Size) {
+  is_undo = tab.texts(css(".toast button:not(.toast-dismiss)")).map(label => label == "Undo")
+  place = List.filled_by(is_undo.size, n => n).filter(n => is_undo[n])[number]
+  tab.click(css(".toast:nth-child({place + 1}) button", text: "Undo"))
+}
+
+// Every Undo that's left is pressed at the end.
+test "whatever the planner does, Redo is on offer just while it would bring back a lost change" (
+  moves: Moves,
+) {
+  set_time_limit(720s)
+  tab = open_tab("/")
+  var offers = List<Offer>(), lost: Draft? = none
+  for move in [Move.change(:seats(3)), :start_over] + moves + List.filled(9, Move.undo(0)) {
+    was = saved_plan(tab)
+    var is_discarding = false
+    match move {
+      :change(change) => make(tab, change)
+      :start_over => tab.click("Start over")
+      :undo(pick) => {
+        if offers.is_empty() { continue }
+        number = Int(pick) % offers.size
+        offer = offers.remove(number)
+        press_undo(tab, number)
+        wanted = if offer.is_whole_plan {
+          offer.before
+        } else {
+          Draft { ..was, points: offer.before.points }
+        }
+
+        expect saved_plan(tab) == wanted
+        (swept, edited, undone) = (parts_of(offer.after), parts_of(was), parts_of(wanted))
+        is_discarding = any n in 0..edited.size { swept[n] != edited[n] and edited[n] != undone[n] }
+      }
+      :redo => {
+        wanted = lost else continue
+        tab.click("Redo")
+        expect saved_plan(tab) == wanted
+      }
+    }
+
+    if parts_of(saved_plan(tab)) != parts_of(was) {
+      lost = if is_discarding { was } else { none }
+      if move is :start_over | :change(:clear | :line_avenues) {
+        offers.push(Offer {
+          before: was,
+          after: saved_plan(tab),
+          is_whole_plan: move is :start_over,
+        })
+      }
+    }
+
+    expect tab.count(role(:button, "Undo")) == offers.size
+    expect tab.count(role(:button, "Redo")) == if lost is none { 0 } else { 1 }
+  }
 }
