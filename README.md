@@ -33,6 +33,12 @@ It's written in Stet, and needs a browser with WebGPU.
 - **A share** is rounded down to a whole percent. The worst-served area has the lowest exact share, and a tie goes to the first of Downtown, Station, University, Old Town, Market, Docks and Outskirts.
 - **"Who's turned away"** outlines the districts on the map, and marks each door where the third answer's fleet refused a counted request, larger for more refusals. The marks go while that answer is being searched. The switch is off whenever the page opens, and `T` works it too.
 
+## Undo and Redo
+
+- **Start over, Clear and Line avenues each offer Undo for ten seconds,** unless they changed nothing. Start over's brings back the whole plan, and the others' just the meeting points. A change in another tab withdraws it.
+- **If an Undo discards a later change, the page says so and offers Redo for ten seconds.** That brings back the plan as it was just before the Undo. Any further change to the plan, in any tab, withdraws it.
+- **A change is discarded** if Undo alters a part of the plan that's no longer as the button left it. Each slider is a part, and so are the meeting points as a whole, and the closures, in whatever order. So there's no Redo for an edit that was already taken back, or for a slider that Undo leaves where it is.
+
 ## On a phone
 
 - **Scrolling the panel never changes the plan,** wherever the swipe starts. A slider is set by a tap, when the finger lifts, or by a sideways drag. A second finger doesn't set one, and nor does a touch that stops the panel from coasting.
@@ -72,6 +78,10 @@ The answers:
 - **An answer's shares are rounded down, and its mean times to the nearest tenth of a minute.** The worst-served area has the lowest exact share, and a tie goes to the first.
 - **An answer and its figures can only be read for the seats, plan and floor that their search was given.** A shared search is given the chosen seats, and the solo taxis' is always given one.
 
+Undo:
+
+- **An Undo that would lose a point or a closure that was added since counts as discarding a change.** One doesn't count if the plan is as the button left it, or if it would change nothing. The other cases, such as a moved slider, are only tested, and so is offering Redo.
+
 ### Where the proofs stop
 
 - **The page is only tested.** The proofs are about the fleet and the search behind it. They don't show that the controls and Pause reach those, that a change starts a new search and keeps it going, or that the panel, the report and the map show the current plan's results.
@@ -92,7 +102,7 @@ The answers:
 - The island's streets, the made-up requests, and which idle van goes to a refusal.
 - That closing streets doesn't hold up the evening. The tests limit the steps that it takes.
 - The map's own figures, which are rounded to the nearest and not down, and what's on a followed van's card.
-- The mouse, fingers and keyboard, saving the plan, and Undo. Generated swipes start on each of the panel's sliders and buttons. Fingers have only been tried on Chromium's emulated touch screen, and the touch that stops a coasting panel only by hand.
+- The mouse, fingers and keyboard, saving the plan, Undo and Redo. Generated swipes start on each of the panel's sliders and buttons. Fingers have only been tried on Chromium's emulated touch screen, and the touch that stops a coasting panel only by hand.
 - That the map's controls keep apart, in about a hundred sizes of window, with a finger and a mouse.
 - That the panel has the same answers and figures if the browser can't load its worker. That's test/no_worker.sh, which `stet test --scripts` runs. The page then replays at most 25 minutes of an evening at a time, or less for a large fleet, and draws in between.
 - All of the drawing. The page's tests look in the picture for the map, vans, seats, threads, ropes, smoke, riders, sparks, refusals, crowds, meeting points, closed streets, outlines and diamonds, and read the panel, the report and the van's card.
@@ -110,7 +120,7 @@ It has only been drawn on a software GPU, so its frame rate on a real one hasn't
 - When someone is turned away, the nearest idle van drives there.
 - "Fewest vans" is the smallest fleet that accepts at least 90% of the counted requests of five made-up evenings, taken together, and the floor in each area. Their seeds are 7 to 11, and each starts afresh, with an uncounted quarter of an hour and then two counted hours. A good evening can make up for a bad one, whichever comes first. A larger fleet may still fail, above all with no detour and bridges closed, where extra vans barely help. The map runs on other requests, so its figures differ.
 - An area where nobody asks for a ride counts as served in full.
-- The browser keeps your meeting points, closures and sliders, and all its tabs share them. A plan that was saved before there was a floor opens at 0%, and one from before "Seats" opens with 6. Start over brings back the opening plan. That, Clear and Line avenues each offer Undo for ten seconds. The evening isn't kept, so it starts again with your changes after a reload, or if the browser takes the GPU away.
+- The browser keeps your meeting points, closures and sliders, and all its tabs share them. A plan that was saved before there was a floor opens at 0%, and one from before "Seats" opens with 6. Start over brings back the opening plan. The evening isn't kept, so it starts again with your changes after a reload, or if the browser takes the GPU away.
 
 ## The code
 

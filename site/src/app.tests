@@ -1934,7 +1934,7 @@ test "any further change, in this tab or another, withdraws Redo for good" {
   expect not tab.is_visible("Redo")
 }
 
-// `undo` picks one of the Undos that are on offer.
+// `undo` picks one of the Undos that are on offer, of which the newest comes first.
 type Move = change(Change) | start_over | undo(u8) | redo
 type Moves = List<Move> where it.size <= 8
 
@@ -1991,7 +1991,7 @@ test "whatever the planner does, Redo is on offer just while it would bring back
     if parts_of(saved_plan(tab)) != parts_of(was) {
       lost = if is_discarding { was } else { none }
       if move is :start_over | :change(:clear | :line_avenues) {
-        offers.push(Offer {
+        offers.insert(0, Offer {
           before: was,
           after: saved_plan(tab),
           is_whole_plan: move is :start_over,
@@ -2002,4 +2002,38 @@ test "whatever the planner does, Redo is on offer just while it would bring back
     expect tab.count(role(:button, "Undo")) == offers.size
     expect tab.count(role(:button, "Redo")) == if lost is none { 0 } else { 1 }
   }
+}
+
+test "changes that were taken back, or that Undo leaves as they are, get no Redo" {
+  set_time_limit(720s)
+  tab = open_paused_on(false)
+  tab.click("Line avenues")
+  remove_and_put_back(tab, 69)
+  tab.click("Undo")
+  expect tab.is_visible("6 meeting points") and not tab.is_visible("Redo")
+
+  tab.type("Seats", "4")
+  add_point(tab, 134)
+  tab.click("Start over")
+  tab.type("Seats", "4")
+  tab.click("Undo")
+  expect summary(tab) == "4, 7 meeting points, 0 closed streets" and not tab.is_visible("Redo")
+}
+
+// A tab that's frozen doesn't hear of another's changes.
+test "neither Undo nor Redo loses a change that this tab never heard of" {
+  (tab, opening) = (open_tab("/"), Draft.opening(City()))
+  [first, second] =
+    [134, 311].map(corner => Draft { ..opening, points: [corner] }) else panic("there are two")
+  tab.click("Clear")
+  tab.store(:local, "draft", json.encode(first), is_heard: false)
+  tab.click("Undo")
+  expect saved_plan(tab) == opening
+  is_changed_again = each(false, true)
+  if is_changed_again {
+    tab.store(:local, "draft", json.encode(second), is_heard: false)
+  }
+
+  tab.click("Redo")
+  expect saved_plan(tab) == if is_changed_again { second } else { first }
 }

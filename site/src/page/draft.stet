@@ -59,3 +59,31 @@ pub fn with_closures(all_open: Scenario, closed: List<Size>) -> Scenario {
   _ = scenario.close_only(closed)
   scenario
 }
+
+// The order in which points were placed, or streets were closed, is no part of a plan.
+pub fn Draft.is_same_as(self, other: Draft) -> Bool {
+  claim result
+    == (Draft { ..self, points: [], closed: [] } == Draft { ..other, points: [], closed: [] }
+      and (every point: Corner { @points.has(point) == other.points.has(point) })
+      and every street: Size { @closed.has(street) == other.closed.has(street) })
+
+  not @differences(other).has(true)
+}
+
+// Whether each part of the plan differs.
+pub fn Draft.differences(self, other: Draft) -> List<Bool> {
+  [
+    not have_same_items(@points, other.points),
+    not have_same_items(@closed, other.closed),
+    @fleet_size != other.fleet_size,
+    @walk_minutes != other.walk_minutes,
+    @detour_percent != other.detour_percent,
+    @requests_per_hour != other.requests_per_hour,
+    @floor_percent != other.floor_percent,
+    @seats != other.seats,
+  ]
+}
+
+fn have_same_items<T: Equal>(these: [T], those: [T]) -> Bool {
+  these.all(item => those.has(item)) and those.all(item => these.has(item))
+}

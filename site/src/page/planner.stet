@@ -6,6 +6,7 @@ import ../rules/routes { Corner }
 import ../service/scenario { Percent, Scenario, WalkMinutes }
 import ../service/service { FleetSize, Seats }
 import ./draft { Draft, RequestsPerHour, with_closures }
+import ./sweep { Sweep }
 
 pub var city = City()
 var all_open = Scenario(@city)
@@ -65,14 +66,11 @@ pub fn line_avenues() {
   replace_points(points, "The meeting points now line the avenues.")
 }
 
-// Each press has its own Undo, so a second can't cost the planner what the first swept away.
-action replace_points(points: List<Corner>, notice: Text) {
-  overlap if running
-
-  before = copy @saved.value.points
-  if points == before { return }
+fn replace_points(points: List<Corner>, notice: Text) {
+  (before, after) = (copy @saved.value, Draft { ..@saved.value, points })
+  if before.is_same_as(after) { return }
   @saved.change(it => it.points = copy points)
-  if await toasts.show_with_button(notice, "Undo") { @saved.change(it => it.points = copy before) }
+  offer_undo(Sweep { before, after, is_whole_plan: false }, notice)
 }
 
 // ## Streets
@@ -87,17 +85,45 @@ pub fn toggle_street(street: Size) -> Bool {
 
 // ## The whole plan
 
-pub action start_over() {
+pub fn start_over() {
+  (before, after) = (copy @saved.value, Draft.opening(@city))
+  if before.is_same_as(after) { return }
+  @saved.set(after)
+  offer_undo(Sweep { before, after, is_whole_plan: true }, "The plan is as it first was.")
+}
+
+// ## Undo and Redo
+
+// Each press has its own Undo, so a second can't cost the planner what the first swept away.
+action offer_undo(sweep: Sweep, notice: Text) {
   overlap if running
 
-  (before, opening) = (copy @saved.value, Draft.opening(@city))
-  if before == opening { return }
-  @saved.set(opening)
-  if await toasts.show_with_button("The plan is as it first was.", "Undo") { @saved.set(before) }
+  if not await toasts.show_with_button(notice, "Undo") { return }
+  edited = @saved.change(it => {
+    undone = sweep.undone(it)
+    replace(edit it, undone)
+  })
+
+  if sweep.would_discard(edited) { offer_redo(edited, sweep.undone(edited)) }
 }
 
 // Otherwise Undo would erase what was done in another tab.
-fn withdraw_undo() {
-  replace_points.stop()
-  start_over.stop()
+fn withdraw_undo() { offer_undo.stop() }
+
+// The offer only stands while the plan is as Undo left it, so Redo can't discard anything itself.
+action offer_redo(edited: Draft, undone: Draft) {
+  restart if running
+
+  is_pressed = await race(
+    () => await toasts.show_with_button("Undo also discarded your later changes.", "Redo"),
+    () => {
+      await until not @saved.value.is_same_as(undone)
+      false
+    },
+  )
+
+  // A tab that was frozen may not have heard of another's change.
+  if is_pressed {
+    @saved.change(it => if it.is_same_as(undone) { it = copy edited })
+  }
 }
