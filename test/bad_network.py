@@ -36,6 +36,40 @@ def leave_unanswered(request):
     answer(request)
 
 
+def send(request, status, kind, body, length=None):
+    request.send_response(status)
+    request.send_header("Content-Type", kind)
+    request.send_header("Content-Length", length or len(body))
+    request.end_headers()
+    request.wfile.write(body)
+
+
+def stall_halfway(request):
+    send(request, 200, "text/javascript", b"// The rest", length=9999)
+    time.sleep(200)
+
+
+def answer_after(seconds):
+    return lambda request: (time.sleep(seconds), answer(request))
+
+
+FAULTS = {
+    "a dropped connection": lambda request: None,
+    "a server's error": lambda request: send(request, 503, "text/plain", b"Try later"),
+    "a sign-in page": lambda request: send(request, 200, "text/html", b"<h1>Sign in</h1>"),
+    "an empty script": lambda request: send(request, 200, "text/javascript", b""),
+    "a broken script": lambda request: send(request, 200, "text/javascript", b"function ("),
+    "a reply that's cut off": lambda request: send(request, 200, "text/javascript", b"//", 9999),
+    "a reply that stalls halfway": stall_halfway,
+    "a reply that's just in time": answer_after(4.8),
+    "a reply that's just too late": answer_after(5.1),
+    "no fault any more": None,
+}
+
+# The answers for 50 and 100 requests an hour, on a sound network.
+QUIET_ANSWERS = ["10 at 7.7, 7 at 9.5, 6 at 11.4", "15 at 7.8, 11 at 9.8, 10 at 11.6"]
+
+
 class Chromium:
     """Speaks the DevTools protocol, which Chromium reads from file 3 and writes to file 4."""
 
@@ -113,6 +147,18 @@ def test_a_stalled_worker():
         assert panel() == two_seats, f"A late worker changed the panel to {panel()}"
 
 
+# These searches are quick, so nearly all of the time is the wait for a worker.
+def test_every_fault():
+    Network.fault = None
+    slide("Seats", 6)
+    for number, (name, fault) in enumerate(FAULTS.items()):
+        print(f"With {name}:", flush=True)
+        Network.fault, Network.requests = fault, 0
+        slide("Requests", [50, 100][number % 2])
+        expect_panel(QUIET_ANSWERS[number % 2], within=20)
+        assert Network.requests > 0, "The page asked for no worker"
+
+
 server = http.server.ThreadingHTTPServer(("127.0.0.1", 0), Network)
 threading.Thread(target=server.serve_forever, daemon=True).start()
 with tempfile.TemporaryDirectory(ignore_cleanup_errors=True) as profile:
@@ -120,5 +166,6 @@ with tempfile.TemporaryDirectory(ignore_cleanup_errors=True) as profile:
     try:
         page.call("Page.navigate", url=f"http://127.0.0.1:{server.server_port}/")
         test_a_stalled_worker()
+        test_every_fault()
     finally:
         page.close()
