@@ -104,7 +104,7 @@ Undo:
 - The map's own figures, which are rounded to the nearest and not down, and what's on a followed van's card.
 - The mouse, fingers and keyboard, saving the plan, Undo and Redo. Generated swipes start on each of the panel's sliders and buttons. Fingers have only been tried on Chromium's emulated touch screen, and the touch that stops a coasting panel only by hand.
 - That the map's controls keep apart, in about a hundred sizes of window, with a finger and a mouse.
-- That the panel has the same answers and figures if the browser can't load its worker. That's test/no_worker.sh, which `stet test --scripts` runs. The page then replays at most 25 minutes of an evening at a time, or less for a large fleet, and draws in between.
+- That the panel has the same answers and figures whatever the network does once the page has opened. That's test/no_worker.sh and test/bad_network.py, which `stet test --scripts` runs. They allow for a slow machine, so the five seconds' wait for a worker was only timed by hand.
 - All of the drawing. The page's tests look in the picture for the map, vans, seats, threads, ropes, smoke, riders, sparks, refusals, crowds, meeting points, closed streets, outlines and diamonds, and read the panel, the report and the van's card.
 
 It has only been drawn on a software GPU, so its frame rate on a real one hasn't been measured.
@@ -119,6 +119,7 @@ It has only been drawn on a software GPU, so its frame rate on a real one hasn't
 - A request's far end is drawn at random until it's at least 900 meters away. So that this always ends, after 1,000 misses it would be the farthest corner. The odds of that are under one in 10^200.
 - When someone is turned away, the nearest idle van drives there.
 - "Fewest vans" is the smallest fleet that accepts at least 90% of the counted requests of five made-up evenings, taken together, and the floor in each area. Their seeds are 7 to 11, and each starts afresh, with an uncounted quarter of an hour and then two counted hours. A good evening can make up for a bad one, whichever comes first. A larger fleet may still fail, above all with no detour and bridges closed, where extra vans barely help. The map runs on other requests, so its figures differ.
+- Each search runs in a worker. If that can't be loaded, or hasn't started within five seconds, the page searches by itself, and a worker that turns up late changes nothing. The page then replays at most 25 minutes of an evening at a time, or less for a large fleet, and draws in between.
 - An area where nobody asks for a ride counts as served in full.
 - The browser keeps your meeting points, closures and sliders, and all its tabs share them. A plan that was saved before there was a floor opens at 0%, and one from before "Seats" opens with 6. Start over brings back the opening plan. The evening isn't kept, so it starts again with your changes after a reload, or if the browser takes the GPU away.
 

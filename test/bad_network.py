@@ -1,7 +1,7 @@
 #!/usr/bin/env python3
 # A page test has no real workers, so this serves the built site to Chromium with nothing cached,
 # lets the page open, and then mistreats every request that it makes.
-import fcntl, http.server, json, os, subprocess, tempfile, threading, time
+import fcntl, http.server, json, multiprocessing, os, subprocess, tempfile, threading, time
 
 
 class Network(http.server.SimpleHTTPRequestHandler):
@@ -122,16 +122,15 @@ def panel():
       it.querySelector(".cost").textContent.split(" ")[0]).join(", ")""")
 
 
-def expect_panel(wanted, within):
+def expect_panel(wanted, within, when=""):
     start = time.monotonic()
     while (says := panel()) != wanted:
-        assert time.monotonic() - start < within, f"After {within} s, the panel says {says}"
+        assert time.monotonic() - start < within, f"After {within} s{when}, the panel says {says}"
         time.sleep(0.1)
-    print(f"After {time.monotonic() - start:.1f} s, the panel says {says}", flush=True)
+    print(f"After {time.monotonic() - start:.1f} s{when}, the panel says {says}", flush=True)
 
 
 def test_a_stalled_worker():
-    expect_panel("47 at 8.4, 36 at 10.3, 29 at 12.0", within=100)
     Network.fault, Network.requests = leave_unanswered, 0
     slide("Seats", 4)
     expect_panel("47 at 8.4, 36 at 10.2, 30 at 12.0", within=100)
@@ -149,23 +148,28 @@ def test_a_stalled_worker():
 
 # These searches are quick, so nearly all of the time is the wait for a worker.
 def test_every_fault():
-    Network.fault = None
-    slide("Seats", 6)
     for number, (name, fault) in enumerate(FAULTS.items()):
-        print(f"With {name}:", flush=True)
         Network.fault, Network.requests = fault, 0
         slide("Requests", [50, 100][number % 2])
-        expect_panel(QUIET_ANSWERS[number % 2], within=20)
+        expect_panel(QUIET_ANSWERS[number % 2], within=20, when=f" with {name}")
         assert Network.requests > 0, "The page asked for no worker"
 
 
-server = http.server.ThreadingHTTPServer(("127.0.0.1", 0), Network)
-threading.Thread(target=server.serve_forever, daemon=True).start()
-with tempfile.TemporaryDirectory(ignore_cleanup_errors=True) as profile:
-    page = Chromium(profile)
-    try:
-        page.call("Page.navigate", url=f"http://127.0.0.1:{server.server_port}/")
-        test_a_stalled_worker()
-        test_every_fault()
-    finally:
-        page.close()
+def run(test):
+    global page
+    server = http.server.ThreadingHTTPServer(("127.0.0.1", 0), Network)
+    threading.Thread(target=server.serve_forever, daemon=True).start()
+    with tempfile.TemporaryDirectory(ignore_cleanup_errors=True) as profile:
+        page = Chromium(profile)
+        try:
+            page.call("Page.navigate", url=f"http://127.0.0.1:{server.server_port}/")
+            expect_panel("47 at 8.4, 36 at 10.3, 29 at 12.0", within=100)
+            test()
+        finally:
+            page.close()
+
+
+# Most of the time is spent waiting, so each test has a process, a server and a browser of its own.
+if __name__ == "__main__":
+    with multiprocessing.Pool(2, maxtasksperchild=1) as pool:
+        pool.map(run, [test_a_stalled_worker, test_every_fault])

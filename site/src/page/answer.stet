@@ -59,7 +59,7 @@ view Estimate(scheme: Scheme) {
     await sleep(300ms)
     fresh =
       Study(planner.city, scheme, planner.scenario, floor: planner.floor, seats: planner.seats)
-    var kept = await worker.keep(() => fresh) else return await search_here(scheme, fresh)
+    var kept = await start_worker(fresh) else return await search_here(scheme, fresh)
     while not @bracket.is_settled() {
       finding = await kept.run((edit search) => {
         _ = search.narrow()
@@ -86,6 +86,17 @@ view Estimate(scheme: Scheme) {
       }
     </p>
   </div>
+}
+
+// A worker's script has to be fetched, and a stalled network would never say that it had failed.
+fn start_worker(study: Study) -> worker.Kept<Study>? {
+  await race(
+    () => await worker.keep(() => study),
+    () => {
+      await sleep(5s)
+      none
+    },
+  )
 }
 
 // Without a network, there may be no worker. The map then stutters, but the answer comes.
