@@ -109,6 +109,14 @@ Undo:
 
 It has only been drawn on a software GPU, so its frame rate on a real one hasn't been measured.
 
+## Limits
+
+- **Only ten vans are asked,** so a rider may be refused whom another could have served. Asking every van would give 46, 34 and 26, in place of 47, 36 and 29.
+- **A van makes its stops in order,** so a rider may sit at their own stop while someone walks up.
+- **The detour limits the arrival time,** so unused waiting time may be spent riding, even at 0%.
+- **The map's vans shrink only as their riders get out.**
+- **Without WebGPU, the map's tools still change the plan,** though the map is blank.
+
 ## Where the brief is silent
 
 - A halt takes 30 seconds however many riders use it.
@@ -134,4 +142,4 @@ It has only been drawn on a software GPU, so its frame rate on a real one hasn't
 | scene/ | The shaders, which picture.stet puts together |
 | page/ | The controls, the saved plan, and the loop that runs each frame |
 
-The page uses Stet's look, icons, dialog, toasts, tooltips, shortcuts, gestures and zoom buttons, and extra/data_table for the riders' report. It leaves out `Zoomable`, which scales markup, because the map is drawn afresh at each zoom and its drags also move meeting points. A van's card doesn't use extra/data_table, because its stops are a short list whose order is its meaning, with nothing to sort or filter.
+The page uses Stet's look, icons, dialog, toasts, tooltips, shortcuts, gestures and zoom buttons, and extra/data_table for the riders' report. It leaves out `Zoomable`, which scales markup, because the map is drawn afresh at each zoom and its drags also move meeting points. It leaves out extra/undo, which steps back through one history, because each notice has its own Undo, and two of the three only restore the meeting points. A van's card doesn't use extra/data_table, because its stops are a short list whose order is its meaning, with nothing to sort or filter.
