@@ -6,7 +6,7 @@ main { display: grid; grid-template-columns: var(--panel-width) 1fr; height: 100
 :root { --mint: #5ff0d2; --faint: #98a1c0; --line: #ffffff16; }
 
 /* The map's controls need 20rem, which the panel gives up on a small phone that's held sideways. */
-:root { --panel-width: min(21rem, 100vw - 20rem); }
+:root { --panel-width: clamp(15rem, 100vw - 20rem, 21rem); }
 
 /* The panel */
 

@@ -1728,6 +1728,17 @@ test "the keys and the mouse still work a slider once a finger has scrolled from
   expect saved_plan(tab).requests_per_hour == 750
 }
 
+test "a knob still follows the plan once a finger has tapped it or scrolled from it" {
+  tab = open_on_phone()
+  tab.type("Requests", "600")
+  scroll_to_middle(tab, "Requests")
+  tab.finger_down("Requests", 280.0, 11.0)
+  tab.finger_move("Requests", 280.0, each(11.0, -30.0))
+  tab.finger_up()
+  tab.store(:local, "draft", json.encode(Draft.opening(City())))
+  expect tab.value("Requests") == "450"
+}
+
 // ## The map's controls in a small window
 
 fn open_paused_on(has_touch: Bool) -> BrowserTab {
@@ -1843,6 +1854,12 @@ test "in a window of any size, nothing that lies over the map covers anything el
     tab.press("t")
     expect_nothing_covered(tab, size)
   }
+}
+
+test "in a window that's too small for both, the panel doesn't give way altogether" {
+  tab = open_tab("/")
+  tab.resize(320, 256)
+  expect tab.bounding_box(css(".panel")).width == 240.0
 }
 
 test "at 1400 by 850, the map's controls are in their corners, and the tools in the middle" {
