@@ -1,5 +1,7 @@
 # Reviews
 
+The bugs in the two reviews of 2027-01-09 have been fixed, and the owner has settled their questions. README.md says what holds today.
+
 ## 2027-01-09, at 91afa01
 
 ### What was tried
