@@ -1819,7 +1819,7 @@ fn window_sizes() -> List<(Int, Int)> {
 }
 
 // It finds whatever controls the map has, so it covers any that are added.
-fn expect_nothing_covered(tab: BrowserTab, size: (Int, Int)) {
+fn expect_nothing_covered(tab: BrowserTab, size: (Int, Int), has_card: Bool) {
   map = tab.bounding_box(css(".map"))
   controls = tab.bounding_boxes(css(".map :is(time, button, label):not(.van-card *)"))
   boxes = controls + tab.bounding_boxes(css(".key, .van-card, .toolbar p"))
@@ -1833,16 +1833,15 @@ fn expect_nothing_covered(tab: BrowserTab, size: (Int, Int)) {
     == (size, [])
   expect (size, tab.overflows_horizontally(css("html, .panel, .sliders, .playback, .map label")))
     == (size, false)
-  if tab.is_visible("Stop following") {
+  if has_card {
     card = tab.bounding_box(css(".van-card"))
     expect (size, is_inside(tab.bounding_box("Stop following"), card)) == (size, true)
   }
 }
 
 // The longest hint, the keyboard's hint and two Undos all show too.
-test "in a window of any size, nothing that lies over the map covers anything else" {
-  set_time_limit(720s)
-  (tab, has_card) = (open_paused_on(each(true, false)), each(true, false))
+fn expect_room_at_every_size(has_touch: Bool, has_card: Bool) {
+  tab = open_paused_on(has_touch)
   for sweep in ["Clear", "Start over"] { tab.click(sweep) }
   if has_card { follow(tab, twin_world().place_of(17)) }
   tab.click("Close streets")
@@ -1850,10 +1849,20 @@ test "in a window of any size, nothing that lies over the map covers anything el
   expect tab.count(css(".toast")) == 2 and tab.is_visible("Van 18") == has_card
   for size in window_sizes() {
     tab.resize(size.0, size.1)
-    expect_nothing_covered(tab, size)
+    expect_nothing_covered(tab, size, has_card)
     tab.press("t")
-    expect_nothing_covered(tab, size)
+    expect_nothing_covered(tab, size, has_card)
   }
+}
+
+test "on a touch screen of any size, nothing that lies over the map covers anything else" {
+  set_time_limit(720s)
+  expect_room_at_every_size(true, each(true, false))
+}
+
+test "in a window of any size, nothing that lies over the map covers anything else" {
+  set_time_limit(720s)
+  expect_room_at_every_size(false, each(true, false))
 }
 
 test "in a window that's too small for both, the panel doesn't give way altogether" {
