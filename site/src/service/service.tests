@@ -1,6 +1,6 @@
-import shading
 import tasks
-import ../page/draft { Draft }
+import ../city/bridges { Bridge }
+import ./fixtures { opening_scenario, without_requests }
 import ./inspector { Inspector }
 import ./meddling { Meddling, Meddlings, RequestsPerHour }
 import ./scenario { Percent }
@@ -88,7 +88,7 @@ test "a van that's too full for a smaller size is offered nobody until the secon
 test "a closed bridge is soon unused, and is used again once it's opened" {
   city = City()
   var service = busy_service(city), scenario = copy service.scenario
-  bridge = city.nearest_street(shading.vec2(-140, 120))
+  bridge = Bridge.middle.street
   (a, b) = (city.streets[bridge].a, city.streets[bridge].b)
   expect run(edit service, 900).any(event => uses(event, a, b))
 
@@ -113,8 +113,7 @@ test "a van that has no need of a street stays on offer when it's closed" {
 
 // The only van has just taken a rider, who would be late if it kept off the closed avenues.
 fn with_van_on_old_map(city: City) -> Service {
-  var scenario = Scenario(city)
-  (scenario.requests_per_hour, scenario.detour_percent) = (0, 0)
+  var scenario = without_requests(city, detour_percent: 0)
   var service = Service(city, scenario, 1)
   :offered(journey, _, some(0)) = service.hail(service.vans[0].spot.corner) else panic("refused")
   for number, street in city.streets {
@@ -145,8 +144,7 @@ test "a van is back on offer in the very second that it can change over" {
 
 test "a van that has to cross a closed bridge still goes round another closed street" {
   city = City()
-  var scenario = Scenario(city)
-  (scenario.requests_per_hour, scenario.detour_percent) = (0, 0)
+  var scenario = without_requests(city, detour_percent: 0)
   var service = Service(city, scenario, 1)
 
   // This trip takes the avenue and then the middle bridge, with under two minutes to spare.
@@ -173,9 +171,7 @@ test "a van that has to cross a closed bridge still goes round another closed st
 
 test "an idle van goes to where someone was turned away" {
   city = City()
-  var scenario = Scenario(city)
-  scenario.requests_per_hour = 0
-  var service = Service(city, scenario, 1)
+  var service = Service(city, without_requests(city), 1)
   far_corner = city.corners.size - 1
   _ = run(edit service, 1)
   expect service.hail(far_corner) is :offered(_, _, none)
@@ -185,8 +181,7 @@ test "an idle van goes to where someone was turned away" {
 
 test "each refusal sends the nearest van that's idle and on duty, and a resize calls it off" {
   city = City()
-  var scenario = Scenario(city)
-  scenario.requests_per_hour = 0
+  scenario = without_requests(city)
   var service = Service(city, scenario, 8, seats: 0)  // With no seats, everyone is refused.
   service.set_fleet_size(5)
   nearest = [0, 1, 2, 3, 4].sorted_by(
@@ -208,8 +203,7 @@ test "each refusal sends the nearest van that's idle and on duty, and a resize c
 
 test "only a van with no riders is sent to a refusal, and it can be sent again once it's there" {
   city = City()
-  var scenario = Scenario(city)
-  scenario.requests_per_hour = 0
+  scenario = without_requests(city)
   var service = Service(city, scenario, 2, seats: 1)
   here = service.vans[0].spot.corner
   expect service.hail(here) is :offered(_, _, some(0))
@@ -227,9 +221,7 @@ test "only a van with no riders is sent to a refusal, and it can be sent again o
 
 test "a van that finds a rider on its way to a refusal doesn't go on there afterward" {
   city = City()
-  var scenario = Scenario(city)
-  scenario.requests_per_hour = 0
-  var service = Service(city, scenario, 1)
+  var service = Service(city, without_requests(city), 1)
   expect service.hail(city.corners.size - 1) is :offered(_, _, none)
   :offered(journey, _, some(0)) = service.hail(service.vans[0].spot.corner) else panic("refused")
   _ = run(edit service, 1800)
@@ -313,14 +305,16 @@ test "with the streets closed under them, vans pass barriers only for riders tha
 }
 
 test "vans that were off duty when a bridge was closed don't use it when they come back" {
-  bridge = City().nearest_street(shading.vec2(-140, 120))
+  bridge = Bridge.middle.street
   inspector = inspect([:resize(40), :resize(1), :toggle_street(bridge), :resize(40), :demand(900)])
   expect inspector.is_everyone_home() and inspector.delivered > 100
 }
 
 // ## Closing many streets
 
-const restored: List<Size> = [
+// These are spread along the avenues, and include the middle and south bridges. They close all at
+// once when Undo restores a plan after Start over, which used to freeze the page.
+const restored_closures: List<Size> = [
   0, 4, 8, 12, 16, 20, 24, 26, 28, 37, 41, 45, 46, 49, 53, 57, 61, 65, 74, 78, 82, 86, 90, 94, 98,
 ]
 
@@ -353,11 +347,11 @@ fn barriers_kept(van: Van, current: Routes) -> Int {
 test "twenty-five closures come back without a freeze, and everyone is still on time" {
   set_time_limit(120s)
   city = City()
-  var service = Service(city, Draft.opening(city).laid_over(Scenario(city)), 30)
+  var service = Service(city, opening_scenario(city), 30)
   var inspector = Inspector(city)
   run_watched(edit service, edit inspector, 25 * 60)
-  close_within(250ms, edit service, restored)
-  expect service.scenario.closed == restored
+  close_within(250ms, edit service, restored_closures)
+  expect service.scenario.closed == restored_closures
   expect service.vans.count(van => barriers_kept(van, service.scenario.routes.value) > 0) == 23
 
   service.scenario.requests_per_hour = 0
