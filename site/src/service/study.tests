@@ -1,21 +1,12 @@
 import random
-import shading { vec2 }
 import tasks
-import ../city/layout { District }
-import ../rules/plan { Errand }
+import ../city/bridges { Bridge }
 import ../rules/routes { Corner, Routes }
+import ./fixtures { opening_scenario, without_requests }
 import ./ledger { Times }
 import ./meddling { AnyCorner, AnyStreet }
-import ./scenario { Journey, WalkMinutes }
-
-fn with_district_points(city: City) -> Scenario {
-  var scenario = Scenario(city)
-  for district in District.all {
-    scenario.points.push(city.nearest_corner(district.center.place()))
-  }
-
-  scenario
-}
+import ./plain_count { Outcome, accepted, outcomes_of, passes, shares_of }
+import ./scenario { WalkMinutes }
 
 fn settled(
   city: City,
@@ -34,40 +25,10 @@ fn answer_for(city: City, scheme: Scheme, scenario: Scenario, floor: Percent = 0
   settled(city, scheme, scenario, floor).bracket.enough
 }
 
-// Whether each counted request of a whole evening is accepted, worked out without a Study.
-fn answers_on(
-  city: City,
-  scenario: Scenario,
-  size: FleetSize,
-  seats: Size,
-  seed: Int,
-) -> List<Bool> {
-  var service = Service(city, scenario, size, seats: seats, seed: seed)
-  var answers = List<Bool>()
-  for second in 1..=8100 {
-    for event in service.tick() {
-      if event is :offered(_, _, winner) and second > 900 { answers.push(winner is not none) }
-    }
-  }
-
-  answers
-}
-
-fn accepted(city: City, scenario: Scenario, size: FleetSize, seats: Size) -> List<Int> {
-  [7, 8, 9, 10, 11].map(
-    seed => answers_on(city, scenario, size, seats, seed).count(answer => answer)
-  )
-}
-
-fn accepts_nine_in_ten(city: City, scenario: Scenario, size: FleetSize, seats: Size) -> Bool {
-  answers = [7, 8, 9, 10, 11].flat_map(seed => answers_on(city, scenario, size, seats, seed))
-  answers.count(answer => answer) * 10 >= answers.size * 9
-}
-
 test "sharing saves vans, and a walk saves more" {
   set_time_limit(120s)
   city = City()
-  scenario = with_district_points(city)
+  scenario = opening_scenario(city)
   [solo, shared, meeting] = Scheme.all.map(scheme => answer_for(city, scheme, scenario))
     else panic("there are three schemes")
   expect (solo, shared, meeting) == (47, 36, 29)
@@ -76,7 +37,7 @@ test "sharing saves vans, and a walk saves more" {
 test "the answer is enough, and one van fewer isn't" {
   set_time_limit(120s)
   city = City()
-  scenario = with_district_points(city)
+  scenario = opening_scenario(city)
   no_points = Scenario(city)
   for (scheme, seen, seats) in [
     (Scheme.solo, no_points, 1),
@@ -84,8 +45,8 @@ test "the answer is enough, and one van fewer isn't" {
     (Scheme.meeting, scenario, 6),
   ] {
     answer = answer_for(city, scheme, scenario)
-    expect accepts_nine_in_ten(city, seen, answer, seats)
-    expect not accepts_nine_in_ten(city, seen, answer - 1, seats)
+    expect passes(outcomes_of(city, seen, answer, seats), seen.walks.value, 0)
+    expect not passes(outcomes_of(city, seen, answer - 1, seats), seen.walks.value, 0)
   }
 }
 
@@ -94,36 +55,36 @@ test "the answer is the smallest fleet that's enough, even where a larger one is
   city = City()
   var scenario = Scenario(city)
   scenario.detour_percent = 0
-  for bridge in [vec2(-140, 128), vec2(-45, 745)] {
-    expect scenario.toggle_street(city.nearest_street(bridge))
-  }
+  for bridge in [Bridge.middle, :south] { expect scenario.toggle_street(bridge.street) }
 
   for (size, total) in [(46, 3987), (52, 4035), (53, 4006)] {
-    expect accepted(city, scenario, size, 6).sum() == total
+    expect accepted(outcomes_of(city, scenario, size, 6)) == total
   }
 
   expect answer_for(city, :shared, scenario) == 52
 }
 
-test "the opening plan's fleets accept 4,020 of the 4,466 requests, and one van fewer doesn't" {
+test "the opening plan's fleets accept over 90% of the 4,466 requests, and one van fewer doesn't" {
   set_time_limit(120s)
   city = City()
-  (scenario, no_points) = (with_district_points(city), Scenario(city))
+  (scenario, no_points) = (opening_scenario(city), Scenario(city))
   var study = Study(city, :meeting, scenario)
   _ = study.narrow()
   expect study.requests.map(counts => counts.total()) == [902, 901, 874, 905, 884]
-  expect [47, 46].map(size => accepted(city, no_points, size, 1).sum()) == [4076, 4006]
-  expect [36, 35].map(size => accepted(city, no_points, size, 6).sum()) == [4025, 3991]
-  expect accepted(city, scenario, 29, 6) == [815, 809, 782, 837, 783]
-  expect accepted(city, scenario, 28, 6).sum() == 3948
+  expect [47, 46].map(size => accepted(outcomes_of(city, no_points, size, 1))) == [4076, 4006]
+  expect [36, 35].map(size => accepted(outcomes_of(city, no_points, size, 6))) == [4025, 3991]
+  outcomes = outcomes_of(city, scenario, 29, 6)
+  expect [7, 8, 9, 10, 11].map(seed => accepted(outcomes.filter(it => it.seed == seed)))
+    == [815, 809, 782, 837, 783]
+  expect accepted(outcomes_of(city, scenario, 28, 6)) == 3948
 }
 
 test "exactly 90% is enough" {
   city = City()
   var scenario = Scenario(city)
   scenario.requests_per_hour = 22
-  answers = [7, 8, 9, 10, 11].flat_map(seed => answers_on(city, scenario, 5, 6, seed))
-  expect (answers.count(answer => answer), answers.size) == (189, 210)
+  outcomes = outcomes_of(city, scenario, 5, 6)
+  expect (accepted(outcomes), outcomes.size) == (189, 210)
   expect answer_for(city, :shared, scenario) == 5
 }
 
@@ -132,7 +93,7 @@ test "no step of a search holds the page up for even half an evening's replay" {
   set_time_limit(120s)
   city = City()
   (floor, answer) = each((0, 29), (100, 108))
-  var study = Study(city, :meeting, with_district_points(city), floor: floor)
+  var study = Study(city, :meeting, opening_scenario(city), floor: floor)
   while not study.bracket.is_settled() {
     study = tasks.isolated(limits: tasks.Limits { cpu: :total(27ms) }, () => {
       var next = copy study
@@ -155,7 +116,8 @@ test "a trial that may stop early has the verdict of one that runs to the end" {
     for size in 1..=12 {
       var study = Study(city, :shared, scenario)
       study.bracket.too_few = size - 1
-      expect (study.narrow().enough == size) == accepts_nine_in_ten(city, scenario, size, 6)
+      expect (study.narrow().enough == size)
+        == passes(outcomes_of(city, scenario, size, 6), scenario.walks.value, 0)
     }
   }
 }
@@ -163,8 +125,7 @@ test "a trial that may stop early has the verdict of one that runs to the end" {
 test "with no requests one van is enough, and with too many no fleet is" {
   set_time_limit(120s)
   city = City()
-  var scenario = Scenario(city)
-  scenario.requests_per_hour = 0
+  var scenario = without_requests(city)
   expect answer_for(city, :solo, scenario) == 1
   scenario.requests_per_hour = 2400
   expect answer_for(city, :solo, scenario) == max_fleet + 1
@@ -172,7 +133,7 @@ test "with no requests one van is enough, and with too many no fleet is" {
 
 test "only the scheme with a walk depends on the meeting points, and all depend on the streets" {
   city = City()
-  (plain, with_points) = (Scenario(city), with_district_points(city))
+  (plain, with_points) = (Scenario(city), opening_scenario(city))
   var with_closure = copy plain
   expect with_closure.toggle_street(100)
   for scheme in Scheme.all {
@@ -184,73 +145,12 @@ test "only the scheme with a walk depends on the meeting points, and all depend 
 
 // ## The floor
 
-// A counted request, and its rider's times if they were accepted.
-data Outcome {
-  door: Corner,
-  is_accepted: Bool,
-  walking: Int = 0,
-  waiting: Int = 0,
-  riding: Int = 0,
-  is_followed_home: Bool = false,
-}
-
-// The five evenings, worked out without a Study or a Ledger. Each runs on for a whole hour.
-fn outcomes_of(city: City, scenario: Scenario, size: FleetSize, seats: Size) -> List<Outcome> {
-  [7, 8, 9, 10, 11].flat_map(seed => {
-    var service = Service(city, scenario, size, seats: seats, seed: seed)
-    var offers = List<(Journey, Bool)>(), stops = Map<(Int, Errand), Int>()
-    for second in 1..=8100 + 3600 {
-      for event in service.tick() {
-        if event is :served(_, stop) { stops[(stop.rider, stop.errand)] = second }
-        if event is :offered(journey, _, winner) and 900 < second <= 8100 {
-          offers.push((journey, winner is not none))
-        }
-      }
-    }
-
-    offers.map(((journey, is_accepted)) => {
-      (door, rider) = (journey.request.from, journey.trip.rider)
-      if not is_accepted { return Outcome { door, is_accepted } }
-      (some(boarded), some(left)) = (stops.get((rider, :pick_up)), stops.get((rider, :drop_off)))
-        else panic("rider {rider} is still under way")
-      (first, last) = (Int(journey.first_walk.seconds), Int(journey.last_walk.seconds))
-      (waiting, riding) = (boarded - (journey.asked_at + first), left - boarded)
-      Outcome {
-        door,
-        is_accepted,
-        walking: first + last,
-        waiting,
-        riding,
-        is_followed_home: left > 8100,
-      }
-    })
-  })
-}
-
-// The requests accepted and the requests made, in each area.
-fn shares_of(outcomes: [Outcome], walks: Routes) -> List<(Int, Int)> {
-  var shares = List.filled(7, (0, 0))
-  for outcome in outcomes {
-    middles = [164, 199, 60, 48, 291, 257]
-    edit share = shares[middles.find_where(it => walks.seconds(outcome.door, it) <= 300) else 6]
-    if outcome.is_accepted { share.0 += 1 }
-    share.1 += 1
-  }
-
-  shares
-}
-
-fn passes(outcomes: [Outcome], walks: Routes, floor: Int) -> Bool {
-  outcomes.count(outcome => outcome.is_accepted) * 10 >= outcomes.size * 9
-    and shares_of(outcomes, walks).all(((served, asked)) => served * 100 >= asked * floor)
-}
-
 test "a higher floor takes more vans" {
   set_time_limit(120s)
   city = City()
   (floor, fleets) =
     each((75, [47, 36, 29]), (80, [47, 36, 30]), (85, [49, 37, 33]), (90, [52, 45, 35]))
-  scenario = with_district_points(city)
+  scenario = opening_scenario(city)
   expect Scheme.all.map(scheme => answer_for(city, scheme, scenario, floor: floor)) == fleets
 }
 
@@ -275,7 +175,7 @@ test "from door to door, 45 vans give Downtown 90%, although 46 to 49 don't" {
 test "at every floor, the answer is the smallest fleet that a plain count passes" {
   set_time_limit(120s)
   city = City()
-  var scenario = with_district_points(city)
+  var scenario = opening_scenario(city)
   scenario.requests_per_hour = each(1, 4, 10, 22)
   outcomes = List.filled_by(20, fewer => outcomes_of(city, scenario, fewer + 1, 6))
   for floor in 0..=100 by 5 {
@@ -296,7 +196,7 @@ fn expect_plain_figures(report: Report, outcomes: [Outcome], walks: Routes) {
     == shares_of(outcomes, walks)
   expect report.refused_doors == outcomes.filter(it => not it.is_accepted).map(it => it.door)
   expect report.times == Times {
-    riders: outcomes.count(it => it.is_accepted),
+    riders: accepted(outcomes),
     walking: outcomes.sum(it => it.walking),
     waiting: outcomes.sum(it => it.waiting),
     riding: outcomes.sum(it => it.riding),
@@ -306,7 +206,7 @@ fn expect_plain_figures(report: Report, outcomes: [Outcome], walks: Routes) {
 test "with a walk, the opening plan's 4,026 riders are timed, with the 376 who get home late" {
   set_time_limit(120s)
   city = City()
-  scenario = with_district_points(city)
+  scenario = opening_scenario(city)
   (report, outcomes) = (report_for(city, :meeting, scenario, 0), outcomes_of(city, scenario, 29, 6))
   expect report.times
     == Times { riders: 4026, walking: 582_168, waiting: 498_684, riding: 1_806_275 }
@@ -319,7 +219,7 @@ test "the doors where the opening plan's fleet refuses people, with and without 
   city = City()
   (floor, doors, refusals, worst, most) =
     each((0, 190, 440, [139, 164], 9), (90, 127, 236, [139], 7))
-  counts = report_for(city, :meeting, with_district_points(city), floor).refusals_by_door()
+  counts = report_for(city, :meeting, opening_scenario(city), floor).refusals_by_door()
   expect (counts.size, counts.values().sum(), counts.values().max())
     == (doors, refusals, some(most))
   expect counts.keys().filter(door => counts.get(door) == most).sorted() == worst
@@ -398,7 +298,7 @@ test "the same points and closures give the same answer and figures, in any orde
 
 test "a finding only answers its own question" {
   city = City()
-  var scenario = with_district_points(city)
+  var scenario = opening_scenario(city)
   scenario.requests_per_hour = 10
   finding = settled(city, :meeting, scenario, 50).finding()
   expect finding.progress_on(Scheme.meeting.question(scenario, 50, 6)).report is not none
@@ -429,7 +329,7 @@ test "smaller vans take more of them, and solo taxis keep their one seat" {
     (1, 0, [47, 47, 43]),
   )
 
-  scenario = with_district_points(city)
+  scenario = opening_scenario(city)
   studies = Scheme.all.map(scheme => settled(city, scheme, scenario, floor, seats: seats))
   expect studies.map(study => study.bracket.enough) == fleets
 }
@@ -437,8 +337,8 @@ test "smaller vans take more of them, and solo taxis keep their one seat" {
 test "with a walk, 30 four-seat vans accept 4,028 requests, where 29 would accept 3,934" {
   set_time_limit(120s)
   city = City()
-  scenario = with_district_points(city)
-  expect [30, 29].map(size => accepted(city, scenario, size, 4).sum()) == [4028, 3934]
+  scenario = opening_scenario(city)
+  expect [30, 29].map(size => accepted(outcomes_of(city, scenario, size, 4))) == [4028, 3934]
   report = settled(city, :meeting, scenario, 0, seats: 4).report() else panic("the search is over")
   expect_plain_figures(report, outcomes_of(city, scenario, 30, 4), scenario.walks.value)
 }
