@@ -1,6 +1,6 @@
 import json
 import random
-import shading { Rgb, Vec2, clamp, sqrt, vec2, vec3 }
+import shading { Vec2, clamp, sqrt, vec2 }
 import test_tabs { BoundingBox, BrowserTab, TestColor, css, open_blank_tab, open_tab, role, wait }
 import ./city/areas { Areas }
 import ./city/city { City }
@@ -10,9 +10,9 @@ import ./itinerary { Itinerary }
 import ./page/draft { Draft }
 import ./page/tools { Tool }
 import ./page/wording { time_of_day }
+import ./rules/routes { Corner }
 import ./scene/dyes
-import ./scene/lens { Lens, max_zoom }
-import ./scene/marks { Mark, Shape }
+import ./scene/lens { max_zoom }
 import ./scene/signs
 import ./scene/survey
 import ./scene/vans { Pose }
@@ -20,13 +20,13 @@ import ./service/scenario { Percent, Scenario }
 import ./service/service { Seats }
 import ./service/study { Scheme, Study }
 import ./world { World }
-import ./rules/routes { Corner }
+import ./tests/helpers/on_map {
+  are_mostly, click_on, color_on, colors_on, differences, follow, has_hue, lens_of, point_to,
+  tab_to_map,
+}
+import ./tests/helpers/setup { frame, seconds_a_frame, skip, twin_world }
 
 with test_tabs
-
-// The GPU is drawn in software, so these tests ask for few frames, and for small ones.
-const frame = 250ms
-const seconds_a_frame: F32 = 3.75
 
 fn open_map(saved_seats: Seats? = none) -> BrowserTab {
   tab = open_blank_tab()
@@ -37,167 +37,6 @@ fn open_map(saved_seats: Seats? = none) -> BrowserTab {
   tab.visit("/")
   wait(frame * 2 + 50ms)
   tab
-}
-
-// A world like the one that `open_map` shows, which says where to look for things.
-fn twin_world(frames: Int = 2, seats: Seats = 6) -> World {
-  city = City()
-  var world = World(city, Draft.opening(city).laid_over(Scenario(city)), 30, seats)
-  world.advance(F32(frames) * seconds_a_frame)
-  world
-}
-
-// Lets real time pass, without drawing any frames but the last.
-fn skip(tab: BrowserTab, time: Duration) {
-  tab.set_gpu_drawing(false)
-  wait(time - frame)
-  tab.set_gpu_drawing(true)
-  wait(frame)
-}
-
-// A lens like the page's, before anyone has zoomed.
-fn lens_of(tab: BrowserTab) -> Lens {
-  var lens = Lens()
-  box = tab.bounding_box(css("canvas"))
-  lens.window = vec2(F32(box.width), F32(box.height))
-  lens
-}
-
-fn color_on(tab: BrowserTab, at: Vec2) -> TestColor {
-  pixel = lens_of(tab).to_pixel(at)
-  tab.color_at(css("canvas"), F64(pixel.x), F64(pixel.y))
-}
-
-fn point_to(tab: BrowserTab, at: Vec2) {
-  pixel = lens_of(tab).to_pixel(at)
-  tab.point_at(css("canvas"), F64(pixel.x), F64(pixel.y))
-}
-
-fn click_on(tab: BrowserTab, at: Vec2) {
-  point_to(tab, at)
-  tab.pointer_down()
-  tab.pointer_up()
-}
-
-fn vividness(color: TestColor) -> Int {
-  Int(max(color.r, max(color.g, color.b))) - min(color.r, min(color.g, color.b))
-}
-
-// Whether a pixel is vivid, and has about the same balance of red, green and blue as a color.
-fn has_hue(pixel: TestColor, color: Rgb) -> Bool {
-  seen = vec3(F32(pixel.r), F32(pixel.g), F32(pixel.b)).normalize_or_zero()
-  wanted = color.to_srgb()
-  vividness(pixel) > 50 and seen.dot(vec3(wanted.r, wanted.g, wanted.b).normalize_or_zero()) > 0.98
-}
-
-// Things cover each other in a busy city, so a few that are looked for may be hidden.
-fn are_mostly(sightings: [Bool]) -> Bool {
-  sightings.size >= 3 and sightings.count(is_seen => is_seen) * 3 >= sightings.size * 2
-}
-
-test "the map shows the river, a park and the avenue that bridges the river" {
-  set_time_limit(720s)
-  tab = open_map()
-
-  // Ropes would hide the bridge, so the fleet is sent home first.
-  tab.type("Vans", "1")
-  tab.click("Fast")
-  skip(tab, 25s)
-  river = color_on(tab, vec2(-90, 420))
-  expect river.b > 60 and river.b > river.r * 3
-  park = color_on(tab, cell(17, 12).place())
-  expect park.g > Int(park.r) + 10 and park.g >= park.b
-  bridge = color_on(tab, cell(9, 9).place().mix(cell(11, 9).place(), 0.55))
-  expect bridge.r > 30 and bridge.b < Int(bridge.r) * 2
-  expect tab.texts(css(".district")).size == 6
-}
-
-test "the vans are where the service has them" {
-  set_time_limit(720s)
-  (tab, world) = (open_map(), twin_world())
-  loaded = world.bodies.filter(body => body.riders.size > 0).map(body => body.pose_at(world.part))
-  is_ivory = loaded.map(pose => {
-    color = color_on(tab, pose.at + pose.forward * 30)
-    min(color.r, color.b) > 120
-  })
-
-  expect is_ivory.count(it => it) * 10 >= loaded.size * 8 > 100
-}
-
-test "a lone rider leaves a thread in their own color" {
-  set_time_limit(720s)
-  (tab, world) = (open_map(), twin_world())
-  lone = world.bodies.filter(body => body.riders.size == 1 and body.speed() > 3)
-  skip(tab, 1500ms)
-  expect are_mostly(
-    lone.map(body => has_hue(color_on(tab, body.pose.at), dyes.color_of(body.riders[0])))
-  )
-}
-
-test "riders who share a van leave a rope with each of their colors" {
-  set_time_limit(720s)
-  tab = open_map()
-  var world = twin_world(), path = List<Vec2>()
-  van = world.bodies.find_where(body => body.riders.size > 1 and body.speed() > 8)
-    else panic("no shared van is on an avenue")
-  riders = copy world.bodies[van].riders
-  for _ in 0..14 {
-    path.push(world.place_of(van))
-    world.advance(1)
-  }
-
-  skip(tab, 1500ms)
-  colors = path.map(at => color_on(tab, at))
-  for dye in riders {
-    expect colors.any(color => has_hue(color, dyes.color_of(dye)))
-  }
-}
-
-test "an empty van leaves gray smoke" {
-  set_time_limit(720s)
-  (tab, world) = (open_map(), twin_world())
-  empty = world.bodies.filter(body => body.riders.is_empty() and body.speed() > 3)
-  skip(tab, 1500ms)
-  colors = empty.map(body => color_on(tab, body.pose.at))
-  expect are_mostly(colors.map(color => color.g > 70 and vividness(color) < 20))
-}
-
-// The marks that the twin world has for its riders, of one shape and at full strength.
-fn rider_marks(world: World, shape: Shape) -> List<Mark> {
-  var all = List<Mark>()
-  van_places = world.bodies.map(body => body.pose.at)
-  for _, rider in world.riders { rider.add_marks(edit all, van_places, world.now()) }
-  all.filter(mark => mark.shape == shape and mark.color.a > 0.9)
-}
-
-test "riders show in their own colors as they walk and wait" {
-  set_time_limit(720s)
-  (tab, world) = (open_map(), twin_world())
-  people = rider_marks(world, :dot)
-  expect are_mostly(people.map(dot => has_hue(color_on(tab, dot.from), dot.color.rgb())))
-}
-
-test "a request sparks at the rider's door" {
-  set_time_limit(720s)
-  tab = open_map()
-  var world = twin_world()
-  while not rider_marks(world, :spark).any(spark => spark.part < 0.2) {
-    wait(frame)
-    world.advance(seconds_a_frame)
-  }
-
-  for _, rider in world.riders {
-    if not 0 <= world.now() - F32(rider.journey.asked_at) < 4 { continue }
-    flash = color_on(tab, world.city.corners[rider.journey.request.from])
-    expect min(flash.r, min(flash.g, flash.b)) > 200
-  }
-}
-
-test "without a GPU, the page says what it needs" {
-  set_time_limit(120s)
-  tab = open_tab("/")
-  wait(1s)
-  expect tab.is_visible("This page needs WebGPU.")
 }
 
 test "the panel has the figures of the last half hour, and the clock" {
@@ -501,18 +340,6 @@ fn open_paused_map() -> BrowserTab {
   tab
 }
 
-fn colors_on(tab: BrowserTab, places: [Vec2]) -> List<TestColor> {
-  places.map(at => color_on(tab, at))
-}
-
-// Whether each place now looks plainly different.
-fn differences(tab: BrowserTab, places: [Vec2], before: [TestColor]) -> List<Bool> {
-  List.filled_by(places.size, n => {
-    (was, now) = (before[n], color_on(tab, places[n]))
-    (now.r - was.r).abs() + (now.g - was.g).abs() + (now.b - was.b).abs() > 60
-  })
-}
-
 fn hood_of(world: World, van: Size) -> Vec2 {
   pose = world.bodies[van].pose_at(world.part)
   pose.at + pose.forward * 30
@@ -612,12 +439,6 @@ test "the keys choose a tool, pause, and open the help" {
   expect tab.count(css("dialog")) == 0
 }
 
-// Tabs to the map from the control before it.
-fn tab_to_map(tab: BrowserTab) {
-  tab.press_in("How it works", "tab")
-  expect tab.is_focused(css("canvas"))
-}
-
 test "a meeting point can be added and removed without a mouse" {
   tab = open_tab("/")
   tab_to_map(tab)
@@ -708,17 +529,6 @@ test "the map can be zoomed and dragged, and its labels keep to their districts"
   (label, canvas) =
     (tab.bounding_box(css(".district", text: "Docks")), tab.bounding_box(css("canvas")))
   expect (label.x + label.width / 2.0 - canvas.x - F64(pin.x)).abs() < 2.0
-}
-
-test "the planner's meeting points are drawn again after the GPU is lost" {
-  set_time_limit(720s)
-  tab = open_map()
-  corner = cell(12, 2).place()
-  click_on(tab, corner)
-  point_to(tab, vec2(0, 900))
-  tab.lose_gpu(missing_for: 1s)
-  wait(3s)
-  expect has_hue(color_on(tab, corner), signs.mint)
 }
 
 test "the planner's meeting points and closed streets are still there after a reload" {
@@ -1370,12 +1180,6 @@ test "a plan that was saved before there was Seats opens whole, with 6" {
   expect settings_of(tab)
     == ["30", "6", "0%", "4 min", "450 an hour", "85%", "6 meeting points", "2 closed streets"]
   expect fleets(tab) == ["57", "61", "43"]
-}
-
-fn follow(tab: BrowserTab, at: Vec2) {
-  tab.click("Follow a van")
-  click_on(tab, at)
-  wait(frame)
 }
 
 fn card_heading(tab: BrowserTab) -> List<Text> {
