@@ -20,9 +20,13 @@ import ./service/scenario { Percent, Scenario }
 import ./service/service { Seats }
 import ./service/study { Scheme, Study }
 import ./world { World }
+import ./tests/helpers/edits { Change, make, set_floor }
 import ./tests/helpers/on_map {
   are_mostly, click_on, color_on, colors_on, differences, follow, has_hue, lens_of, point_to,
   tab_to_map,
+}
+import ./tests/helpers/reading {
+  costs, fleets, key_to_marks, report_column, report_lines, saved_plan, switch,
 }
 import ./tests/helpers/setup { frame, seconds_a_frame, skip, twin_world }
 
@@ -531,70 +535,7 @@ test "the map can be zoomed and dragged, and its labels keep to their districts"
   expect (label.x + label.width / 2.0 - canvas.x - F64(pin.x)).abs() < 2.0
 }
 
-test "the planner's meeting points and closed streets are still there after a reload" {
-  set_time_limit(720s)
-  tab = open_map()
-  tab.set_gpu_drawing(false)
-  (corner, bridge) = (cell(12, 2).place(), vec2(-140, 128))
-  click_on(tab, corner)
-  tab.click("Close streets")
-  click_on(tab, bridge)
-  tab.reload()
-  expect tab.is_visible("7 meeting points")
-
-  skip(tab, 1s)
-  expect has_hue(color_on(tab, corner), signs.mint)
-  expect color_on(tab, bridge).r > 110 and color_on(tab, bridge).g < 70
-}
-
-type Notch = Int where 0 <= it <= 5
-
-type Change =
-  | vans(Notch)
-  | seats(Notch)
-  | detour(Notch)
-  | longest_walk(Notch)
-  | requests(Notch)
-  | floor(Notch)
-  | toggle_point(Notch)
-  | toggle_street(Notch)
-  | line_avenues
-  | clear
-
-type Changes = List<Change> where it.size <= 5
-
-fn use_tool(tab: BrowserTab, key: Str, steps: Int) {
-  tab.press_in(css("canvas"), key)
-  for _ in 0..=steps { tab.press("down") }
-  tab.press("shift+right")
-  tab.press("enter")
-}
-
-fn make(tab: BrowserTab, change: Change) {
-  match change {
-    :vans(notch) => tab.type("Vans", "{1 + notch * 20}")
-    :seats(notch) => tab.type("Seats", "{1 + notch}")
-    :detour(notch) => tab.type("Allowed detour", "{notch * 20}")
-    :longest_walk(notch) => tab.type("Longest walk", "{notch}")
-    :requests(notch) => tab.type("Requests", "{50 + notch * 150}")
-    :floor(notch) => tab.type("Every area gets", "{notch * 20}")
-    :toggle_point(steps) => use_tool(tab, "1", steps)
-    :toggle_street(steps) => use_tool(tab, "2", steps)
-    :line_avenues => tab.click("Line avenues")
-    :clear => tab.click("Clear")
-  }
-}
-
 fn settings_of(tab: BrowserTab) -> List<Text> { tab.texts(css(".sliders output, .presets span")) }
-
-test "whatever the planner changes is the same after a reload" (changes: Changes) {
-  set_time_limit(720s)
-  tab = open_tab("/")
-  for change in changes { make(tab, change) }
-  before = settings_of(tab)
-  tab.reload()
-  expect settings_of(tab) == before
-}
 
 test "meeting points that a button swept away can be had back" {
   tab = open_tab("/")
@@ -664,38 +605,6 @@ test "starting over brings back the opening plan" {
   expect settings_of(tab) == opening
 }
 
-test "two tabs work on one plan, and neither undoes the other's changes" {
-  (first, second) = (open_tab("/"), open_tab("/"))
-  make(first, :toggle_point(3))
-  make(second, :toggle_street(3))
-  make(first, :vans(2))
-  make(second, :floor(4))
-  make(first, :seats(2))
-  for tab in [first, second] {
-    expect settings_of(tab)
-      == ["41", "3", "50%", "4 min", "450 an hour", "80%", "7 meeting points", "1 closed street"]
-  }
-}
-
-test "the plan can still be changed when it can't be saved" {
-  tab = open_tab("/")
-  tab.set_storage_full(true)
-  make(tab, :toggle_point(3))
-  make(tab, :toggle_street(3))
-  expect settings_of(tab)[6..] == ["7 meeting points", "1 closed street"]
-}
-
-// The three bridges can't all be closed, and there's no corner 380 or street 9000.
-test "a saved plan that doesn't fit the city keeps its sliders and its other points" {
-  closed = each("[5, 26, 46]", "[9000]")
-  tab = open_tab("/")
-  sliders = `"fleet_size": 9, "walk_minutes": 2, "detour_percent": 0, "requests_per_hour": 50`
-  tab.store(:local, "draft", "\{\"points\": [12, 380], \"closed\": {closed}, {sliders}}")
-  tab.reload()
-  expect settings_of(tab)
-    == ["9", "6", "0%", "2 min", "50 an hour", "0%", "1 meeting point", "0 closed streets"]
-}
-
 test "on a phone, the map and the panel both fit" {
   tab = open_tab("/")
   tab.resize(390, 800)
@@ -705,13 +614,6 @@ test "on a phone, the map and the panel both fit" {
 }
 
 // ## The floor
-
-fn fleets(tab: BrowserTab) -> List<Text> { tab.texts(css(".estimate strong")) }
-
-fn set_floor(tab: BrowserTab, percent: Int) {
-  tab.type("Every area gets", "{percent}")
-  wait(2s)
-}
 
 test "the floor is kept after a reload, Start over resets it, and Undo restores it" {
   set_time_limit(720s)
@@ -733,21 +635,6 @@ test "the floor is kept after a reload, Start over resets it, and Undo restores 
   )
 }
 
-test "a plan that was saved before there was a floor opens whole, at 0%" {
-  set_time_limit(720s)
-  tab = open_tab("/")
-  streets = `"points": [164, 199, 60, 48, 291, 257], "closed": [26, 46]`
-  sliders = `"fleet_size": 30, "walk_minutes": 4, "detour_percent": 0, "requests_per_hour": 450`
-  tab.store(:local, "draft", "\{{streets}, {sliders}}")
-  tab.reload()
-  wait(2s)
-  expect settings_of(tab)
-    == ["30", "6", "0%", "4 min", "450 an hour", "0%", "6 meeting points", "2 closed streets"]
-  expect fleets(tab) == ["54", "52", "40"]
-  set_floor(tab, 95)
-  expect fleets(tab) == ["118", "120", "98"]
-}
-
 test "the floor changes nothing in the map's own evening" {
   set_time_limit(720s)
   figures = [0, 80].map(floor => {
@@ -764,8 +651,6 @@ test "the floor changes nothing in the map's own evening" {
 }
 
 // ## Each answer's figures
-
-fn costs(tab: BrowserTab) -> List<Text> { tab.texts(css(".cost")) }
 
 const opening_costs: List<Text> = [
   "8.4 min door to door · worst: Docks 84%",
@@ -836,15 +721,6 @@ test "the panel settles on the latest floor's answer, and stays there" {
 
 // ## The riders' report
 
-// Each of the open report's lines, with a bar between its cells.
-fn report_lines(tab: BrowserTab) -> List<Text> {
-  tab.texts(css("dialog tbody td")).chunks(5).map(cells => cells.join("|"))
-}
-
-fn report_column(tab: BrowserTab, column: Size) -> List<Text> {
-  tab.texts(css("dialog tbody td")).chunks(5).map(cells => cells[column])
-}
-
 const opening_report: List<Text> = [
   "Fewest vans||47|36|29",
   "Downtown|879|830 (94%)|739 (84%)|808 (91%)",
@@ -903,10 +779,6 @@ test "an open report blanks just the answers that a change restarts" {
 }
 
 // ## Who's turned away
-
-const switch = "Who's turned away"
-
-fn key_to_marks(tab: BrowserTab) -> Text { tab.texts(css(".key .diamond")).join("") }
 
 // The doors where the opening plan's third answer refuses someone, from a study outside the page.
 fn refused_doors(city: City, floor: Percent) -> List<Corner> {
@@ -1169,19 +1041,6 @@ test "an open report follows Seats in another tab, and keeps the solo taxis' col
   expect report_lines(tab)[0] == "Fewest vans||47|37|33"
 }
 
-test "a plan that was saved before there was Seats opens whole, with 6" {
-  set_time_limit(720s)
-  tab = open_tab("/")
-  streets = `"points": [164, 199, 60, 48, 291, 257], "closed": [26, 46]`
-  sliders = `"fleet_size": 30, "walk_minutes": 4, "detour_percent": 0, "requests_per_hour": 450`
-  tab.store(:local, "draft", "\{{streets}, {sliders}, \"floor_percent\": 85}")
-  tab.reload()
-  wait(2s)
-  expect settings_of(tab)
-    == ["30", "6", "0%", "4 min", "450 an hour", "85%", "6 meeting points", "2 closed streets"]
-  expect fleets(tab) == ["57", "61", "43"]
-}
-
 fn card_heading(tab: BrowserTab) -> List<Text> {
   tab.texts(css(".van-card h2, .van-card header > span"))
 }
@@ -1340,10 +1199,6 @@ test "taking a point off the avenues and putting it back changes no answer or fi
   expect third_answer(tab, "University") == avenues_at_90
   tab.reload()
   expect third_answer(tab, "University") == avenues_at_90
-}
-
-fn saved_plan(tab: BrowserTab) -> Draft {
-  json.decode<Draft>(tab.stored(:local, "draft") else return Draft.opening(City()))
 }
 
 test "a plan that was saved with its points in another order has the same answer" {
