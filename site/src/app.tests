@@ -1,7 +1,7 @@
 import json
 import random
 import shading { Vec2, clamp, sqrt, vec2 }
-import test_tabs { BoundingBox, BrowserTab, TestColor, css, open_blank_tab, open_tab, role, wait }
+import test_tabs { BoundingBox, BrowserTab, TestColor, css, open_blank_tab, open_tab, wait }
 import ./city/areas { Areas }
 import ./city/city { City }
 import ./city/island { cell }
@@ -20,10 +20,10 @@ import ./service/scenario { Percent, Scenario }
 import ./service/service { Seats }
 import ./service/study { Scheme, Study }
 import ./world { World }
-import ./tests/helpers/edits { Change, make, set_floor }
+import ./tests/helpers/edits { make, set_floor }
 import ./tests/helpers/on_map {
   are_mostly, click_on, color_on, colors_on, differences, follow, has_hue, lens_of, point_to,
-  tab_to_map,
+  remove_and_put_back, tab_to_map,
 }
 import ./tests/helpers/reading {
   costs, fleets, key_to_marks, report_column, report_lines, saved_plan, switch,
@@ -537,74 +537,6 @@ test "the map can be zoomed and dragged, and its labels keep to their districts"
 
 fn settings_of(tab: BrowserTab) -> List<Text> { tab.texts(css(".sliders output, .presets span")) }
 
-test "meeting points that a button swept away can be had back" {
-  tab = open_tab("/")
-  make(tab, :toggle_point(3))
-  before = tab.stored(:local, "draft")
-  tab.click(each("Clear", "Line avenues"))
-  expect not tab.is_visible("7 meeting points")
-  tab.click("Undo")
-  expect tab.is_visible("7 meeting points") and tab.stored(:local, "draft") == before
-}
-
-// The button that tries a fleet isn't there yet, and it only moves a slider.
-test "every button in the panel leaves the planner's work alone, or can be undone" {
-  set_time_limit(720s)
-  tab = open_tab("/")
-  make(tab, :toggle_point(3))
-  make(tab, :toggle_street(3))
-  before = tab.stored(:local, "draft")
-  var undone = 0
-  for label in tab.texts(css(".panel button")) {
-    tab.click(label)
-    if tab.stored(:local, "draft") != before {
-      tab.click("Undo")
-      undone += 1
-    }
-
-    expect tab.stored(:local, "draft") == before
-    tab.reload()
-  }
-
-  expect undone == 3
-}
-
-test "after two sweeps, the first one's Undo still has the planner's own points" {
-  tab = open_tab("/")
-  make(tab, :toggle_point(3))
-  tab.click("Clear")
-  tab.click("Line avenues")
-  tab.press("f8")  // This goes to the newer Undo.
-  tab.press("enter")
-  expect tab.is_visible("0 meeting points")
-  tab.click("Undo")
-  expect tab.is_visible("7 meeting points")
-}
-
-test "Undo is withdrawn once another tab has changed the plan" {
-  (first, second) = (open_tab("/"), open_tab("/"))
-  make(first, :vans(2))
-  first.click(each("Clear", "Start over"))
-  expect first.is_visible("Undo")
-  make(second, :toggle_street(3))
-  wait(250ms)
-  expect not first.is_visible("Undo") and first.is_visible("1 closed street")
-}
-
-test "starting over brings back the opening plan" {
-  tab = open_tab("/")
-  opening = settings_of(tab)
-  for change in [
-    Change.vans(2), :seats(1), :detour(0), :floor(4), :toggle_point(3), :toggle_street(3),
-  ] {
-    make(tab, change)
-  }
-
-  tab.click("Start over")
-  tab.reload()
-  expect settings_of(tab) == opening
-}
-
 test "on a phone, the map and the panel both fit" {
   tab = open_tab("/")
   tab.resize(390, 800)
@@ -614,26 +546,6 @@ test "on a phone, the map and the panel both fit" {
 }
 
 // ## The floor
-
-test "the floor is kept after a reload, Start over resets it, and Undo restores it" {
-  set_time_limit(720s)
-  tab = open_tab("/")
-  tab.type("Every area gets", "90")
-  tab.reload()
-  expect tab.value("Every area gets") == "90"
-  tab.click("Start over")
-  wait(2s)
-  expect tab.value("Every area gets") == "0" and fleets(tab) == ["47", "36", "29"]
-
-  tab.click("Undo")
-  expect fleets(tab) == ["…", "…", "…"]
-  wait(2s)
-  expect tab.value("Every area gets") == "90" and fleets(tab) == ["52", "45", "35"]
-  expect tab.is_visible("Your meeting points save 10 vans.") and tab.is_visible("Try 35")
-  expect tab.is_visible(
-    "Fewest vans that serve 90% of requests, and 90% in every area, over five evenings together"
-  )
-}
 
 test "the floor changes nothing in the map's own evening" {
   set_time_limit(720s)
@@ -1162,13 +1074,6 @@ fn third_answer(tab: BrowserTab, area: Str) -> List<Text> {
   [fleets(tab)[2], costs(tab)[2], served, key_to_marks(tab).cut_text(" in five").0]
 }
 
-fn remove_and_put_back(tab: BrowserTab, corner: Corner) {
-  for count in [32, 33] {
-    click_on(tab, City().corners[corner])
-    expect tab.is_visible("{count} meeting points")
-  }
-}
-
 const avenues_at_90: List<Text> = [
   "27",
   "12.1 min door to door · worst: University 90%",
@@ -1539,186 +1444,4 @@ test "at 1400 by 850, the map's controls are in their corners, and the tools in 
   expect (label.x, label.y, speeds.x + speeds.width, speeds.y) == (348.0, 12.0, 1388.0, 12.0)
   expect ((tools.x + tools.width / 2.0).round(), tools.y + tools.height) == (868.0, 838.0)
   expect (zoom.x, zoom.y) == (1288.0, 810.0)
-}
-
-// ## Redo
-
-const discarded = "Undo also discarded your later changes."
-
-// The seats, and how many meeting points and closed streets there are.
-fn summary(tab: BrowserTab) -> Text {
-  tab.texts(css(".fleet > :last-child output, .presets span")).join(", ")
-}
-
-fn add_point(tab: BrowserTab, corner: Corner) { click_on(tab, City().corners[corner]) }
-
-test "an Undo of Start over that discards later changes says so, and Redo brings them back" {
-  set_time_limit(720s)
-  (tab, city) = (open_paused_on(false), City())
-  tab.type("Seats", "4")
-  tab.click("Close streets")
-  click_on(tab, city.corners[city.streets[26].a].mix(city.corners[city.streets[26].b], 0.5))
-  expect saved_plan(tab).closed == [26]
-  tab.click("Start over")
-  tab.type("Seats", "2")
-  tab.click("Meeting points")
-  add_point(tab, 134)
-  tab.click("Undo")
-  expect summary(tab) == "4, 6 meeting points, 1 closed street" and tab.is_visible(discarded)
-
-  tab.click("Redo")
-  expect summary(tab) == "2, 7 meeting points, 0 closed streets" and tab.count(css(".toast")) == 0
-  tab.reload()
-  expect summary(tab) == "2, 7 meeting points, 0 closed streets" and saved_plan(tab).points.has(134)
-}
-
-test "an Undo of Clear offers new points back, but offers nothing for a slider that it leaves" {
-  set_time_limit(720s)
-  (tab, six) = (open_paused_on(false), Draft.opening(City()).points)
-  tab.click("Clear")
-  for corner in [134, 311] { add_point(tab, corner) }
-  tab.click("Undo")
-  expect saved_plan(tab).points == six
-  tab.click("Redo")
-  expect saved_plan(tab).points == [134, 311]
-
-  tab.click("Start over")
-  tab.reload()
-  tab.click("Clear")
-  tab.type("Seats", "2")
-  tab.click("Undo")
-  expect summary(tab) == "2, 6 meeting points, 0 closed streets" and not tab.is_visible("Redo")
-}
-
-fn open_with_redo() -> BrowserTab {
-  tab = open_tab("/")
-  tab.type("Seats", "4")
-  tab.click("Start over")
-  tab.type("Seats", "2")
-  tab.press("f8")  // A pointer that rests on a notice would keep it there.
-  tab.press("enter")
-  expect tab.is_visible("Redo")
-  tab
-}
-
-test "Redo is offered for ten seconds" {
-  set_time_limit(720s)
-  tab = open_with_redo()
-  wait(9900ms)
-  expect tab.is_visible("Redo")
-  wait(200ms)
-  expect not tab.is_visible("Redo") and tab.value("Seats") == "4"
-}
-
-test "any further change, in this tab or another, withdraws Redo for good" {
-  tab = open_with_redo()
-  changer = if each(true, false) { tab } else { open_tab("/") }
-  make(changer, each(Change.vans(2), :floor(1), :toggle_point(3), :toggle_street(3), :clear))
-  expect not tab.is_visible("Redo")
-  changer.type("Vans", "30")
-  expect not tab.is_visible("Redo")
-}
-
-// `undo` picks one of the Undos that are on offer, of which the newest comes first.
-type Move = change(Change) | start_over | undo(u8) | redo
-type Moves = List<Move> where it.size <= 8
-
-// The plan before and after a button that offered Undo.
-data Offer { before: Draft, after: Draft, is_whole_plan: Bool }
-
-// Each slider is one part of a plan. So are its points, and so are its closures.
-fn parts_of(plan: Draft) -> List<Text> {
-  sorted = Draft { ..plan, points: plan.points.sorted(), closed: plan.closed.sorted() }
-  json.encode(sorted).split_text(`,"`).list().map(part => Text(part))
-}
-
-fn press_undo(tab: BrowserTab, number: Size) {
-  is_undo = tab.texts(css(".toast button:not(.toast-dismiss)")).map(label => label == "Undo")
-  place = List.filled_by(is_undo.size, n => n).filter(n => is_undo[n])[number]
-  tab.click(css(".toast:nth-child({place + 1}) button", text: "Undo"))
-}
-
-// Every Undo that's left is pressed at the end.
-test "whatever the planner does, Redo is on offer just while it would bring back a lost change" (
-  moves: Moves,
-) {
-  set_time_limit(720s)
-  tab = open_tab("/")
-  var offers = List<Offer>(), lost: Draft? = none
-  for move in [Move.change(:seats(3)), :start_over] + moves + List.filled(9, Move.undo(0)) {
-    was = saved_plan(tab)
-    var is_discarding = false
-    match move {
-      :change(change) => make(tab, change)
-      :start_over => tab.click("Start over")
-      :undo(pick) => {
-        if offers.is_empty() { continue }
-        number = Int(pick) % offers.size
-        offer = offers.remove(number)
-        press_undo(tab, number)
-        wanted = if offer.is_whole_plan {
-          offer.before
-        } else {
-          Draft { ..was, points: offer.before.points }
-        }
-
-        expect saved_plan(tab) == wanted
-        (swept, edited, undone) = (parts_of(offer.after), parts_of(was), parts_of(wanted))
-        is_discarding = any n in 0..edited.size { swept[n] != edited[n] and edited[n] != undone[n] }
-      }
-      :redo => {
-        wanted = lost else continue
-        tab.click("Redo")
-        expect saved_plan(tab) == wanted
-      }
-    }
-
-    if parts_of(saved_plan(tab)) != parts_of(was) {
-      lost = if is_discarding { was } else { none }
-      if move is :start_over | :change(:clear | :line_avenues) {
-        offers.insert(0, Offer {
-          before: was,
-          after: saved_plan(tab),
-          is_whole_plan: move is :start_over,
-        })
-      }
-    }
-
-    expect tab.count(role(:button, "Undo")) == offers.size
-    expect tab.count(role(:button, "Redo")) == if lost is none { 0 } else { 1 }
-  }
-}
-
-test "changes that were taken back, or that Undo leaves as they are, get no Redo" {
-  set_time_limit(720s)
-  tab = open_paused_on(false)
-  tab.click("Line avenues")
-  remove_and_put_back(tab, 69)
-  tab.click("Undo")
-  expect tab.is_visible("6 meeting points") and not tab.is_visible("Redo")
-
-  tab.type("Seats", "4")
-  add_point(tab, 134)
-  tab.click("Start over")
-  tab.type("Seats", "4")
-  tab.click("Undo")
-  expect summary(tab) == "4, 7 meeting points, 0 closed streets" and not tab.is_visible("Redo")
-}
-
-// A tab that's frozen doesn't hear of another's changes.
-test "neither Undo nor Redo loses a change that this tab never heard of" {
-  (tab, opening) = (open_tab("/"), Draft.opening(City()))
-  [first, second] =
-    [134, 311].map(corner => Draft { ..opening, points: [corner] }) else panic("there are two")
-  tab.click("Clear")
-  tab.store(:local, "draft", json.encode(first), is_heard: false)
-  tab.click("Undo")
-  expect saved_plan(tab) == opening
-  is_changed_again = each(false, true)
-  if is_changed_again {
-    tab.store(:local, "draft", json.encode(second), is_heard: false)
-  }
-
-  tab.click("Redo")
-  expect saved_plan(tab) == if is_changed_again { second } else { first }
 }

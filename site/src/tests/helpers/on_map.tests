@@ -27,6 +27,14 @@ pub fn click_on(tab: BrowserTab, at: Vec2) {
 
 pub fn click_corner(tab: BrowserTab, corner: Corner) { click_on(tab, City().corners[corner]) }
 
+// The corner has to have one of the 33 points that "Line avenues" places.
+pub fn remove_and_put_back(tab: BrowserTab, corner: Corner) {
+  for count in [32, 33] {
+    click_corner(tab, corner)
+    expect tab.is_visible("{count} meeting points")
+  }
+}
+
 pub fn follow(tab: BrowserTab, at: Vec2) {
   tab.click("Follow a van")
   click_on(tab, at)
