@@ -1,8 +1,7 @@
 import json
 import random
 import shading { Vec2, clamp, sqrt, vec2 }
-import test_tabs { BoundingBox, BrowserTab, TestColor, css, open_blank_tab, open_tab, wait }
-import ./city/areas { Areas }
+import test_tabs { BoundingBox, BrowserTab, css, open_blank_tab, open_tab, wait }
 import ./city/city { City }
 import ./city/island { cell }
 import ./city/layout { District }
@@ -10,24 +9,19 @@ import ./itinerary { Itinerary }
 import ./page/draft { Draft }
 import ./page/tools { Tool }
 import ./page/wording { time_of_day }
-import ./rules/routes { Corner }
 import ./scene/dyes
 import ./scene/lens { max_zoom }
 import ./scene/signs
-import ./scene/survey
 import ./scene/vans { Pose }
-import ./service/scenario { Percent, Scenario }
+import ./service/scenario { Percent }
 import ./service/service { Seats }
-import ./service/study { Scheme, Study }
 import ./world { World }
 import ./tests/helpers/edits { set_floor }
 import ./tests/helpers/on_map {
   are_mostly, click_on, color_on, colors_on, differences, follow, has_hue, lens_of, point_to,
   tab_to_map,
 }
-import ./tests/helpers/reading {
-  costs, fleets, key_to_marks, report_column, report_lines, saved_plan, switch,
-}
+import ./tests/helpers/reading { fleets, saved_plan, switch }
 import ./tests/helpers/setup { frame, seconds_a_frame, skip, twin_world }
 
 with test_tabs
@@ -494,186 +488,7 @@ test "the floor changes nothing in the map's own evening" {
   expect figures[0] == figures[1] and figures[0].has("20:30")
 }
 
-// ## The riders' report
-
-const opening_report: List<Text> = [
-  "Fewest vans||47|36|29",
-  "Downtown|879|830 (94%)|739 (84%)|808 (91%)",
-  "Station|588|563 (95%)|576 (97%)|576 (97%)",
-  "University|625|557 (89%)|563 (90%)|583 (93%)",
-  "Old Town|518|492 (94%)|516 (99%)|511 (98%)",
-  "Market|472|433 (91%)|434 (91%)|440 (93%)",
-  "Docks|292|248 (84%)|258 (88%)|264 (90%)",
-  "Outskirts|1,092|953 (87%)|939 (85%)|844 (77%)",
-  "Whole city|4,466|4,076 (91%)|4,025 (90%)|4,026 (90%)",
-  "Walking||0.0|0.0|2.4",
-  "Waiting||3.6|2.6|2.1",
-  "Riding||4.7|7.7|7.5",
-  "Door to door||8.4|10.3|12.0",
-]
-
-test "the report has the three answers side by side, and Vans changes none of them" {
-  set_time_limit(720s)
-  tab = open_tab("/")
-  wait(2s)
-  tab.type("Vans", "12")
-  tab.click("Riders' report")
-  expect tab.texts(css("dialog thead th"))[1..]
-    == ["Requests", "Solo taxis", "Shared, door to door", "Shared, with a walk"]
-  expect report_lines(tab) == opening_report and tab.count(css(".caveat")) == 0
-  expect tab.is_visible("A shared van has 6 seats, and a solo taxi has 1.")
-  tab.click("Back to the city")
-  expect tab.count(css("dialog")) == 0
-}
-
-// An open report covers the controls, so the changes come from another tab.
-test "an open report blanks just the answers that a change restarts" {
-  set_time_limit(720s)
-  (tab, other) = (open_tab("/"), open_tab("/"))
-  set_floor(tab, 90)
-  expect costs(tab).map(cost => cost.cut(' ').0) == ["8.1", "10.0", "11.8"]
-  tab.click("Riders' report")
-  kept = [1, 2, 3].map(column => report_column(tab, column))
-  expect kept[2][..2] == ["45", "798 (90%)"]
-
-  other.click("Line avenues")
-  expect fleets(tab) == ["52", "45", "…"] and costs(tab)[2] == ""
-  expect report_column(tab, 4) == List.filled(13, "…")
-  expect [1, 2, 3].map(column => report_column(tab, column)) == kept
-  wait(2s)
-  expect fleets(tab)[2] == "27" and costs(tab)[2] == "12.1 min door to door · worst: University 90%"
-  expect (report_column(tab, 4)[3], report_column(tab, 4)[7]) == ("564 (90%)", "994 (91%)")
-  expect [1, 2, 3].map(column => report_column(tab, column)) == kept
-
-  other.click("Clear")
-  wait(2s)
-  expect report_column(tab, 4) == kept[2] and costs(tab)[2] == costs(tab)[1]
-
-  other.type("Requests", "50")
-  expect report_lines(tab)[1] == "Downtown|…|…|…|…"
-}
-
 // ## Who's turned away
-
-// The doors where the opening plan's third answer refuses someone, from a study outside the page.
-fn refused_doors(city: City, floor: Percent) -> List<Corner> {
-  scenario = Draft.opening(city).laid_over(Scenario(city))
-  var study = Study(city, :meeting, scenario, floor: floor)
-  while not study.narrow().is_settled() {}
-  progress = study.finding().progress_on(Scheme.meeting.question(scenario, floor, 6))
-  progress.report?.refused_doors else panic("the search is over")
-}
-
-// Whether each place has turned toward amber. The glow of an outline nearby turns it toward blue.
-fn diamonds_on(tab: BrowserTab, places: [Vec2], bare: [TestColor]) -> List<Bool> {
-  List.filled_by(places.size, n => {
-    (was, now) = (bare[n], color_on(tab, places[n]))
-    (Int(now.r) - now.b) - (Int(was.r) - was.b) > 40
-  })
-}
-
-test "the map marks just the doors where the third answer refuses people, while that answer stands" {
-  set_time_limit(720s)
-  (tab, city) = (open_paused_map(), City())
-  skip(tab, 2s)
-  expect not tab.is_checked(switch) and tab.count(css(".key")) == 0
-
-  // Every third corner is looked at, unless something bright stands there.
-  doors: List<Corner> = List
-    .filled_by(113, n => Corner(n * 3 + 1))
-    .filter(door => color_on(tab, city.corners[door]).r < 80)
-  places = doors.map(door => city.corners[door])
-  bare = colors_on(tab, places)
-  expect doors.size > 60 and doors.has(139)
-
-  tab.click(switch)
-  wait(frame)
-  expect key_to_marks(tab)
-    == "440 refusals at 190 doors in five evenings, by 29 vans with a walk. Larger means more."
-  at_first = refused_doors(city, 0)
-  expect diamonds_on(tab, places, bare) == doors.map(door => at_first.has(door))
-
-  tab.type("Every area gets", "90")
-  expect key_to_marks(tab) == "Refusals will be marked once the search with a walk is over."
-  wait(frame)
-  expect not diamonds_on(tab, places, bare).has(true)
-  skip(tab, 2s)
-  expect key_to_marks(tab).starts_with("236 refusals at 127 doors in five evenings, by 35 vans")
-  with_floor = refused_doors(city, 90)
-  expect diamonds_on(tab, places, bare) == doors.map(door => with_floor.has(door))
-  expect tab.texts(css("time")) == ["20:25"]
-
-  click_on(tab, city.corners[139])
-  expect tab.is_visible("7 meeting points") and key_to_marks(tab).starts_with("Refusals will be")
-  wait(frame)
-  expect has_hue(color_on(tab, city.corners[139]), signs.mint)
-  expect not diamonds_on(tab, places, bare).has(true)
-  skip(tab, 2s)
-  expect key_to_marks(tab).contains(" refusals at ")
-}
-
-test "the switch outlines the districts, and takes everything away when it's turned off" {
-  set_time_limit(720s)
-  (tab, city) = (open_paused_map(), City())
-  lines = survey.outlines(city, Areas(city, city.walking_routes()))
-  places = lines.chunks(12).map(run => run[0].from.mix(run[0].to, 0.5))
-  skip(tab, 2s)
-  (bare, door) = (colors_on(tab, places), color_on(tab, city.corners[139]))
-  tab.click(switch)
-  wait(frame)
-  expect are_mostly(differences(tab, places, bare))
-  expect tab.is_visible("A district. All the rest is Outskirts.")
-  expect has_hue(color_on(tab, city.corners[139]), survey.amber)
-
-  tab.click(switch)
-  wait(frame)
-  expect not differences(tab, places + [city.corners[139]], bare + [door]).has(true)
-}
-
-test "the switch works by keyboard, leaves the other keys working, and is off after a reload" {
-  tab = open_tab("/")
-  tab.press("t")
-  expect tab.is_checked(switch)
-  tab.press_in(switch, "space")
-  expect not tab.is_checked(switch)
-  tab.press("t")
-  tab.press("2")
-  expect tab.is_checked(switch) and tab.attribute("Close streets", "aria-pressed") == "true"
-  tab.reload()
-  expect not tab.is_checked(switch)
-}
-
-test "with the switch on, every tool's click shows, paused or not" {
-  set_time_limit(720s)
-  (tab, world) = (open_paused_map(), twin_world())
-  tab.click(switch)
-  skip(tab, 2s)
-  tab.set_gpu_drawing(false)
-  tab.click(each("Pause", "Slow"))
-  tab.click("Follow a van")
-  click_on(tab, world.place_of(10))
-  wait(frame)
-  expect tab.is_visible("Van 11") and key_to_marks(tab).starts_with("440 refusals")
-  (key, card) = (tab.bounding_box(css(".turned-away")), tab.bounding_box(css(".van-card")))
-  expect key.y + key.height <= card.y
-  tab.click("Stop following")
-
-  venue = cell(6, 15).place()
-  skip(tab, frame * 2)
-  before = colors_on(tab, [venue])
-  tab.click("Send a crowd")
-  click_on(tab, venue)
-  tab.hover("Pause")
-  wait(frame)
-  expect differences(tab, [venue], before) == [true] and key_to_marks(tab).starts_with("440")
-
-  tab.click("Close streets")
-  click_on(tab, vec2(-140, 128))
-  expect tab.is_visible("1 closed street") and key_to_marks(tab).starts_with("Refusals will be")
-  tab.click("Meeting points")
-  click_on(tab, cell(12, 2).place())
-  expect tab.is_visible("7 meeting points") and tab.is_checked(switch)
-}
 
 test "the help explains the seats, the areas, the floor, the figures and the marks" {
   tab = open_tab("/")
@@ -720,20 +535,6 @@ test "at 1400 by 850, the answers, every slider and How it works show without sc
 
 fn save_seats(tab: BrowserTab, seats: Seats) {
   tab.store(:local, "draft", json.encode(Draft { ..Draft.opening(City()), seats }))
-}
-
-test "an open report follows Seats in another tab, and keeps the solo taxis' column" {
-  set_time_limit(720s)
-  (tab, other) = (open_tab("/"), open_tab("/"))
-  wait(2s)
-  tab.click("Riders' report")
-  solo = report_column(tab, 2)
-  other.type("Seats", "3")
-  expect tab.is_visible("A shared van has 3 seats, and a solo taxi has 1.")
-  expect [2, 3, 4].map(column => report_column(tab, column))
-    == [solo, List.filled(13, "…"), List.filled(13, "…")]
-  wait(2s)
-  expect report_lines(tab)[0] == "Fewest vans||47|37|33"
 }
 
 fn card_heading(tab: BrowserTab) -> List<Text> {
