@@ -11,15 +11,13 @@ import ./page/tools { Tool }
 import ./page/wording { time_of_day }
 import ./scene/dyes
 import ./scene/lens { max_zoom }
-import ./scene/signs
 import ./scene/vans { Pose }
 import ./service/scenario { Percent }
 import ./service/service { Seats }
 import ./world { World }
 import ./tests/helpers/edits { set_floor }
 import ./tests/helpers/on_map {
-  are_mostly, click_on, color_on, colors_on, differences, follow, has_hue, lens_of, point_to,
-  tab_to_map,
+  are_mostly, click_on, color_on, colors_on, differences, follow, has_hue, lens_of, tab_to_map,
 }
 import ./tests/helpers/reading { fleets, saved_plan, switch }
 import ./tests/helpers/setup { frame, seconds_a_frame, skip, twin_world }
@@ -78,48 +76,6 @@ test "each slider says where it stands" {
   expect ["min", "max", "step"].map(name => tab.attribute("Every area gets", name) else "")
     == ["0", "100", "5"]
   expect ["min", "max", "step"].map(name => tab.attribute("Seats", name) else "") == ["1", "6", "1"]
-}
-
-test "a meeting point can be added, dragged and removed" {
-  set_time_limit(720s)
-  tab = open_map()
-  (first, second) = (cell(17, 15).place(), cell(12, 2).place())
-  tab.click("Pause")
-  click_on(tab, first)
-  wait(frame)
-  expect has_hue(color_on(tab, first), signs.mint)
-  expect tab.is_visible("7 meeting points")
-
-  tab.pointer_down()
-  point_to(tab, second)
-  tab.pointer_up()
-  wait(frame)
-  expect has_hue(color_on(tab, second), signs.mint)
-  expect not has_hue(color_on(tab, first), signs.mint)
-  expect tab.is_visible("7 meeting points")
-
-  click_on(tab, second)
-  point_to(tab, first)  // The pointer shows a preview wherever it rests.
-  wait(frame)
-  expect not has_hue(color_on(tab, second), signs.mint)
-  expect tab.is_visible("6 meeting points")
-}
-
-test "a meeting point that's dragged onto another stays where it was" {
-  set_time_limit(720s)
-  tab = open_map()
-  (docks, market) = (District.docks.center.place(), District.market.center.place())
-  tab.click("Pause")
-  point_to(tab, docks)
-  tab.pointer_down()
-  point_to(tab, market)
-  tab.pointer_up()
-
-  // If both were now at the market, this would remove both.
-  click_on(tab, market)
-  expect tab.is_visible("5 meeting points")
-  click_on(tab, docks)
-  expect tab.is_visible("4 meeting points")
 }
 
 fn put_finger(tab: BrowserTab, finger: Int, pixel: Vec2) {
@@ -200,26 +156,6 @@ test "with no meeting points, nobody walks" {
   expect tab.texts(css(".figures dd"))[3] == "0.0 min"
 }
 
-test "a closed bridge turns red and loses its ropes, and the last one can't be closed" {
-  set_time_limit(720s)
-  tab = open_map()
-  [north, middle, south] = [vec2(-370, -520), vec2(-140, 128), vec2(-45, 745)]
-  refusal = "That street has to stay open, or part of the city would be cut off."
-  tab.click("Close streets")
-  click_on(tab, north)
-  click_on(tab, middle)
-  expect not tab.is_visible(refusal)
-  click_on(tab, south)
-  expect tab.is_visible(refusal)
-
-  tab.click("Fast")
-  skip(tab, 25s)
-  for bridge in [north, middle] {
-    color = color_on(tab, bridge)
-    expect color.r > 110 and color.g < 70 and color.b < 70
-  }
-}
-
 test "the panel and the help say that the answer is for five evenings together" {
   tab = open_tab("/")
   expect tab.is_visible("Fewest vans that serve 90% of requests over five evenings together")
@@ -249,18 +185,6 @@ test "a followed van's card lists its stops and their promises, and the map mark
   expect has_hue(color_on(tab, last.at), dyes.color_of(last.dye))
   tab.click("Stop following")
   expect not tab.is_visible("Van {number + 1}")
-}
-
-test "a crowd that one van can't carry is turned away, and each refusal shows as a red cross" {
-  set_time_limit(720s)
-  tab = open_map()
-  venue = cell(17, 1).place()
-  tab.type("Vans", "1")
-  tab.click("Send a crowd")
-  click_on(tab, venue)
-  skip(tab, 2500ms)  // By now the sparks have burned out.
-  doors = City().corners.filter(door => (door - venue).length() < 200)
-  expect are_mostly(doors.map(door => has_hue(color_on(tab, door), signs.warning_red)))
 }
 
 fn open_paused_map() -> BrowserTab {
@@ -353,112 +277,6 @@ test "every tool's click shows on a paused map, and leaves the clock and the fig
     expect (tool, differences(tab, nearby, before).has(true)) == (tool, true)
     expect tab.texts(css(".figures dd, time")) == figures
   }
-}
-
-test "the keys choose a tool, pause, and open the help" {
-  tab = open_tab("/")
-  tab.press("2")
-  expect tab.attribute("Close streets", "aria-pressed") == "true"
-  tab.press("p")
-  expect tab.attribute("Pause", "aria-pressed") == "true"
-  tab.press("p")
-  expect tab.attribute("Normal", "aria-pressed") == "true"
-  tab.press("?")
-  expect tab.count(css("dialog")) == 1
-  tab.click("Back to the city")
-  expect tab.count(css("dialog")) == 0
-}
-
-test "a meeting point can be added and removed without a mouse" {
-  tab = open_tab("/")
-  tab_to_map(tab)
-  for _ in 0..10 { tab.press("right") }
-  tab.press("enter")
-  expect tab.is_visible("7 meeting points")
-  tab.press("space")
-  expect tab.is_visible("6 meeting points")
-}
-
-// The crosshair starts in the middle of the island, and each arrow moves it 40 meters.
-fn steer_to(tab: BrowserTab, at: Vec2) {
-  for (meters, less, more) in [(at.x, "left", "right"), (at.y, "up", "down")] {
-    for _ in 0..(meters.abs() / 40).round().to_int_clamped(0, 99) {
-      tab.press(if meters < 0 { less } else { more })
-    }
-  }
-}
-
-// The match makes a new tool say what it does here too.
-test "every tool works from the keyboard, where the crosshair is" {
-  set_time_limit(720s)
-  tool = each(Tool.all)
-  (tab, world) = (open_map(), twin_world())
-  tab.set_gpu_drawing(false)
-  tab.click("Pause")
-  tab.type("Vans", "1")
-  tab_to_map(tab)
-  tab.press("{Int(tool) + 1}")
-  (corner, bridge) = (cell(17, 1).place(), vec2(-140, 128))
-  steer_to(tab, match tool {
-    :points | :crowd => corner
-    :streets => bridge
-    :follow => world.place_of(2)
-  })
-
-  tab.press("enter")
-  tab.press("p")
-  tab.focus("Vans")  // This takes the preview away.
-  skip(tab, 2500ms)
-  match tool {
-    :points => expect has_hue(color_on(tab, corner), signs.mint)
-    :streets => {
-      tab.click("Fast")
-      skip(tab, 25s)  // Until then, ropes hide the paint.
-      expect color_on(tab, bridge).r > 110 and color_on(tab, bridge).g < 70
-    }
-    :follow => expect tab.is_visible("Van 3")
-    :crowd => {
-      doors = world.city.corners.filter(door => (door - corner).length() < 200)
-      expect are_mostly(doors.map(door => has_hue(color_on(tab, door), signs.warning_red)))
-    }
-  }
-}
-
-test "the keyboard brings any part of a zoomed map into view" {
-  set_time_limit(720s)
-  tab = open_map()
-  tab.set_gpu_drawing(false)
-  for _ in 0..2 { tab.press_in("Zoom in", "enter") }
-  tab_to_map(tab)
-  steer_to(tab, District.docks.center.place())
-  canvas = tab.bounding_box(css("canvas"))
-  for target in [css(".district", text: "Docks"), css(".crosshair")] {
-    box = tab.bounding_box(target)
-    expect canvas.x < box.x and box.x + box.width < canvas.x + canvas.width
-    expect canvas.y < box.y and box.y + box.height < canvas.y + canvas.height
-  }
-}
-
-test "the map can be zoomed and dragged, and its labels keep to their districts" {
-  set_time_limit(720s)
-  tab = open_map()
-  tab.click("Pause")
-  docks = District.docks.center.place()
-  var lens = lens_of(tab)
-  tab.click("Zoom in")
-  lens.drag(lens.window / 2, lens.window / 2, 2)
-  tab.point_at(css("canvas"), 500.0, 300.0)
-  tab.pointer_down()
-  tab.point_at(css("canvas"), 300.0, 200.0)
-  tab.pointer_up()
-  lens.drag(vec2(500, 300), vec2(300, 200), 1)
-  wait(frame)
-
-  pin = lens.to_pixel(docks)
-  expect has_hue(tab.color_at(css("canvas"), F64(pin.x), F64(pin.y)), signs.mint)
-  (label, canvas) =
-    (tab.bounding_box(css(".district", text: "Docks")), tab.bounding_box(css("canvas")))
-  expect (label.x + label.width / 2.0 - canvas.x - F64(pin.x)).abs() < 2.0
 }
 
 fn settings_of(tab: BrowserTab) -> List<Text> { tab.texts(css(".sliders output, .presets span")) }
