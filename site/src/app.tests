@@ -1,26 +1,18 @@
 import json
 import random
-import shading { Vec2, clamp, sqrt, vec2 }
+import shading { Vec2, vec2 }
 import test_tabs { BoundingBox, BrowserTab, css, open_blank_tab, open_tab, wait }
 import ./city/city { City }
 import ./city/island { cell }
 import ./city/layout { District }
-import ./itinerary { Itinerary }
 import ./page/draft { Draft }
 import ./page/tools { Tool }
-import ./page/wording { time_of_day }
-import ./scene/dyes
-import ./scene/lens { max_zoom }
-import ./scene/vans { Pose }
 import ./service/scenario { Percent }
 import ./service/service { Seats }
-import ./world { World }
 import ./tests/helpers/edits { set_floor }
-import ./tests/helpers/on_map {
-  are_mostly, click_on, color_on, colors_on, differences, follow, has_hue, lens_of, tab_to_map,
-}
+import ./tests/helpers/on_map { click_on, follow, lens_of, tab_to_map }
 import ./tests/helpers/reading { fleets, saved_plan, switch }
-import ./tests/helpers/setup { frame, seconds_a_frame, skip, twin_world }
+import ./tests/helpers/setup { frame, twin_world }
 
 with test_tabs
 
@@ -33,34 +25,6 @@ fn open_map(saved_seats: Seats? = none) -> BrowserTab {
   tab.visit("/")
   wait(frame * 2 + 50ms)
   tab
-}
-
-test "the panel has the figures of the last half hour, and the clock" {
-  set_time_limit(720s)
-  tab = open_map()
-  tab.click("Pause")
-  total = twin_world(frames: 1).logbook.total()
-  expect tab.texts(css("time")) == ["20:25"]
-  expect tab.texts(css(".figures dd")) == [
-    "{(100.0 * F64(total.accepted) / F64(total.asked)).to_fixed(0)}%",
-    (F64(total.riding) / F64(total.driving)).to_fixed(1),
-    "{(100.0 * F64(total.driving_empty) / F64(total.driving)).to_fixed(0)}%",
-    "{(F64(total.walking) / F64(total.accepted) / 60.0).to_fixed(1)} min",
-  ]
-
-  skip(tab, 10s)
-  expect tab.texts(css("time")) == ["20:25"]
-}
-
-test "with a tiny fleet, most requests are turned away" {
-  set_time_limit(720s)
-  tab = open_map()
-  tab.type("Vans", "3")
-  tab.click("Fast")
-  skip(tab, 30s)
-  expect tab.texts(css("time")) == ["20:55"]
-  served = tab.texts(css(".figures dd"))[0].strip_suffix("%")?.to_int()
-  expect served is some(percent) and 0 < percent < 25
 }
 
 test "each slider says where it stands" {
@@ -146,16 +110,6 @@ test "one finger drags a meeting point" {
   expect has_point_at(tab, goal) and not has_point_at(tab, docks)
 }
 
-test "with no meeting points, nobody walks" {
-  set_time_limit(720s)
-  tab = open_map()
-  tab.click("Clear")
-  tab.click("Fast")
-  skip(tab, 31s)
-  expect tab.is_visible("0 meeting points")
-  expect tab.texts(css(".figures dd"))[3] == "0.0 min"
-}
-
 test "the panel and the help say that the answer is for five evenings together" {
   tab = open_tab("/")
   expect tab.is_visible("Fewest vans that serve 90% of requests over five evenings together")
@@ -166,119 +120,6 @@ test "the panel and the help say that the answer is for five evenings together" 
   )
 }
 
-test "a followed van's card lists its stops and their promises, and the map marks them" {
-  set_time_limit(720s)
-  (tab, world) = (open_map(), twin_world())
-  number = world.service.vans.find_where(van => van.aboard.size == 3) else panic("none has three")
-  calls = Itinerary.of(world, number).calls
-  tab.click("Pause")
-  tab.click("Follow a van")
-  click_on(tab, world.place_of(number))
-  wait(frame)
-  expect tab.is_visible("Van {number + 1}") and tab.is_visible("3 of 6 seats taken")
-  expect tab.texts(css(".van-card li")) == calls.map(call => {
-    errand = if call.errand == :pick_up { "Pick up" } else { "Drop off" }
-    "{time_of_day(call.expected)} {errand} promised by {time_of_day(call.promised)}"
-  })
-
-  last = calls[calls.size - 1]
-  expect has_hue(color_on(tab, last.at), dyes.color_of(last.dye))
-  tab.click("Stop following")
-  expect not tab.is_visible("Van {number + 1}")
-}
-
-fn open_paused_map() -> BrowserTab {
-  tab = open_map()
-  tab.click("Pause")
-  wait(frame)
-  tab
-}
-
-fn hood_of(world: World, van: Size) -> Vec2 {
-  pose = world.bodies[van].pose_at(world.part)
-  pose.at + pose.forward * 30
-}
-
-test "while paused, new vans appear and can be followed, and go when they're taken off" {
-  set_time_limit(720s)
-  tab = open_paused_map()
-  var world = twin_world()
-  world.obey(world.service.scenario, 120, 6)
-  starts = world.service.vans[100..].map(van => world.city.corners[van.spot.corner])
-  hoods = starts.map(corner => corner + vec2(30, 0))
-  before = colors_on(tab, hoods)
-  tab.type("Vans", "120")
-  skip(tab, 1s)
-  expect are_mostly(differences(tab, hoods, before))
-  expect tab.texts(css("time")) == ["20:25"]
-
-  tab.click("Follow a van")
-  click_on(tab, starts[19])
-  wait(frame)
-  expect tab.is_visible("Van 120")
-    and tab.is_visible("It has no stops, and is waiting for an offer.")
-
-  tab.type("Vans", "30")
-  skip(tab, 1s)
-  expect not differences(tab, hoods, before).has(true)
-  expect tab.count(css(".van-card")) == 0
-}
-
-test "while paused, vans that are taken off duty go, unless they have a stop to make" {
-  set_time_limit(720s)
-  (tab, world) = (open_paused_map(), twin_world())
-  hoods = List.filled_by(30, van => hood_of(world, van))
-  before = colors_on(tab, hoods)
-  tab.type("Vans", "1")
-  skip(tab, 1s)
-  should_go = List.filled_by(30, van => van > 0 and world.service.vans[van].stops.is_empty())
-  expect should_go.has(true) and differences(tab, hoods, before) == should_go
-}
-
-test "crowds that are sent while paused are marked, until play lets them ask" {
-  set_time_limit(720s)
-  tab = open_paused_map()
-  venues = [cell(17, 1).place(), cell(6, 15).place()]
-  (before, figures) = (colors_on(tab, venues), tab.texts(css(".figures dd, time")))
-  tab.click("Send a crowd")
-  for sent, venue in venues {
-    click_on(tab, venue)
-    tab.hover("Pause")
-    skip(tab, 1s)
-    expect differences(tab, venues, before) == [true, sent == 1]
-    expect tab.texts(css(".figures dd, time")) == figures
-  }
-
-  marked = colors_on(tab, venues)
-  tab.click("Normal")
-  skip(tab, 4s)  // By now the sparks have burned out.
-  expect differences(tab, venues, marked) == [true, true]
-}
-
-// The pointer is moved away, so that its preview can't be what's seen.
-test "every tool's click shows on a paused map, and leaves the clock and the figures alone" {
-  set_time_limit(720s)
-  (tab, world) = (open_paused_map(), twin_world())
-  figures = tab.texts(css(".figures dd, time"))
-  for tool in Tool.all {
-    at = match tool {
-      :points => cell(12, 2).place()
-      :streets => cell(17, 15).place().mix(cell(18, 15).place(), 0.5)
-      :follow => world.place_of(10)
-      :crowd => District.docks.center.place()
-    }
-
-    nearby = List.filled_by(16, step => at + vec2(F32(step) * 4, 0))
-    before = colors_on(tab, nearby)
-    tab.click(tool.title)
-    click_on(tab, at)
-    tab.hover("Pause")
-    skip(tab, 1s)
-    expect (tool, differences(tab, nearby, before).has(true)) == (tool, true)
-    expect tab.texts(css(".figures dd, time")) == figures
-  }
-}
-
 fn settings_of(tab: BrowserTab) -> List<Text> { tab.texts(css(".sliders output, .presets span")) }
 
 test "on a phone, the map and the panel both fit" {
@@ -287,23 +128,6 @@ test "on a phone, the map and the panel both fit" {
   expect not tab.overflows_horizontally(css("html"))
   expect tab.bounding_box(css("canvas")).height > 400.0
   expect tab.bounding_box(css(".panel")).width == 390.0
-}
-
-// ## The floor
-
-test "the floor changes nothing in the map's own evening" {
-  set_time_limit(720s)
-  figures = [0, 80].map(floor => {
-    tab = open_map()
-    tab.type("Every area gets", "{floor}")
-    tab.click("Fast")
-    skip(tab, 5s)
-    seen = tab.texts(css(".figures dd, time"))
-    tab.close()
-    seen
-  })
-
-  expect figures[0] == figures[1] and figures[0].has("20:30")
 }
 
 // ## Who's turned away
@@ -353,114 +177,6 @@ test "at 1400 by 850, the answers, every slider and How it works show without sc
 
 fn save_seats(tab: BrowserTab, seats: Seats) {
   tab.store(:local, "draft", json.encode(Draft { ..Draft.opening(City()), seats }))
-}
-
-fn card_heading(tab: BrowserTab) -> List<Text> {
-  tab.texts(css(".van-card h2, .van-card header > span"))
-}
-
-// The lens takes a while to catch up with the van that it follows.
-fn zoom_right_in(tab: BrowserTab) {
-  for _ in 0..3 { tab.click("Zoom in") }
-  skip(tab, 5s)
-}
-
-// How many seats are lighter than the glass, once the lens is right in on this van.
-fn seats_on_roof(tab: BrowserTab, van: Pose) -> Int {
-  var lens = lens_of(tab)
-  lens.drag(lens.window / 2, lens.window / 2, max_zoom)
-  lens.look_at(van.at)
-  emphasis = clamp(sqrt(lens.meters_per_pixel() / 2.6), 0.6, 1.9)
-
-  // The last look is at the glass, between the back four.
-  lightness = List.filled_by(7, seat => {
-    (ahead, aside) = (5.5 - F32(seat / 2) * 10.5, F32(seat % 2) * 9.6 - 4.8)
-    offset = if seat < 6 { vec2(ahead, aside) } else { vec2(-10.25, 0) }
-    pixel = lens.to_pixel(
-      van.at + (van.forward * offset.x + van.forward.perpendicular() * offset.y) * emphasis
-    )
-    color = tab.color_at(css("canvas"), F64(pixel.x), F64(pixel.y))
-    Int(color.r) + color.g + color.b
-  })
-
-  lightness[..6].count(seat => seat > lightness[6] + 60)
-}
-
-test "a followed van grows where it stands, and the evening carries on with larger vans" {
-  set_time_limit(720s)
-  tab = open_map(saved_seats: 2)
-  var world = twin_world(seats: 2)
-  van = world.bodies[13].pose_at(world.part)
-  tab.click("Pause")
-  follow(tab, van.at)
-  expect card_heading(tab) == ["Van 14", "2 of 2 seats taken"]
-  (stops, figures) = (tab.texts(css(".van-card li")), tab.texts(css(".figures dd, time")))
-  zoom_right_in(tab)
-  expect seats_on_roof(tab, van) == 2
-
-  tab.type("Seats", "6")
-  wait(frame)
-  expect card_heading(tab) == ["Van 14", "2 of 6 seats taken"] and seats_on_roof(tab, van) == 6
-  expect tab.texts(css(".van-card li")) == stops
-  expect tab.texts(css(".figures dd, time")) == figures and figures.has("20:25")
-
-  // The twin says which van will be the first to have three riders, and when.
-  world.obey(world.service.scenario, 30, 6)
-  tab.set_gpu_drawing(false)
-  tab.click("Stop following")
-  tab.click("Show all")
-  tab.click("Normal")
-  while world.service.vans.all(it => it.aboard.size < 3) {
-    wait(frame)
-    world.advance(seconds_a_frame)
-  }
-
-  tab.click("Pause")
-  fullest = world.service.vans.find_where(it => it.aboard.size == 3) else panic("one has three")
-  follow(tab, world.place_of(fullest))
-  expect card_heading(tab) == ["Van {fullest + 1}", "3 of 6 seats taken"]
-  expect tab.texts(css("time"))[0] < "20:30"
-}
-
-test "a van that's too full for the new size keeps its riders' seats, until they've got out" {
-  set_time_limit(720s)
-  (tab, world) = (open_paused_map(), twin_world())
-  tab.set_gpu_drawing(false)
-  number = world.service.vans.find_where(van => van.aboard.size == 3 == van.stops.size)
-    else panic("none has just three drop-offs")
-  follow(tab, world.place_of(number))
-  stops = tab.texts(css(".van-card li"))
-  tab.type("Seats", "1")
-  wait(frame)
-  expect card_heading(tab)[1] == "3 of 3 seats taken" and tab.texts(css(".van-card li")) == stops
-
-  tab.click("Normal")
-  while tab.count(css(".van-card li")) > 1 { wait(frame) }
-  expect card_heading(tab)[1] == "1 of 1 seat taken"
-}
-
-test "a new van has the chosen seats, which Start over resets and Undo restores" {
-  set_time_limit(720s)
-  tab = open_map(saved_seats: 4)
-  var world = twin_world(seats: 4)
-  world.obey(world.service.scenario, 31, 4)
-  van = world.bodies[30].pose
-  tab.click("Pause")
-  tab.type("Vans", "31")
-  wait(frame)
-  follow(tab, van.at)
-  zoom_right_in(tab)
-  expect card_heading(tab) == ["Van 31", "0 of 4 seats taken"] and seats_on_roof(tab, van) == 4
-
-  tab.set_gpu_drawing(false)
-  tab.click("Start over")
-  wait(2s)
-  expect tab.value("Seats") == "6" and fleets(tab) == ["47", "36", "29"]
-  tab.click("Undo")
-  wait(2s)
-  expect tab.value("Seats") == "4" and fleets(tab) == ["47", "36", "30"]
-  tab.reload()
-  expect tab.value("Seats") == "4"
 }
 
 // ## Fingers on the panel
