@@ -1,63 +1,19 @@
+// Where the panel and the map's controls go, in windows of every size.
 import random
-import test_tabs { BoundingBox, BrowserTab, css, open_blank_tab, open_tab, wait }
-import ./page/tools { Tool }
-import ./tests/helpers/edits { set_floor }
-import ./tests/helpers/on_map { follow, tab_to_map }
-import ./tests/helpers/reading { switch }
-import ./tests/helpers/setup { frame, twin_world }
+import test_tabs { BoundingBox, BrowserTab, css, wait }
+import ../page/tools { Tool }
+import ./helpers/edits { set_floor }
+import ./helpers/on_map { follow, tab_to_map }
+import ./helpers/reading { switch }
+import ./helpers/setup { frame, open_page, twin_world }
 
 with test_tabs
 
-test "each slider says where it stands" {
-  tab = open_tab("/")
-  expect tab.texts(css("output")) == ["30", "6", "50%", "4 min", "450 an hour", "0%"]
-  tab.type("Vans", "12")
-  tab.type("Seats", "3")
-  tab.type("Allowed detour", "80")
-  tab.type("Longest walk", "2")
-  tab.type("Requests", "700")
-  tab.type("Every area gets", "85")
-  expect tab.texts(css("output")) == ["12", "3", "80%", "2 min", "700 an hour", "85%"]
-  expect ["min", "max", "step"].map(name => tab.attribute("Every area gets", name) else "")
-    == ["0", "100", "5"]
-  expect ["min", "max", "step"].map(name => tab.attribute("Seats", name) else "") == ["1", "6", "1"]
-}
-
-test "the panel and the help say that the answer is for five evenings together" {
-  tab = open_tab("/")
-  expect tab.is_visible("Fewest vans that serve 90% of requests over five evenings together")
-  tab.click("How it works")
-  help = tab.texts(css("dialog p")).join(" ")
-  expect help.contains(
-    "90% of requests over the five evenings together. A single evening may fall short."
-  )
-}
-
-test "on a phone, the map and the panel both fit" {
-  tab = open_tab("/")
-  tab.resize(390, 800)
-  expect not tab.overflows_horizontally(css("html"))
-  expect tab.bounding_box(css("canvas")).height > 400.0
-  expect tab.bounding_box(css(".panel")).width == 390.0
-}
-
-// ## Who's turned away
-
-test "the help explains the seats, the areas, the floor, the figures and the marks" {
-  tab = open_tab("/")
-  tab.click("How it works")
-  help = tab.texts(css("dialog p")).join(" ")
-  for words in [
-    "“Seats”", "five-minute walk", "Every area gets", "Riders' report", "Who's turned away",
-  ] {
-    expect (words, help.contains(words)) == (words, true)
-  }
-}
+// ## In a large window
 
 test "at 1400 by 850, the opening panel shows whole, down to the map's figures" {
   set_time_limit(720s)
-  tab = open_tab("/")
-  tab.resize(1400, 850)
+  tab = open_page(window: (1400, 850))
   wait(2s)
   (figures, footer) = (tab.bounding_box(css(".figures")), tab.bounding_box(css(".panel footer")))
   expect tab.bounding_box(css(".panel header")).y >= 0.0
@@ -68,8 +24,7 @@ test "at 1400 by 850, the opening panel shows whole, down to the map's figures" 
 // At 100% the heading and the answers are at their longest.
 test "at 1400 by 850, the answers, every slider and How it works show without scrolling" {
   set_time_limit(720s)
-  tab = open_tab("/")
-  tab.resize(1400, 850)
+  tab = open_page(window: (1400, 850))
   for floor in [0, 100] {
     set_floor(tab, floor)
     footer = tab.bounding_box(css(".panel footer"))
@@ -84,18 +39,28 @@ test "at 1400 by 850, the answers, every slider and How it works show without sc
   }
 }
 
-// ## The map's controls in a small window
+test "at 1400 by 850, the map's controls are in their corners, and the tools in the middle" {
+  tab = open_page(window: (1400, 850))
+  [speeds, label, tools, zoom] = tab.bounding_boxes(
+    css(".playback, .turned-away label, .toolbar .glass, .zoomable-buttons")
+  ) else panic("there are four groups")
+  expect (label.x, label.y, speeds.x + speeds.width, speeds.y) == (348.0, 12.0, 1388.0, 12.0)
+  expect ((tools.x + tools.width / 2.0).round(), tools.y + tools.height) == (868.0, 838.0)
+  expect (zoom.x, zoom.y) == (1288.0, 810.0)
+}
 
-fn open_paused_on(has_touch: Bool) -> BrowserTab {
-  tab = open_blank_tab()
-  if has_touch { tab.add_touch_screen() }
-  tab.add_gpu()
-  tab.set_frame_rate(4)
-  tab.set_gpu_drawing(false)
-  tab.visit("/")
-  wait(frame * 2 + 50ms)
-  tab.click("Pause")
-  tab
+// ## On a phone
+
+test "on a phone, the map and the panel both fit" {
+  tab = open_page(window: (390, 800))
+  expect not tab.overflows_horizontally(css("html"))
+  expect tab.bounding_box(css("canvas")).height > 400.0
+  expect tab.bounding_box(css(".panel")).width == 390.0
+}
+
+test "in a window that's too small for both, the panel doesn't give way altogether" {
+  tab = open_page(window: (320, 256))
+  expect tab.bounding_box(css(".panel")).width == 240.0
 }
 
 fn press_on(tab: BrowserTab, control: Str, has_touch: Bool) {
@@ -129,7 +94,8 @@ fn expect_own_presses(tab: BrowserTab, has_touch: Bool) {
 test "on a phone, each of the map's controls takes its own press, with a van's card open or not" {
   set_time_limit(720s)
   has_touch = each(true, false)
-  (tab, van) = (open_paused_on(has_touch), twin_world().place_of(17))
+  tab = open_page(gpu: :not_drawing, is_paused: true, has_touch: has_touch)
+  van = twin_world().place_of(17)
   for (width, height) in [
     (320, 568), (360, 640), (375, 667), (390, 664), (568, 320), (640, 360), (667, 375),
   ] {
@@ -145,6 +111,8 @@ test "on a phone, each of the map's controls takes its own press, with a van's c
     press_on(tab, switch, has_touch)
   }
 }
+
+// ## In any window
 
 fn is_inside(box: BoundingBox, outer: BoundingBox) -> Bool {
   outer.x <= box.x
@@ -186,7 +154,8 @@ fn expect_nothing_covered(tab: BrowserTab, size: (Int, Int), has_card: Bool) {
 
 // The longest hint, the keyboard's hint and two Undos all show too.
 fn expect_room_at_every_size(has_touch: Bool, has_card: Bool) {
-  tab = open_paused_on(has_touch)
+  // In a smaller window, the notices would hide the van that's to be followed.
+  tab = open_page(gpu: :not_drawing, is_paused: true, has_touch: has_touch, window: (1280, 800))
   for sweep in ["Clear", "Start over"] { tab.click(sweep) }
   if has_card { follow(tab, twin_world().place_of(17)) }
   tab.click("Close streets")
@@ -208,21 +177,4 @@ test "on a touch screen of any size, nothing that lies over the map covers anyth
 test "in a window of any size, nothing that lies over the map covers anything else" {
   set_time_limit(720s)
   expect_room_at_every_size(false, each(true, false))
-}
-
-test "in a window that's too small for both, the panel doesn't give way altogether" {
-  tab = open_tab("/")
-  tab.resize(320, 256)
-  expect tab.bounding_box(css(".panel")).width == 240.0
-}
-
-test "at 1400 by 850, the map's controls are in their corners, and the tools in the middle" {
-  tab = open_tab("/")
-  tab.resize(1400, 850)
-  [speeds, label, tools, zoom] = tab.bounding_boxes(
-    css(".playback, .turned-away label, .toolbar .glass, .zoomable-buttons")
-  ) else panic("there are four groups")
-  expect (label.x, label.y, speeds.x + speeds.width, speeds.y) == (348.0, 12.0, 1388.0, 12.0)
-  expect ((tools.x + tools.width / 2.0).round(), tools.y + tools.height) == (868.0, 838.0)
-  expect (zoom.x, zoom.y) == (1288.0, 810.0)
 }
