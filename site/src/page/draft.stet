@@ -9,6 +9,8 @@ import ../service/service { FleetSize, Seats }
 
 pub type RequestsPerHour = Int where 50 <= it <= 900
 
+// `floor_percent` and `seats` came later than the rest. Their defaults are what let a plan that was
+// saved without them open, so they can't change, and any new field needs one too.
 pub data Draft {
   points: List<Corner>,
   closed: List<Size>,
@@ -60,28 +62,34 @@ pub fn with_closures(all_open: Scenario, closed: List<Size>) -> Scenario {
   scenario
 }
 
-// The order in which points were placed, or streets were closed, is no part of a plan.
+// ## Comparing plans
+
+// Each slider is one part of a plan. The meeting points are arranged together, so they're one, as
+// are the closures.
+pub type Part = points | closures | fleet_size | seats | detour | longest_walk | requests | floor
+
+// The order in which points were placed, or streets were closed, makes no difference.
+pub fn Draft.differs_in(self, part: Part, other: Draft) -> Bool {
+  match part {
+    :points => not have_same_items(@points, other.points)
+    :closures => not have_same_items(@closed, other.closed)
+    :fleet_size => @fleet_size != other.fleet_size
+    :seats => @seats != other.seats
+    :detour => @detour_percent != other.detour_percent
+    :longest_walk => @walk_minutes != other.walk_minutes
+    :requests => @requests_per_hour != other.requests_per_hour
+    :floor => @floor_percent != other.floor_percent
+  }
+}
+
 pub fn Draft.is_same_as(self, other: Draft) -> Bool {
+  // A field that no part covers would break this.
   claim result
     == (Draft { ..self, points: [], closed: [] } == Draft { ..other, points: [], closed: [] }
       and (every point: Corner { @points.has(point) == other.points.has(point) })
       and every street: Size { @closed.has(street) == other.closed.has(street) })
 
-  not @differences(other).has(true)
-}
-
-// Whether each part of the plan differs.
-pub fn Draft.differences(self, other: Draft) -> List<Bool> {
-  [
-    not have_same_items(@points, other.points),
-    not have_same_items(@closed, other.closed),
-    @fleet_size != other.fleet_size,
-    @walk_minutes != other.walk_minutes,
-    @detour_percent != other.detour_percent,
-    @requests_per_hour != other.requests_per_hour,
-    @floor_percent != other.floor_percent,
-    @seats != other.seats,
-  ]
+  not Part.all.any(part => @differs_in(part, other))
 }
 
 fn have_same_items<T: Equal>(these: [T], those: [T]) -> Bool {

@@ -6,12 +6,13 @@ import ../rules/routes { Corner }
 import ../service/scenario { Percent, Scenario, WalkMinutes }
 import ../service/service { FleetSize, Seats }
 import ./draft { Draft, RequestsPerHour, with_closures }
-import ./sweep { Sweep }
+import ./sweep { Extent, Sweep }
 
 pub var city = City()
 var all_open = Scenario(@city)
 
-live saved = storage.slot("draft", Draft.opening(@city), on.outside_change: withdraw_undo())
+// A change in another tab withdraws every Undo, since one could erase that change.
+live saved = storage.slot("draft", Draft.opening(@city), on.outside_change: offer_undo.stop())
 
 // The routes are only found again when the closures change.
 live closed = @saved.value.closed
@@ -53,26 +54,6 @@ pub fn move_point(from: Corner, to: Corner) -> Bool {
   true
 }
 
-pub fn clear_points() { replace_points([], "The meeting points were cleared.") }
-
-// Puts a point at about every third corner of each avenue.
-pub fn line_avenues() {
-  var points = List<Corner>()
-  for street in @city.streets {
-    is_crowded = points.any(point => @scenario.walks.value.seconds(point, street.b) < 230)
-    if street.road == :avenue and not is_crowded { points.push(street.b) }
-  }
-
-  replace_points(points, "The meeting points now line the avenues.")
-}
-
-fn replace_points(points: List<Corner>, notice: Text) {
-  (before, after) = (copy @saved.value, Draft { ..@saved.value, points })
-  if before.is_same_as(after) { return }
-  @saved.change(it => it.points = copy points)
-  offer_undo(Sweep { before, after, is_whole_plan: false }, notice)
-}
-
 // ## Streets
 
 // Returns false, and does nothing, if closing the street would cut part of the city off.
@@ -83,16 +64,39 @@ pub fn toggle_street(street: Size) -> Bool {
   true
 }
 
-// ## The whole plan
+// ## The buttons that sweep work away, and their Undo and Redo
 
 pub fn start_over() {
-  (before, after) = (copy @saved.value, Draft.opening(@city))
-  if before.is_same_as(after) { return }
-  @saved.set(after)
-  offer_undo(Sweep { before, after, is_whole_plan: true }, "The plan is as it first was.")
+  sweep_to(Draft.opening(@city), :whole_plan, "The plan is as it first was.")
 }
 
-// ## Undo and Redo
+pub fn clear_points() {
+  cleared = Draft { ..@saved.value, points: [] }
+  sweep_to(cleared, :meeting_points, "The meeting points were cleared.")
+}
+
+// Puts a point at about every third corner of each avenue.
+pub fn line_avenues() {
+  var points = List<Corner>()
+  for street in @city.streets {
+    is_crowded = points.any(point => @scenario.walks.value.seconds(point, street.b) < 230)
+    if street.road == :avenue and not is_crowded { points.push(street.b) }
+  }
+
+  lined = Draft { ..@saved.value, points }
+  sweep_to(lined, :meeting_points, "The meeting points now line the avenues.")
+}
+
+fn sweep_to(after: Draft, extent: Extent, notice: Text) {
+  before = copy @saved.value
+  if before.is_same_as(after) { return }
+  match extent {
+    :whole_plan => @saved.set(after)
+    :meeting_points => @saved.change(it => it.points = copy after.points)
+  }
+
+  offer_undo(Sweep { extent, before, after }, notice)
+}
 
 // Each press has its own Undo, so a second can't cost the planner what the first swept away.
 action offer_undo(sweep: Sweep, notice: Text) {
@@ -106,9 +110,6 @@ action offer_undo(sweep: Sweep, notice: Text) {
 
   if sweep.would_discard(edited) { offer_redo(edited, sweep.undone(edited)) }
 }
-
-// Otherwise Undo would erase what was done in another tab.
-fn withdraw_undo() { offer_undo.stop() }
 
 // The offer only stands while the plan is as Undo left it, so Redo can't discard anything itself.
 action offer_redo(edited: Draft, undone: Draft) {

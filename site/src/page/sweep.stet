@@ -1,16 +1,19 @@
 // A button that sweeps the planner's work away, and what its Undo does to the plan as it then is.
-import ./draft { Draft }
+import ./draft { Draft, Part }
 
 // Start over sweeps the whole plan. Clear and Line avenues only sweep the meeting points.
-pub data Sweep { before: Draft, after: Draft, is_whole_plan: Bool }
+pub type Extent = whole_plan | meeting_points
+
+pub data Sweep { extent: Extent, before: Draft, after: Draft }
 
 pub fn Sweep.undone(self, now: Draft) -> Draft {
-  if @is_whole_plan { @before } else { Draft { ..now, points: @before.points } }
+  match @extent {
+    :whole_plan => @before
+    :meeting_points => Draft { ..now, points: @before.points }
+  }
 }
 
-// Whether Undo would change a part of the plan that the planner has changed since the sweep. Each
-// slider is one part. The meeting points are arranged together, so they're one, as are the
-// closures.
+// Whether Undo would change a part of the plan that the planner has changed since the sweep.
 pub fn Sweep.would_discard(self, now: Draft) -> Bool {
   // If nothing counts as discarded, no point or closure that was added since the sweep is lost.
   claim result
@@ -24,7 +27,6 @@ pub fn Sweep.would_discard(self, now: Draft) -> Bool {
   // Where the plan would go back to just what the sweep left, any change at all is discarded.
   claim if @undone(now).is_same_as(@after) { result == not now.is_same_as(@after) }
 
-  changed = now.differences(@after)
-  overwritten = now.differences(@undone(now))
-  any part in 0..changed.size { changed[part] and overwritten[part] }
+  undone = @undone(now)
+  Part.all.any(part => now.differs_in(part, @after) and now.differs_in(part, undone))
 }
