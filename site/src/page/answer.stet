@@ -1,19 +1,23 @@
 // The planner's question, and its answer: how few vans would do?
 import worker
+import ../service/question { Question, Scheme }
 import ../service/service { max_fleet }
-import ../service/study { Finding, Progress, Scheme, Study }
+import ../service/study { Finding, Progress, Study }
 import ./planner
 import ./wording
 
 // There's one for each scheme.
 var findings = List.filled<Finding?>(Scheme.all.size, none)
 
-live questions =
-  Scheme.all.map(scheme => scheme.question(planner.scenario, planner.floor, planner.seats))
+fn question_for(scheme: Scheme) -> Question {
+  scheme.question(planner.scenario, planner.floor, planner.seats)
+}
+
+live gists = Scheme.all.map(scheme => question_for(scheme).gist())
 
 // How far the search has got with the plan as it is now.
 pub fn progress(scheme: Scheme) -> Progress {
-  @findings[Int(scheme)]?.progress_on(@questions[Int(scheme)]) else Progress {}
+  @findings[Int(scheme)]?.progress_on(@gists[Int(scheme)]) else Progress {}
 }
 
 // The answer is none until the study is over, and also if no fleet is large enough.
@@ -48,17 +52,16 @@ pub view Answer(children: view()) {
 }
 
 view Estimate(scheme: Scheme) {
-  live question = @questions[Int(scheme)]
+  live gist = @gists[Int(scheme)]
   live bracket = progress(scheme).bracket
 
   task search {
-    restart on @question
+    restart on @gist
 
     // The pause saves starting a worker at each step of a drag.
     @findings[Int(scheme)] = none
     await sleep(300ms)
-    fresh =
-      Study(planner.city, scheme, planner.scenario, floor: planner.floor, seats: planner.seats)
+    fresh = Study(planner.city, question_for(scheme))
     var kept = await start_worker(fresh) else return await search_here(scheme, fresh)
     while not @bracket.is_settled() {
       finding = await kept.run((edit search) => {

@@ -4,8 +4,8 @@ import extra/data_table
 import widgets/dialog
 import ../city/areas { Area }
 import ../service/ledger { Times }
+import ../service/question { Scheme }
 import ../service/report { Report, Share }
-import ../service/study { Scheme }
 import ./answer
 import ./planner
 import ./wording

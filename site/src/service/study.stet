@@ -6,8 +6,9 @@ import ../rules/plan { Stop }
 import ./demand { Demand }
 import ./ledger { Counts, Ledger }
 import ./report { Report, is_sum_of }
-import ./scenario { Percent, Scenario, Terms }
-import ./service { Event, FleetSize, Seats, Service, max_fleet, max_seats }
+import ./question { Gist, Question }
+import ./scenario { Percent }
+import ./service { Event, FleetSize, Service, max_fleet }
 
 part ending
 part finding
@@ -28,39 +29,14 @@ const last_counted_second = warm_up_seconds + 2 * 3600
 const part_seconds = 1500
 const part_van_seconds = 60_000
 
-pub table Scheme | title: Str             | is_shared: Bool | has_walks: Bool {
-  solo           | "Solo taxis"           | false           | false
-  shared         | "Shared, door to door" | true            | false
-  meeting        | "Shared, with a walk"  | true            | true
-}
-
-// The size of this scheme's vans, given the size that the planner has chosen.
-pub fn Scheme.seats(self, chosen: Seats) -> Seats {
-  claim result == if self == :solo { 1 } else { chosen }
-
-  if @is_shared { chosen } else { 1 }
-}
-
-// The part of a scenario that matters to this scheme.
-pub fn Scheme.view_of(self, scenario: Scenario) -> Scenario {
-  claim if @has_walks { identical(result, scenario) } else { result.points.is_empty() }
-  claim identical(result.routes, scenario.routes) and result.closed == scenario.closed
-  claim result.detour_percent == scenario.detour_percent
-  claim result.requests_per_hour == scenario.requests_per_hour
-
-  var seen = copy scenario
-  if not @has_walks { (seen.points, seen.walk_minutes) = ([], 0) }
-  seen
-}
-
 // Every fleet up to `too_few` has failed its trial, and one of `enough` has passed. They start just
 // outside the sizes that can be tried.
 pub data Bracket { too_few: Int = 0, enough: Int = max_fleet + 1 }
 
 pub fn Bracket.is_settled(self) -> Bool { @enough - @too_few <= 1 }
 
-// What every trial in a study has in common. `floor` is the share that each area has to get.
-data Setting { city: City, areas: Areas, seats: Size, scenario: Scenario, floor: Percent }
+// What every trial in a study has in common.
+data Setting { city: City, areas: Areas, question: Question }
 
 // `requests` has the counts of each evening. The fleet on trial is the smallest that hasn't failed,
 // `finished` has the evenings that it has played out, and `replay` is the one under way.
@@ -83,28 +59,12 @@ pub type Study {
   claim @bracket.is_settled() == (@finished.size == seeds.size)
   claim if @replay is some(under_way) { under_way.service.clock < latest_second }
 
-pub fn Study.new(
-  city: City,
-  scheme: Scheme,
-  scenario: Scenario,
-  floor: Percent = 0,
-  seats: Seats = max_seats,
-) -> Study {
-  claim (result.setting.seats, result.setting.floor) == (scheme.seats(seats), floor)
-  claim identical(result.setting.scenario, scheme.view_of(scenario))
-  claim identical(result.setting.areas, Areas(city, scenario.walks.value))
+pub fn Study.new(city: City, question: Question) -> Study {
+  claim identical(result.setting.question, question)
+  claim identical(result.setting.areas, Areas(city, question.scenario.walks.value))
   claim terminates
 
-  areas = Areas(city, scenario.walks.value)
-  Study {
-    setting: Setting {
-      city,
-      areas,
-      seats: scheme.seats(seats),
-      scenario: scheme.view_of(scenario),
-      floor,
-    },
-  }
+  Study { setting: Setting { city, areas: Areas(city, question.scenario.walks.value), question } }
 }
 
 // Tries the next size of fleet, and returns what's known so far. No size can be skipped, since an
@@ -157,7 +117,7 @@ fn Study.report(self) -> Report? {
   // The planner is never offered a fleet whose own figures show an area that's left out.
   claim if result is some(report) and @bracket.enough <= max_fleet {
     report.whole_city().percent() >= 90
-      and every area: Area { report.share(area).percent() >= @setting.floor }
+      and every area: Area { report.share(area).percent() >= @setting.question.floor }
   }
 
   if not @bracket.is_settled() { return none }
@@ -181,7 +141,7 @@ fn Study.continue_trial(edit self) {
   // Without this step, the proofs below take a long search.
   prove is_replay_of(size, @setting, seeds[evening], replay)
   refusals = @finished.map(earlier => earlier.ledger.refused) + [replay.ledger.refused]
-  is_lost = are_too_many(refusals, @requests, @setting.floor)
+  is_lost = are_too_many(refusals, @requests, @setting.question.floor)
   if is_lost {
     proof cannot_recover(size, @setting, @finished, replay, @requests)
   }
@@ -217,7 +177,7 @@ fn count_requests(setting: Setting, seed: Int) -> Counts {
 
   var demand = Demand(setting.city, seed), counts = Counts()
   for second in 1..=last_counted_second {
-    request = demand.next(setting.scenario.requests_per_hour) else continue
+    request = demand.next(setting.question.scenario.requests_per_hour) else continue
     if second > warm_up_seconds { counts.add(setting.areas.at(request.from)) }
   }
 
@@ -233,11 +193,10 @@ type Replay { service: Service, ledger: Ledger = Ledger() }
   }
 
 fn Replay.new(size: FleetSize, setting: Setting, seed: Int) -> Replay {
-  claim (result.service.fleet_size, result.service.seats) == (size, setting.seats)
+  claim (result.service.fleet_size, result.service.seats) == (size, setting.question.seats)
 
-  Replay {
-    service: Service(setting.city, setting.scenario, size, seats: setting.seats, seed: seed),
-  }
+  asked = setting.question
+  Replay { service: Service(setting.city, asked.scenario, size, seats: asked.seats, seed: seed) }
 }
 
 // An evening goes on, with requests that aren't counted, until its last counted rider is home.

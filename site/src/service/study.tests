@@ -6,7 +6,9 @@ import ./fixtures { opening_scenario, without_requests }
 import ./ledger { Times }
 import ./meddling { AnyCorner, AnyStreet }
 import ./plain_count { Outcome, accepted, outcomes_of, passes, shares_of }
-import ./scenario { WalkMinutes }
+import ./question { Scheme }
+import ./scenario { Scenario, WalkMinutes }
+import ./service { Seats }
 
 fn settled(
   city: City,
@@ -15,7 +17,7 @@ fn settled(
   floor: Percent,
   seats: Seats = 6,
 ) -> Study {
-  var study = Study(city, scheme, scenario, floor: floor, seats: seats)
+  var study = Study(city, scheme.question(scenario, floor, seats))
   for _ in 0..max_fleet { _ = study.narrow() }
   expect study.bracket.is_settled()
   study
@@ -68,7 +70,7 @@ test "the opening plan's fleets accept over 90% of the 4,466 requests, and one v
   set_time_limit(120s)
   city = City()
   (scenario, no_points) = (opening_scenario(city), Scenario(city))
-  var study = Study(city, :meeting, scenario)
+  var study = Study(city, Scheme.meeting.question(scenario, 0, 6))
   _ = study.narrow()
   expect study.requests.map(counts => counts.total()) == [902, 901, 874, 905, 884]
   expect [47, 46].map(size => accepted(outcomes_of(city, no_points, size, 1))) == [4076, 4006]
@@ -93,7 +95,7 @@ test "no step of a search holds the page up for even half an evening's replay" {
   set_time_limit(120s)
   city = City()
   (floor, answer) = each((0, 29), (100, 108))
-  var study = Study(city, :meeting, opening_scenario(city), floor: floor)
+  var study = Study(city, Scheme.meeting.question(opening_scenario(city), floor, 6))
   while not study.bracket.is_settled() {
     study = tasks.isolated(limits: tasks.Limits { cpu: :total(27ms) }, () => {
       var next = copy study
@@ -114,7 +116,7 @@ test "a trial that may stop early has the verdict of one that runs to the end" {
   for rate in 1..=30 {
     scenario.requests_per_hour = rate * 2
     for size in 1..=12 {
-      var study = Study(city, :shared, scenario)
+      var study = Study(city, Scheme.shared.question(scenario, 0, 6))
       study.bracket.too_few = size - 1
       expect (study.narrow().enough == size)
         == passes(outcomes_of(city, scenario, size, 6), scenario.walks.value, 0)
@@ -129,18 +131,6 @@ test "with no requests one van is enough, and with too many no fleet is" {
   expect answer_for(city, :solo, scenario) == 1
   scenario.requests_per_hour = 2400
   expect answer_for(city, :solo, scenario) == max_fleet + 1
-}
-
-test "only the scheme with a walk depends on the meeting points, and all depend on the streets" {
-  city = City()
-  (plain, with_points) = (Scenario(city), opening_scenario(city))
-  var with_closure = copy plain
-  expect with_closure.toggle_street(100)
-  for scheme in Scheme.all {
-    terms = scheme.view_of(plain).terms()
-    expect (scheme.view_of(with_points).terms() != terms) == (scheme == :meeting)
-    expect scheme.view_of(with_closure).terms() != terms
-  }
 }
 
 // ## The floor
@@ -159,7 +149,7 @@ test "from door to door, 45 vans give Downtown 90%, although 46 to 49 don't" {
   city = City()
   scenario = Scenario(city)
   for size in 45..=49 {
-    var study = Study(city, :shared, scenario, floor: 90)
+    var study = Study(city, Scheme.shared.question(scenario, 90, 6))
     study.bracket.too_few = size - 1
     expect (study.narrow().enough == size) == (size == 45)
   }
@@ -231,7 +221,7 @@ test "if no fleet is enough, the report has all five evenings of 120 vans, and n
   city = City()
   var scenario = Scenario(city)
   scenario.requests_per_hour = 900
-  var study = Study(city, :solo, scenario, floor: 100)
+  var study = Study(city, Scheme.solo.question(scenario, 100, 6))
   while not study.bracket.is_settled() {
     expect study.report() is none
     _ = study.step()
@@ -301,7 +291,7 @@ test "a finding only answers its own question" {
   var scenario = opening_scenario(city)
   scenario.requests_per_hour = 10
   finding = settled(city, :meeting, scenario, 50).finding()
-  expect finding.progress_on(Scheme.meeting.question(scenario, 50, 6)).report is not none
+  expect finding.progress_on(Scheme.meeting.question(scenario, 50, 6).gist()).report is not none
 
   var moved = copy scenario
   moved.points[0] = 139
@@ -311,7 +301,7 @@ test "a finding only answers its own question" {
     Scheme.meeting.question(moved, 50, 6),
     Scheme.shared.question(scenario, 50, 6),
   ] {
-    expect finding.progress_on(other) == Progress {}
+    expect finding.progress_on(other.gist()) == Progress {}
   }
 }
 
@@ -341,12 +331,4 @@ test "with a walk, 30 four-seat vans accept 4,028 requests, where 29 would accep
   expect [30, 29].map(size => accepted(outcomes_of(city, scenario, size, 4))) == [4028, 3934]
   report = settled(city, :meeting, scenario, 0, seats: 4).report() else panic("the search is over")
   expect_plain_figures(report, outcomes_of(city, scenario, 30, 4), scenario.walks.value)
-}
-
-test "the seats are no part of the solo taxis' question" {
-  scenario = Scenario(City())
-  for scheme in Scheme.all {
-    is_same = scheme.question(scenario, 0, 2) == scheme.question(scenario, 0, 6)
-    expect is_same == (scheme == :solo)
-  }
 }

@@ -8,7 +8,7 @@ spec fn is_enough(size: FleetSize, setting: Setting) -> Bool {
   (asked - refused) * 100 >= asked * 90
     and (every area: Area {
       accepted = asked_in(area, setting) - refused_in(area, size, setting)
-      accepted * 100 >= asked_in(area, setting) * setting.floor
+      accepted * 100 >= asked_in(area, setting) * setting.question.floor
     })
     and every seed in [7, 8, 9, 10, 11] { counted(size, setting, seed) is not none }
 }
@@ -75,7 +75,11 @@ spec fn are_counts_of(setting: Setting, requests: [Counts]) -> Bool {
 proof fn has_passed(size: FleetSize, setting: Setting, finished: [Replay], requests: [Counts]) {
   require are_counts_of(setting, requests)
   require finished.size == seeds.size and is_trial_of(size, setting, finished, none)
-  require not is_beyond_saving(finished.map(it => it.ledger.refused), requests, setting.floor)
+  require not is_beyond_saving(
+    finished.map(it => it.ledger.refused),
+    requests,
+    setting.question.floor,
+  )
   claim is_enough(size, setting)
 
   prove every evening, played in finished {
@@ -106,7 +110,7 @@ proof fn cannot_recover(
   require is_beyond_saving(
     finished.map(it => it.ledger.refused) + [replay.ledger.refused],
     requests,
-    setting.floor,
+    setting.question.floor,
   )
   claim not is_enough(size, setting)
 

@@ -9,8 +9,9 @@ import ../rules/routes { Corner }
 import ../scene/signs
 import ../scene/survey
 import ../service/fixtures { opening_scenario }
+import ../service/question { Scheme }
 import ../service/scenario { Percent }
-import ../service/study { Scheme, Study }
+import ../service/study { Study }
 import ./helpers/on_map { are_mostly, click_on, color_on, colors_on, differences, has_hue }
 import ./helpers/reading { key_to_marks, switch }
 import ./helpers/setup { frame, open_page, skip, twin_world }
@@ -19,10 +20,10 @@ with test_tabs
 
 // The doors where the opening plan's third answer refuses someone, from a study outside the page.
 fn refused_doors(city: City, floor: Percent) -> List<Corner> {
-  scenario = opening_scenario(city)
-  var study = Study(city, :meeting, scenario, floor: floor)
+  question = Scheme.meeting.question(opening_scenario(city), floor, 6)
+  var study = Study(city, question)
   while not study.narrow().is_settled() {}
-  progress = study.finding().progress_on(Scheme.meeting.question(scenario, floor, 6))
+  progress = study.finding().progress_on(question.gist())
   progress.report?.refused_doors else panic("the search is over")
 }
 
