@@ -1,16 +1,10 @@
-// Why every search ends. An evening runs until its counted riders are home, and each of them has a
+// Why every replay ends. An evening runs until its counted riders are home, and each of them has a
 // promise that a van has to keep. None of this is ever run.
-part of study
+part of replay
 
 // No counted rider is promised a later arrival, on any map. No walk or direct ride takes over a
 // day, and a detour at most doubles the ride. Nothing is cut off at this time.
-const latest_second = last_counted_second + 4 * 86_400
-
-// At most how many seconds are still to be replayed, plus the evenings that have yet to be counted.
-spec fn Study.work_left(self) -> Int {
-  evenings = (max_fleet - @bracket.too_few) * seeds.size - @finished.size
-  evenings * latest_second - (@replay?.service.clock else 0) + (seeds.size - @requests.size)
-}
+pub const latest_second = last_counted_second + 4 * 86_400
 
 spec fn is_drop_off(stop: Stop, rider: Int) -> Bool {
   stop.rider == rider and stop.errand == :drop_off
