@@ -123,37 +123,69 @@ fn Study.report(self) -> Report? {
   pooled
 }
 
-// Most trials are of fleets that are far too small, so each stops as soon as it's lost. The largest
-// fleet's always runs to the end, since its figures are wanted even if it fails.
+// ## One fleet's trial
+
+// A trial is lost as soon as its fleet has refused too many, but only won when it's over.
+type Standing = undecided | lost | won
+
+fn Study.size_on_trial(self) -> FleetSize {
+  proved require not @bracket.is_settled()
+
+  @bracket.too_few + 1
+}
+
 fn Study.continue_trial(edit self) {
   proved require @requests.size == seeds.size and not @bracket.is_settled()
 
-  size: FleetSize = @bracket.too_few + 1
-  evening = @finished.size
-  replay = (@replay.take() else Replay(size, @setting, seeds[evening])).continued(@setting.areas)
+  replay = @play_on()
+  standing = @judge(replay)
+  @record(replay, standing)
+}
 
-  // Without this step, the proofs below take a long search.
-  prove is_replay_of(size, @setting, seeds[evening], replay)
-  refusals = @finished.map(earlier => earlier.ledger.refused) + [replay.ledger.refused]
-  is_lost = are_too_many(refusals, @requests, @setting.question.floor)
-  if is_lost {
-    proof cannot_recover(size, @setting, @finished, replay, @requests)
+// Takes the evening that's under way, or else begins the next, and plays a part of it.
+fn Study.play_on(edit self) -> Replay {
+  proved require @requests.size == seeds.size and not @bracket.is_settled()
+  claim identical(self, Study { ..old self, replay: none })
+  claim @is_playing(result) and result.service.clock > (old @replay?.service.clock else 0)
+
+  (size, evening) = (@size_on_trial(), @finished.size)
+  replay = (@replay.take() else Replay(size, @setting, seeds[evening])).continued(@setting.areas)
+  if replay.is_over() and replay.ledger.asked != @requests[evening] {
+    panic("every fleet gets the same requests")
   }
 
-  if is_lost and size < max_fleet {
+  replay
+}
+
+fn Study.judge(self, replay: Replay) -> Standing {
+  proved require @is_playing(replay)
+  claim @stands(result, replay)
+
+  refusals = @finished.map(earlier => earlier.ledger.refused) + [replay.ledger.refused]
+  if are_too_many(refusals, @requests, @setting.question.floor) {
+    proof cannot_recover(@size_on_trial(), @setting, @finished, replay, @requests)
+    return :lost
+  }
+
+  if not replay.is_over() or @finished.size + 1 < seeds.size { return :undecided }
+  proof has_passed(@size_on_trial(), @setting, @finished + [replay], @requests)
+  :won
+}
+
+// Most trials are of fleets that are far too small, so each stops as soon as it's lost. The largest
+// fleet's always runs to the end, since its figures are wanted even if it fails.
+fn Study.record(edit self, take replay: Replay, standing: Standing) {
+  proved require @is_playing(replay) and @stands(standing, replay) and @replay is none
+
+  size = @size_on_trial()
+  if standing == :lost and size < max_fleet {
     (@bracket.too_few, @finished) = (size, [])
   } else if not replay.is_over() {
     @replay = replay
   } else {
-    if replay.ledger.asked != @requests[evening] { panic("every fleet gets the same requests") }
     @finished.push(replay)
     if @finished.size < seeds.size { return }
-    if is_lost {
-      @bracket.too_few = size
-    } else {
-      proof has_passed(size, @setting, @finished, @requests)
-      @bracket.enough = size
-    }
+    if standing == :won { @bracket.enough = size } else { @bracket.too_few = size }
   }
 }
 

@@ -45,6 +45,22 @@ spec fn is_trial_of(
 
 // ## The proof
 
+// This is the evening that the fleet on trial has got to.
+spec fn Study.is_playing(self, replay: Replay) -> Bool {
+  @requests.size == seeds.size
+    and not @bracket.is_settled()
+    and is_trial_of(@size_on_trial(), @setting, @finished, replay)
+    and if replay.is_over() { replay.ledger.asked == @requests[@finished.size] }
+}
+
+spec fn Study.stands(self, standing: Standing, replay: Replay) -> Bool {
+  match standing {
+    :undecided => not replay.is_over() or @finished.size + 1 < seeds.size
+    :lost => not is_enough(@size_on_trial(), @setting)
+    :won => is_enough(@size_on_trial(), @setting)
+  }
+}
+
 spec fn are_counts_of(setting: Setting, requests: [Counts]) -> Bool {
   requests.size == seeds.size
     and every evening, counts in requests { counts == count_requests(setting, seeds[evening]) }
@@ -60,12 +76,7 @@ proof fn has_passed(size: FleetSize, setting: Setting, finished: [Replay], reque
   )
   claim is_enough(size, setting)
 
-  prove every evening, played in finished {
-    counted(size, setting, seeds[evening]) == played.ledger.refused
-  } by {
-    is_on_the_way(size, setting, seeds[evening], played)
-  }
-
+  are_all_counted(size, setting, finished)
   refusals = finished.map(it => it.ledger.refused)
   prove every area: Area { asked_in(area, setting) == sum_in(area, requests) } by {
     are_all_asked(area, setting, requests)
@@ -93,12 +104,7 @@ proof fn cannot_recover(
   claim not is_enough(size, setting)
 
   if any seed in seeds { counted(size, setting, seed) is none } { return }
-  prove every evening, played in finished {
-    counted(size, setting, seeds[evening]) == played.ledger.refused
-  } by {
-    is_on_the_way(size, setting, seeds[evening], played)
-  }
-
+  are_all_counted(size, setting, finished)
   is_on_the_way(size, setting, seeds[finished.size], replay)
   refusals = finished.map(it => it.ledger.refused) + [replay.ledger.refused]
   prove every area: Area { asked_in(area, setting) == sum_in(area, requests) } by {
@@ -123,12 +129,7 @@ proof fn has_same_counts(report: Report, setting: Setting, finished: [Replay]) {
   }
 
   size = report.fleet_size
-  prove every evening, played in finished {
-    counted(size, setting, seeds[evening]) == played.ledger.refused
-  } by {
-    is_on_the_way(size, setting, seeds[evening], played)
-  }
-
+  are_all_counted(size, setting, finished)
   ledgers = finished.map(evening => evening.ledger)
   (requests, refusals) =
     (ledgers.map(ledger => ledger.asked), ledgers.map(ledger => ledger.refused))
@@ -148,6 +149,20 @@ spec fn is_beyond_saving(refusals: [Counts], requests: [Counts], floor: Int) -> 
     or any area: Area {
       sum_in(area, refusals) * 100 > sum_in(area, requests) * (100 - floor)
     }
+}
+
+// A finished evening's ledger has just the refusals that its fleet is judged by.
+proof fn are_all_counted(size: FleetSize, setting: Setting, finished: [Replay]) {
+  require is_trial_of(size, setting, finished, none)
+  claim every evening, played in finished {
+    counted(size, setting, seeds[evening]) == played.ledger.refused
+  }
+
+  prove every evening, played in finished {
+    counted(size, setting, seeds[evening]) == played.ledger.refused
+  } by {
+    is_on_the_way(size, setting, seeds[evening], played)
+  }
 }
 
 proof fn are_all_asked(area: Area, setting: Setting, requests: [Counts]) {
