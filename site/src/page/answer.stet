@@ -1,24 +1,9 @@
-// The planner's question, and its answer: how few vans would do?
-import worker
-import ../service/question { Question, Scheme }
+// The three answers to the planner's question: how few vans would do?
+import ../service/question { Scheme }
 import ../service/service { max_fleet }
-import ../service/study { Finding, Progress, Study }
 import ./planner
+import ./search { progress }
 import ./wording
-
-// There's one for each scheme.
-var findings = List.filled<Finding?>(Scheme.all.size, none)
-
-fn question_for(scheme: Scheme) -> Question {
-  scheme.question(planner.scenario, planner.floor, planner.seats)
-}
-
-live gists = Scheme.all.map(scheme => question_for(scheme).gist())
-
-// How far the search has got with the plan as it is now.
-pub fn progress(scheme: Scheme) -> Progress {
-  @findings[Int(scheme)]?.progress_on(@gists[Int(scheme)]) else Progress {}
-}
 
 // The answer is none until the study is over, and also if no fleet is large enough.
 pub fn fewest(scheme: Scheme) -> Int? {
@@ -52,26 +37,7 @@ pub view Answer(children: view()) {
 }
 
 view Estimate(scheme: Scheme) {
-  live gist = @gists[Int(scheme)]
   live bracket = progress(scheme).bracket
-
-  task search {
-    restart on @gist
-
-    // The pause saves starting a worker at each step of a drag.
-    @findings[Int(scheme)] = none
-    await sleep(300ms)
-    fresh = Study(planner.city, question_for(scheme))
-    var kept = await start_worker(fresh) else return await search_here(scheme, fresh)
-    while not @bracket.is_settled() {
-      finding = await kept.run((edit search) => {
-        _ = search.narrow()
-        search.finding()
-      })
-
-      @findings[Int(scheme)] = finding
-    }
-  }
 
   // The solid bar is known to be too short, and the faint one to be long enough.
   <div class="estimate {scheme.name}">
@@ -89,26 +55,6 @@ view Estimate(scheme: Scheme) {
       }
     </p>
   </div>
-}
-
-// A worker's script has to be fetched, and a stalled network would never say that it had failed.
-fn start_worker(study: Study) -> worker.Kept<Study>? {
-  await race(
-    () => await worker.keep(() => study),
-    () => {
-      await sleep(5s)
-      none
-    },
-  )
-}
-
-// Without a network, there may be no worker. The map then stutters, but the answer comes.
-fn search_here(scheme: Scheme, take study: Study) {
-  while not progress(scheme).bracket.is_settled() {
-    _ = study.step()
-    @findings[Int(scheme)] = study.finding()
-    await sleep(4ms)
-  }
 }
 
 // The bars are drawn to a scale on which the solo taxis fill theirs.

@@ -3,6 +3,7 @@ import storage
 import widgets/toasts
 import ../city/city { City }
 import ../rules/routes { Corner }
+import ../service/question { Question, Scheme }
 import ../service/scenario { Percent, Scenario, WalkMinutes }
 import ../service/service { FleetSize, Seats }
 import ./draft { Draft, RequestsPerHour, with_closures }
@@ -24,6 +25,8 @@ pub live seats = @saved.value.seats
 
 // The floor only judges a fleet, so it's kept out of the scenario that the vans work to.
 pub live floor = @saved.value.floor_percent
+
+pub fn question(scheme: Scheme) -> Question { scheme.question(@scenario, @floor, @seats) }
 
 pub fn set_fleet_size(size: FleetSize) { @saved.change(it => it.fleet_size = size) }
 

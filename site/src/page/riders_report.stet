@@ -8,6 +8,7 @@ import ../service/question { Scheme }
 import ../service/report { Report, Share }
 import ./answer
 import ./planner
+import ./search
 import ./wording
 
 data Line {
@@ -25,13 +26,13 @@ var is_open = false
 
 // An answer's column is blank while it's being searched.
 fn line(title: Str, figure: fn(Report) -> Text) -> Line {
-  cells = Scheme.all.map(scheme => answer.progress(scheme).report.map(it => figure(it)) else "…")
+  cells = Scheme.all.map(scheme => search.progress(scheme).report.map(it => figure(it)) else "…")
   Line { title, solo: cells[0], shared: cells[1], meeting: cells[2] }
 }
 
 // Every fleet gets the same requests, so any report that has come can say how many.
 fn share_line(title: Str, share_in: fn(Report) -> Share) -> Line {
-  shares = Scheme.all.filter_map(scheme => answer.progress(scheme).report.map(it => share_in(it)))
+  shares = Scheme.all.filter_map(scheme => search.progress(scheme).report.map(it => share_in(it)))
   requests = shares.first()?.asked.with_commas() else "…"
   Line { ..line(title, it => wording.share(share_in(it))), requests }
 }
@@ -62,7 +63,7 @@ pub view RidersReport() {
       <p>"A shared van has {wording.seats(planner.seats)}, and a solo taxi has 1."</p>
       <Figures/>
       for scheme in Scheme.all {
-        if answer.fewest(scheme) is none and answer.progress(scheme).report is some(report) {
+        if answer.fewest(scheme) is none and search.progress(scheme).report is some(report) {
           <p class="caveat">
             "{scheme.title}: no fleet passes, so these are the figures of {report.fleet_size} vans."
           </p>

@@ -2,8 +2,8 @@
 import ../city/areas { Areas }
 import ../scene/signs { Signs }
 import ../scene/survey
-import ./answer
 import ./planner
+import ./search
 
 pub const title = "Who's turned away"
 
@@ -11,7 +11,7 @@ var is_on = false
 var areas = Areas(planner.city, planner.scenario.walks.value)
 
 live outlines = if @is_on { survey.outlines(planner.city, @areas) } else { [] }
-live report = answer.progress(:meeting).report
+live report = search.progress(:meeting).report
 
 live diamonds = if @report is some(report) {
   survey.diamonds(planner.city, report.refusals_by_door())
