@@ -3,10 +3,15 @@
 
 html, body { height: 100%; overflow: hidden; background: #08142b; }
 main { display: grid; grid-template-columns: var(--panel-width) 1fr; height: 100dvh; }
-:root { --mint: #5ff0d2; --faint: #98a1c0; --line: #ffffff16; }
 
-/* The map's controls need 20rem, which the panel gives up on a small phone that's held sideways. */
-:root { --panel-width: clamp(15rem, 100vw - 20rem, 21rem); }
+:root {
+  --mint: #5ff0d2;
+  --faint: #98a1c0;
+  --line: #ffffff16;
+
+  /* The map's controls need 20rem, which the panel gives up on a small phone that's held sideways. */
+  --panel-width: clamp(15rem, 100vw - 20rem, 21rem);
+}
 
 /* The panel */
 
@@ -122,13 +127,12 @@ main { display: grid; grid-template-columns: var(--panel-width) 1fr; height: 100
 .legend .mint svg { color: var(--mint); }
 .legend .red svg { color: #ff4d4d; }
 
-.help { width: min(46rem, 92vw); max-width: none; background: #12172b; }
+.help, .report { width: min(46rem, 92vw); max-width: none; background: #12172b; }
 .help .shortcuts { display: block; columns: 15rem; column-gap: 2rem; }
 .panel dialog h2 { margin-bottom: 0.6rem; font-size: 1.2rem; outline: none; }
 .panel .help p { margin: 0 0 0.7rem; color: inherit; }
 .panel dialog button { margin-top: 1rem; }
 
-.report { width: min(46rem, 92vw); max-width: none; background: #12172b; }
 .panel .report p { margin: 0.6rem 0; }
 .panel .report .caveat { color: inherit; }
 .report tr { --row-background: #12172b; height: auto; }

@@ -16,7 +16,7 @@ pub view Panel() {
     </header>
     <Answer><RidersReport/></Answer>
     <Sliders/>
-    <Figures/>
+    <LastHalfHour/>
     <Help/>
   </aside>
 }
@@ -85,7 +85,7 @@ view Sliders() {
   </section>
 }
 
-view Figures() {
+view LastHalfHour() {
   <section>
     <h2>"On the map, in the last half hour"</h2>
     <dl class="figures">

@@ -61,7 +61,7 @@ pub view RidersReport() {
       <h2 tabindex="-1" autofocus>"Riders' report"</h2>
       <p>"{wording.heading(planner.floor)}."</p>
       <p>"A shared van has {wording.seats(planner.seats)}, and a solo taxi has 1."</p>
-      <Figures/>
+      <ReportTable/>
       for scheme in Scheme.all {
         if answer.fewest(scheme) is none and search.progress(scheme).report is some(report) {
           <p class="caveat">
@@ -78,7 +78,7 @@ pub view RidersReport() {
   }
 }
 
-view Figures() {
+view ReportTable() {
   // The lines are of several kinds, so there's no sense in sorting them.
   live columns = [
     data_table.column("title", "Figure", sortable: false),

@@ -1,5 +1,5 @@
 // Made-up requests. They depend on the seed and the rate alone, so that two fleets can be given the
-// very same day.
+// very same evening.
 import random
 import shading { Vec2 }
 import ../city/city { City }

@@ -12,7 +12,7 @@ test "requests come at about the rate that's asked for" {
   expect an_hour(1, 0).is_empty()
 }
 
-test "a seed repeats its day" {
+test "a seed repeats its evening" {
   expect an_hour(1, 400) == an_hour(1, 400)
   expect an_hour(1, 400) != an_hour(2, 400)
 }

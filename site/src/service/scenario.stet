@@ -1,5 +1,5 @@
-// Everything that the planner decides, apart from the size of the fleet and of its vans, and what
-// it means for a rider.
+// The closures, meeting points, walk, detour and demand that the vans work to, and what they mean
+// for a rider. The size of the fleet, its seats and the floor are no part of a scenario.
 import ../city/city { City }
 import ../rules/insertion { Trip }
 import ../rules/plan

@@ -127,8 +127,8 @@ pub fn Service.set_seats(edit self, seats: Size) {
 }
 
 pub fn Service.set_scenario(edit self, take scenario: Scenario) {
-  claim identical(@scenario, scenario) and (@fleet_size, @clock) == old (@fleet_size, @clock)
-  claim @seats == old @seats
+  claim identical(@scenario, scenario)
+    and (@fleet_size, @seats, @clock) == old (@fleet_size, @seats, @clock)
 
   claim @vans.size == old @vans.size and every number, van in old @vans {
     has_only_changed_maps(van, @vans[number], scenario.routes.value.links)
@@ -145,11 +145,11 @@ pub fn Service.set_scenario(edit self, take scenario: Scenario) {
   @scenario = scenario
 }
 
-// Makes one more request than the day would have had.
+// Makes one more request than the evening would have had.
 pub fn Service.hail(edit self, from: Corner) -> Event {
   claim is_fair(result, old self, @vans)
-  claim identical(@scenario, old @scenario) and (@fleet_size, @clock) == old (@fleet_size, @clock)
-  claim @seats == old @seats
+  claim identical(@scenario, old @scenario)
+    and (@fleet_size, @seats, @clock) == old (@fleet_size, @seats, @clock)
 
   @offer(@demand.leaving(from))
 }
@@ -270,8 +270,8 @@ fn Driver.drive(
 fn Service.offer(edit self, request: Request) -> Event {
   claim is_fair(result, old self, @vans)
   claim result is :offered(journey, _, _) and journey.request == request
-  claim identical(@scenario, old @scenario) and (@fleet_size, @clock) == old (@fleet_size, @clock)
-  claim @seats == old @seats
+  claim identical(@scenario, old @scenario)
+    and (@fleet_size, @seats, @clock) == old (@fleet_size, @seats, @clock)
 
   @riders_so_far += 1
   journey = @scenario.journey(@riders_so_far, request, @clock)
