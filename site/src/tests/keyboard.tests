@@ -63,7 +63,8 @@ fn steer_to(tab: BrowserTab, at: Vec2) {
 test "every tool works from the keyboard, where the crosshair is" {
   set_time_limit(720s)
   tool = each(Tool.all)
-  (tab, world) = (open_page(gpu: :not_drawing, is_paused: true), twin_world())
+  (tab, world) = (open_page(gpu: :drawing, is_paused: true), twin_world())
+  tab.set_gpu_drawing(false)
   tab.type("Vans", "1")
   tab_to_map(tab)
   tab.press("{Int(tool) + 1}")

@@ -13,7 +13,8 @@ pub const seconds_a_frame: F32 = 3.75
 const small_window = (1140, 600)
 
 // Without a GPU the panel works, but the map's evening never starts. With one that's `not_drawing`
-// the evening runs and the picture is left out, which is much quicker than `drawing`.
+// the evening runs and the picture is left out, which is much quicker. A test that reads the
+// picture has to open with `drawing`, since the streets and blocks aren't painted in each frame.
 pub type Gpu = missing | not_drawing | drawing
 
 pub fn opening_plan() -> Draft { Draft.opening(City()) }
