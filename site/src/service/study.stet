@@ -3,11 +3,11 @@
 import ../city/areas { Area, Areas }
 import ../city/city { City }
 import ./ledger { Counts }
+import ./question { Gist, Question }
 import ./replay {
   Replay, Setting, count_requests, counted, is_on_the_way, is_replay_of, latest_second,
 }
 import ./report { Report, is_sum_of }
-import ./question { Gist, Question }
 import ./scenario { Percent }
 import ./service { FleetSize, max_fleet }
 
