@@ -136,6 +136,6 @@ One piece of that last rule is proved. An Undo that would lose a point or a clos
 | app.stet, page/ | The page and its controls. planner.stet holds the saved plan, with Undo and Redo. search.stet keeps the three searches going, and stage.stet runs each frame. |
 | tests/ | The page's tests, with a file for each subject. helpers/ opens the page and reads it. |
 
-Other tests are beside the code that they test. test/bad_network.py tries the built site on a bad network.
+app.tests runs the example above, and the other tests are beside the code that they test. test/bad_network.py tries the built site on a bad network.
 
 The page uses Stet's look, icons, dialog, toasts, tooltips, shortcuts, gestures and zoom buttons, and extra/data_table for the riders' report. It leaves out `Zoomable`, which scales markup, because the map is drawn afresh at each zoom and its drags also move meeting points. It leaves out extra/undo, which steps back through one history, because each notice has its own Undo, and two of the three only restore the meeting points. A van's card doesn't use extra/data_table, because its stops are a short list with nothing to sort or filter.

@@ -45,19 +45,6 @@ test "the panel says how few vans would do, and says again when the meeting poin
   expect tab.is_visible("So far, walking saves no vans.")
 }
 
-test "README.md's example: lining the avenues takes the third answer from 29 to 25" {
-  set_time_limit(720s)
-  tab = open_page()
-  wait(2s)
-  expect fleets(tab) == ["47", "36", "29"] and tab.is_visible("6 meeting points")
-  tab.click("Line avenues")
-  wait(2s)
-  expect fleets(tab) == ["47", "36", "25"] and tab.is_visible("33 meeting points")
-  expect tab.is_visible("Your meeting points save 11 vans.")
-  tab.click("Try 25")
-  expect tab.value("Vans") == "25"
-}
-
 test "each answer has its door-to-door time and its worst-served area, whatever Vans says" {
   set_time_limit(720s)
   tab = open_page()
